@@ -1,0 +1,18 @@
+# Notes
+
+## Open questions about the spec
+- **Do two tight groups that share only a node, or a link, form one community?** Here they do. A community is a connected piece of what's left after peeling, so no node is in two communities of one level. The other usual reading joins links only through triangles, and would keep apart groups that share just a node.
+- **How much more should a shared neighbor with few connections weigh?** Here one with d links weighs 1 / ln d (the Adamic-Adar index).
+- **Do links have a direction?** Here they don't, so (1, 2) and (2, 1) are duplicates.
+
+## Rules that must always hold
+1. My triangle counts equal a plain version's exactly, whatever duplicates or self-links my input has.
+2. Every link in a community has the required number of triangles inside that community.
+3. Peeling never drops a link that could have stayed, and a tighter community lies wholly inside a looser one.
+4. I'm never offered a link that already exists, a link from a node to itself, or one link twice.
+5. No link that's left out of my suggestions scores higher than one that's in them.
+6. The same network gives the same answers, in any order of its links and on any number of cores.
+
+## Other rules
+- An ID that appears only in self-links isn't a node.
+- An ID that isn't a node is treated as one with no links, and isn't an error.
