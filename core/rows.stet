@@ -1,0 +1,98 @@
+// Sorted lists of nodes, one for each node, stored end to end.
+import parallel
+import sorted/numbers
+
+// Inside the package, nodes are numbered from 0. At 32 bits, a vector holds eight of them.
+pub type Node = u32
+
+pub data Pair { row: Node, item: Node }
+
+// Row r is items[starts[r]..starts[r + 1]]. It's in ascending order, and has no repeats.
+pub type Rows { pub readonly starts: List<Size>, pub readonly items: List<Node> }
+
+// Puts each pair's item in its row, once.
+pub fn Rows.of_pairs(row_count: Size, pairs: [Pair]) -> Rows {
+  var sizes = List<u32>.filled(row_count, 0)
+  for pair in pairs { sizes[pair.row] += 1 }
+
+  var starts = starts_of(sizes), next = starts.map(start => u32(start))
+  var items = List<Node>.filled(pairs.size, 0)
+  for pair in pairs {
+    items[next[pair.row]] = pair.item
+    next[pair.row] += 1
+  }
+
+  kept = parallel.map_parts(edit items, starts, (_, edit row) => u32(sort_distinct(edit row)))
+  var end: Size = 0
+  for row, size in kept {
+    items.copy_items(starts[row], end, size)
+    starts[row] = end
+    end += size
+  }
+
+  starts[row_count] = end
+  items.truncate(end)
+  Rows { starts, items }
+}
+
+// Sorts a row, moves one of each of its items to the front, and returns how many those are.
+fn sort_distinct(edit row: [Node]) -> Size {
+  if row.size < 2 { return row.size }
+  numbers.sort_u32s(edit row)
+
+  var kept: Size = 1
+  for at in 1..row.size {
+    item = row[at]
+    row[kept] = item
+    kept += Int(item != row[kept - 1])
+  }
+
+  kept
+}
+
+fn starts_of(sizes: [u32]) -> List<Size> {
+  var starts = List<Size>.filled(sizes.size + 1, 0)
+  for row, size in sizes { starts[row + 1] = starts[row] + size }
+  starts
+}
+
+pub fn Rows.count(self) -> Size { @starts.size - 1 }
+
+pub fn Rows.item_count(self) -> Size { @starts[@count()] }
+
+pub inline fn Rows.size_of(self, row: Size) -> Size { @starts[row + 1] - @starts[row] }
+
+pub inline fn Rows.row(self, row: Size) -> [Node] { @items[@starts[row]..@starts[row + 1]] }
+
+// Returns where in `items` a row has an item.
+pub fn Rows.find(self, row: Node, item: Node) -> Size? {
+  items = @row(row)
+  at = items.partition_point(each => each < item)
+  if items.get(at) == item { @starts[row] + at } else { none }
+}
+
+// For rows that list each link at one of its ends, returns how many links each node has.
+pub fn Rows.degrees(self) -> List<u32> {
+  var degrees = List.filled_by(@count(), row => u32(@size_of(row)))
+  for item in @items[..@item_count()] { degrees[item] += 1 }
+  degrees
+}
+
+// For rows that list each link at its larger end, returns rows that list it at both.
+pub fn Rows.mirrored(self) -> Rows {
+  starts = starts_of(@degrees())
+  var next = copy starts, items = List<Node>.filled(2 * @item_count(), 0)
+
+  // A row gets its smaller items at its own turn, and then its larger ones in order.
+  for row in 0..@count() {
+    smaller = @row(row)
+    items[next[row]..next[row] + smaller.size].copy_from(smaller)
+    next[row] += smaller.size
+    for item in smaller {
+      items[next[item]] = Node(row)
+      next[item] += 1
+    }
+  }
+
+  Rows { starts, items }
+}

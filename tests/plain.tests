@@ -1,0 +1,24 @@
+// The plain version: slow and obvious, written from SPEC.md. It calls nothing of the package's.
+
+pub type Link = (Int, Int)
+
+pub fn ordered(a: Int, b: Int) -> Link {
+  if a < b { (a, b) } else { (b, a) }
+}
+
+pub type Model { pub readonly links: Set<Link>, pub readonly nodes: List<Int> }
+
+pub fn Model.new(input: [Link]) -> Model {
+  var links = Set<Link>(), nodes = Set<Int>()
+  for (a, b) in input {
+    if a == b { continue }
+    links.add(ordered(a, b))
+    nodes.extend([a, b])
+  }
+
+  Model { links, nodes: nodes.keys().sorted() }
+}
+
+pub fn Model.has_link(self, a: Int, b: Int) -> Bool { @links.has(ordered(a, b)) }
+
+pub fn Model.neighbors(self, id: Int) -> List<Int> { @nodes.filter(other => @has_link(id, other)) }

@@ -1,0 +1,53 @@
+// Networks for the tests.
+import random
+
+pub type Link = (Int, Int)
+
+// Links every two of the IDs from `first` to `last`.
+pub fn clique(first: Int, last: Int) -> List<Link> {
+  var links = List<Link>()
+  for a in first..=last {
+    for b in first..a { links.push((b, a)) }
+  }
+
+  links
+}
+
+// How a generated network's IDs are spread.
+pub type Spread = consecutive | with_gaps | any_int
+
+// Makes a network of at most `max_nodes` out of a few groups of different densities and a few hubs.
+// Its links are shuffled, and have reversals, duplicates and self-links among them.
+pub fn messy(seed: u64, spread: Spread, max_nodes: Int = 40) -> List<Link> {
+  var rng = random.new(seed), links = List<Link>()
+  ids = List.filled_by(1 + rng.below(max_nodes), n => match spread {
+    :consecutive => n
+    :with_gaps => 3 * n - 20
+    :any_int => Int.wrap(rng.next())
+  })
+
+  for _ in 0..=rng.below(6) {
+    first = rng.below(ids.size)
+    group = ids[first..].first_items(1 + rng.below(ids.size))
+    density = rng.float()
+    for a in group {
+      for b in group {
+        if rng.chance(density * density) { links.push((a, b)) }
+      }
+    }
+  }
+
+  for _ in 0..rng.below(3) {
+    hub = ids[rng.below(ids.size)]
+    for id in ids {
+      if rng.chance(0.8) { links.push((hub, id)) }
+    }
+  }
+
+  for _ in 0..rng.below(ids.size) {
+    links.push((ids[rng.below(ids.size)], ids[rng.below(ids.size)]))
+  }
+
+  rng.shuffle(edit links)
+  links
+}
