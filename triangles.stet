@@ -51,3 +51,9 @@ pub fn Graph.neighbors(self, id: Id) -> List<Id> {
   node = @network.node(id) else return []
   @network.neighbors.row(node).map(neighbor => @network.ids[neighbor]).sorted()
 }
+
+// Returns the IDs that are linked to both a and b, in ascending order.
+pub fn Graph.mutual_neighbors(self, a: Id, b: Id) -> List<Id> {
+  (some(first), some(second)) = (@network.node(a), @network.node(b)) else return []
+  @network.mutual(first, second).map(node => @network.ids[node]).sorted()
+}

@@ -1,5 +1,6 @@
 // Turns a caller's links into sorted neighbor lists.
-import ./rows { Node, Pair, Rows }
+import ./intersect { Node, each_shared }
+import ./rows { Pair, Rows }
 
 pub type Id = Int
 pub type Link = (Id, Id)
@@ -113,4 +114,16 @@ pub fn Network.links(self) -> List<Link> {
   }
 
   links
+}
+
+// Returns the neighbors that two nodes share, in the order of their numbers.
+pub simd fn Network.mutual(self, a: Node, b: Node) -> List<Node> {
+  var shared = List<Node>()
+  ours = @neighbors.run(a)
+  each_shared(ours, @neighbors.run(b), (at, _) => {
+    shared.push(ours.padded[at])
+    true
+  })
+
+  shared
 }

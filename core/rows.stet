@@ -1,13 +1,12 @@
 // Sorted lists of nodes, one for each node, stored end to end.
 import parallel
 import sorted/numbers
-
-// Inside the package, nodes are numbered from 0. At 32 bits, a vector holds eight of them.
-pub type Node = u32
+import ./intersect { Node, Run, block_size }
 
 pub data Pair { row: Node, item: Node }
 
-// Row r is items[starts[r]..starts[r + 1]]. It's in ascending order, and has no repeats.
+// Row r is items[starts[r]..starts[r + 1]]. It's in ascending order, and has no repeats. The last
+// row is followed by a block of padding.
 pub type Rows { pub readonly starts: List<Size>, pub readonly items: List<Node> }
 
 // Puts each pair's item in its row, once.
@@ -32,6 +31,7 @@ pub fn Rows.of_pairs(row_count: Size, pairs: [Pair]) -> Rows {
 
   starts[row_count] = end
   items.truncate(end)
+  items.grow_by(block_size, 0)
   Rows { starts, items }
 }
 
@@ -64,6 +64,10 @@ pub inline fn Rows.size_of(self, row: Size) -> Size { @starts[row + 1] - @starts
 
 pub inline fn Rows.row(self, row: Size) -> [Node] { @items[@starts[row]..@starts[row + 1]] }
 
+pub inline fn Rows.run(self, row: Size) -> Run {
+  Run { padded: @items[@starts[row]..], size: @size_of(row) }
+}
+
 // Returns where in `items` a row has an item.
 pub fn Rows.find(self, row: Node, item: Node) -> Size? {
   items = @row(row)
@@ -81,7 +85,7 @@ pub fn Rows.degrees(self) -> List<u32> {
 // For rows that list each link at its larger end, returns rows that list it at both.
 pub fn Rows.mirrored(self) -> Rows {
   starts = starts_of(@degrees())
-  var next = copy starts, items = List<Node>.filled(2 * @item_count(), 0)
+  var next = copy starts, items = List<Node>.filled(2 * @item_count() + block_size, 0)
 
   // A row gets its smaller items at its own turn, and then its larger ones in order.
   for row in 0..@count() {

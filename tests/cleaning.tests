@@ -14,6 +14,7 @@ test "an ID that isn't in the graph has no links" {
   graph = Graph([(1, 3), (5, 5)])
   id = each(0, 2, 5, 9)
   expect graph.degree(id) == 0 and graph.neighbors(id).is_empty() and not graph.has_link(1, id)
+  expect graph.mutual_neighbors(1, id).is_empty() and graph.mutual_neighbors(id, 1).is_empty()
 }
 
 test "a graph can be empty" {

@@ -22,3 +22,7 @@ pub fn Model.new(input: [Link]) -> Model {
 pub fn Model.has_link(self, a: Int, b: Int) -> Bool { @links.has(ordered(a, b)) }
 
 pub fn Model.neighbors(self, id: Int) -> List<Int> { @nodes.filter(other => @has_link(id, other)) }
+
+pub fn Model.mutual_neighbors(self, a: Int, b: Int) -> List<Int> {
+  @nodes.filter(other => @has_link(a, other) and @has_link(b, other))
+}
