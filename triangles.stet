@@ -2,6 +2,7 @@
 
 pub module
 
+import ./core/counting
 import ./core/network { Network, max_links }
 
 // Any Int can name a node. IDs needn't be small or consecutive.
@@ -57,3 +58,6 @@ pub fn Graph.mutual_neighbors(self, a: Id, b: Id) -> List<Id> {
   (some(first), some(second)) = (@network.node(a), @network.node(b)) else return []
   @network.mutual(first, second).map(node => @network.ids[node]).sorted()
 }
+
+// Returns how many sets of three nodes are all linked to each other.
+pub fn Graph.triangle_count(self) -> Int { counting.total(@network) }

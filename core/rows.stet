@@ -3,6 +3,8 @@ import parallel
 import sorted/numbers
 import ./intersect { Node, Run, block_size }
 
+const items_per_batch = 4096
+
 pub data Pair { row: Node, item: Node }
 
 // Row r is items[starts[r]..starts[r + 1]]. It's in ascending order, and has no repeats. The last
@@ -99,4 +101,27 @@ pub fn Rows.mirrored(self) -> Rows {
   }
 
   Rows { starts, items }
+}
+
+// For a loop that reads the row of each of `rows` in turn and has reached `at`, starts to load
+// those that come soon. A row's start has to arrive before its items can be asked for.
+pub inline fn Rows.prefetch_rows(self, rows: [Node], at: Size) {
+  if at + 16 >= rows.size { return }
+  @starts.prefetch(rows[at + 16])
+  start = @starts[rows[at + 8]]
+  @items.prefetch(start)
+  @items.prefetch(start + 16)
+}
+
+// Divides the rows into batches to share among cores. Batch k is result[k]..result[k + 1].
+pub fn Rows.batches(self) -> List<Size> {
+  var bounds: List<Size> = [0], batch_start: Size = 0
+  for row in 1..=@count() {
+    if row == @count() or @starts[row] - batch_start >= items_per_batch {
+      bounds.push(row)
+      batch_start = @starts[row]
+    }
+  }
+
+  bounds
 }

@@ -1,6 +1,6 @@
-import triangles { Graph }
+import triangles { Graph, Link }
 import ./plain { Model }
-import ./samples { Spread, messy }
+import ./samples { Spread, clique, messy }
 
 test "two nodes can have mutual neighbors whether or not they're linked" {
   graph = Graph([(1, 2), (1, 3), (2, 3), (2, 4), (3, 4), (1, 1)])
@@ -17,4 +17,31 @@ test "mutual neighbors are the plain version's" (seed: u64, spread: Spread) {
       expect graph.mutual_neighbors(a, b) == model.mutual_neighbors(a, b)
     }
   }
+}
+
+test "a triangle counts once, however its links are repeated" {
+  expect Graph([(1, 2), (2, 1), (2, 3), (3, 1), (1, 3), (1, 3), (2, 2)]).triangle_count() == 1
+}
+
+test "self-links and duplicates make no triangle" {
+  expect Graph([]).triangle_count() == 0
+  expect Graph([(1, 1), (1, 2), (2, 1), (2, 2)]).triangle_count() == 0
+}
+
+test "a clique has a triangle for every three nodes" {
+  n = each(3, 8, 9, 10, 17, 140)  // The last takes several batches.
+  expect Graph(clique(1, n)).triangle_count() == n * (n - 1) * (n - 2) / 6
+}
+
+fn expect_plain_counts(links: [Link]) {
+  (graph, model) = (Graph(links), Model(links))
+  expect graph.triangle_count() == model.triangle_count()
+}
+
+test "a messy network's counts are the plain version's" (seed: u64, spread: Spread) {
+  expect_plain_counts(messy(seed, spread))
+}
+
+test "so are those of every network of five nodes" {
+  for links in samples.every_network(5) { expect_plain_counts(links) }
 }

@@ -26,3 +26,9 @@ pub fn Model.neighbors(self, id: Int) -> List<Int> { @nodes.filter(other => @has
 pub fn Model.mutual_neighbors(self, a: Int, b: Int) -> List<Int> {
   @nodes.filter(other => @has_link(a, other) and @has_link(b, other))
 }
+
+pub fn Model.triangle_count(self) -> Int {
+  var count = 0
+  for (a, b) in @links { count += @mutual_neighbors(a, b).count(c => c > b) }
+  count
+}

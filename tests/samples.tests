@@ -51,3 +51,10 @@ pub fn messy(seed: u64, spread: Spread, max_nodes: Int = 40) -> List<Link> {
   rng.shuffle(edit links)
   links
 }
+
+// Returns every set of links among the IDs from 1 to `nodes`.
+pub fn every_network(nodes: Int) -> List<List<Link>> {
+  var networks: List<List<Link>> = [[]]
+  for link in clique(1, nodes) { networks.append(networks.map(links => links + [link])) }
+  networks
+}
