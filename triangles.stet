@@ -2,6 +2,7 @@
 
 pub module
 
+import parallel
 import ./core/counting
 import ./core/network { Network, max_links }
 
@@ -38,7 +39,11 @@ pub fn Graph.link_count(self) -> Size { @network.earlier.item_count() }
 pub fn Graph.nodes(self) -> List<Id> { @network.by_id.map(node => @network.ids[node]) }
 
 // Returns each link once, in ascending order.
-pub fn Graph.links(self) -> List<Link> { @network.links().sorted() }
+pub fn Graph.links(self) -> List<Link> {
+  var links = @network.links()
+  parallel.sort_by(edit links, link => link)
+  links
+}
 
 pub fn Graph.has_link(self, a: Id, b: Id) -> Bool { @network.link_number(a, b) is not none }
 
@@ -61,3 +66,17 @@ pub fn Graph.mutual_neighbors(self, a: Id, b: Id) -> List<Id> {
 
 // Returns how many sets of three nodes are all linked to each other.
 pub fn Graph.triangle_count(self) -> Int { counting.total(@network) }
+
+// Returns each node with the number of triangles that it's in, in ascending order of ID.
+pub fn Graph.triangles_per_node(self) -> List<(Id, Int)> {
+  counts = counting.per_node(@network)
+  @network.by_id.map(node => (@network.ids[node], counts[node]))
+}
+
+// Returns each link with the number of triangles that it's in, in ascending order of link.
+pub fn Graph.triangles_per_link(self) -> List<(Link, Int)> {
+  (links, counts) = (@network.links(), counting.per_link(@network))
+  var counted = List<(Link, Int)>.filled_by(links.size, number => (links[number], counts[number]))
+  parallel.sort_by(edit counted, ((link, _)) => link)
+  counted
+}

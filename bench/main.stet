@@ -55,6 +55,11 @@ fn time_each_step(links: [Link]) {
   graph =
     time("clean", () => Graph(links), it => "{it.node_count()} nodes, {it.link_count()} links")
   _ = time("count", () => graph.triangle_count(), count => "{count} triangles")
+  _ = time(
+    "count per node",
+    () => graph.triangles_per_node(),
+    counts => { "at most {counts.map(((_, count)) => count).max() else 0}" },
+  )
 }
 
 fn main() -> u8 {

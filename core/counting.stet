@@ -1,6 +1,6 @@
 // Counts triangles, on all cores.
 import parallel
-import ./intersect { Run, count_shared }
+import ./intersect { Run, block_size, count_shared, tally_shared }
 import ./network { Network }
 import ./rows { Rows }
 
@@ -24,4 +24,55 @@ simd fn count_from(earlier: Rows, first: Size, end: Size) -> Int {
   }
 
   count
+}
+
+// Returns how many triangles each link is in, by the link's number.
+pub fn per_link(network: Network) -> List<u32> {
+  bounds = network.neighbors.batches()
+  var counts = List<u32>.filled(network.earlier.item_count(), 0)
+  parallel.parts(edit counts, bounds.map(node => network.earlier.starts[node]), (k, edit part) => {
+    part.copy_from(count_links_from(network, bounds[k], bounds[k + 1]))
+  })
+
+  counts
+}
+
+// Counts the triangles on the links whose larger node is in first..end. A triangle is found twice,
+// from its largest node and from its middle one, so that a node only adds to its own links' counts.
+simd fn count_links_from(network: Network, first: Size, end: Size) -> List<u32> {
+  earlier = network.earlier
+  offset = earlier.starts[first]
+  link_count = earlier.starts[end] - offset
+  var counts = List<u32>.filled(link_count + block_size, 0)
+  for node in first..end {
+    ours = earlier.run(node)
+    if ours.size == 0 { continue }
+    edit tallies = counts[earlier.starts[node] - offset..]
+    neighbors = network.neighbors.run(node)
+    for at in 0..neighbors.size {
+      earlier.prefetch_rows(neighbors.padded, at)
+      below_both = Run { ..ours, size: min(at, ours.size) }
+      shared = tally_shared(below_both, earlier.run(neighbors.padded[at]), edit tallies)
+      if at < ours.size { tallies[at] += u32(shared) }
+    }
+  }
+
+  counts.truncate(link_count)
+  counts
+}
+
+// Returns how many triangles each node is in, by the node's number.
+pub fn per_node(network: Network) -> List<Int> {
+  counts = per_link(network)
+  var sums = List.filled(network.ids.size, 0)
+  for node in 0..sums.size {
+    for at, neighbor in network.earlier.row(node) {
+      count = counts[network.earlier.starts[node] + at]
+      sums[node] += count
+      sums[neighbor] += count
+    }
+  }
+
+  // Each of a node's triangles is on two of its links.
+  sums.map(sum => sum / 2)
 }

@@ -135,3 +135,27 @@ inline fn gallop(items: [Node], from: Size, item: Node) -> Size {
 
   low + items[low..min(low + step, items.size)].partition_point(each => each < item)
 }
+
+// Adds 1 to `tallies` at the position of each item of a that b has too, and returns how many those
+// are. Like a run, `tallies` is followed by a block of padding.
+pub inline fn tally_shared(a: Run, b: Run, edit tallies: [u32]) -> Int {
+  require a.size + block_size <= tallies.size
+
+  var count = 0
+  if is_lopsided(a, b) {
+    each_found(a, b, (in_a, _) => {
+      tallies[in_a] += 1
+      count += 1
+      true
+    })
+  } else {
+    each_block_pair(a, b, (a_at, _, found) => {
+      // A tally counts nodes, so it fits. A guard would keep this from being one instruction.
+      for k in 0..block_size { tallies[a_at + k] +%= (found >> k) & 1 }
+      count += found.count_ones()
+      true
+    })
+  }
+
+  count
+}

@@ -18,6 +18,10 @@ fn expect_plain_answers(a: [Node], b: [Node]) {
   expect visited == expected
   expect count_shared(a_run, b_run) == expected.size
 
+  var tallies = List<u32>.filled(a_padded.size, 5)
+  expect tally_shared(a_run, b_run, edit tallies) == expected.size
+  expect tallies == a.map(item => u32(5 + Int(b.has(item)))) + List<u32>.filled(block_size, 5)
+
   visited.clear()
   each_shared(a_run, b_run, (in_a, in_b) => {
     visited.push((in_a, in_b))

@@ -30,12 +30,18 @@ test "self-links and duplicates make no triangle" {
 
 test "a clique has a triangle for every three nodes" {
   n = each(3, 8, 9, 10, 17, 140)  // The last takes several batches.
-  expect Graph(clique(1, n)).triangle_count() == n * (n - 1) * (n - 2) / 6
+  graph = Graph(clique(1, n))
+  expect graph.triangle_count() == n * (n - 1) * (n - 2) / 6
+  expect graph.triangles_per_node().all(((_, count)) => count == (n - 1) * (n - 2) / 2)
+  expect graph.triangles_per_link().all(((_, count)) => count == n - 2)
 }
 
 fn expect_plain_counts(links: [Link]) {
   (graph, model) = (Graph(links), Model(links))
   expect graph.triangle_count() == model.triangle_count()
+  expect graph.triangles_per_node() == model.nodes.map(id => (id, model.triangles_at(id)))
+  expect graph.triangles_per_link()
+    == model.links.keys().sorted().map(link => (link, model.triangles_on(link)))
 }
 
 test "a messy network's counts are the plain version's" (seed: u64, spread: Spread) {

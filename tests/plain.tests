@@ -32,3 +32,9 @@ pub fn Model.triangle_count(self) -> Int {
   for (a, b) in @links { count += @mutual_neighbors(a, b).count(c => c > b) }
   count
 }
+
+pub fn Model.triangles_on(self, link: Link) -> Int { @mutual_neighbors(link.0, link.1).size }
+
+pub fn Model.triangles_at(self, id: Int) -> Int {
+  @links.count(((a, b)) => @has_link(id, a) and @has_link(id, b))
+}
