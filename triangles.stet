@@ -5,6 +5,7 @@ pub module
 import parallel
 import ./core/counting
 import ./core/network { Network, max_links }
+import ./core/peeling
 
 // Any Int can name a node. IDs needn't be small or consecutive.
 pub type Id = Int
@@ -75,8 +76,20 @@ pub fn Graph.triangles_per_node(self) -> List<(Id, Int)> {
 
 // Returns each link with the number of triangles that it's in, in ascending order of link.
 pub fn Graph.triangles_per_link(self) -> List<(Link, Int)> {
-  (links, counts) = (@network.links(), counting.per_link(@network))
-  var counted = List<(Link, Int)>.filled_by(links.size, number => (links[number], counts[number]))
-  parallel.sort_by(edit counted, ((link, _)) => link)
-  counted
+  @links_with(counting.per_link(@network))
+}
+
+// Returns each link with its strength, in ascending order of link. If links that are in fewer than
+// n triangles are removed until there are none, a link is left just when its strength is at least
+// n.
+pub fn Graph.link_strengths(self) -> List<(Link, Int)> {
+  @links_with(peeling.peel(@network).strengths)
+}
+
+// Pairs each link with the value at its number.
+fn Graph.links_with(self, values: [u32]) -> List<(Link, Int)> {
+  links = @network.links()
+  var paired = List<(Link, Int)>.filled_by(links.size, number => (links[number], values[number]))
+  parallel.sort_by(edit paired, ((link, _)) => link)
+  paired
 }

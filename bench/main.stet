@@ -60,6 +60,14 @@ fn time_each_step(links: [Link]) {
     () => graph.triangles_per_node(),
     counts => { "at most {counts.map(((_, count)) => count).max() else 0}" },
   )
+
+  _ = time(
+    "link strengths",
+    () => graph.link_strengths(),
+    strengths => {
+      "at most {strengths.map(((_, strength)) => strength).max() else 0}"
+    },
+  )
 }
 
 fn main() -> u8 {

@@ -87,20 +87,41 @@ pub fn Rows.degrees(self) -> List<u32> {
 // For rows that list each link at its larger end, returns rows that list it at both.
 pub fn Rows.mirrored(self) -> Rows {
   starts = starts_of(@degrees())
-  var next = copy starts, items = List<Node>.filled(2 * @item_count() + block_size, 0)
+  Rows { items: @at_both_ends(starts, (_, other_end) => other_end), starts }
+}
+
+// Returns, for each item of `mirrored`, the position of its link among these rows' items.
+pub fn Rows.mirrored_positions(self) -> List<u32> {
+  @at_both_ends(starts_of(@degrees()), (position, _) => u32(position))
+}
+
+// Lays out a value for each end of each link, given the link's position and its other end.
+inline fn Rows.at_both_ends(self, starts: [Size], value: fn(Size, Node) -> u32) -> List<u32> {
+  var next = copy starts, values = List<u32>.filled(2 * @item_count() + block_size, 0)
 
   // A row gets its smaller items at its own turn, and then its larger ones in order.
   for row in 0..@count() {
-    smaller = @row(row)
-    items[next[row]..next[row] + smaller.size].copy_from(smaller)
-    next[row] += smaller.size
-    for item in smaller {
-      items[next[item]] = Node(row)
+    for position in @starts[row]..@starts[row + 1] {
+      item = @items[position]
+      values[next[row]] = value(position, item)
+      next[row] += 1
+      values[next[item]] = value(position, Node(row))
       next[item] += 1
     }
   }
 
-  Rows { starts, items }
+  values
+}
+
+// Returns each item with its row, in order.
+pub fn Rows.pairs(self) -> List<Pair> {
+  var pairs = List<Pair>()
+  pairs.reserve(@item_count())
+  for row in 0..@count() {
+    for item in @row(row) { pairs.push(Pair { row: Node(row), item }) }
+  }
+
+  pairs
 }
 
 // For a loop that reads the row of each of `rows` in turn and has reached `at`, starts to load
@@ -124,4 +145,22 @@ pub fn Rows.batches(self) -> List<Size> {
   }
 
   bounds
+}
+
+// Keeps the items whose labels pass a test. There's a label for each item, and it moves with it.
+pub fn Rows.retain(edit self, edit labels: List<u32>, keep: fn(u32) -> Bool) {
+  var from: Size = 0, kept: Size = 0
+  for row in 0..@count() {
+    for at in from..@starts[row + 1] {
+      label = labels[at]
+      @items[kept] = @items[at]
+      labels[kept] = label
+      kept += Int(keep(label))
+    }
+
+    from = replace(edit @starts[row + 1], kept)
+  }
+
+  @items.truncate(kept + block_size)
+  labels.truncate(kept)
 }

@@ -38,3 +38,24 @@ pub fn Model.triangles_on(self, link: Link) -> Int { @mutual_neighbors(link.0, l
 pub fn Model.triangles_at(self, id: Int) -> Int {
   @links.count(((a, b)) => @has_link(id, a) and @has_link(id, b))
 }
+
+// Removes the links that are in too few triangles, until there are none.
+pub fn Model.peeled(self, required: Int) -> Model {
+  var left = self
+  loop {
+    kept = left.links.keys().filter(link => left.triangles_on(link) >= required)
+    if kept.size == left.links.size { return left }
+    left = Model(kept)
+  }
+}
+
+pub fn Model.link_strengths(self) -> List<(Link, Int)> {
+  var strengths = Map<Link, Int>(), left = self, required = 0
+  while not left.links.is_empty() {
+    for link in left.links { strengths[link] = required }
+    required += 1
+    left = left.peeled(required)
+  }
+
+  strengths.map((link, strength) => (link, strength)).sorted()
+}
