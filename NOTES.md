@@ -16,3 +16,4 @@
 ## Other rules
 - An ID that appears only in self-links isn't a node.
 - An ID that isn't a node is treated as one with no links, and isn't an error.
+- A link that has been peeled isn't part of a community, even if both of its nodes are.

@@ -4,6 +4,7 @@ pub module
 
 import parallel
 import ./core/counting
+import ./core/nesting { Group, Nesting }
 import ./core/network { Network, max_links }
 import ./core/peeling
 
@@ -92,4 +93,47 @@ fn Graph.links_with(self, values: [u32]) -> List<(Link, Int)> {
   var paired = List<(Link, Int)>.filled_by(links.size, number => (links[number], values[number]))
   parallel.sort_by(edit paired, ((link, _)) => link)
   paired
+}
+
+// Finds the communities of every level at once.
+pub fn Graph.peel(self) -> Peeling {
+  Peeling { nesting: nesting.nest(@network, peeling.peel(@network)) }
+}
+
+// A graph's communities. It takes space for each node and link once, and the communities borrow it.
+pub type Peeling { nesting: Nesting }
+
+// A connected set of links, and their nodes. Neither list is sorted.
+pub data Community {
+  strength: Int,  // Each link is in at least this many triangles that are made of these links.
+  nodes: [Id],
+  links: [Link],
+  parent: Size?,  // Where `nested` lists the smallest community that has this one inside it.
+}
+
+// Returns the connected pieces that are left when links in fewer than `min_triangles` triangles are
+// removed until there are none. Those with the most nodes are first.
+pub fn Peeling.communities(self, min_triangles: Size) -> List<Community> {
+  groups = @nesting.groups
+  var found = List<Community>()
+  for group in groups[groups.partition_point(group => group.strength < min_triangles)..] {
+    is_in_another = group.parent is some(parent) and groups[parent].strength >= min_triangles
+    if not is_in_another { found.push(@community(group)) }
+  }
+
+  found.sort_by_int(community => -community.nodes.size)
+  found
+}
+
+// Returns each community of any level once, from the loosest to the tightest. Those that have no
+// parent are the graph's connected pieces.
+pub fn Peeling.nested(self) -> List<Community> { @nesting.groups.map(group => @community(group)) }
+
+fn Peeling.community(self, group: Group) -> Community {
+  Community {
+    strength: group.strength,
+    nodes: @nesting.nodes[group.nodes.start..][..group.nodes.size],
+    links: @nesting.links[group.links.start..][..group.links.size],
+    parent: group.parent,
+  }
 }

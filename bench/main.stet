@@ -61,13 +61,7 @@ fn time_each_step(links: [Link]) {
     counts => { "at most {counts.map(((_, count)) => count).max() else 0}" },
   )
 
-  _ = time(
-    "link strengths",
-    () => graph.link_strengths(),
-    strengths => {
-      "at most {strengths.map(((_, strength)) => strength).max() else 0}"
-    },
-  )
+  _ = time("peel", () => graph.peel(), peeling => "{peeling.nested().size} communities")
 }
 
 fn main() -> u8 {

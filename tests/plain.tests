@@ -59,3 +59,22 @@ pub fn Model.link_strengths(self) -> List<(Link, Int)> {
 
   strengths.map((link, strength) => (link, strength)).sorted()
 }
+
+// Returns the links of each connected piece, sorted.
+pub fn Model.pieces(self) -> List<List<Link>> {
+  var pieces = List<List<Link>>(), seen = Set<Int>()
+  for first in @nodes {
+    if seen.has(first) { continue }
+    var members = Set.of([first]), to_visit: List<Int> = [first]
+    while to_visit.pop() is some(id) {
+      for other in @neighbors(id) {
+        if members.add(other) { to_visit.push(other) }
+      }
+    }
+
+    seen.add_all(members)
+    pieces.push(@links.keys().filter(((a, _)) => members.has(a)).sorted())
+  }
+
+  pieces.sorted()
+}

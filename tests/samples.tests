@@ -58,3 +58,16 @@ pub fn every_network(nodes: Int) -> List<List<Link>> {
   for link in clique(1, nodes) { networks.append(networks.map(links => links + [link])) }
   networks
 }
+
+// Makes several messy networks, and joins some of them by single links or triangles.
+pub fn archipelago(seed: u64) -> List<Link> {
+  var rng = random.new(seed), links = List<Link>()
+  for island in 0..6 {
+    first = 10 * island
+    links.append(messy(rng.next(), :consecutive, 10).map(((a, b)) => (first + a, first + b)))
+    other = rng.below(60)
+    links.extend([(first, other), (first + 1, other)].first_items(rng.below(3)))
+  }
+
+  links
+}

@@ -1,0 +1,77 @@
+import triangles { Community, Graph, Link }
+import ./plain { Model }
+import ./samples { Spread, archipelago, clique, messy }
+
+fn members(communities: [Community]) -> List<List<Int>> {
+  communities.map(community => community.nodes.sorted())
+}
+
+test "two cliques come apart when the link between them is peeled" {
+  peeling = Graph(clique(1, 4) + clique(5, 9) + [(4, 5)]).peel()
+  expect members(peeling.communities(0)) == [[1, 2, 3, 4, 5, 6, 7, 8, 9]]
+  expect members(peeling.communities(each(1, 2))) == [[5, 6, 7, 8, 9], [1, 2, 3, 4]]
+  expect members(peeling.communities(3)) == [[5, 6, 7, 8, 9]]
+  expect peeling.communities(4).is_empty()
+  expect peeling.nested().map(it => (it.strength, it.parent else -1)) == [(0, -1), (2, 0), (3, 0)]
+}
+
+test "cliques that share a node are one community" {
+  peeling = Graph(clique(1, 4) + clique(4, 7)).peel()
+  expect members(peeling.nested()) == [[1, 2, 3, 4, 5, 6, 7]]
+}
+
+test "a weak link between two of a community's nodes isn't one of its links" {
+  peeling = Graph(clique(1, 4) + clique(4, 7) + [(1, 7)]).peel()
+  expect peeling.communities(1)[0].links.has((1, 7))
+  expect not peeling.communities(2)[0].links.has((1, 7))
+}
+
+test "an empty graph has no communities" {
+  peeling = Graph([]).peel()
+  expect peeling.nested().is_empty() and peeling.communities(0).is_empty()
+}
+
+fn expect_plain_communities(links: [Link]) {
+  peeling = Graph(links).peel()
+  var left = Model(links), required = 0, of_any_level = Set<List<Link>>()
+  loop {
+    found = peeling.communities(required)
+    expect found.map(community => community.links.sorted()).sorted() == left.pieces()
+    expect found.is_sorted_by(community => -community.nodes.size)
+    expect found.all(community => community.strength >= required)
+    if found.is_empty() { break }
+
+    of_any_level.extend(left.pieces())
+    required += 1
+    left = left.peeled(required)
+  }
+
+  expect peeling.nested().map(it => it.links.sorted()).sorted() == of_any_level.keys().sorted()
+}
+
+// This looks only at what the communities hold, and peels nothing.
+fn expect_sound_communities(links: [Link]) {
+  peeling = Graph(links).peel()
+  nested = peeling.nested()
+  expect nested.is_sorted_by(community => community.strength)
+  for at, community in nested {
+    inside = Model(community.links)
+    expect community.links.map(link => inside.triangles_on(link)).min() == community.strength
+    expect community.nodes.sorted() == inside.nodes
+    expect community.parent
+      == nested[..at].find_last_where(outer => community.links.all(link => outer.links.has(link)))
+  }
+}
+
+test "a messy network's communities are the plain version's" (seed: u64, spread: Spread) {
+  expect_plain_communities(messy(seed, spread, max_nodes: 24))
+}
+
+test "so are those of a network in several parts" (seed: u64) {
+  expect_plain_communities(archipelago(seed))
+}
+
+test "each link has its triangles inside its community" (seed: u64, spread: Spread) {
+  expect_sound_communities(messy(seed, spread, max_nodes: 24))
+  expect_sound_communities(archipelago(seed))
+}
