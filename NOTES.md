@@ -17,3 +17,5 @@
 - An ID that appears only in self-links isn't a node.
 - An ID that isn't a node is treated as one with no links, and isn't an error.
 - A link that has been peeled isn't part of a community, even if both of its nodes are.
+- Two nodes that share no neighbor are never suggested, so there may be fewer suggestions than were asked for.
+- Among a node's suggestions of equal score, the node with more links is first, and then the smaller ID.

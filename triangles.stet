@@ -7,6 +7,7 @@ import ./core/counting
 import ./core/nesting { Group, Nesting }
 import ./core/network { Network, max_links }
 import ./core/peeling
+import ./core/ranking { Candidate }
 
 // Any Int can name a node. IDs needn't be small or consecutive.
 pub type Id = Int
@@ -98,6 +99,24 @@ fn Graph.links_with(self, values: [u32]) -> List<(Link, Int)> {
 // Finds the communities of every level at once.
 pub fn Graph.peel(self) -> Peeling {
   Peeling { nesting: nesting.nest(@network, peeling.peel(@network)) }
+}
+
+// A link that the graph lacks, between two nodes that share a neighbor.
+pub data Suggestion {
+  from: Id,
+  to: Id,
+  score: F64,  // The sum of 1 / ln(degree) over the shared neighbors: the Adamic-Adar index.
+}
+
+// Returns up to `count` links that one ID lacks, best first. Each has that ID as its `from`.
+pub fn Graph.suggest_for(self, id: Id, count: Size) -> List<Suggestion> {
+  node = @network.node(id) else return []
+  ranking.best_for(@network.neighbors, node, count).map(candidate => @suggestion(candidate))
+}
+
+fn Graph.suggestion(self, candidate: Candidate) -> Suggestion {
+  ids = @network.ids
+  Suggestion { from: ids[candidate.node], to: ids[candidate.other], score: candidate.score }
 }
 
 // A graph's communities. It takes space for each node and link once, and the communities borrow it.

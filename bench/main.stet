@@ -62,6 +62,14 @@ fn time_each_step(links: [Link]) {
   )
 
   _ = time("peel", () => graph.peel(), peeling => "{peeling.nested().size} communities")
+
+  ids = graph.nodes()
+  sample = List.filled_by(min(1000, ids.size), n => ids[n * ids.size / min(1000, ids.size)])
+  _ = time(
+    "suggest_for",
+    () => sample.flat_map(id => graph.suggest_for(id, 10)),
+    found => { "{found.size} links for {sample.size} nodes" },
+  )
 }
 
 fn main() -> u8 {

@@ -78,3 +78,25 @@ pub fn Model.pieces(self) -> List<List<Link>> {
 
   pieces.sorted()
 }
+
+// The weights are added from the smallest up, so that equal degrees give equal floats.
+pub fn Model.score(self, a: Int, b: Int) -> F64 {
+  var score = 0.0
+  for degree in reverse @mutual_neighbors(a, b).map(id => @neighbors(id).size).sorted() {
+    score += 1.0 / F64(degree).ln()
+  }
+
+  score
+}
+
+// Sorts before the standing of any node with fewer links, or as many and a larger ID.
+fn Model.standing(self, id: Int) -> (Int, Int) { (-@neighbors(id).size, id) }
+
+// Returns each link that an ID lacks and that has a score, best first.
+pub fn Model.missing_from(self, from: Int) -> List<(Int, Int, F64)> {
+  @nodes
+    .filter(to => to != from and not @has_link(from, to))
+    .map(to => (from, to, @score(from, to)))
+    .filter(((_, _, score)) => score > 0.0)
+    .sorted_by(((_, to, score)) => (-score, @standing(to)))
+}
