@@ -19,3 +19,4 @@
 - A link that has been peeled isn't part of a community, even if both of its nodes are.
 - Two nodes that share no neighbor are never suggested, so there may be fewer suggestions than were asked for.
 - Among a node's suggestions of equal score, the node with more links is first, and then the smaller ID.
+- Among a whole graph's suggestions of equal score, the same order is applied to each link's less-connected end, and then to its other end.

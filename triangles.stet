@@ -7,7 +7,7 @@ import ./core/counting
 import ./core/nesting { Group, Nesting }
 import ./core/network { Network, max_links }
 import ./core/peeling
-import ./core/ranking { Candidate }
+import ./core/ranking
 
 // Any Int can name a node. IDs needn't be small or consecutive.
 pub type Id = Int
@@ -111,12 +111,18 @@ pub data Suggestion {
 // Returns up to `count` links that one ID lacks, best first. Each has that ID as its `from`.
 pub fn Graph.suggest_for(self, id: Id, count: Size) -> List<Suggestion> {
   node = @network.node(id) else return []
-  ranking.best_for(@network.neighbors, node, count).map(candidate => @suggestion(candidate))
+  ranking.best_for(@network.neighbors, node, count).map(candidate => {
+    Suggestion { from: id, to: @network.ids[candidate.other], score: candidate.score }
+  })
 }
 
-fn Graph.suggestion(self, candidate: Candidate) -> Suggestion {
-  ids = @network.ids
-  Suggestion { from: ids[candidate.node], to: ids[candidate.other], score: candidate.score }
+// Returns up to `count` of the links that the whole graph lacks, best first. Each is listed once,
+// with its smaller ID as `from`.
+pub fn Graph.suggest(self, count: Size) -> List<Suggestion> {
+  ranking.best_overall(@network.neighbors, count).map(candidate => {
+    (from, to) = @network.link(candidate.node, candidate.other)
+    Suggestion { from, to, score: candidate.score }
+  })
 }
 
 // A graph's communities. It takes space for each node and link once, and the communities borrow it.

@@ -62,6 +62,7 @@ fn time_each_step(links: [Link]) {
   )
 
   _ = time("peel", () => graph.peel(), peeling => "{peeling.nested().size} communities")
+  _ = time("suggest", () => graph.suggest(100), found => "{found.size} links")
 
   ids = graph.nodes()
   sample = List.filled_by(min(1000, ids.size), n => ids[n * ids.size / min(1000, ids.size)])

@@ -6,6 +6,7 @@ import ./intersect { Node }
 pub type Tally {
   slots: List<Slot> = [],
   filled: List<u32> = [],
+  head_start: F64 = 0.0,
   multiplier: u64 = 0,
   bits: Bits = 1,
 }
@@ -16,7 +17,8 @@ type Bits = Int where 1 <= it <= 32
 pub fn Tally.new() -> Tally { Tally {} }
 
 // Prepares an empty tally for up to `count` additions, to nodes that are less than `node_limit`.
-pub fn Tally.prepare(edit self, count: Size, node_limit: Size) {
+// Each node that's added to starts from `head_start`.
+pub fn Tally.prepare(edit self, count: Size, node_limit: Size, head_start: F64 = 0.0) {
   require @filled.is_empty()
 
   // A table with a slot for every node needs no hashing, and has no collisions.
@@ -24,14 +26,19 @@ pub fn Tally.prepare(edit self, count: Size, node_limit: Size) {
   @bits = min(direct_bits, hashed_bits)
   @multiplier = if @bits == direct_bits { u64(1) << (64 - @bits) } else { 0x9e37_79b9_7f4a_7c15 }
   @slots.grow_to(1 << @bits, Slot {})
+  @head_start = head_start
 }
 
 pub inline fn Tally.add(edit self, node: Node, weight: F64) {
   var at = Int((u64(node) *% @multiplier) >> (64 - @bits))
   while @slots[at].node != node and @slots[at].score != 0.0 { at = (at + 1) & ((1 << @bits) - 1) }
 
-  if @slots[at].score == 0.0 { @filled.push(u32(at)) }
-  @slots[at] = Slot { node, score: @slots[at].score + weight }
+  if @slots[at].score == 0.0 {
+    @filled.push(u32(at))
+    @slots[at] = Slot { node, score: @head_start }
+  }
+
+  @slots[at].score += weight
 }
 
 // Visits each node with its score, and leaves the tally empty.

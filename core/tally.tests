@@ -6,10 +6,10 @@ test "a tally adds up as a Map does, and can be used again" (
   for nodes in rounds {
     var expected = Map<Node, F64>(), drained = Map<Node, F64>()
     stride = if is_sparse { 1 << 24 } else { 1 }
-    tally.prepare(nodes.size, 255 * stride + 1)
+    tally.prepare(nodes.size, 255 * stride + 1, head_start: 0.5)
     for at, byte in nodes {
       tally.add(Node(byte * stride), F64(at + 1))
-      expected.get_or_insert(Node(byte * stride), 0.0) += F64(at + 1)
+      expected.get_or_insert(Node(byte * stride), 0.5) += F64(at + 1)
     }
 
     tally.drain((node, score) => { drained[node] = score })

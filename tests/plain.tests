@@ -100,3 +100,13 @@ pub fn Model.missing_from(self, from: Int) -> List<(Int, Int, F64)> {
     .filter(((_, _, score)) => score > 0.0)
     .sorted_by(((_, to, score)) => (-score, @standing(to)))
 }
+
+// Returns each missing link that has a score, best first.
+pub fn Model.missing(self) -> List<(Int, Int, F64)> {
+  @nodes
+    .flat_map(from => @missing_from(from).filter(((_, to, _)) => from < to))
+    .sorted_by(((from, to, score)) => {
+      standings = [@standing(from), @standing(to)].sorted()
+      (-score, standings[1], standings[0])
+    })
+}

@@ -71,3 +71,17 @@ pub fn archipelago(seed: u64) -> List<Link> {
 
   links
 }
+
+// Makes a network of 150 nodes with a few links each, and hubs that are linked to many of them.
+pub fn sparse_with_hubs(seed: u64, hub_count: Int) -> List<Link> {
+  var rng = random.new(seed)
+  var links = List.filled_by(rng.below(400), _ => (rng.below(150), rng.below(150)))
+  for hub in 1..=hub_count {
+    share = rng.float().sqrt()
+    for id in 0..150 {
+      if rng.chance(share) { links.push((-hub, id)) }
+    }
+  }
+
+  links
+}

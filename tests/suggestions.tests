@@ -20,6 +20,7 @@ test "a tie goes to the better-connected node" {
 test "nothing is suggested without a missing link and a shared neighbor" {
   graph = Graph(clique(1, 5) + [(6, 7), (8, 8)])
   expect graph.suggest_for(each(1, 6, 8, 99), 10).is_empty()
+  expect graph.suggest(10).is_empty() and Graph([]).suggest(10).is_empty()
 }
 
 test "a node's suggestions are the plain version's" (seed: u64, spread: Spread) {
@@ -43,4 +44,34 @@ test "no link of the input is suggested, either way round" (seed: u64, spread: S
         and not given.has((it.to, it.from))
     }
   }
+}
+
+test "a whole graph's suggestions are the plain version's" (seed: u64, spread: Spread) {
+  links = messy(seed, spread)
+  (graph, expected) = (Graph(links), Model(links).missing())
+  for count in [0, 1, 2, 5, 1 << 56] {
+    expect rows(graph.suggest(count)) == expected.first_items(count)
+  }
+}
+
+// A short list is what lets the search skip work, and it needs many nodes to skip any.
+test "a short list is the start of the full one" (seed: u64, hub_count: u8) {
+  graph = Graph(samples.sparse_with_hubs(seed, hub_count % 4))
+  full = graph.suggest(1 << 56)
+  for count in [1, 2, 7, 30] { expect graph.suggest(count) == full.first_items(count) }
+}
+
+test "the whole graph's suggestions are new links, each listed once" (seed: u64, spread: Spread) {
+  links = messy(seed, spread)
+  var seen = Set.of(links)
+  for it in Graph(links).suggest(200) {
+    expect it.from != it.to
+    expect seen.add((it.from, it.to)) and seen.add((it.to, it.from))
+  }
+}
+
+test "a hub's neighbors aren't all paired with each other" {
+  // That would be 200 million pairs, all with the same score.
+  star = Graph(List.filled_by(20_000, n => (-1, n)))
+  expect star.suggest(3).map(it => (it.from, it.to)) == [(0, 1), (0, 2), (1, 2)]
 }
