@@ -1,4 +1,5 @@
 // Finds the nested communities, by putting the peeled links back from the strongest down.
+import sorted/numbers
 import ./intersect { Node }
 import ./network { Id, Link, Network }
 import ./peeling { LinkNumber, Peeled }
@@ -17,7 +18,10 @@ pub fn nest(network: Network, peeled: Peeled) -> Nesting {
   ends = network.earlier.pairs()
   var forest = Forest(network.ids.size, ends.size)
   for level in reverse peeled.order.chunks_by(link => peeled.strengths[link]) {
-    forest.add_level(peeled.strengths[level[0]], level, ends)
+    // In the order of their numbers, the links' ends are read from one end of memory to the other.
+    var links = copy level
+    numbers.sort_u32s(edit links)
+    forest.add_level(peeled.strengths[level[0]], links, ends)
   }
 
   (node_spans, nodes) = lay_out(forest.parents, forest.node_homes, network.ids)

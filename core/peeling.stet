@@ -5,6 +5,7 @@ import ./counting
 import ./intersect { each_shared }
 import ./network { Network }
 import ./rows { Pair, Rows }
+import ./stages { Stages }
 
 pub type LinkNumber = u32
 
@@ -15,23 +16,21 @@ pub data Peeled {
 
 pub fn peel(network: Network) -> Peeled {
   var peeler = Peeler(network)
-  while peeler.removed < peeler.links.size {
+  while peeler.removed < peeler.ends.size {
     if peeler.removed == peeler.queue.size { peeler.start_next_level() }
     peeler.remove_some()
   }
 
-  Peeled { order: peeler.queue, strengths: peeler.links.map(link => link.triangles) }
+  Peeled { order: peeler.queue, strengths: peeler.triangles }
 }
-
-// `turn` is a link's place in the queue. Until it has one, `triangles` counts those that it has
-// left. From then on it stays at the level that the link was queued at, which is its strength.
-type LinkState { triangles: u32, turn: u32 }
-
-const not_queued: u32 = 0xffff_ffff
 
 type Peeler {
   ends: List<Pair>,
-  links: List<LinkState>,
+  stages: Stages,
+
+  // How many triangles each waiting link has left. Once a link is queued, its count stays at that
+  // level, which is its strength.
+  triangles: List<u32>,
 
   // The neighbor lists, and the link that each of their items stands for. Removed links stay in
   // them until the next sweep.
@@ -41,33 +40,38 @@ type Peeler {
   level: u32 = 0,  // Links with no more triangles than this are in the queue.
   queue: List<LinkNumber> = [],
   removed: Size = 0,          // How far along the queue the work has got.
-  waiting: List<LinkNumber>,  // The links that weren't queued when this level began.
+  waiting: List<LinkNumber>,  // The links that were waiting when this level began.
 }
 
 fn Peeler.new(network: Network) -> Peeler {
-  links = counting.per_link(network).map(triangles => LinkState { triangles, turn: not_queued })
+  link_count = network.earlier.item_count()
   Peeler {
     ends: network.earlier.pairs(),
-    waiting: List.filled_by(links.size, link => LinkNumber(link)),
-    links,
+    stages: Stages(link_count),
+    triangles: counting.per_link(network),
     neighbors: network.neighbors,
     link_at: network.earlier.mirrored_positions(),
+    waiting: List.filled_by(link_count, link => LinkNumber(link)),
   }
 }
 
+// Queues the waiting links that have the fewest triangles.
 fn Peeler.start_next_level(edit self) {
-  var least = u32.max_value()
-  @waiting.retain(link => @links[link].turn == not_queued)
-  for link in @waiting { least = min(least, @links[link].triangles) }
+  var weakest = List<LinkNumber>(), least = u32.max_value()
+  @waiting.retain(link => @stages.has(link, :waiting))
+  for link in @waiting {
+    if @triangles[link] > least { continue }
+    if @triangles[link] < least { weakest.clear() }
+    least = @triangles[link]
+    weakest.push(link)
+  }
 
   @level = least
-  for at in 0..@waiting.size {
-    if @links[@waiting[at]].triangles == least { @enqueue(@waiting[at]) }
-  }
+  for link in weakest { @enqueue(link) }
 }
 
 inline fn Peeler.enqueue(edit self, link: LinkNumber) {
-  @links[link].turn = u32(@queue.size)
+  @stages.set(link, :queued)
   @queue.push(link)
 }
 
@@ -79,54 +83,85 @@ const jobs_per_round = 64
 // counts are then lowered on one.
 fn Peeler.remove_some(edit self) {
   // At level 0 there are no triangles to break, and once all are queued, no counts to lower.
-  if @level == 0 or @queue.size == @links.size {
-    @removed = @queue.size
-    return
-  }
+  if @level == 0 or @queue.size == @ends.size { return @remove_up_to(@queue.size) }
 
   @sweep_if_due()
   job_size = triangles_per_job.ceil_div(@level + 8)
   round = @queue[@removed..].first_items(jobs_per_round * job_size)
+  for link in round { @stages.set(link, :leaving) }
   weakened = parallel.map(round.chunks(job_size).list(), job => @weakened_by(job))
-  @removed += round.size
+  @remove_up_to(@removed + round.size)
+  for links in weakened { @weaken(links) }
+}
 
-  for links in weakened {
-    for link in links {
-      edit state = @links[link]
-      if state.turn != not_queued { continue }
-      state.triangles -= 1
-      if state.triangles == @level { @enqueue(link) }
-    }
+fn Peeler.remove_up_to(edit self, end: Size) {
+  for link in @queue[@removed..end] { @stages.set(link, :gone) }
+  @removed = end
+}
+
+// Takes a triangle from each of these links, unless it has been queued by then.
+fn Peeler.weaken(edit self, links: [LinkNumber]) {
+  for at, link in links {
+    if links.get(at + 32) is some(soon) { @triangles.prefetch(soon) }
+    had = @triangles[link]
+    @triangles[link] = had - u32(had > @level)
+    if had == @level + 1 { @enqueue(link) }
   }
 }
 
-// Lists each link that isn't queued, once for each triangle that it loses when these are removed.
+// Lists each waiting link, once for each triangle that it loses when these links leave.
 simd fn Peeler.weakened_by(self, job: [LinkNumber]) -> List<LinkNumber> {
-  var weakened = List<LinkNumber>()
-  for link in job {
-    (ends, turn) = (@ends[link], @links[link].turn)
+  all_ends = job.map(link => @ends[link])
+  var weakened = List<LinkNumber>(), sides = List<(LinkNumber, LinkNumber)>()
+  for at, ends in all_ends {
+    @prefetch_lists(all_ends[at..])
     our_links = @link_at[@neighbors.starts[ends.row]..]
     their_links = @link_at[@neighbors.starts[ends.item]..]
+    sides.clear()
     each_shared(@neighbors.run(ends.row), @neighbors.run(ends.item), (ours, theirs) => {
-      (second, third) = (our_links[ours], their_links[theirs])
-      (second_turn, third_turn) = (@links[second].turn, @links[third].turn)
-
-      // A triangle is broken just once, by whichever of its links is first in the queue.
-      if min(second_turn, third_turn) > turn {
-        if second_turn == not_queued { weakened.push(second) }
-        if third_turn == not_queued { weakened.push(third) }
-      }
-
+      sides.push((our_links[ours], their_links[theirs]))
       true
     })
+
+    // This has no branches, so that its reads of the stages overlap.
+    var count = weakened.size
+    weakened.grow_by(2 * sides.size, 0)
+    for (second, third) in sides {
+      breaks_it = @outlasts(second, job[at]) & @outlasts(third, job[at])
+      for side in [second, third] {
+        weakened[count] = side
+        count += Int(breaks_it & @stages.has(side, :waiting))
+      }
+    }
+
+    weakened.truncate(count)
   }
 
   weakened
 }
 
+// A triangle is broken just once, by the first of its links to go. Links that leave in the same
+// round count as going in the order of their numbers.
+inline fn Peeler.outlasts(self, link: LinkNumber, leaver: LinkNumber) -> Bool {
+  not (@stages.has(link, :gone) | (@stages.has(link, :leaving) & (link < leaver)))
+}
+
+// Starts to load the neighbor lists of the links that come soon.
+inline fn Peeler.prefetch_lists(self, upcoming: [Pair]) {
+  if upcoming.size <= 4 { return }
+  for node in [upcoming[4].row, upcoming[4].item] { @neighbors.starts.prefetch(node) }
+  for node in [upcoming[2].row, upcoming[2].item] {
+    start = @neighbors.starts[node]
+    for at in [start, start + 16] {
+      @neighbors.items.prefetch(at)
+      @link_at.prefetch(at)
+    }
+  }
+}
+
 // Takes the removed links out of the neighbor lists, once they're a quarter of what's there.
 fn Peeler.sweep_if_due(edit self) {
   listed = @neighbors.item_count() / 2
-  if 4 * (@links.size - @removed) > 3 * listed { return }
-  @neighbors.retain(edit @link_at, link => @links[link].turn >= @removed)
+  if 4 * (@ends.size - @removed) > 3 * listed { return }
+  @neighbors.retain(edit @link_at, link => not @stages.has(link, :gone))
 }
