@@ -1,4 +1,5 @@
 // Turns a caller's links into sorted neighbor lists.
+import parallel
 import ./intersect { Node, each_shared }
 import ./rows { Pair, Rows }
 
@@ -73,18 +74,52 @@ fn draft_by_offset(links: [Link]) -> Draft? {
   Draft { ids: List.filled_by(span + 1, offset => least + offset), pairs }
 }
 
-// Numbers the IDs in the order that they're met.
+const shard_count = 64
+
+fn shard_of(id: Id) -> Size {
+  Int((u64.wrap(id) *% 0x9e37_79b9_7f4a_7c15) >> 32) % shard_count
+}
+
+// Numbers the IDs by looking them up. They're dealt into shards first, as small Maps stay in the
+// cache, and can be filled on all cores.
 fn draft_by_lookup(links: [Link]) -> Draft {
-  var numbers = Map<Id, Node>(), pairs = List<Pair>()
-  pairs.reserve(links.size)
+  var dealt = List.filled(shard_count, List<Id>())
   for (a, b) in links {
-    if a == b { continue }
-    first = numbers.get_or_insert(a, Node(numbers.size))
-    second = numbers.get_or_insert(b, Node(numbers.size))
-    pairs.push(at_larger_end(first, second))
+    dealt[shard_of(a)].push(a)
+    dealt[shard_of(b)].push(b)
   }
 
-  Draft { ids: numbers.keys(), pairs }
+  var shards = parallel.map(dealt, ids => Shard(ids)), ids = List<Id>()
+  for edit shard in shards {
+    shard.first_number = Node(ids.size)
+    ids.extend(shard.distinct_ids)
+  }
+
+  var pairs = List<Pair>()
+  pairs.reserve(links.size)
+  for (a, b) in links {
+    first = shards[shard_of(a)].next_number()
+    second = shards[shard_of(b)].next_number()
+    if a != b { pairs.push(at_larger_end(first, second)) }
+  }
+
+  Draft { ids, pairs }
+}
+
+// `positions` says where each ID that was dealt to the shard is among its distinct ones.
+type Shard { distinct_ids: List<Id>, positions: List<u32>, first_number: Node = 0, used: Size = 0 }
+
+fn Shard.new(ids: [Id]) -> Shard {
+  var seen = Map<Id, u32>()
+  positions = ids.map(id => seen.get_or_insert(id, u32(seen.size)))
+  Shard { distinct_ids: seen.keys(), positions }
+}
+
+// Returns the numbers of the shard's IDs, in the order that they were dealt.
+inline fn Shard.next_number(edit self) -> Node {
+  @positions.prefetch(@used + 32)
+  @used += 1
+  @first_number + @positions[@used - 1]
 }
 
 fn at_larger_end(a: Node, b: Node) -> Pair { Pair { row: max(a, b), item: min(a, b) } }

@@ -49,23 +49,23 @@ simd fn search(neighbors: Rows, first: Size, count: Size) -> List<Candidate> {
   var shortlist = Shortlist { capacity: count }, tally = Tally()
   for number in first..neighbors.count() by search_count {
     node = Node(number)
-    var routes = routes_from(neighbors, node)
+    routes = routes_from(neighbors, node)
 
     // The shortlist has only smaller nodes so far, which would win a tie.
     to_beat = shortlist.score_to_beat()
     if count_within(routes, to_beat) == routes.size { continue }
-
-    for edit route in routes {
-      route.ends = route.ends[..route.ends.partition_point(end => end < node)]
-    }
 
     skipped = routes_to_skip(routes, to_beat)
 
     // Supposing that a node is at the end of all the skipped routes gives the most that it can
     // score.
     tally.prepare(end_count(routes[skipped..]), node, head_start: total_weight(routes[..skipped]))
+    for route in routes[skipped..] { route.ends.prefetch(0) }
     for route in routes[skipped..] {
-      for other in route.ends { tally.add(other, route.weight) }
+      for other in route.ends {
+        if other >= node { break }
+        tally.add(other, route.weight)
+      }
     }
 
     tally.drain((other, at_most) => {
@@ -127,6 +127,7 @@ type Route { weight: F64, ends: [Node] }
 // A neighbor with no other link leads nowhere, and is left out. Those are the last in a row.
 fn routes_from(neighbors: Rows, node: Node) -> List<Route> {
   var routes = List<Route>()
+  for neighbor in neighbors.row(node) { neighbors.starts.prefetch(neighbor) }
   for neighbor in neighbors.row(node) {
     ends = neighbors.row(neighbor)
     if ends.size < 2 { break }

@@ -18,7 +18,12 @@ pub fn Rows.of_pairs(row_count: Size, pairs: [Pair]) -> Rows {
 
   var starts = starts_of(sizes), next = starts.map(start => u32(start))
   var items = List<Node>.filled(pairs.size, 0)
-  for pair in pairs {
+  for at, pair in pairs {
+    if at + 32 < pairs.size {
+      next.prefetch(pairs[at + 32].row)
+      items.prefetch(next[pairs[at + 16].row])
+    }
+
     items[next[pair.row]] = pair.item
     next[pair.row] += 1
   }
