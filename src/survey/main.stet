@@ -1,0 +1,40 @@
+// Reads links from standard input, and prints the network's triangles, communities and ten best
+// missing links. Each line has two IDs. Blank lines, and those that begin with #, are skipped.
+import error
+import io
+import triangles { Graph, Link }
+
+fn parse_link(line: [u8]) -> Link? {
+  [a, b] = line.words().list() else return none
+  (try a.to_int(), try b.to_int())
+}
+
+fn read_links() -> List<Link> {
+  var links = List<Link>(), line_number = 0
+  io.each_stdin_line(line => {
+    line_number += 1
+    if line.trim().is_empty() or line.starts_with("#") { return }
+    links.push(parse_link(line) else fail error.other("line {line_number} isn't two IDs"))
+  })
+
+  links
+}
+
+fn main() {
+  graph = Graph(read_links())
+  Console.print("{graph.node_count()} nodes, {graph.link_count()} links")
+  Console.print("{graph.triangle_count()} triangles")
+
+  peeling = graph.peel()
+  for level in peeling.nested().chunks_by(community => community.strength) {
+    found = peeling.communities(level[0].strength)
+    (nodes, links) = (found.sum(it => it.nodes.size), found.sum(it => it.links.size))
+    Console.print(
+      "strength {level[0].strength}: {found.size} communities, {nodes} nodes, {links} links"
+    )
+  }
+
+  for it in graph.suggest(10) {
+    Console.print("suggest {it.from} {it.to}: {it.score.to_fixed(6)}")
+  }
+}
