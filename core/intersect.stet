@@ -70,6 +70,13 @@ inline fn each_block_pair(a: Run, b: Run, visit: fn(Size, Size, u32) -> Bool) {
 inline fn matches(a: Run, a_at: Size, b: Run, b_at: Size) -> u32 {
   require a_at < a.size, b_at < b.size
 
+  claim every k in 0..32 {
+    has_bit(result, k)
+      == (k < block_size and a_at + k < a.size and any j in 0..block_size {
+        b_at + j < b.size and b.padded[b_at + j] == a.padded[a_at + k]
+      })
+  }
+
   var ours = [Node(0); block_size], theirs = [Node(0); block_size], hits = [u32(0); block_size]
   for k in 0..block_size { ours[k] = a.padded[a_at + k] }
   for k in 0..block_size { theirs[k] = b.padded[b_at + k] }
