@@ -30,6 +30,8 @@ simd fn count_from(earlier: Rows, first: Size, end: Size) -> Int {
 pub fn per_link(network: Network) -> List<u32> {
   bounds = network.neighbors.batches()
   var counts = List<u32>.filled(network.earlier.item_count(), 0)
+
+  // allow(slow-guard): it reads just one number for each batch.
   parallel.parts(edit counts, bounds.map(node => network.earlier.starts[node]), (k, edit part) => {
     part.copy_from(count_links_from(network, bounds[k], bounds[k + 1]))
   })

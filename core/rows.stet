@@ -28,6 +28,7 @@ pub fn Rows.of_pairs(row_count: Size, pairs: [Pair]) -> Rows {
     next[pair.row] += 1
   }
 
+  // allow(slow-guard): reading the starts once more costs little beside sorting the rows.
   kept = parallel.map_parts(edit items, starts, (_, edit row) => u32(sort_distinct(edit row)))
   var end: Size = 0
   for row, size in kept {

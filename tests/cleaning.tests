@@ -1,4 +1,4 @@
-import triangles { Graph, Link }
+import triangles { Graph, Link, TooManyLinks }
 import ./plain { Model }
 import ./samples { Spread, messy }
 
@@ -26,6 +26,20 @@ test "IDs can be at the ends of Int's range" {
   (least, greatest) = (Int.min_value(), Int.max_value())
   link = each((least, greatest), (least, least + 1), (greatest - 1, greatest))
   expect Graph([(link.1, link.0)]).links() == [link]
+}
+
+test "the failure for too many links gives the limit" {
+  expect "{TooManyLinks { given: 1 << 31 }}"
+    == "a graph can be made from at most 2147483647 links, not 2147483648"
+}
+
+test "the input's order and repeats change no answer, nor its order" (seed: u64, spread: Spread) {
+  links = messy(seed, spread)
+  turned = links.reversed().flat_map(((a, b)) => [(b, a), (b, b), (b, a)])
+  (graph, other) = (Graph(links), Graph(turned))
+  (peeling, other_peeling) = (graph.peel(), other.peel())
+  expect peeling.nested() == other_peeling.nested()
+  expect graph.suggest(20) == other.suggest(20)
 }
 
 fn expect_same_links(links: [Link]) {
