@@ -1,7 +1,7 @@
 # Notes
 
 ## Open questions about the spec
-- **Do two tight groups that share only a node, or a link, form one community?** Here they do. A community is a connected piece of what's left after peeling, so no node is in two communities of one level. The other usual reading joins links only through triangles, and would keep apart groups that share just a node.
+- **Do two tight groups that share only a node form one community?** Here they do. A community is a connected piece of what's left after peeling, so no node is in two communities of one level. The other usual reading joins links only through triangles, and would keep apart groups that share just a node.
 - **How much more should a shared neighbor with few connections weigh?** Here one with d links weighs 1 / ln d (the Adamic-Adar index).
 - **Do links have a direction?** Here they don't, so (1, 2) and (2, 1) are duplicates.
 
