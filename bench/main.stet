@@ -1,89 +1,114 @@
-// Times the package on made-up networks of several shapes. Its argument is about how many links
-// each should have.
+// Times what a typical caller does, on made-up networks. Its arguments are how many links each
+// should have, and which shapes to try. Each answer is printed with a fingerprint, so that two
+// builds can be compared.
 import random
-import triangles { Graph, Link }
+import triangles { Community, Graph, Link, Suggestion }
+import ./networks { Shape }
 
-type Shape = social | groups | hashed_ids | one_hub
+type Stopwatch { total: Duration = 0s }
 
-fn make(shape: Shape, link_count: Int) -> List<Link> {
-  var rng = random.new(1)
-  nodes = max(link_count / 16, 2)
-  match shape {
-    :social => List.filled_by(link_count, _ => skewed_link(edit rng, nodes))
-    :groups => List.filled_by(link_count, _ => local_link(edit rng, nodes))
-    :hashed_ids => make_hashed(edit rng, link_count, nodes)
-    :one_hub => List.filled_by(link_count, n => {
-      if n < nodes { (0, n) } else { local_link(edit rng, nodes) }
-    })
-  }
-}
-
-// R-MAT, with Graph500's parameters. A few nodes get most of the links, and form a dense core.
-fn skewed_link(edit rng: random.Rng, nodes: Int) -> Link {
-  var a = 0, b = 0
-  for _ in 0..(nodes - 1).bit_width() {
-    percent = rng.below(100)
-    a = 2 * a + Int(percent >= 76)
-    b = 2 * b + Int(57 <= percent < 76 or percent >= 95)
-  }
-
-  (a, b)
-}
-
-// Four links in five stay inside a group of 40 nodes.
-fn local_link(edit rng: random.Rng, nodes: Int) -> Link {
-  a = rng.below(nodes)
-  (a, if rng.chance(0.8) { a - a % 40 + rng.below(40) } else { rng.below(nodes) })
-}
-
-// The same as `groups`, but with IDs from all over Int's range.
-fn make_hashed(edit rng: random.Rng, link_count: Int, nodes: Int) -> List<Link> {
-  links = List.filled_by(link_count, _ => local_link(edit rng, nodes))
-  ids = List.filled_by(nodes + 40, _ => Int.wrap(rng.next()))
-  links.map(((a, b)) => (ids[a], ids[b]))
-}
-
-fn time<T: Owned, E>(step: Str, run: fn() -> T fails E, describe: fn(T) -> Text) -> T fails E {
+fn Stopwatch.time<T: Owned, E>(
+  edit self,
+  step: Str,
+  run: fn() -> T fails E,
+  describe: fn(T) -> Text,
+) -> T fails E {
   start = Clock.monotonic()
   answer = run()
-  ms = (Clock.monotonic() - start).ms()
-  Console.print("  {step.pad_end(16)}{ms.with_commas().pad_start(7)} ms   {describe(answer)}")
+  taken = Clock.monotonic() - start
+  @total += taken
+  report(step, taken, describe(answer))
   answer
 }
 
-fn time_each_step(links: [Link]) {
-  graph =
-    time("clean", () => Graph(links), it => "{it.node_count()} nodes, {it.link_count()} links")
-  _ = time("count", () => graph.triangle_count(), count => "{count} triangles")
-  _ = time(
-    "count per node",
-    () => graph.triangles_per_node(),
-    counts => { "at most {counts.map(((_, count)) => count).max() else 0}" },
+fn report(step: Str, taken: Duration, answer: Str) {
+  ms = (taken.float_seconds() * 1000.0).to_fixed(2)
+  Console.print("  {step.pad_end(16)}{ms.pad_start(9)} ms   {answer}")
+}
+
+// Depends on every item, and on their order.
+fn fingerprint<T: Any>(items: [T], number: fn(T) -> Int) -> Int {
+  var mixed = 0
+  for item in items {
+    mixed = (mixed.rotate_left(5) ^ number(item)) *% 0x2545_f491_4f6c_dd1d
+  }
+
+  mixed
+}
+
+fn describe_suggestions(found: [Suggestion]) -> Text {
+  mixed = fingerprint(found, it => it.from *% 3 +% it.to +% Int.wrap(it.score.bits()))
+  "{found.size} links #{mixed}"
+}
+
+fn read_community(community: Community) -> Int {
+  nodes = fingerprint(community.nodes, id => id)
+  links = fingerprint(community.links, ((a, b)) => a *% 3 +% b)
+  nodes +% links +% community.strength +% (community.parent else -1)
+}
+
+fn time_each_step(take links: List<Link>) {
+  var watch = Stopwatch {}, rng = random.new(2)
+  graph = watch.time(
+    "Graph",
+    () => Graph(links),
+    it => { "{it.node_count()} nodes, {it.link_count()} links" },
   )
 
-  _ = time("peel", () => graph.peel(), peeling => "{peeling.nested().size} communities")
-  _ = time("suggest", () => graph.suggest(100), found => "{found.size} links")
+  links = []
+  _ = watch.time("count", () => graph.triangle_count(), count => "{count} triangles")
+  _ = watch.time(
+    "count per node",
+    () => graph.triangles_per_node(),
+    counts => { "#{fingerprint(counts, ((id, count)) => id *% 3 +% count)}" },
+  )
+
+  time_communities(edit watch, graph)
+  _ = watch.time("suggest", () => graph.suggest(1000), found => describe_suggestions(found))
 
   ids = graph.nodes()
-  sample = List.filled_by(min(1000, ids.size), n => ids[n * ids.size / min(1000, ids.size)])
-  _ = time(
+  sample = List.filled_by(min(2000, ids.size), _ => ids[rng.below(ids.size)])
+  _ = watch.time(
     "suggest_for",
     () => sample.flat_map(id => graph.suggest_for(id, 10)),
-    found => { "{found.size} links for {sample.size} nodes" },
+    found => { describe_suggestions(found) },
+  )
+
+  report("total", watch.total, "")
+}
+
+fn time_communities(edit watch: Stopwatch, graph: Graph) {
+  peeling = watch.time(
+    "peel",
+    () => graph.peel(),
+    it => {
+      nested = it.nested()
+      "{nested.size} communities #{fingerprint(nested, community => community.links.size)}"
+    },
+  )
+
+  levels = [1, 3, 10, 30, 100]
+  _ = watch.time(
+    "communities",
+    () => levels.map(level => peeling.communities(level).size),
+    it => {
+      "{it} #{fingerprint(peeling.communities(0) + peeling.communities(3), read_community)}"
+    },
   )
 }
 
 fn main() -> u8 {
-  link_count = if Env.args() is [arg] { arg.to_int() } else { none }
-  if link_count is some(count) and count > 0 {
-    for shape in Shape.all {
+  args = Env.args()
+  shapes = args.last_items(max(args.size - 1, 0)).filter_map(name => Shape.from_name("{name}"))
+  if args.first()?.to_int() is some(count) and count > 0 and shapes.size == args.size - 1 {
+    for shape in if shapes.is_empty() { [Shape.web, Shape.social].list() } else { shapes } {
       Console.print(shape.name)
-      time_each_step(make(shape, count))
+      time_each_step(networks.make(shape, count))
     }
 
     return 0
   }
 
-  Log.line("usage: bench LINKS")
+  Log.line("usage: bench LINKS [{Shape.all.map(shape => shape.name).join(" | ")}]...")
   2
 }
