@@ -5,7 +5,7 @@ import ./network { Network }
 import ./rows { Rows }
 
 pub fn total(network: Network) -> Int {
-  bounds = network.earlier.batches()
+  bounds = rows.batches(network.earlier.starts, 4096)
   parallel
     .filled_by(bounds.size - 1, k => count_from(network.earlier, bounds[k], bounds[k + 1]))
     .sum()
@@ -28,13 +28,17 @@ simd fn count_from(earlier: Rows, first: Size, end: Size) -> Int {
 
 // Returns how many triangles each link is in, by the link's number.
 pub fn per_link(network: Network) -> List<u32> {
-  bounds = network.neighbors.batches()
+  bounds = rows.batches(network.neighbors.starts, 4096)
   var counts = List<u32>.filled(network.earlier.item_count(), 0)
 
   // allow(slow-guard): it reads just one number for each batch.
-  parallel.parts(edit counts, bounds.map(node => network.earlier.starts[node]), (k, edit part) => {
-    part.copy_from(count_links_from(network, bounds[k], bounds[k + 1]))
-  })
+  parallel.parts(
+    edit counts,
+    bounds.map(node => Int(network.earlier.starts[node])),
+    (k, edit part) => {
+      part.copy_from(count_links_from(network, bounds[k], bounds[k + 1]))
+    },
+  )
 
   counts
 }

@@ -1,9 +1,9 @@
 // Finds the nested communities, by putting the peeled links back from the strongest down.
 import sorted/numbers
+import ./grouping { Pair }
 import ./intersect { Node }
 import ./network { Id, Link, Network }
 import ./peeling { LinkNumber, Peeled }
-import ./rows { Pair }
 
 pub data Span { start: Size = 0, size: Size = 0 }
 

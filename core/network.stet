@@ -1,7 +1,8 @@
 // Turns a caller's links into sorted neighbor lists.
 import parallel
+import ./grouping { Grouped, Pair }
 import ./intersect { Node, each_shared }
-import ./rows { Pair, Rows }
+import ./rows { Rows }
 
 pub type Id = Int
 pub type Link = (Id, Id)
@@ -26,29 +27,79 @@ pub fn Network.new(links: [Link]) -> Network {
 
   // Nodes can't be put in order until their duplicate links are gone, so they get draft numbers.
   var draft = draft_by_offset(links) else draft_by_lookup(links)
-  distinct_links = Rows.of_pairs(draft.ids.size, draft.pairs)
-  degrees = distinct_links.degrees()
+  distinct_links = Grouped(draft.ids.size, edit draft.pairs, :sorted_distinct)
+  Numbering { ids, degrees, by_id, final } =
+    number(draft.ids, distinct_links.degrees(draft.ids.size))
+  distinct_links.map_into(
+    edit draft.pairs,
+    pair => at_larger_end(final[pair.row], final[pair.item]),
+  )
 
-  var by_id = List.filled_by(degrees.size, node => Node(node))
-  by_id.retain(node => degrees[node] > 0)
-  by_id.sort_by_int(node => draft.ids[node])
+  earlier = earlier_rows(ids.size, edit draft.pairs)
+  neighbors = at_both_ends(earlier, degrees, draft.pairs)
+  Network { ids, by_id, neighbors, earlier }
+}
 
-  var by_degree = copy by_id, final = List<Node>.filled(degrees.size, 0)
-  by_degree.sort_by_int(node => -Int(degrees[node]))
-  for number, node in by_degree { final[node] = Node(number) }
+// `final` has the number of each draft number's node. The other lists are as in a Network.
+type Numbering { ids: List<Id>, degrees: List<u32>, by_id: List<Node>, final: List<Node> }
 
-  draft.pairs.clear()
-  for row in 0..distinct_links.count() {
-    for item in distinct_links.row(row) { draft.pairs.push(at_larger_end(final[row], final[item])) }
+fn number(draft_ids: [Id], draft_degrees: [u32]) -> Numbering {
+  var linked = List<(Id, Node, u32)>(), greatest_degree: u32 = 0
+  for node, degree in draft_degrees {
+    if degree > 0 { linked.push((draft_ids[node], Node(node), degree)) }
+    greatest_degree = max(greatest_degree, degree)
   }
 
-  earlier = Rows.of_pairs(by_degree.size, draft.pairs)
-  Network {
-    ids: by_degree.map(node => draft.ids[node]),
-    by_id: by_id.map(node => final[node]),
-    neighbors: earlier.mirrored(),
-    earlier,
+  if not linked.is_sorted_by(((id, _, _)) => id) { parallel.sort_by_int(edit linked, it => it.0) }
+
+  // This is a counting sort by degree. `next` has the next number for a node of each.
+  var next = List<Node>.filled(Int(greatest_degree) + 1, 0)
+  for (_, _, degree) in linked { next[degree - 1] += 1 }
+  for degree in reverse 1..next.size { next[degree - 1] += next[degree] }
+
+  var numbering = Numbering {
+    ids: List.filled(linked.size, 0),
+    degrees: List.filled(linked.size, 0),
+    by_id: List.filled(linked.size, 0),
+    final: List.filled(draft_ids.size, 0),
   }
+
+  for at, (id, draft_node, degree) in linked {
+    node = replace(edit next[degree], next[degree] + 1)
+    numbering.ids[node] = id
+    numbering.degrees[node] = degree
+    numbering.by_id[at] = node
+    numbering.final[draft_node] = node
+  }
+
+  numbering
+}
+
+fn earlier_rows(node_count: Size, edit pairs: [Pair]) -> Rows {
+  grouped = Grouped(node_count, edit pairs, :sorted_distinct)
+  Rows.build(
+    node_count,
+    node => grouped.row(node).size,
+    (node, edit row) => { row.copy_from(grouped.row(node)) },
+  )
+}
+
+// Lists each link at both its ends. `pairs` is scratch space, with room for each link.
+fn at_both_ends(earlier: Rows, degrees: [u32], take pairs: List<Pair>) -> Rows {
+  rows.each_row(earlier.starts, edit pairs, (node, edit turned) => {
+    for at, neighbor in earlier.row(node) { turned[at] = Pair { row: neighbor, item: node } }
+  })
+
+  later = Grouped(degrees.size, edit pairs, :as_given)
+  pairs = []
+  Rows.build(
+    degrees.size,
+    node => degrees[node],
+    (node, edit row) => {
+      row[..earlier.size_of(node)].copy_from(earlier.row(node))
+      row[earlier.size_of(node)..].copy_from(later.row(node))
+    },
+  )
 }
 
 // The links apart from self-links, as positions in `ids`. Some of the IDs may have no links.

@@ -2,9 +2,10 @@
 // that's required whenever no such link is left. This is known as truss decomposition.
 import parallel
 import ./counting
+import ./grouping { Pair }
 import ./intersect { each_shared }
 import ./network { Network }
-import ./rows { Pair, Rows }
+import ./rows { Rows }
 import ./stages { Stages }
 
 pub type LinkNumber = u32

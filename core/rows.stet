@@ -1,61 +1,49 @@
 // Sorted lists of nodes, one for each node, stored end to end.
 import parallel
-import sorted/numbers
+import ./grouping { Pair }
 import ./intersect { Node, Run, block_size }
 
-const items_per_batch = 4096
-
-pub data Pair { row: Node, item: Node }
+const items_per_copy = 1 << 15
 
 // Row r is items[starts[r]..starts[r + 1]]. It's in ascending order, and has no repeats. The last
 // row is followed by a block of padding.
-pub type Rows { pub readonly starts: List<Size>, pub readonly items: List<Node> }
+pub type Rows { pub readonly starts: List<u32>, pub readonly items: List<Node> }
 
-// Puts each pair's item in its row, once.
-pub fn Rows.of_pairs(row_count: Size, pairs: [Pair]) -> Rows {
-  var sizes = List<u32>.filled(row_count, 0)
-  for pair in pairs { sizes[pair.row] += 1 }
+// Makes `count` rows, on all cores. `fill` is given each row's number and its items.
+pub inline fn Rows.build(
+  count: Size,
+  size_of: fn(Node) -> Size,
+  fill: pure fn(Node, edit [Node]),
+) -> Rows {
+  var starts = List<u32>.filled(count + 1, 0)
+  for row in 0..count { starts[row + 1] = u32(starts[row] + size_of(Node(row))) }
 
-  var starts = starts_of(sizes), next = starts.map(start => u32(start))
-  var items = List<Node>.filled(pairs.size, 0)
-  for at, pair in pairs {
-    if at + 32 < pairs.size {
-      next.prefetch(pairs[at + 32].row)
-      items.prefetch(next[pairs[at + 16].row])
-    }
-
-    items[next[pair.row]] = pair.item
-    next[pair.row] += 1
-  }
-
-  // allow(slow-guard): reading the starts once more costs little beside sorting the rows.
-  kept = parallel.map_parts(edit items, starts, (_, edit row) => u32(sort_distinct(edit row)))
-  var end: Size = 0
-  for row, size in kept {
-    items.copy_items(starts[row], end, size)
-    starts[row] = end
-    end += size
-  }
-
-  starts[row_count] = end
-  items.truncate(end)
-  items.grow_by(block_size, 0)
+  var items = List<Node>.filled(Int(starts[count]) + block_size, 0)
+  each_row(starts, edit items, fill)
   Rows { starts, items }
 }
 
-// Sorts a row, moves one of each of its items to the front, and returns how many those are.
-fn sort_distinct(edit row: [Node]) -> Size {
-  if row.size < 2 { return row.size }
-  numbers.sort_u32s(edit row)
+// Visits each row's stretch of a list that has a value for each item, on all cores.
+pub inline fn each_row<T: Plain>(starts: [u32], edit values: [T], visit: pure fn(Node, edit [T])) {
+  bounds = batches(starts, items_per_copy)
+  parallel.parts(edit values, bounds.map(row => Int(starts[row])), (k, edit part) => {
+    offset = starts[bounds[k]]
+    for row in bounds[k]..bounds[k + 1] {
+      visit(Node(row), edit part[starts[row] - offset..starts[row + 1] - offset])
+    }
+  })
+}
 
-  var kept: Size = 1
-  for at in 1..row.size {
-    item = row[at]
-    row[kept] = item
-    kept += Int(item != row[kept - 1])
+// Divides rows into batches of about `size` items. Batch k is result[k]..result[k + 1].
+pub fn batches(starts: [u32], size: Size) -> List<Size> {
+  var bounds: List<Size> = [0], row: Size = 0
+  while row < starts.size - 1 {
+    limit = Int(starts[row]) + size
+    row += 1 + starts[row + 1..starts.size - 1].partition_point(start => start < limit)
+    bounds.push(row)
   }
 
-  kept
+  bounds
 }
 
 fn starts_of(sizes: [u32]) -> List<Size> {
@@ -84,19 +72,13 @@ pub fn Rows.find(self, row: Node, item: Node) -> Size? {
 }
 
 // For rows that list each link at one of its ends, returns how many links each node has.
-pub fn Rows.degrees(self) -> List<u32> {
+fn Rows.degrees(self) -> List<u32> {
   var degrees = List.filled_by(@count(), row => u32(@size_of(row)))
   for item in @items[..@item_count()] { degrees[item] += 1 }
   degrees
 }
 
-// For rows that list each link at its larger end, returns rows that list it at both.
-pub fn Rows.mirrored(self) -> Rows {
-  starts = starts_of(@degrees())
-  Rows { items: @at_both_ends(starts, (_, other_end) => other_end), starts }
-}
-
-// Returns, for each item of `mirrored`, the position of its link among these rows' items.
+// For rows that list each link at its larger end, returns each link's position at both its ends.
 pub fn Rows.mirrored_positions(self) -> List<u32> {
   @at_both_ends(starts_of(@degrees()), (position, _) => u32(position))
 }
@@ -137,20 +119,7 @@ pub inline fn Rows.prefetch_rows(self, rows: [Node], at: Size) {
   @starts.prefetch(rows[at + 16])
   start = @starts[rows[at + 8]]
   @items.prefetch(start)
-  @items.prefetch(start + 16)
-}
-
-// Divides the rows into batches to share among cores. Batch k is result[k]..result[k + 1].
-pub fn Rows.batches(self) -> List<Size> {
-  var bounds: List<Size> = [0], batch_start: Size = 0
-  for row in 1..=@count() {
-    if row == @count() or @starts[row] - batch_start >= items_per_batch {
-      bounds.push(row)
-      batch_start = @starts[row]
-    }
-  }
-
-  bounds
+  @items.prefetch(Int(start) + 16)
 }
 
 // Keeps the items whose labels pass a test. There's a label for each item, and it moves with it.
@@ -164,7 +133,7 @@ pub fn Rows.retain(edit self, edit labels: List<u32>, keep: fn(u32) -> Bool) {
       kept += Int(keep(label))
     }
 
-    from = replace(edit @starts[row + 1], kept)
+    from = replace(edit @starts[row + 1], u32(kept))
   }
 
   @items.truncate(kept + block_size)
