@@ -8,6 +8,8 @@ import ./intersect { Node }
 
 pub data Pair { row: Node, item: Node }
 
+pub fn at_larger_end(a: Node, b: Node) -> Pair { Pair { row: max(a, b), item: min(a, b) } }
+
 pub type Order = as_given | sorted_distinct
 
 type BucketBits = Int where 0 <= it <= 10
@@ -42,6 +44,7 @@ pub fn Grouped.new(
   buckets = parallel.map_parts(edit items, offsets, (bucket, edit own) => {
     pieces =
       List.filled_by(cuts.size, k => pairs[chunks[k]..][cuts[k][bucket]..cuts[k][bucket + 1]])
+    own.fill(0)  // This brings the items into the cache far sooner than scattered writes would.
     var starts = place_by_row(pieces, (row_count >> bits) + 1, bits, edit own)
     if order is :sorted_distinct { sort_rows(bucket, bits, edit starts, edit own) }
     Bucket { offset: offsets[bucket], starts }

@@ -1,6 +1,7 @@
 // Turns a caller's links into sorted neighbor lists.
 import parallel
-import ./grouping { Grouped, Pair }
+import ./drafting { Draft }
+import ./grouping { Grouped, Pair, at_larger_end }
 import ./intersect { Node, each_shared }
 import ./rows { Rows }
 
@@ -26,7 +27,7 @@ pub fn Network.new(links: [Link]) -> Network {
   require links.size <= max_links
 
   // Nodes can't be put in order until their duplicate links are gone, so they get draft numbers.
-  var draft = draft_by_offset(links) else draft_by_lookup(links)
+  var draft = Draft(links)
   distinct_links = Grouped(draft.ids.size, edit draft.pairs, :sorted_distinct)
   Numbering { ids, degrees, by_id, final } =
     number(draft.ids, distinct_links.degrees(draft.ids.size))
@@ -101,79 +102,6 @@ fn at_both_ends(earlier: Rows, degrees: [u32], take pairs: List<Pair>) -> Rows {
     },
   )
 }
-
-// The links apart from self-links, as positions in `ids`. Some of the IDs may have no links.
-type Draft { ids: List<Id>, pairs: List<Pair> }
-
-// Numbers each ID by its distance from the least, unless that would leave too many gaps.
-fn draft_by_offset(links: [Link]) -> Draft? {
-  var least = (try links.first()).0, greatest = least
-  for (a, b) in links {
-    least = min(least, min(a, b))
-    greatest = max(greatest, max(a, b))
-  }
-
-  span = try greatest.checked_sub(least)
-  if span >= 2 * links.size { return none }
-
-  var pairs = List<Pair>()
-  pairs.reserve(links.size)
-  for (a, b) in links {
-    if a != b { pairs.push(at_larger_end(Node(a - least), Node(b - least))) }
-  }
-
-  Draft { ids: List.filled_by(span + 1, offset => least + offset), pairs }
-}
-
-const shard_count = 64
-
-fn shard_of(id: Id) -> Size {
-  Int((u64.wrap(id) *% 0x9e37_79b9_7f4a_7c15) >> 32) % shard_count
-}
-
-// Numbers the IDs by looking them up. They're dealt into shards first, as small Maps stay in the
-// cache, and can be filled on all cores.
-fn draft_by_lookup(links: [Link]) -> Draft {
-  var dealt = List.filled(shard_count, List<Id>())
-  for (a, b) in links {
-    dealt[shard_of(a)].push(a)
-    dealt[shard_of(b)].push(b)
-  }
-
-  var shards = parallel.map(dealt, ids => Shard(ids)), ids = List<Id>()
-  for edit shard in shards {
-    shard.first_number = Node(ids.size)
-    ids.extend(shard.distinct_ids)
-  }
-
-  var pairs = List<Pair>()
-  pairs.reserve(links.size)
-  for (a, b) in links {
-    first = shards[shard_of(a)].next_number()
-    second = shards[shard_of(b)].next_number()
-    if a != b { pairs.push(at_larger_end(first, second)) }
-  }
-
-  Draft { ids, pairs }
-}
-
-// `positions` says where each ID that was dealt to the shard is among its distinct ones.
-type Shard { distinct_ids: List<Id>, positions: List<u32>, first_number: Node = 0, used: Size = 0 }
-
-fn Shard.new(ids: [Id]) -> Shard {
-  var seen = Map<Id, u32>()
-  positions = ids.map(id => seen.get_or_insert(id, u32(seen.size)))
-  Shard { distinct_ids: seen.keys(), positions }
-}
-
-// Returns the numbers of the shard's IDs, in the order that they were dealt.
-inline fn Shard.next_number(edit self) -> Node {
-  @positions.prefetch(@used + 32)
-  @used += 1
-  @first_number + @positions[@used - 1]
-}
-
-fn at_larger_end(a: Node, b: Node) -> Pair { Pair { row: max(a, b), item: min(a, b) } }
 
 pub fn Network.node(self, id: Id) -> Node? {
   node = try @by_id.get(@by_id.partition_point(each => @ids[each] < id))
