@@ -3,7 +3,6 @@
 pub module
 
 import parallel
-import ./core/counting
 import ./core/nesting { Group, Nesting }
 import ./core/network { Network, max_links }
 import ./core/peeling
@@ -26,7 +25,8 @@ TooManyLinks is Shown {
 // A network that has been cleaned and indexed. It never changes, so tasks can share one.
 pub type Graph { network: Network }
 
-// Takes links in any order, and drops self-links and duplicates, including reversed ones.
+// Takes links in any order, and drops self-links and duplicates, including reversed ones. It also
+// counts the triangles on each link, once for all the calls that need them.
 pub fn Graph.new(links: [Link]) -> Graph fails TooManyLinks {
   claim fails == (links.size >= 1 << 31)
 
@@ -68,18 +68,16 @@ pub fn Graph.mutual_neighbors(self, a: Id, b: Id) -> List<Id> {
 }
 
 // Returns how many sets of three nodes are all linked to each other.
-pub fn Graph.triangle_count(self) -> Int { counting.total(@network) }
+pub fn Graph.triangle_count(self) -> Int { @network.triangle_count() }
 
 // Returns each node with the number of triangles that it's in, in ascending order of ID.
 pub fn Graph.triangles_per_node(self) -> List<(Id, Int)> {
-  counts = counting.per_node(@network)
-  @network.by_id.map(node => (@network.ids[node], counts[node]))
+  counts = @network.triangles_per_node()
+  parallel.map(@network.by_id, node => (@network.ids[node], counts[node]))
 }
 
 // Returns each link with the number of triangles that it's in, in ascending order of link.
-pub fn Graph.triangles_per_link(self) -> List<(Link, Int)> {
-  @links_with(counting.per_link(@network))
-}
+pub fn Graph.triangles_per_link(self) -> List<(Link, Int)> { @links_with(@network.triangles) }
 
 // Returns each link with its strength, in ascending order of link. If links that are in fewer than
 // n triangles are removed until there are none, a link is left just when its strength is at least

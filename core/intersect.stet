@@ -15,32 +15,18 @@ pub data Run { padded: [Node], size: Size } where size + block_size <= padded.si
 // Once a list is this many times as long as the other, it's quicker to search it than to read it.
 const search_ratio = 32
 
-pub inline fn count_shared(a: Run, b: Run) -> Int {
-  var count = 0
-  if is_lopsided(a, b) {
-    each_found(a, b, (_, _) => {
-      count += 1
-      true
-    })
-  } else {
-    each_block_pair(a, b, (_, _, found) => {
-      count += found.count_ones()
-      true
-    })
-  }
-
-  count
-}
+// Two lists count as long if they have more items than this together.
+const long_pair = 96
 
 // Calls `visit` with each shared item's positions in a and b, in order, until it returns false.
 pub inline fn each_shared(a: Run, b: Run, visit: fn(Size, Size) -> Bool) {
   if is_lopsided(a, b) { return each_found(a, b, visit) }
   each_block_pair(a, b, (a_at, b_at, found) => {
-    var left = found
-    while left != 0 {
-      in_a = a_at + left.trailing_zeros()
-      if not visit(in_a, b_at + lane_of(b, b_at, a.padded[in_a])) { return false }
-      left &= left - 1
+    var (in_a, in_b) = (lanes_in_first(found), lanes_in_second(found))
+    while in_a != 0 {
+      if not visit(a_at + in_a.trailing_zeros(), b_at + in_b.trailing_zeros()) { return false }
+      in_a &= in_a - 1
+      in_b &= in_b -% 1
     }
 
     true
@@ -51,9 +37,21 @@ inline fn is_lopsided(a: Run, b: Run) -> Bool {
   max(a.size, b.size) > search_ratio * min(a.size, b.size)
 }
 
-// Merges the lists a block at a time. `visit` gets each pair's positions and its `matches`.
-inline fn each_block_pair(a: Run, b: Run, visit: fn(Size, Size, u32) -> Bool) {
+// Merges the lists a block at a time. `visit` gets the positions and the `matches` of each pair of
+// blocks that share an item, and of some that don't.
+pub inline fn each_block_pair(a: Run, b: Run, visit: fn(Size, Size, Matches) -> Bool) {
   var a_at: Size = 0, b_at: Size = 0
+
+  // In long lists most pairs of blocks share nothing, or else most do, so it pays to test first.
+  if a.size + b.size > long_pair {
+    while a_at + block_size <= a.size and b_at + block_size <= b.size {
+      (a_last, b_last) = (a.padded[a_at + block_size - 1], b.padded[b_at + block_size - 1])
+      if any_match(a, a_at, b, b_at) and not visit(a_at, b_at, matches(a, a_at, b, b_at)) { return }
+      a_at += block_size * Int(a_last <= b_last)
+      b_at += block_size * Int(b_last <= a_last)
+    }
+  }
+
   while a_at < a.size and b_at < b.size {
     a_last = a.padded[min(a_at + block_size - 1, a.size - 1)]
     b_last = b.padded[min(b_at + block_size - 1, b.size - 1)]
@@ -65,54 +63,68 @@ inline fn each_block_pair(a: Run, b: Run, visit: fn(Size, Size, u32) -> Bool) {
   }
 }
 
-// Compares each item in a block of a with each in a block of b. Bit k of the result says whether
-// item k of a's block was found.
-inline fn matches(a: Run, a_at: Size, b: Run, b_at: Size) -> u32 {
+inline fn any_match(a: Run, a_at: Size, b: Run, b_at: Size) -> Bool {
+  require a_at + block_size <= a.size, b_at + block_size <= b.size
+
+  var ours = [Node(0); block_size], hits = [u32(0); block_size]
+  for k in 0..block_size { ours[k] = a.padded[a_at + k] }
+  for j in 0..block_size {
+    theirs = b.padded[b_at + j]
+    for k in 0..block_size {
+      hits[k] |= if ours[k] == theirs { 0xffff_ffff } else { 0 }
+    }
+  }
+
+  lanes_in_first(hits) != 0
+}
+
+// For each item of one block, a bit that says where another block has it, or 0 if it hasn't.
+pub type Matches = [u32; block_size]
+
+// Compares each item in a block of a with each in a block of b.
+inline fn matches(a: Run, a_at: Size, b: Run, b_at: Size) -> Matches {
   require a_at < a.size, b_at < b.size
 
-  claim every k in 0..32 {
-    has_bit(result, k)
-      == (k < block_size and a_at + k < a.size and any j in 0..block_size {
+  tested claim every k in 0..block_size {
+    (result[k] != 0)
+      == (a_at + k < a.size and any j in 0..block_size {
         b_at + j < b.size and b.padded[b_at + j] == a.padded[a_at + k]
       })
   }
 
-  var ours = [Node(0); block_size], theirs = [Node(0); block_size], hits = [u32(0); block_size]
+  var ours = [Node(0); block_size], found = [u32(0); block_size]
   for k in 0..block_size { ours[k] = a.padded[a_at + k] }
-  for k in 0..block_size { theirs[k] = b.padded[b_at + k] }
 
-  // Lanes past the end of b repeat one of its own items, so that the padding can't match.
-  b_count = i32(min(b.size - b_at, block_size))
-  filler = b.padded[b_at]
-  for k in 0..block_size {
-    theirs[k] = if i32(k) < b_count { theirs[k] } else { filler }
-  }
-
-  // In eight turns, lane k meets every lane k ^ turn. Each turn is one shuffle and one comparison.
-  for turn in 0..block_size {
+  // The first lane is compared last, so that b's own items take the place of its padding.
+  for j in reverse 0..block_size {
+    theirs = b.padded[b_at + j]
     for k in 0..block_size {
-      hits[k] |= if ours[k] == theirs[k ^ turn] { 0xffff_ffff } else { 0 }
+      found[k] = if ours[k] == theirs { u32(1) << j } else { found[k] }
     }
   }
 
-  var found: u32 = 0
+  a_count = i32(min(a.size - a_at, block_size))
+  b_lanes = (u32(1) << min(b.size - b_at, block_size)) - 1
   for k in 0..block_size {
-    found |= if hits[k] != 0 { u32(1) << k } else { 0 }
+    found[k] = if i32(k) < a_count { found[k] & b_lanes } else { 0 }
   }
 
-  found & ((u32(1) << min(a.size - a_at, block_size)) - 1)
+  found
 }
 
-// Returns the first lane of a block that holds an item.
-inline fn lane_of(run: Run, at: Size, item: Node) -> Int {
-  require at < run.size
-
-  var found: u32 = 0
+pub inline fn lanes_in_first(found: Matches) -> u32 {
+  var lanes: u32 = 0
   for k in 0..block_size {
-    found |= if run.padded[at + k] == item { u32(1) << k } else { 0 }
+    lanes |= if found[k] != 0 { u32(1) << k } else { 0 }
   }
 
-  found.trailing_zeros()
+  lanes
+}
+
+pub inline fn lanes_in_second(found: Matches) -> u32 {
+  var lanes: u32 = 0
+  for k in 0..block_size { lanes |= found[k] }
+  lanes
 }
 
 // Does what `each_shared` does, by searching the longer list for each item of the shorter.
@@ -141,28 +153,4 @@ inline fn gallop(items: [Node], from: Size, item: Node) -> Size {
   }
 
   low + items[low..min(low + step, items.size)].partition_point(each => each < item)
-}
-
-// Adds 1 to `tallies` at the position of each item of a that b has too, and returns how many those
-// are. Like a run, `tallies` is followed by a block of padding.
-pub inline fn tally_shared(a: Run, b: Run, edit tallies: [u32]) -> Int {
-  require a.size + block_size <= tallies.size
-
-  var count = 0
-  if is_lopsided(a, b) {
-    each_found(a, b, (in_a, _) => {
-      tallies[in_a] += 1
-      count += 1
-      true
-    })
-  } else {
-    each_block_pair(a, b, (a_at, _, found) => {
-      // A tally counts nodes, so it fits. A guard would keep this from being one instruction.
-      for k in 0..block_size { tallies[a_at + k] +%= (found >> k) & 1 }
-      count += found.count_ones()
-      true
-    })
-  }
-
-  count
 }

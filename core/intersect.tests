@@ -16,11 +16,14 @@ fn expect_plain_answers(a: [Node], b: [Node]) {
   })
 
   expect visited == expected
-  expect count_shared(a_run, b_run) == expected.size
 
-  var tallies = List<u32>.filled(a_padded.size, 5)
-  expect tally_shared(a_run, b_run, edit tallies) == expected.size
-  expect tallies == a.map(item => u32(5 + Int(b.has(item)))) + List<u32>.filled(block_size, 5)
+  var tallies = List.filled(a_padded.size, 0)
+  each_block_pair(a_run, b_run, (a_at, _, found) => {
+    for k in 0..block_size { tallies[a_at + k] += found[k].count_ones() }
+    true
+  })
+
+  expect tallies == a.map(item => Int(b.has(item))) + List.filled(block_size, 0)
 
   visited.clear()
   each_shared(a_run, b_run, (in_a, in_b) => {

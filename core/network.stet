@@ -1,5 +1,6 @@
 // Turns a caller's links into sorted neighbor lists.
 import parallel
+import ./counting
 import ./drafting { Draft }
 import ./grouping { Grouped, Pair, at_larger_end }
 import ./intersect { Node, each_shared }
@@ -21,6 +22,9 @@ pub type Network {
   // Only the neighbors that have smaller numbers. Each link is here once, and its place among the
   // items is its number.
   pub readonly earlier: Rows,
+
+  // How many triangles each link is in. All the other counts, and peeling, start from these.
+  pub readonly triangles: List<u32>,
 }
 
 pub fn Network.new(links: [Link]) -> Network {
@@ -38,7 +42,7 @@ pub fn Network.new(links: [Link]) -> Network {
 
   earlier = earlier_rows(ids.size, edit draft.pairs)
   neighbors = at_both_ends(earlier, degrees, draft.pairs)
-  Network { ids, by_id, neighbors, earlier }
+  Network { ids, by_id, neighbors, triangles: counting.per_link(earlier, neighbors), earlier }
 }
 
 // `final` has the number of each draft number's node. The other lists are as in a Network.
@@ -140,4 +144,47 @@ pub simd fn Network.mutual(self, a: Node, b: Node) -> List<Node> {
   })
 
   shared
+}
+
+// Each triangle is on three links.
+pub fn Network.triangle_count(self) -> Int {
+  parallel.reduce(@triangles, 0, (sum, count) => sum + count, (a, b) => a + b) / 3
+}
+
+// Returns how many triangles each node is in, by the node's number.
+pub fn Network.triangles_per_node(self) -> List<Int> {
+  batches = rows.batches(@earlier.starts, 1 << 16)
+
+  // Each part needs a sum for every node, so there are only a few.
+  var sums = parallel.fold(
+    batches.size - 1,
+    4,
+    List.filled(@ids.size, 0),
+    (edit sums, k) => @add_to_both_ends(batches[k], batches[k + 1], edit sums),
+    (edit sums, take more) => {
+      for node, sum in more { sums[node] += sum }
+    },
+  )
+
+  // Each of a node's triangles is on two of its links.
+  for edit sum in sums { sum /= 2 }
+  sums
+}
+
+// Adds the triangles on each link of rows first..end to the sums of its nodes.
+fn Network.add_to_both_ends(self, first: Size, end: Size, edit sums: [Int]) {
+  for node in first..end {
+    if node + 3 < end {
+      for neighbor in @earlier.row(node + 3) { sums.prefetch(neighbor) }
+    }
+
+    counts = @triangles[@earlier.starts[node]..]
+    var sum = 0
+    for at, neighbor in @earlier.row(node) {
+      sum += counts[at]
+      sums[neighbor] += counts[at]
+    }
+
+    sums[node] += sum
+  }
 }

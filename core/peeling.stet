@@ -1,7 +1,6 @@
 // Removes links one after another, always one that's in too few triangles, and raises the number
 // that's required whenever no such link is left. This is known as truss decomposition.
 import parallel
-import ./counting
 import ./grouping { Pair }
 import ./intersect { each_shared }
 import ./network { Network }
@@ -49,7 +48,7 @@ fn Peeler.new(network: Network) -> Peeler {
   Peeler {
     ends: network.earlier.pairs(),
     stages: Stages(link_count),
-    triangles: counting.per_link(network),
+    triangles: network.triangles,
     neighbors: network.neighbors,
     link_at: network.earlier.mirrored_positions(),
     waiting: List.filled_by(link_count, link => LinkNumber(link)),

@@ -112,14 +112,12 @@ pub fn Rows.pairs(self) -> List<Pair> {
   pairs
 }
 
-// For a loop that reads the row of each of `rows` in turn and has reached `at`, starts to load
-// those that come soon. A row's start has to arrive before its items can be asked for.
-pub inline fn Rows.prefetch_rows(self, rows: [Node], at: Size) {
-  if at + 16 >= rows.size { return }
-  @starts.prefetch(rows[at + 16])
-  start = @starts[rows[at + 8]]
-  @items.prefetch(start)
-  @items.prefetch(Int(start) + 16)
+// Starts to load some items, and the block after them.
+pub inline fn prefetch_span(items: [u32], start: Size, size: Size) {
+  // Most spans are short, and need no loop whose end would be hard to predict.
+  last = size.round_up(block_size) - 1
+  for line in 0..4 { items.prefetch(start + min(16 * line, last)) }
+  for at in 64..last + 16 by 16 { items.prefetch(start + min(at, last)) }
 }
 
 // Keeps the items whose labels pass a test. There's a label for each item, and it moves with it.

@@ -51,3 +51,7 @@ test "a messy network's counts are the plain version's" (seed: u64, spread: Spre
 test "so are those of every network of five nodes" {
   for links in samples.every_network(5) { expect_plain_counts(links) }
 }
+
+test "so are those of overlapping groups" (seed: u64) {
+  expect_plain_counts(samples.overlapping_groups(seed))
+}

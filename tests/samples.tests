@@ -85,3 +85,21 @@ pub fn sparse_with_hubs(seed: u64, hub_count: Int) -> List<Link> {
 
   links
 }
+
+// Makes a network of 200 nodes in overlapping groups, with a few hubs. Unlike in a smaller one,
+// most of the nodes have too few links to be treated as hubs.
+pub fn overlapping_groups(seed: u64) -> List<Link> {
+  var rng = random.new(seed), links = List<Link>()
+  for _ in 0..rng.below(50) {
+    members = List.filled_by(3 + rng.below(6), _ => rng.below(200))
+    for (a, b) in clique(0, members.size - 1) {
+      if rng.chance(0.8) { links.push((members[a], members[b])) }
+    }
+  }
+
+  for hub in 0..rng.below(4) {
+    for _ in 0..rng.below(100) { links.push((hub, rng.below(200))) }
+  }
+
+  links
+}
