@@ -36,7 +36,7 @@ pub fn Graph.new(links: [Link]) -> Graph fails TooManyLinks {
 
 pub fn Graph.node_count(self) -> Size { @network.ids.size }
 
-pub fn Graph.link_count(self) -> Size { @network.earlier.item_count() }
+pub fn Graph.link_count(self) -> Size { @network.link_count() }
 
 // Returns each ID that has a link, in ascending order.
 pub fn Graph.nodes(self) -> List<Id> { @network.by_id.map(node => @network.ids[node]) }
@@ -48,7 +48,7 @@ pub fn Graph.links(self) -> List<Link> {
   links
 }
 
-pub fn Graph.has_link(self, a: Id, b: Id) -> Bool { @network.link_number(a, b) is not none }
+pub fn Graph.has_link(self, a: Id, b: Id) -> Bool { @network.has_link(a, b) }
 
 // Returns how many links an ID has.
 pub fn Graph.degree(self, id: Id) -> Size {
@@ -82,9 +82,7 @@ pub fn Graph.triangles_per_link(self) -> List<(Link, Int)> { @links_with(@networ
 // Returns each link with its strength, in ascending order of link. If links that are in fewer than
 // n triangles are removed until there are none, a link is left just when its strength is at least
 // n.
-pub fn Graph.link_strengths(self) -> List<(Link, Int)> {
-  @links_with(peeling.peel(@network).strengths)
-}
+pub fn Graph.link_strengths(self) -> List<(Link, Int)> { @links_with(peeling.strengths(@network)) }
 
 // Pairs each link with the value at its number.
 fn Graph.links_with(self, values: [u32]) -> List<(Link, Int)> {
@@ -96,7 +94,7 @@ fn Graph.links_with(self, values: [u32]) -> List<(Link, Int)> {
 
 // Finds the communities of every level at once.
 pub fn Graph.peel(self) -> Peeling {
-  Peeling { nesting: nesting.nest(@network, peeling.peel(@network)) }
+  Peeling { nesting: nesting.nest(@network, peeling.strengths(@network)) }
 }
 
 // A link that the graph lacks, between two nodes that share a neighbor.

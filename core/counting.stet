@@ -146,20 +146,9 @@ inline fn prefetch_middles(earlier: Rows, hubs: Hubs, upcoming: [Node]) {
 inline fn tally_in_hub(nodes: Run, words: [hubs.Word], edit tallies: [u32]) -> u32 {
   require nodes.size + block_size <= tallies.size
 
-  if words.is_empty() { return 0 }
   var count = 0
-  last = u32(words.size - 1)
   for at in 0..nodes.size by block_size {
-    var items = [Node(0); block_size], found = [u32(0); block_size]
-    size = i32(min(nodes.size - at, block_size))
-    for k in 0..block_size { items[k] = nodes.padded[at + k] }
-
-    // The padding's lanes look at the last word, and are then cleared.
-    for k in 0..block_size { found[k] = words[Int(min(items[k] >> 5, last))] }
-    for k in 0..block_size {
-      found[k] = if i32(k) < size { (found[k] >> (items[k] & 31)) & 1 } else { 0 }
-    }
-
+    found = hubs.look_up(nodes, at, words)
     tally(found, at, edit tallies)
     count += lanes_in_first(found).count_ones()
   }

@@ -1,7 +1,7 @@
 // The rows of the best-connected nodes, as bits. A short list is intersected with a hub's long one
 // by looking each item up here, which takes no time in the hub's degree.
 import parallel
-import ./intersect { Node }
+import ./intersect { Node, Run, block_size }
 import ./rows { Rows }
 
 pub type Word = u32
@@ -42,3 +42,105 @@ fn fill(edit words: [Word], row: [Node]) {
 pub inline fn Hubs.count(self) -> Size { @starts.size - 1 }
 
 pub inline fn Hubs.words_of(self, hub: Node) -> [Word] { @words[@starts[hub]..@starts[hub + 1]] }
+
+// Looks up a block of nodes in a hub's words, which have to cover them. A lane is 1 if the hub has
+// its node, and otherwise 0.
+pub inline fn look_up(nodes: Run, at: Size, words: [Word]) -> [u32; block_size] {
+  require at < nodes.size, 0 < words.size <= 1 << 27
+
+  var items = [Node(0); block_size], found = [u32(0); block_size]
+  (size, last) = (i32(min(nodes.size - at, block_size)), u32(words.size - 1))
+  for k in 0..block_size { items[k] = nodes.padded[at + k] }
+
+  // The padding's lanes may be out of range, so they read the last word, and are then cleared.
+  for k in 0..block_size { found[k] = words[Int(min(items[k] >> 5, last))] }
+  for k in 0..block_size {
+    found[k] = if i32(k) < size { (found[k] >> (items[k] & 31)) & 1 } else { 0 }
+  }
+
+  found
+}
+
+// Hubs whose links' numbers can be looked up too.
+pub type HubLinks {
+  bits: Hubs,
+  before: List<u32>,  // For each word, how many bits the hub has before it.
+  first_links: List<u32>,
+  later_starts: List<u32>,
+  later_links: List<u32>,
+}
+
+// The lists are those of a Network.
+pub fn HubLinks.new(neighbors: Rows, first_links: [u32], take later_links: List<u32>) -> HubLinks {
+  (count, node_count) = (hub_count(neighbors), neighbors.count())
+
+  // The very best connected get bits for all nodes, as far as that takes a few bits for each link.
+  whole_count = 2 * neighbors.item_count() / max(node_count, 1)
+  bits = Hubs(neighbors, count, hub => {
+    if hub < whole_count {
+      node_count
+    } else {
+      min(nodes_per_link * neighbors.size_of(hub), node_count)
+    }
+  })
+
+  var before = List<u32>.filled(bits.words.size, 0)
+  parallel.parts(
+    edit before,
+    bits.starts,
+    (hub, edit own) => count_before(bits.words_of(Node(hub)), edit own),
+  )
+  later_starts = List.filled_by(count + 1, hub => neighbors.starts[hub] - first_links[hub])
+  later_links.truncate(later_starts[count])
+  later_links.shrink_to_fit()
+  HubLinks { bits, before, first_links: copy first_links[..count + 1], later_starts, later_links }
+}
+
+simd fn count_before(words: [Word], edit before: [u32]) {
+  for at in 1..words.size {
+    before[at] = before[at - 1] + u32(words[at - 1].count_ones())
+  }
+}
+
+pub inline fn HubLinks.count(self) -> Size { @bits.count() }
+
+pub data Hub {
+  words: [Word],
+  before: [u32],
+  first_link: u32,
+  earlier_count: u32,
+  later_links: [u32],
+} where before.size == words.size
+
+pub inline fn HubLinks.hub(self, hub: Node) -> Hub {
+  words = @bits.words_of(hub)
+  Hub {
+    words,
+    before: @before[@bits.starts[hub]..][..words.size],
+    first_link: @first_links[hub],
+    earlier_count: @first_links[hub + 1] - @first_links[hub],
+    later_links: @later_links[@later_starts[hub]..],
+  }
+}
+
+// Starts to load a hub's bits for the nodes before `end`, if they aren't too many.
+pub inline fn HubLinks.prefetch(self, hub: Node, end: Node) {
+  if hub < 256 { return }
+  start = @bits.starts[hub]
+  rows.prefetch_span(@bits.words, start, min(Int(end) / 32 + 1, 256))
+  rows.prefetch_span(@before, start, 48)
+}
+
+// The words cover the nodes below this.
+pub inline fn Hub.width(self) -> Size { 32 * @words.size }
+
+// Returns the number of the link to one of the hub's neighbors.
+pub inline fn Hub.link_to(self, node: Node) -> u32 {
+  below = @words[node / 32] & ((Word(1) << (node % 32)) - 1)
+  position = Int(@before[node / 32]) + below.count_ones()
+  if position < @earlier_count {
+    u32(@first_link + position)
+  } else {
+    @later_links[position - @earlier_count]
+  }
+}

@@ -1,9 +1,8 @@
 // Finds the nested communities, by putting the peeled links back from the strongest down.
-import sorted/numbers
 import ./grouping { Pair }
 import ./intersect { Node }
 import ./network { Id, Link, Network }
-import ./peeling { LinkNumber, Peeled }
+import ./ledger { LinkNumber }
 
 pub data Span { start: Size = 0, size: Size = 0 }
 
@@ -14,14 +13,16 @@ pub data Group { strength: u32, parent: Size? = none, nodes: Span = Span {}, lin
 // nesting goes. The groups are in ascending order of strength.
 pub data Nesting { groups: List<Group>, nodes: List<Id>, links: List<Link> }
 
-pub fn nest(network: Network, peeled: Peeled) -> Nesting {
-  ends = network.earlier.pairs()
+pub fn nest(network: Network, strengths: [u32]) -> Nesting {
+  var ends = List<Pair>(), order = List.filled_by(strengths.size, link => LinkNumber(link))
+  for node in 0..network.ids.size {
+    for item in network.earlier(node) { ends.push(Pair { row: Node(node), item }) }
+  }
+
+  order.sort_by_int(link => strengths[link])
   var forest = Forest(network.ids.size, ends.size)
-  for level in reverse peeled.order.chunks_by(link => peeled.strengths[link]) {
-    // In the order of their numbers, the links' ends are read from one end of memory to the other.
-    var links = copy level
-    numbers.sort_u32s(edit links)
-    forest.add_level(peeled.strengths[level[0]], links, ends)
+  for level in reverse order.chunks_by(link => strengths[link]) {
+    forest.add_level(strengths[level[0]], level, ends)
   }
 
   (node_spans, nodes) = lay_out(forest.parents, forest.node_homes, network.ids)

@@ -13,15 +13,15 @@ pub type Link = (Id, Id)
 pub const max_links = (1 << 31) - 1
 
 // Nodes are numbered from the best connected down, and by ID among equals. So the numbers don't
-// depend on the order of the input, and no row of `earlier` is longer than sqrt(2 * links).
+// depend on the order of the input, and no node has more than sqrt(2 * links) earlier neighbors.
 pub type Network {
   pub readonly ids: List<Id>,
   pub readonly by_id: List<Node>,  // All nodes, in the order of their IDs.
   pub readonly neighbors: Rows,
 
-  // Only the neighbors that have smaller numbers. Each link is here once, and its place among the
-  // items is its number.
-  pub readonly earlier: Rows,
+  // Links are numbered in the order of their later ends, and then of their earlier ones. This has
+  // the first number for each later end, and then how many links there are.
+  pub readonly first_links: List<u32>,
 
   // How many triangles each link is in. All the other counts, and peeling, start from these.
   pub readonly triangles: List<u32>,
@@ -42,7 +42,8 @@ pub fn Network.new(links: [Link]) -> Network {
 
   earlier = earlier_rows(ids.size, edit draft.pairs)
   neighbors = at_both_ends(earlier, degrees, draft.pairs)
-  Network { ids, by_id, neighbors, triangles: counting.per_link(earlier, neighbors), earlier }
+  triangles = counting.per_link(earlier, neighbors)
+  Network { ids, by_id, neighbors, first_links: earlier.starts, triangles }
 }
 
 // `final` has the number of each draft number's node. The other lists are as in a Network.
@@ -112,10 +113,54 @@ pub fn Network.node(self, id: Id) -> Node? {
   if @ids[node] == id { node } else { none }
 }
 
-// Returns the number of the link between two IDs.
-pub fn Network.link_number(self, a: Id, b: Id) -> Size? {
-  pair = at_larger_end(try @node(a), try @node(b))
-  @earlier.find(pair.row, pair.item)
+pub fn Network.link_count(self) -> Size { @triangles.size }
+
+pub fn Network.has_link(self, a: Id, b: Id) -> Bool {
+  (some(first), some(second)) = (@node(a), @node(b)) else return false
+  @neighbors.has(max(first, second), min(first, second))
+}
+
+// Returns the neighbors that have smaller numbers.
+pub inline fn Network.earlier(self, node: Size) -> [Node] {
+  @neighbors.items[@neighbors.starts[node]..][..@first_links[node + 1] - @first_links[node]]
+}
+
+// Returns the number of each link from each node in turn to its later neighbors.
+pub fn Network.later_links(self) -> List<u32> {
+  starts = List.filled_by(@ids.size + 1, node => u32(@later_start(node)))
+  var links = List<u32>.filled(@link_count(), 0)
+
+  // Each part needs a place in every row, so there are only a few.
+  parts = rows.batches(starts, max(links.size.ceil_div(4), 1 << 10))
+  parallel.parts(edit links, parts.map(node => Int(starts[node])), (k, edit own) => {
+    var next = List.filled_by(@ids.size, node => {
+      skipped = if node < parts[k] or k == 0 {
+        0
+      } else {
+        @earlier(node).partition_point(it => it < parts[k])
+      }
+
+      u32(@first_links[node] + skipped)
+    })
+
+    var done: Size = 0
+    for node in parts[k]..parts[k + 1] {
+      for at in Int(@neighbors.starts[node]) + @earlier(node).size..@neighbors.starts[node + 1] {
+        if @neighbors.items.get(at + 48) is some(soon) { next.prefetch(soon) }
+        edit link = next[@neighbors.items[at]]
+        own[done] = link
+        link += 1
+        done += 1
+      }
+    }
+  })
+
+  links
+}
+
+// Returns where a node's links start in `later_links`.
+pub inline fn Network.later_start(self, node: Size) -> Size {
+  @neighbors.starts[node] - @first_links[node]
 }
 
 // Returns two nodes as callers see a link, with the smaller ID first.
@@ -126,9 +171,9 @@ pub fn Network.link(self, a: Node, b: Node) -> Link {
 // Returns every link, in the order of their numbers.
 pub fn Network.links(self) -> List<Link> {
   var links = List<Link>()
-  links.reserve(@earlier.item_count())
+  links.reserve(@link_count())
   for node in 0..@ids.size {
-    for neighbor in @earlier.row(node) { links.push(@link(Node(node), neighbor)) }
+    for neighbor in @earlier(node) { links.push(@link(Node(node), neighbor)) }
   }
 
   links
@@ -153,7 +198,7 @@ pub fn Network.triangle_count(self) -> Int {
 
 // Returns how many triangles each node is in, by the node's number.
 pub fn Network.triangles_per_node(self) -> List<Int> {
-  batches = rows.batches(@earlier.starts, 1 << 16)
+  batches = rows.batches(@first_links, 1 << 16)
 
   // Each part needs a sum for every node, so there are only a few.
   var sums = parallel.fold(
@@ -175,12 +220,12 @@ pub fn Network.triangles_per_node(self) -> List<Int> {
 fn Network.add_to_both_ends(self, first: Size, end: Size, edit sums: [Int]) {
   for node in first..end {
     if node + 3 < end {
-      for neighbor in @earlier.row(node + 3) { sums.prefetch(neighbor) }
+      for neighbor in @earlier(node + 3) { sums.prefetch(neighbor) }
     }
 
-    counts = @triangles[@earlier.starts[node]..]
+    counts = @triangles[@first_links[node]..]
     var sum = 0
-    for at, neighbor in @earlier.row(node) {
+    for at, neighbor in @earlier(node) {
       sum += counts[at]
       sums[neighbor] += counts[at]
     }

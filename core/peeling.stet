@@ -1,167 +1,91 @@
 // Removes links one after another, always one that's in too few triangles, and raises the number
 // that's required whenever no such link is left. This is known as truss decomposition.
 import parallel
-import ./grouping { Pair }
-import ./intersect { each_shared }
+import ./breaking { Breaker }
+import ./ledger { Ledger, LinkNumber, Losses }
 import ./network { Network }
-import ./rows { Rows }
-import ./stages { Stages }
 
-pub type LinkNumber = u32
-
-pub data Peeled {
-  order: List<LinkNumber>,  // From the weakest link to the strongest.
-  strengths: List<u32>,     // By link, the most triangles that can be required without removing it.
-}
-
-pub fn peel(network: Network) -> Peeled {
-  var peeler = Peeler(network)
-  while peeler.removed < peeler.ends.size {
-    if peeler.removed == peeler.queue.size { peeler.start_next_level() }
-    peeler.remove_some()
-  }
-
-  Peeled { order: peeler.queue, strengths: peeler.triangles }
-}
+// Returns, by link, the most triangles that can be required without removing it.
+pub fn strengths(network: Network) -> List<u32> { ledger.close(Peeler(network).run()) }
 
 type Peeler {
-  ends: List<Pair>,
-  stages: Stages,
+  breaker: Breaker,
+  ledgers: List<Ledger>,
+  losses: List<Losses> = [],  // One for each job of a round. They're kept for their space.
 
-  // How many triangles each waiting link has left. Once a link is queued, its count stays at that
-  // level, which is its strength.
-  triangles: List<u32>,
-
-  // The neighbor lists, and the link that each of their items stands for. Removed links stay in
-  // them until the next sweep.
-  neighbors: Rows,
-  link_at: List<LinkNumber>,
-
-  level: u32 = 0,  // Links with no more triangles than this are in the queue.
-  queue: List<LinkNumber> = [],
-  removed: Size = 0,          // How far along the queue the work has got.
-  waiting: List<LinkNumber>,  // The links that were waiting when this level began.
+  level: u32 = 0,  // Links with no more triangles than this have been queued.
+  queue: Deque<LinkNumber> = Deque(),
+  waiting: Size,  // How many links haven't been queued.
 }
 
 fn Peeler.new(network: Network) -> Peeler {
-  link_count = network.earlier.item_count()
-  Peeler {
-    ends: network.earlier.pairs(),
-    stages: Stages(link_count),
-    triangles: network.triangles,
-    neighbors: network.neighbors,
-    link_at: network.earlier.mirrored_positions(),
-    waiting: List.filled_by(link_count, link => LinkNumber(link)),
-  }
+  breaker = Breaker(network)
+  Peeler { waiting: breaker.present_count(), breaker, ledgers: ledger.open(network.triangles) }
 }
 
-// Queues the waiting links that have the fewest triangles.
+fn Peeler.run(take self) -> List<Ledger> {
+  // Once all the links are queued, there are no counts left to lower.
+  while @waiting > 0 {
+    if @queue.is_empty() { @start_next_level() } else { @remove_some() }
+  }
+
+  take @ledgers
+}
+
+// Queues the waiting links that have the fewest triangles. That's usually one more than the level.
 fn Peeler.start_next_level(edit self) {
-  var weakest = List<LinkNumber>(), least = u32.max_value()
-  @waiting.retain(link => @stages.has(link, :waiting))
-  for link in @waiting {
-    if @triangles[link] > least { continue }
-    if @triangles[link] < least { weakest.clear() }
-    least = @triangles[link]
-    weakest.push(link)
+  var level = @level + 1
+  while @queue.is_empty() {
+    @level = level
+    var fewest = [u32.max_value(); ledger.ledger_count]
+    edit ledgers = @ledgers[..]
+    parallel.each_index(ledgers.size, k => { fewest[k] = ledgers[k].start_level(level) })
+    @collect_queued()
+    level = fewest.min() else level
   }
-
-  @level = least
-  for link in weakest { @enqueue(link) }
 }
 
-inline fn Peeler.enqueue(edit self, link: LinkNumber) {
-  @stages.set(link, :queued)
-  @queue.push(link)
+fn Peeler.collect_queued(edit self) {
+  for ledger in @ledgers {
+    for link in ledger.queued { @queue.push_back(link) }
+    @waiting -= ledger.queued.size
+  }
 }
 
-// A job is about this many triangles, and a round at most this many jobs, which bounds its memory.
-const triangles_per_job = 4096
-const jobs_per_round = 64
+// A link takes about as long as its triangles and this many more.
+const work_per_link = 16
 
-// Removes the next links of the queue. All cores look for the triangles that they break, and the
-// counts are then lowered on one.
+// A round is at most this much work, which bounds its memory.
+const work_per_round = 1 << 19
+const least_work_per_job = 1 << 9
+const jobs_per_round = 16
+
+// Removes the next links of the queue. All cores look for the triangles that they break, and then
+// lower the counts of the other links in those.
 fn Peeler.remove_some(edit self) {
-  // At level 0 there are no triangles to break, and once all are queued, no counts to lower.
-  if @level == 0 or @queue.size == @ends.size { return @remove_up_to(@queue.size) }
+  (level, work) = (@level, Int(@level) + work_per_link)
+  round = List.filled_by(
+    min(@queue.size, work_per_round.ceil_div(work)),
+    _ => @queue.pop_front() else panic("queued"),
+  )
+  job_size = max(round.size.ceil_div(jobs_per_round), least_work_per_job.ceil_div(work))
+  job_count = round.size.ceil_div(job_size)
+  @losses.grow_to(job_count, Losses())
 
-  @sweep_if_due()
-  job_size = triangles_per_job.ceil_div(@level + 8)
-  round = @queue[@removed..].first_items(jobs_per_round * job_size)
-  for link in round { @stages.set(link, :leaving) }
-  weakened = parallel.map(round.chunks(job_size).list(), job => @weakened_by(job))
-  @remove_up_to(@removed + round.size)
-  for links in weakened { @weaken(links) }
-}
-
-fn Peeler.remove_up_to(edit self, end: Size) {
-  for link in @queue[@removed..end] { @stages.set(link, :gone) }
-  @removed = end
-}
-
-// Takes a triangle from each of these links, unless it has been queued by then.
-fn Peeler.weaken(edit self, links: [LinkNumber]) {
-  for at, link in links {
-    if links.get(at + 32) is some(soon) { @triangles.prefetch(soon) }
-    had = @triangles[link]
-    @triangles[link] = had - u32(had > @level)
-    if had == @level + 1 { @enqueue(link) }
-  }
-}
-
-// Lists each waiting link, once for each triangle that it loses when these links leave.
-simd fn Peeler.weakened_by(self, job: [LinkNumber]) -> List<LinkNumber> {
-  all_ends = job.map(link => @ends[link])
-  var weakened = List<LinkNumber>(), sides = List<(LinkNumber, LinkNumber)>()
-  for at, ends in all_ends {
-    @prefetch_lists(all_ends[at..])
-    our_links = @link_at[@neighbors.starts[ends.row]..]
-    their_links = @link_at[@neighbors.starts[ends.item]..]
-    sides.clear()
-    each_shared(@neighbors.run(ends.row), @neighbors.run(ends.item), (ours, theirs) => {
-      sides.push((our_links[ours], their_links[theirs]))
-      true
-    })
-
-    // This has no branches, so that its reads of the stages overlap.
-    var count = weakened.size
-    weakened.grow_by(2 * sides.size, 0)
-    for (second, third) in sides {
-      breaks_it = @outlasts(second, job[at]) & @outlasts(third, job[at])
-      for side in [second, third] {
-        weakened[count] = side
-        count += Int(breaks_it & @stages.has(side, :waiting))
-      }
-    }
-
-    weakened.truncate(count)
+  @breaker.begin_round(round, level)
+  breaker = @breaker
+  edit losses = @losses[..job_count]
+  edit ledgers = @ledgers[..]
+  if job_count == 1 {
+    breaker.find_losses(round, edit losses[0])
+    for edit ledger in ledgers { ledger.record(losses, level) }
+  } else {
+    losses.parallel_each(
+      (k, edit own) => breaker.find_losses(round.chunk_up_to(k, job_size), edit own)
+    )
+    ledgers.parallel_each((_, edit ledger) => ledger.record(losses, level))
   }
 
-  weakened
-}
-
-// A triangle is broken just once, by the first of its links to go. Links that leave in the same
-// round count as going in the order of their numbers.
-inline fn Peeler.outlasts(self, link: LinkNumber, leaver: LinkNumber) -> Bool {
-  not (@stages.has(link, :gone) | (@stages.has(link, :leaving) & (link < leaver)))
-}
-
-// Starts to load the neighbor lists of the links that come soon.
-inline fn Peeler.prefetch_lists(self, upcoming: [Pair]) {
-  if upcoming.size <= 4 { return }
-  for node in [upcoming[4].row, upcoming[4].item] { @neighbors.starts.prefetch(node) }
-  for node in [upcoming[2].row, upcoming[2].item] {
-    start = @neighbors.starts[node]
-    for at in [start, start + 16] {
-      @neighbors.items.prefetch(at)
-      @link_at.prefetch(at)
-    }
-  }
-}
-
-// Takes the removed links out of the neighbor lists, once they're a quarter of what's there.
-fn Peeler.sweep_if_due(edit self) {
-  listed = @neighbors.item_count() / 2
-  if 4 * (@ends.size - @removed) > 3 * listed { return }
-  @neighbors.retain(edit @link_at, link => not @stages.has(link, :gone))
+  @breaker.end_round(round)
+  @collect_queued()
 }

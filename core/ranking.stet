@@ -151,7 +151,7 @@ inline fn Shortlist.has_room_for(self, candidate: Candidate) -> Bool {
 // This is the only way onto a shortlist, so it's where existing links are turned away.
 inline fn Shortlist.offer(edit self, neighbors: Rows, candidate: Candidate) {
   if not @has_room_for(candidate) or candidate.node == candidate.other { return }
-  if neighbors.find(candidate.node, candidate.other) is not none { return }
+  if neighbors.has(candidate.node, candidate.other) { return }
 
   @heap.push(candidate, ranks_below)
   if @heap.size > @capacity { @heap.pop(ranks_below) }

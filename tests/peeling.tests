@@ -38,3 +38,8 @@ test "so are those of every network of five nodes" {
     expect Graph(links).link_strengths() == Model(links).link_strengths()
   }
 }
+
+test "so are those of overlapping groups" (seed: u64) {
+  links = samples.overlapping_groups(seed)
+  expect Graph(links).link_strengths() == Model(links).link_strengths()
+}
