@@ -1,160 +1,241 @@
 // Finds the triangles that break when links are peeled away.
 import cpu/simd
-import ./hubs { HubLinks }
-import ./intersect { Node, Run, block_size, each_shared, lanes_in_first }
-import ./ledger { LinkNumber, Losses }
-import ./network { Network }
+import cpu/simd512
+import ./blocks { Block, Lanes, block_size, first_lanes, lanes_where, load, store, store_packed }
+import ./hubs
+import ./intersect { Node, Run, each_block_pair }
+import ./labels { Label, ledger_count }
+import ./ledger { Losses }
 import ./remains { Remains, Row }
-import ./stages { Stage, Stages }
+import ./stages
 
-pub type Breaker {
-  stages: Stages,
-  remains: Remains,
-  hubs: HubLinks,
-  listed: Size,    // How many links `remains` has.
-  gone: Size = 0,  // How many of those are gone.
+// Triangles are collected until there are this many, and then dealt with together.
+const batch_size = 512
+
+// Looking for a node in another's row takes about as long as merging this many items.
+const search_cost = 24
+
+// Triangles, each as the link that's leaving and the links from its two ends to the third node. The
+// lists have junk after `size` items.
+type Found {
+  leavers: List<Label> = [],
+  ours: List<Label> = [],
+  theirs: List<Label> = [],
+  size: Size = 0,
 }
 
-pub fn Breaker.new(network: Network) -> Breaker {
-  (stages, later_links) = (Stages(network.triangles), network.later_links())
-  remains = Remains(network, later_links, stages)
-  Breaker {
-    listed: network.triangles.size - stages.gone_count(),
-    stages,
-    remains,
-    hubs: HubLinks(network.neighbors, network.first_links, later_links),
-  }
-}
-
-pub fn Breaker.present_count(self) -> Size { @listed - @gone }
-
-// Marks some links as leaving.
-pub fn Breaker.begin_round(edit self, links: [LinkNumber], level: u32) {
-  // The more triangles each link has, the more is wasted on those that are already broken.
-  if @gone * min(2 + Int(level) / 16, 8) > @listed {
-    @remains.sweep(@stages)
-    @listed -= replace(edit @gone, 0)
-  }
-
-  @stages.advance(links)
-}
-
-pub fn Breaker.end_round(edit self, links: [LinkNumber]) {
-  @stages.advance(links)
-  @gone += links.size
-}
-
-// The other two links of a triangle.
-type Sides { ours: LinkNumber = 0, theirs: LinkNumber = 0, leaver: LinkNumber = 0 }
+// There's a triangle if `third` has `sought` in its row.
+type Search { leaver: Label, ours: Label, third: Node, sought: Node }
 
 // Lists each present link, once for each triangle that it loses when these links leave.
-pub simd fn Breaker.find_losses(self, leavers: [LinkNumber], edit losses: Losses) {
-  simd.enable_gathers()
-  losses.clear()
-  later_ends = @remains.later_ends(leavers)
-  var earlier_ends = List<Node>.filled(leavers.size, 0)
-  var sides = List<Sides>(), count: Size = 0, weakened = List<LinkNumber>()
+pub simd fn find_losses(
+  remains: Remains,
+  stage_words: [u32],
+  leavers: [Label],
+  edit losses: Losses,
+) {
+  for edit pile in losses { pile.size = 0 }
+  later_ends = remains.later_ends(leavers)
+  var earlier_ends = List<Node>.filled(leavers.size, 0), found = Found {}, searches = List<Search>()
 
   // Each step of this pipeline starts to load what the next one reads.
   for at in -9..leavers.size {
     if at + 9 < leavers.size and later_ends.get(at + 8) != later_ends[at + 9] {
-      @remains.prefetch_row(later_ends[at + 9])
+      remains.prefetch_row(later_ends[at + 9])
     }
 
-    if leavers.get(at + 6) is some(link) {
-      earlier_ends[at + 6] = @remains.other_end(later_ends[at + 6], link)
-      @remains.prefetch_span(earlier_ends[at + 6])
+    if leavers.get(at + 6) is some(label) {
+      earlier_ends[at + 6] = remains.other_end(later_ends[at + 6], label)
+      remains.prefetch_span(earlier_ends[at + 6])
     }
 
     if earlier_ends.get(at + 3) is some(node) {
-      if node < @hubs.count() {
-        @hubs.prefetch(node, later_ends[at + 3])
-      } else {
-        @remains.prefetch_row(node)
-      }
+      remains.prefetch_earlier_end(node, later_ends[at + 3])
     }
 
     if at < 0 { continue }
-    ours = @remains.row(later_ends[at])
-    if sides.size < count + ours.links.size {
-      sides.grow_to(2 * (count + ours.links.size), Sides {})
+
+    (node, other) = (later_ends[at], earlier_ends[at])
+    var ours = remains.row(node)
+    found.make_room(ours.neighbors.size)
+    is_in_bits = remains.is_for_bits(other, node)
+    if is_in_bits {
+      ours = found.add_by_bits(leavers[at], ours, remains.hubs.hub(other), remains.labels)
     }
 
-    count += @find_sides(leavers[at], ours, earlier_ends[at], edit sides[count..])
-    if count >= 256 or at == leavers.size - 1 {
-      weakened.grow_to(2 * count, 0)
-      losses.add(weakened[..@weaken(sides[..count], edit weakened)])
-      count = 0
+    if ours.neighbors.size > 0 {
+      theirs = remains.row(other)
+      if not is_in_bits or ours.neighbors.size * search_cost > theirs.neighbors.size {
+        found.add_by_merging(leavers[at], ours, theirs)
+      } else {
+        for k in 0..ours.neighbors.size {
+          if stages.is_gone(stage_words, ours.labels[k]) { continue }
+          searches.push(Search {
+            leaver: leavers[at],
+            ours: ours.labels[k],
+            third: ours.neighbors.padded[k],
+            sought: other,
+          })
+        }
+      }
+    }
+
+    if found.size + searches.size >= batch_size or at == leavers.size - 1 {
+      found.add_by_searching(remains, searches)
+      searches.clear()
+      found.deal_out(stage_words, remains.labels.ledger_size, edit losses)
     }
   }
 }
 
-// Lists the triangles that a link was in at the last sweep, and returns how many they are. It may
-// list some that were broken before then.
-inline fn Breaker.find_sides(
-  self,
-  leaver: LinkNumber,
-  ours: Row,
-  other: Node,
-  edit sides: [Sides],
-) -> Size {
-  var count: Size = 0, done: Size = 0
-  if other < @hubs.count() {
-    hub = @hubs.hub(other)
-    done = ours.neighbors.size
-    if ours.neighbors.padded[done - 1] >= hub.width() {
-      done = ours.neighbors.padded[..done].partition_point(node => node < hub.width())
-    }
+inline fn Found.make_room(edit self, more: Size) {
+  if @ours.size >= @size + more + block_size { return }
+  room = 2 * (@size + more + block_size)
+  @leavers.grow_to(room, 0)
+  @ours.grow_to(room, 0)
+  @theirs.grow_to(room, 0)
+}
 
-    for first in 0..done by 64 {
-      var found: u64 = 0
-      for at in first..min(first + 64, done) by block_size {
-        lanes = lanes_in_first(hubs.look_up(Run { ..ours.neighbors, size: done }, at, hub.words))
-        found |= u64(lanes) << (at - first)
-      }
-
-      while found != 0 {
-        at = first + found.trailing_zeros()
-        sides[count] = Sides {
-          ours: ours.links[at],
-          theirs: hub.link_to(ours.neighbors.padded[at]),
-          leaver,
-        }
-
-        count += 1
-        found &= found - 1
-      }
-    }
-
-    if done == ours.neighbors.size { return count }
-  }
-
-  theirs = @remains.row(other)
-  rest = Run { padded: ours.neighbors.padded[done..], size: ours.neighbors.size - done }
-  each_shared(rest, theirs.neighbors, (our_at, their_at) => {
-    found = Sides { ours: ours.links[done + our_at], theirs: theirs.links[their_at], leaver }
-    @stages.prefetch(found.ours)
-    @stages.prefetch(found.theirs)
-    sides[count] = found
-    count += 1
+// Intersects two rows, a block at a time.
+simd fn Found.add_by_merging(edit self, leaver: Label, ours: Row, theirs: Row) {
+  simd512.enable()
+  var size = @size
+  edit our_links = @ours[..]
+  edit their_links = @theirs[..our_links.size]
+  each_block_pair(ours.neighbors, theirs.neighbors, (our_at, their_at, matches) => {
+    lanes = lanes_where(k => matches[k] != 0)
+    store_packed(edit our_links, size, load(ours.labels, our_at), lanes)
+    store_packed(
+      edit their_links,
+      size,
+      intersect.partners(matches, load(theirs.labels, their_at)),
+      lanes,
+    )
+    size += lanes.count_ones()
     true
   })
 
-  count
+  @claim_up_to(size, leaver)
 }
 
-// Lists the present links of the triangles that their leavers break, and returns how many they are.
-// A triangle is broken just once, by the first of its links to go. Links that leave in the same
-// round count as going in the order of their numbers.
-inline fn Breaker.weaken(self, triangles: [Sides], edit weakened: [LinkNumber]) -> Size {
-  var count: Size = 0
-  for sides in triangles {
-    (ours, theirs) = (@stages.number(sides.ours), @stages.number(sides.theirs))
-    weakened[count] = sides.ours
-    count += Int((ours == 0) & (theirs + Int(sides.theirs < sides.leaver) < 2))
-    weakened[count] = sides.theirs
-    count += Int((theirs == 0) & (ours + Int(sides.ours < sides.leaver) < 2))
+inline fn Found.claim_up_to(edit self, size: Size, leaver: Label) {
+  store(edit @leavers, @size, [leaver; block_size])
+  for at in @size + block_size..size by block_size {
+    store(edit @leavers, at, [leaver; block_size])
   }
 
-  count
+  @size = size
+}
+
+// Looks a row up in a hub's bits, and returns the rest of the row, which they don't cover.
+simd fn Found.add_by_bits(
+  edit self,
+  leaver: Label,
+  ours: Row,
+  hub: hubs.Hub,
+  labels: labels.Labels,
+) -> Row {
+  simd.enable_gathers()
+  simd512.enable()
+  var size = @size, count = ours.neighbors.size
+  if ours.neighbors.padded[count - 1] >= hub.width() {
+    count = ours.neighbors.padded[..count].partition_point(node => node < hub.width())
+  }
+
+  // The third nodes are put in `their_links` for now.
+  edit our_links = @ours[..]
+  edit their_links = @theirs[..our_links.size]
+  for at in 0..count by block_size {
+    nodes = load(ours.neighbors.padded, at)
+    lanes = hubs.look_up(hub.words, nodes) & first_lanes(count - at)
+    store_packed(edit our_links, size, load(ours.labels, at), lanes)
+    store_packed(edit their_links, size, nodes, lanes)
+    size += lanes.count_ones()
+  }
+
+  for at in @size..size by block_size {
+    store(edit their_links, at, hub.links_to(load(their_links, at), labels))
+  }
+
+  @claim_up_to(size, leaver)
+  ours.after(count)
+}
+
+fn Found.add_by_searching(edit self, remains: Remains, searches: [Search]) {
+  @make_room(searches.size)
+  for search in searches { remains.prefetch_span(search.third) }
+  for at, search in searches {
+    if searches.get(at + 8) is some(soon) { remains.prefetch_row_start(soon.third) }
+    row = remains.row(search.third)
+    neighbors = row.neighbors.padded[..row.neighbors.size]
+    place = neighbors.partition_point(node => node < search.sought)
+    if neighbors.get(place) != search.sought { continue }
+    (@leavers[@size], @ours[@size], @theirs[@size]) =
+      (search.leaver, search.ours, row.labels[place])
+    @size += 1
+  }
+}
+
+// Adds the present links of the triangles that their leavers break to the losses, and empties this.
+simd fn Found.deal_out(edit self, stage_words: [u32], ledger_size: u32, edit losses: Losses) {
+  simd.enable_gathers()
+  simd512.enable()
+
+  // The links that lose a triangle are moved to the fronts of their lists.
+  var our_count: Size = 0, their_count: Size = 0
+  (size, leavers) = (replace(edit @size, 0), @leavers[..])
+  edit our_links = @ours[..leavers.size]
+  edit their_links = @theirs[..leavers.size]
+  for at in 0..size by block_size {
+    (leaver, ours, theirs) = (load(leavers, at), load(our_links, at), load(their_links, at))
+    (our_stages, their_stages) =
+      (stages.of_block(stage_words, ours), stages.of_block(stage_words, theirs))
+    broken = first_lanes(size - at)
+      & outlast(ours, our_stages, leaver)
+      & outlast(theirs, their_stages, leaver)
+    our_lanes = broken & lanes_where(k => our_stages[k] == stages.present)
+    their_lanes = broken & lanes_where(k => their_stages[k] == stages.present)
+    store_packed(edit our_links, our_count, ours, our_lanes)
+    store_packed(edit their_links, their_count, theirs, their_lanes)
+    our_count += our_lanes.count_ones()
+    their_count += their_lanes.count_ones()
+  }
+
+  for number, edit pile in losses {
+    pile.make_room(our_count + their_count)
+    first = u32(number * ledger_size)
+    pile.size = add_in_range(our_links, our_count, first, ledger_size, edit pile.padded, pile.size)
+    pile.size =
+      add_in_range(their_links, their_count, first, ledger_size, edit pile.padded, pile.size)
+  }
+}
+
+// A triangle is broken just once, by the first of its links to go. Links that leave in the same
+// round count as going in the order of their labels.
+inline fn outlast(links: Block, their_stages: Block, leavers: Block) -> Lanes {
+  lanes_where(
+    k => their_stages[k] <= if links[k] > leavers[k] { stages.leaving } else { stages.present }
+  )
+}
+
+// Writes those of the first `count` labels that are in a range to `kept`, from `start` on, and
+// returns where they end.
+inline fn add_in_range(
+  labels: [Label],
+  count: Size,
+  first: Label,
+  span: u32,
+  edit kept: [Label],
+  start: Size,
+) -> Size {
+  var end = start
+  limit = first + span
+  for at in 0..count by block_size {
+    block = load(labels, at)
+    lanes = lanes_where(k => (first <= block[k]) & (block[k] < limit)) & first_lanes(count - at)
+    store_packed(edit kept, end, block, lanes)
+    end += lanes.count_ones()
+  }
+
+  end
 }

@@ -7,8 +7,9 @@
 import parallel
 import cpu/simd
 import cpu/simd512
+import ./blocks { block_size }
 import ./hubs { Hubs }
-import ./intersect { Node, Run, block_size, each_block_pair, lanes_in_first, lanes_in_second }
+import ./intersect { Node, Run, each_block_pair, lanes_in_second }
 import ./rows { Rows }
 
 const links_per_batch = 1 << 14
@@ -148,9 +149,11 @@ inline fn tally_in_hub(nodes: Run, words: [hubs.Word], edit tallies: [u32]) -> u
 
   var count = 0
   for at in 0..nodes.size by block_size {
-    found = hubs.look_up(nodes, at, words)
+    lanes = hubs.look_up(words, blocks.load(nodes.padded, at)) & blocks.first_lanes(nodes.size - at)
+    var found = [u32(0); block_size]
+    for k in 0..block_size { found[k] = (u32(lanes) >> k) & 1 }
     tally(found, at, edit tallies)
-    count += lanes_in_first(found).count_ones()
+    count += lanes.count_ones()
   }
 
   u32(count)

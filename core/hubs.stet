@@ -1,7 +1,9 @@
 // The rows of the best-connected nodes, as bits. A short list is intersected with a hub's long one
 // by looking each item up here, which takes no time in the hub's degree.
 import parallel
-import ./intersect { Node, Run, block_size }
+import ./blocks { Block, Lanes, block_size }
+import ./intersect { Node }
+import ./labels { Labels }
 import ./rows { Rows }
 
 pub type Word = u32
@@ -43,21 +45,20 @@ pub inline fn Hubs.count(self) -> Size { @starts.size - 1 }
 
 pub inline fn Hubs.words_of(self, hub: Node) -> [Word] { @words[@starts[hub]..@starts[hub + 1]] }
 
-// Looks up a block of nodes in a hub's words, which have to cover them. A lane is 1 if the hub has
-// its node, and otherwise 0.
-pub inline fn look_up(nodes: Run, at: Size, words: [Word]) -> [u32; block_size] {
-  require at < nodes.size, 0 < words.size <= 1 << 27
+// Returns the lanes whose nodes a hub has. The answer is junk for a node that its words don't
+// cover.
+pub inline fn look_up(words: [Word], nodes: Block) -> Lanes {
+  found = gather(words, nodes)
+  blocks.lanes_where(k => (found[k] >> (nodes[k] & 31)) & 1 != 0)
+}
 
-  var items = [Node(0); block_size], found = [u32(0); block_size]
-  (size, last) = (i32(min(nodes.size - at, block_size)), u32(words.size - 1))
-  for k in 0..block_size { items[k] = nodes.padded[at + k] }
+// Returns the word for each node. A list's padding may be out of range, and gets the last word.
+inline fn gather(words: [u32], nodes: Block) -> Block {
+  require 0 < words.size <= 1 << 27
 
-  // The padding's lanes may be out of range, so they read the last word, and are then cleared.
-  for k in 0..block_size { found[k] = words[Int(min(items[k] >> 5, last))] }
-  for k in 0..block_size {
-    found[k] = if i32(k) < size { (found[k] >> (items[k] & 31)) & 1 } else { 0 }
-  }
-
+  var found = [u32(0); block_size]
+  last = u32(words.size - 1)
+  for k in 0..block_size { found[k] = words[Int(min(nodes[k] >> 5, last))] }
   found
 }
 
@@ -92,6 +93,7 @@ pub fn HubLinks.new(neighbors: Rows, first_links: [u32], take later_links: List<
   )
   later_starts = List.filled_by(count + 1, hub => neighbors.starts[hub] - first_links[hub])
   later_links.truncate(later_starts[count])
+  later_links.push(0)  // This is for junk lanes to read.
   later_links.shrink_to_fit()
   HubLinks { bits, before, first_links: copy first_links[..count + 1], later_starts, later_links }
 }
@@ -103,6 +105,11 @@ simd fn count_before(words: [Word], edit before: [u32]) {
 }
 
 pub inline fn HubLinks.count(self) -> Size { @bits.count() }
+
+// Says whether a hub's bits cover a node.
+pub inline fn HubLinks.covers(self, hub: Node, node: Node) -> Bool {
+  node / 32 < @bits.starts[hub + 1] - @bits.starts[hub]
+}
 
 pub data Hub {
   words: [Word],
@@ -134,13 +141,28 @@ pub inline fn HubLinks.prefetch(self, hub: Node, end: Node) {
 // The words cover the nodes below this.
 pub inline fn Hub.width(self) -> Size { 32 * @words.size }
 
-// Returns the number of the link to one of the hub's neighbors.
-pub inline fn Hub.link_to(self, node: Node) -> u32 {
-  below = @words[node / 32] & ((Word(1) << (node % 32)) - 1)
-  position = Int(@before[node / 32]) + below.count_ones()
-  if position < @earlier_count {
-    u32(@first_link + position)
-  } else {
-    @later_links[position - @earlier_count]
+// Returns the labels of the links to some of the hub's neighbors. Junk in a lane gives junk.
+pub inline fn Hub.links_to(self, nodes: Block, labels: Labels) -> Block {
+  require 0 < @later_links.size <= 1 << 31
+
+  (words, before) = (gather(@words, nodes), gather(@before, nodes))
+  var places = [u32(0); block_size], later = [u32(0); block_size], links = [u32(0); block_size]
+  for k in 0..block_size {
+    places[k] = before[k] + u32((words[k] & ((Word(1) << (nodes[k] & 31)) - 1)).count_ones())
   }
+
+  last = u32(@later_links.size - 1)
+  for k in 0..block_size {
+    later[k] = @later_links[Int(min(max(places[k], @earlier_count) - @earlier_count, last))]
+  }
+
+  for k in 0..block_size {
+    links[k] = labels.of_link(@first_link + min(places[k], @earlier_count))
+  }
+
+  for k in 0..block_size {
+    links[k] = if places[k] < @earlier_count { links[k] } else { later[k] }
+  }
+
+  links
 }

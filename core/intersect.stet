@@ -1,12 +1,10 @@
 // Intersects sorted lists of nodes, by comparing a block of one with a block of the other.
 //
 // These are inlined, so they only get 32-byte vectors when they're called from a `simd fn`.
+import ./blocks { Block, block_size, lanes_where, load }
 
 // Inside the package, nodes are numbered from 0. At 32 bits, a vector holds eight of them.
 pub type Node = u32
-
-// Blocks of 16 were no faster, even with AVX-512, as most lists are short.
-pub const block_size = 8
 
 // A list in ascending order, with no repeats. It's followed by a block of items that aren't its
 // own, so that its last few can be loaded as a whole block, and need no loop of their own.
@@ -22,11 +20,11 @@ const long_pair = 96
 pub inline fn each_shared(a: Run, b: Run, visit: fn(Size, Size) -> Bool) {
   if is_lopsided(a, b) { return each_found(a, b, visit) }
   each_block_pair(a, b, (a_at, b_at, found) => {
-    var (in_a, in_b) = (lanes_in_first(found), lanes_in_second(found))
+    var in_a = Int(lanes_where(k => found[k] != 0)), in_b = Int(lanes_in_second(found))
     while in_a != 0 {
       if not visit(a_at + in_a.trailing_zeros(), b_at + in_b.trailing_zeros()) { return false }
       in_a &= in_a - 1
-      in_b &= in_b -% 1
+      in_b &= in_b - 1
     }
 
     true
@@ -66,8 +64,8 @@ pub inline fn each_block_pair(a: Run, b: Run, visit: fn(Size, Size, Matches) -> 
 inline fn any_match(a: Run, a_at: Size, b: Run, b_at: Size) -> Bool {
   require a_at + block_size <= a.size, b_at + block_size <= b.size
 
-  var ours = [Node(0); block_size], hits = [u32(0); block_size]
-  for k in 0..block_size { ours[k] = a.padded[a_at + k] }
+  ours = load(a.padded, a_at)
+  var hits = [u32(0); block_size]
   for j in 0..block_size {
     theirs = b.padded[b_at + j]
     for k in 0..block_size {
@@ -75,11 +73,11 @@ inline fn any_match(a: Run, a_at: Size, b: Run, b_at: Size) -> Bool {
     }
   }
 
-  lanes_in_first(hits) != 0
+  lanes_where(k => hits[k] != 0) != 0
 }
 
 // For each item of one block, a bit that says where another block has it, or 0 if it hasn't.
-pub type Matches = [u32; block_size]
+pub type Matches = Block
 
 // Compares each item in a block of a with each in a block of b.
 inline fn matches(a: Run, a_at: Size, b: Run, b_at: Size) -> Matches {
@@ -92,14 +90,12 @@ inline fn matches(a: Run, a_at: Size, b: Run, b_at: Size) -> Matches {
       })
   }
 
-  var ours = [Node(0); block_size], found = [u32(0); block_size]
-  for k in 0..block_size { ours[k] = a.padded[a_at + k] }
-
-  // The first lane is compared last, so that b's own items take the place of its padding.
-  for j in reverse 0..block_size {
+  ours = load(a.padded, a_at)
+  var found = [u32(0); block_size]
+  for j in 0..block_size {
     theirs = b.padded[b_at + j]
     for k in 0..block_size {
-      found[k] = if ours[k] == theirs { u32(1) << j } else { found[k] }
+      found[k] |= if ours[k] == theirs { u32(1) << j } else { 0 }
     }
   }
 
@@ -112,19 +108,21 @@ inline fn matches(a: Run, a_at: Size, b: Run, b_at: Size) -> Matches {
   found
 }
 
-pub inline fn lanes_in_first(found: Matches) -> u32 {
-  var lanes: u32 = 0
-  for k in 0..block_size {
-    lanes |= if found[k] != 0 { u32(1) << k } else { 0 }
-  }
-
-  lanes
-}
-
 pub inline fn lanes_in_second(found: Matches) -> u32 {
   var lanes: u32 = 0
   for k in 0..block_size { lanes |= found[k] }
   lanes
+}
+
+// Given a value for each item of the second block, returns the value of each item's match. A lane
+// that has no match gets junk.
+pub inline fn partners(found: Matches, values: Block) -> Block {
+  // Multiplying this pattern by each power of two leaves a different three bits at the top of its
+  // byte.
+  pattern: u32 = 0b0001_0111
+  var keys = [u32(0); block_size]
+  for k in 0..block_size { keys[k] = ((found[k] & 0xff) * pattern) >> 5 }
+  blocks.pick(blocks.pick(values, [0, 1, 2, 4, 7, 3, 6, 5]), keys)
 }
 
 // Does what `each_shared` does, by searching the longer list for each item of the shorter.

@@ -1,73 +1,62 @@
-// How many triangles each link has left, as it's peeled.
-//
-// The links are dealt out to several ledgers a page at a time, so that cores can lower the counts
-// side by side, and share the work evenly wherever in the network it is.
-import masks
-import parallel
+// How many triangles some of the links have left as they're peeled, and which are due to leave.
 import sorted/numbers
-
-pub type LinkNumber = u32
-
-pub const ledger_count = 8
-const page_size = 512
+import ./blocks { Pile, block_size }
+import ./labels { Label, Labels, ledger_count }
+import ./stages
 
 pub type Ledger {
   number: Size,
+  first: Label,
+  page_size: Size,
 
   // Once a link is queued, its count stays at that level, which is its strength.
-  counts: List<u32>,
-  open_pages: List<u32>,  // Those that may have a link that hasn't been queued.
-  pub readonly queued: List<LinkNumber> = [],
+  pub readonly counts: List<u32>,
+  open_pages: List<u32>,       // Those that may have a link that hasn't been queued.
+  pub readonly waiting: Size,  // How many links haven't been queued.
+
+  // The links before `round_start` are gone, and those from there to `round_end` are leaving.
+  queue: List<Label> = [],
+  round_start: Size = 0,
+  round_end: Size = 0,
 }
 
-pub inline fn ledger_of(link: LinkNumber) -> Size { Int(link) / page_size % ledger_count }
+// For each ledger, its links that have lost a triangle, once for each that they've lost.
+pub type Losses = [Pile; ledger_count]
 
-inline fn place_of(link: LinkNumber) -> Size {
-  Int(link) / (page_size * ledger_count) * page_size + Int(link) % page_size
+// Takes its share of the links that are in these numbers of triangles, and sets their stages.
+pub simd fn Ledger.new(
+  number: Size,
+  labels: Labels,
+  triangles: [u32],
+  edit words: [u32],
+) -> Ledger {
+  (size, page_size) = (Int(labels.ledger_size), labels.page_size())
+  var counts = List<u32>.filled(size, 0), waiting = 0
+  for page in 0..size / page_size {
+    given = triangles.last_items(
+      max(triangles.size - (page * ledger_count + number) * page_size, 0)
+    ).first_items(page_size)
+    counts[page * page_size..][..given.size].copy_from(given)
+    for count in given { waiting += Int(count > 0) }
+  }
+
+  for at, edit word in words {
+    word = stages.first_word(counts.chunk(at, stages.links_per_word))
+  }
+
+  open_pages = List.filled_by(size / page_size, page => u32(page))
+  Ledger { number, first: Label(number * size), page_size, counts, open_pages, waiting }
 }
 
-fn Ledger.link_at(self, place: Size) -> LinkNumber {
-  LinkNumber((place / page_size * ledger_count + @number) * page_size + place % page_size)
-}
-
-// Returns the ledgers for links that are in these numbers of triangles. A few links need only one.
-pub fn open(triangles: [u32]) -> List<Ledger> {
-  page_count = triangles.size.ceil_div(page_size)
-  parallel.filled_by(min(page_count, ledger_count), number => {
-    var counts = List<u32>()
-    counts.reserve(triangles.size / ledger_count + page_size)
-    for page in number..page_count by ledger_count {
-      counts.extend(triangles.chunk_up_to(page, page_size))
-    }
-
-    Ledger {
-      number,
-      open_pages: List.filled_by(counts.size.ceil_div(page_size), page => u32(page)),
-      counts,
-    }
-  })
-}
-
-// Returns the counts, by link.
-pub fn close(ledgers: [Ledger]) -> List<u32> {
-  var counts = List<u32>.filled(ledgers.sum(ledger => ledger.counts.size), 0)
-  counts.parallel_chunks(page_size, (start, edit page) => {
-    page.copy_from(
-      ledgers[ledger_of(LinkNumber(start))].counts[place_of(LinkNumber(start))..][..page.size]
-    )
-  })
-
-  counts
-}
-
-// Queues the links that have just `level` triangles, which have to be the fewest of those that are
-// left. Returns the fewest that any of the others has.
+// Queues the links that have just `level` triangles. None of those that are waiting may have fewer.
+// Returns the fewest that any of them had.
 pub simd fn Ledger.start_level(edit self, level: u32) -> u32 {
-  var next = u32.max_value(), still_open: Size = 0
-  @queued.clear()
+  var fewest = u32.max_value(), still_open: Size = 0
+  (@round_start, @round_end) = (0, 0)
+  @queue.clear()
   for at in 0..@open_pages.size {
     page = @open_pages[at]
-    counts = @counts.chunk_up_to(page, page_size)
+    counts = @counts.chunk(page, @page_size)
     var least = u32.max_value()
     for count in counts {
       least = min(least, if count >= level { count } else { u32.max_value() })
@@ -75,62 +64,67 @@ pub simd fn Ledger.start_level(edit self, level: u32) -> u32 {
 
     if least == u32.max_value() { continue }
 
-    next = min(next, least)
+    fewest = min(fewest, least)
     @open_pages[still_open] = page
     still_open += 1
     if least == level {
-      push_equal(counts, level, @link_at(page * page_size), edit @queued)
+      push_equal(counts, level, Label(@first + page * @page_size), edit @queue)
     }
   }
 
   @open_pages.truncate(still_open)
-  next
+  @waiting -= @queue.size
+  fewest
 }
 
-inline fn push_equal(counts: [u32], level: u32, first: LinkNumber, edit queued: List<LinkNumber>) {
-  var at: Size = 0
-  while at + 64 <= counts.size {
-    var found = masks.bitmask_x64(k => counts[at + k] == level)
-    while found != 0 {
-      queued.push(LinkNumber(first + at + masks.first_set_bit(found)))
-      found = masks.clear_first_set_bit(found)
-    }
-
-    at += 64
+inline fn push_equal(counts: [u32], level: u32, first: Label, edit queue: List<Label>) {
+  var size = queue.size
+  queue.grow_by(counts.size, 0)
+  for at in 0..counts.size by block_size {
+    block = blocks.load(counts, at)
+    var labels = [u32(0); block_size]
+    for k in 0..block_size { labels[k] = u32(first + at) + u32(k) }
+    lanes = blocks.lanes_where(k => block[k] == level)
+    blocks.store_packed(edit queue, size, labels, lanes)
+    size += lanes.count_ones()
   }
 
-  for rest in at..counts.size {
-    if counts[rest] == level { queued.push(LinkNumber(first + rest)) }
-  }
+  queue.truncate(size)
 }
 
-// For each ledger, a list of its links, with each once for each triangle that it has lost.
-pub type Losses { places: [List<u32>; ledger_count] }
+// Returns the links that are leaving.
+pub fn Ledger.round(self) -> [Label] { @queue[@round_start..@round_end] }
 
-pub fn Losses.new() -> Losses { Losses { places: [List<u32>(); ledger_count] } }
-
-pub fn Losses.clear(edit self) {
-  for edit places in @places { places.clear() }
-}
-
-pub inline fn Losses.add(edit self, links: [LinkNumber]) {
-  for link in links { @places[ledger_of(link)].push(u32(place_of(link))) }
+// Marks the links that were leaving as gone, and up to `most` of those next in the queue as
+// leaving.
+pub fn Ledger.next_round(edit self, most: Size, edit words: [u32]) {
+  stages.advance(edit words, @first, @round())
+  @round_start = @round_end
+  @round_end = min(@round_end + most, @queue.size)
+  stages.advance(edit words, @first, @round())
 }
 
 // Lowers the counts, though none below `level`, and queues the links that reach it.
-pub simd fn Ledger.record(edit self, losses: [Losses], level: u32) {
-  @queued.clear()
+pub simd fn Ledger.record(edit self, jobs: [Losses], level: u32) {
+  (queued, first, above) = (@queue.size, Int(@first), level + 1)
   edit counts = @counts[..]
-  for job in losses {
-    places = job.places[@number]
-    for at, place in places {
-      if places.get(at + 32) is some(soon) { counts.prefetch(soon) }
-      had = counts[place]
-      counts[place] = had - u32(had > level)
-      if had == level + 1 { @queued.push(place) }
+  edit queue = @queue
+  for losses in jobs {
+    labels = losses[@number].items()
+    for at in 0..labels.size by 32 {
+      for soon in labels.last_items(max(labels.size - at - 32, 0)).first_items(32) {
+        counts.prefetch(soon - first)
+      }
+
+      for label in labels[at..].first_items(32) {
+        had = counts[label - first]
+        counts[label - first] = max(had, above) - 1
+        if had == above { queue.push(label) }
+      }
     }
   }
 
-  for at in 0..@queued.size { @queued[at] = @link_at(@queued[at]) }
-  if @queued.size > 1 { numbers.sort_u32s(edit @queued) }
+  // In order, a node's links are together, and its row is read just once for them all.
+  if @queue.size > queued + 1 { numbers.sort_u32s(edit @queue[queued..]) }
+  @waiting -= @queue.size - queued
 }

@@ -2,7 +2,6 @@
 import ./grouping { Pair }
 import ./intersect { Node }
 import ./network { Id, Link, Network }
-import ./ledger { LinkNumber }
 
 pub data Span { start: Size = 0, size: Size = 0 }
 
@@ -14,7 +13,7 @@ pub data Group { strength: u32, parent: Size? = none, nodes: Span = Span {}, lin
 pub data Nesting { groups: List<Group>, nodes: List<Id>, links: List<Link> }
 
 pub fn nest(network: Network, strengths: [u32]) -> Nesting {
-  var ends = List<Pair>(), order = List.filled_by(strengths.size, link => LinkNumber(link))
+  var ends = List<Pair>(), order = List.filled_by(strengths.size, link => u32(link))
   for node in 0..network.ids.size {
     for item in network.earlier(node) { ends.push(Pair { row: Node(node), item }) }
   }
@@ -66,7 +65,7 @@ fn Forest.new(node_count: Size, link_count: Size) -> Forest {
 }
 
 // Puts back all the links of one strength. Each piece that gains a link becomes a new group.
-fn Forest.add_level(edit self, strength: u32, links: [LinkNumber], ends: [Pair]) {
+fn Forest.add_level(edit self, strength: u32, links: [u32], ends: [Pair]) {
   var absorbed = List<(GroupNumber, Node)>()
   for link in links {
     (a, b) = (@leader(ends[link].row), @leader(ends[link].item))

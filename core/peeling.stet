@@ -1,91 +1,141 @@
 // Removes links one after another, always one that's in too few triangles, and raises the number
 // that's required whenever no such link is left. This is known as truss decomposition.
+//
+// The links go in rounds. All cores look for the triangles that a round's links break, and then
+// lower the counts of the other links in those, which may make them due to go too.
 import parallel
-import ./breaking { Breaker }
-import ./ledger { Ledger, LinkNumber, Losses }
+import ./blocks { Pile }
+import ./breaking
+import ./labels { Label, Labels, ledger_count }
+import ./ledger { Ledger, Losses }
 import ./network { Network }
+import ./remains { Remains }
+import ./stages
 
 // Returns, by link, the most triangles that can be required without removing it.
-pub fn strengths(network: Network) -> List<u32> { ledger.close(Peeler(network).run()) }
+pub fn strengths(network: Network) -> List<u32> {
+  labels = Labels(network.link_count())
+  ledgers = Peeler(network, labels).run()
 
-type Peeler {
-  breaker: Breaker,
-  ledgers: List<Ledger>,
-  losses: List<Losses> = [],  // One for each job of a round. They're kept for their space.
+  var strengths = List<u32>.filled(network.link_count(), 0)
+  strengths.parallel_chunks(labels.page_size(), (link, edit page) => {
+    (label, size) = (labels.of_link(u32(link)), labels.ledger_size)
+    page.copy_from(ledgers[label / size].counts[label % size..][..page.size])
+  })
 
-  level: u32 = 0,  // Links with no more triangles than this have been queued.
-  queue: Deque<LinkNumber> = Deque(),
-  waiting: Size,  // How many links haven't been queued.
+  strengths
 }
 
-fn Peeler.new(network: Network) -> Peeler {
-  breaker = Breaker(network)
-  Peeler { waiting: breaker.present_count(), breaker, ledgers: ledger.open(network.triangles) }
+type Peeler {
+  ledgers: List<Ledger>,
+  stages: List<u32>,
+  remains: Remains,
+  losses: List<Losses> = [],  // One for each job of a round. They're kept for their space.
+  level: u32 = 0,             // Links with no more triangles than this have been queued.
+
+  listed: Size,    // How many links `remains` has.
+  gone: Size = 0,  // How many of those are gone.
+}
+
+fn Peeler.new(network: Network, labels: Labels) -> Peeler {
+  share = Int(labels.ledger_size) / stages.links_per_word
+  var words = List<u32>.filled(ledger_count * share, 0)
+  ledgers = parallel.map_parts(
+    edit words,
+    List.filled_by(ledger_count + 1, k => k * share),
+    (k, edit own) => { Ledger(k, labels, network.triangles, edit own) },
+  )
+
+  Peeler {
+    remains: Remains(network, labels, words),
+    listed: ledgers.sum(it => it.waiting),
+    ledgers,
+    stages: words,
+  }
 }
 
 fn Peeler.run(take self) -> List<Ledger> {
   // Once all the links are queued, there are no counts left to lower.
-  while @waiting > 0 {
-    if @queue.is_empty() { @start_next_level() } else { @remove_some() }
+  while @ledgers.any(ledger => ledger.waiting > 0) {
+    if @round_size() == 0 { @start_next_level() } else { @remove_round() }
   }
 
   take @ledgers
 }
 
-// Queues the waiting links that have the fewest triangles. That's usually one more than the level.
-fn Peeler.start_next_level(edit self) {
-  var level = @level + 1
-  while @queue.is_empty() {
-    @level = level
-    var fewest = [u32.max_value(); ledger.ledger_count]
-    edit ledgers = @ledgers[..]
-    parallel.each_index(ledgers.size, k => { fewest[k] = ledgers[k].start_level(level) })
-    @collect_queued()
-    level = fewest.min() else level
-  }
-}
-
-fn Peeler.collect_queued(edit self) {
-  for ledger in @ledgers {
-    for link in ledger.queued { @queue.push_back(link) }
-    @waiting -= ledger.queued.size
-  }
-}
+fn Peeler.round_size(self) -> Size { @ledgers.sum(ledger => ledger.round().size) }
 
 // A link takes about as long as its triangles and this many more.
 const work_per_link = 16
 
-// A round is at most this much work, which bounds its memory.
-const work_per_round = 1 << 19
-const least_work_per_job = 1 << 9
-const jobs_per_round = 16
+// A ledger's share of a round is at most this much work, which bounds the round's memory.
+const most_work = 1 << 17
 
-// Removes the next links of the queue. All cores look for the triangles that they break, and then
-// lower the counts of the other links in those.
-fn Peeler.remove_some(edit self) {
-  (level, work) = (@level, Int(@level) + work_per_link)
-  round = List.filled_by(
-    min(@queue.size, work_per_round.ceil_div(work)),
-    _ => @queue.pop_front() else panic("queued"),
-  )
-  job_size = max(round.size.ceil_div(jobs_per_round), least_work_per_job.ceil_div(work))
-  job_count = round.size.ceil_div(job_size)
-  @losses.grow_to(job_count, Losses())
+// Less work than this isn't worth handing to another core.
+const least_work = 1 << 9
 
-  @breaker.begin_round(round, level)
-  breaker = @breaker
-  edit losses = @losses[..job_count]
-  edit ledgers = @ledgers[..]
-  if job_count == 1 {
-    breaker.find_losses(round, edit losses[0])
-    for edit ledger in ledgers { ledger.record(losses, level) }
-  } else {
-    losses.parallel_each(
-      (k, edit own) => breaker.find_losses(round.chunk_up_to(k, job_size), edit own)
+const jobs_per_ledger = 4
+
+fn links_for(work: Size, level: u32) -> Size { work.ceil_div(Int(level) + work_per_link) }
+
+// Queues the waiting links that have the fewest triangles. That's usually one more than the level.
+fn Peeler.start_next_level(edit self) {
+  var fewest = [@level + 1; ledger_count]
+  while @round_size() == 0 {
+    level = fewest.min() else panic("there are ledgers")
+    @level = level
+    share = @stages.size / ledger_count
+    edit ledgers = @ledgers[..]
+    edit words = @stages[..]
+    parallel.each_index(ledger_count, k => {
+      edit ledger = ledgers[k]
+      fewest[k] = ledger.start_level(level)
+      ledger.next_round(links_for(most_work, level), edit words.chunk(k, share))
+    })
+  }
+}
+
+fn Peeler.remove_round(edit self) {
+  @sweep_if_due()
+  (level, size, share) = (@level, @round_size(), @stages.size / ledger_count)
+  @gone += size
+  if size <= links_for(least_work, level) {
+    @losses.grow_to(1, [Pile {}; ledger_count])
+    breaking.find_losses(
+      @remains,
+      @stages,
+      @ledgers.flat_map(it => copy it.round()),
+      edit @losses[0],
     )
-    ledgers.parallel_each((_, edit ledger) => ledger.record(losses, level))
+    for k, edit ledger in @ledgers {
+      ledger.record(@losses[..1], level)
+      ledger.next_round(links_for(most_work, level), edit @stages.chunk(k, share))
+    }
+
+    return
   }
 
-  @breaker.end_round(round)
-  @collect_queued()
+  job_size = max(size.ceil_div(ledger_count * jobs_per_ledger), links_for(least_work, level))
+  jobs = @ledgers.flat_map(ledger => ledger.round().chunks(job_size).list())
+  @losses.grow_to(jobs.size, [Pile {}; ledger_count])
+  (remains, stage_words) = (@remains, @stages[..])
+  edit losses = @losses[..jobs.size]
+  losses.parallel_each(
+    (k, edit own) => breaking.find_losses(remains, stage_words, jobs[k], edit own)
+  )
+
+  edit ledgers = @ledgers[..]
+  edit words = @stages[..]
+  parallel.each_index(ledger_count, k => {
+    edit ledger = ledgers[k]
+    ledger.record(losses, level)
+    ledger.next_round(links_for(most_work, level), edit words.chunk(k, share))
+  })
+}
+
+// The more triangles each link has, the more is wasted on those that are already broken.
+fn Peeler.sweep_if_due(edit self) {
+  if @gone * min(2 + Int(@level) / 16, 8) <= @listed { return }
+  @remains.sweep(@stages)
+  @listed -= replace(edit @gone, 0)
 }

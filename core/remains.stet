@@ -1,71 +1,91 @@
-// The neighbor lists of the links that haven't been peeled, with each link's number. Links that are
+// The neighbor lists of the links that haven't been peeled, with each link's label. Links that are
 // gone stay in them until the next sweep.
 import parallel
-import ./intersect { Node, Run, block_size }
-import ./ledger { LinkNumber }
+import ./blocks { block_size }
+import ./hubs { HubLinks }
+import ./intersect { Node, Run }
+import ./labels { Label, Labels }
 import ./network { Network }
 import ./rows
-import ./stages { Stages }
+import ./stages
 
-// A node's row is its neighbors and then their links, at `2 * start` in `items`. The links are in
-// ascending order too.
+// A node's row is its neighbors and then their links' labels, at `2 * start` in `items`.
 pub type Remains {
+  pub readonly labels: Labels,
+  pub readonly hubs: HubLinks,  // These keep the links that are gone.
   items: List<u32>,
   spans: List<Span>,
   node_near: List<Node>,  // The later end of every `links_per_hint`th link.
 
   // Part k is the rows of parts[k]..parts[k + 1], and has its own stretch of `items`.
   parts: List<Size>,
-  bounds: List<Size>,
+  bounds: List<Int>,
 }
 
 // `first_link` is here because it's read together with the rest.
-type Span { start: u32, size: u32, first_link: LinkNumber }
+type Span { start: u32, size: u32, first_link: u32 }
 
 const links_per_hint = 32
 const part_count = 32
 const least_part_size = 1 << 12
 
-pub data Row { neighbors: Run, links: [LinkNumber] }
+// The labels are followed by padding too.
+pub data Row { neighbors: Run, labels: [Label] } where neighbors.size + block_size <= labels.size
 
-// `later_links` is what `Network.later_links` returns.
-pub fn Remains.new(network: Network, later_links: [LinkNumber], stages: Stages) -> Remains {
-  starts = network.neighbors.starts
-  parts = rows.batches(starts, max(network.neighbors.item_count() / part_count, least_part_size))
-  var remains = Remains {
-    items: List.filled(2 * network.neighbors.item_count() + block_size, 0),
-    spans: parallel.map(network.first_links, first_link => Span { start: 0, size: 0, first_link }),
-    node_near: nodes_near(network.first_links),
-    bounds: parts.map(node => 2 * Int(starts[node])),
-    parts,
+pub inline fn Row.after(self, count: Size) -> Row {
+  Row {
+    neighbors: Run { padded: @neighbors.padded[count..], size: @neighbors.size - count },
+    labels: @labels[count..],
   }
+}
 
-  sizes = parallel.map_parts(edit remains.items, remains.bounds, (k, edit items) => {
+// Lists the links whose stages aren't gone.
+pub fn Remains.new(network: Network, labels: Labels, stage_words: [u32]) -> Remains {
+  var later_labels = network.later_links()
+  later_labels.parallel_chunks(1 << 16, (_, edit links) => {
+    for edit link in links { link = labels.of_link(link) }
+  })
+
+  (starts, item_count) = (network.neighbors.starts[..], network.neighbors.item_count())
+  parts = rows.batches(starts, max(item_count / part_count, least_part_size))
+  bounds = parts.map(node => 2 * Int(starts[node]))
+  var items = List<u32>.filled(2 * item_count + block_size, 0)
+  sizes = parallel.map_parts(edit items, bounds, (k, edit own) => {
     var writer = Writer {}
     for node in parts[k]..parts[k + 1] {
       (neighbors, earlier_count) = (network.neighbors.row(node), network.earlier(node).size)
       writer.begin_row(neighbors.size)
       for at in 0..earlier_count {
-        writer.keep(neighbors[at], LinkNumber(network.first_links[node] + at), stages)
+        writer.keep(neighbors[at], labels.of_link(u32(network.first_links[node] + at)), stage_words)
       }
 
-      links = later_links[network.later_start(node)..]
+      later = later_labels[network.later_start(node)..]
       for at, neighbor in neighbors[earlier_count..] {
-        if links.get(at + 24) is some(soon) { stages.prefetch(soon) }
-        writer.keep(neighbor, links[at], stages)
+        if later.get(at + 24) is some(soon) { stage_words.prefetch(soon / stages.links_per_word) }
+        writer.keep(neighbor, later[at], stage_words)
       }
 
-      writer.end_row(edit items)
+      writer.end_row(edit own)
     }
 
     take writer.sizes
   })
 
+  var remains = Remains {
+    labels,
+    hubs: HubLinks(network.neighbors, network.first_links, later_labels),
+    items,
+    spans: parallel.map(network.first_links, first_link => Span { start: 0, size: 0, first_link }),
+    node_near: nodes_near(network.first_links),
+    parts,
+    bounds,
+  }
+
   remains.resize(sizes)
   remains
 }
 
-fn nodes_near(first_links: [LinkNumber]) -> List<Node> {
+fn nodes_near(first_links: [u32]) -> List<Node> {
   var nodes = List<Node>(), node: Size = 0
   for link in 0..first_links[first_links.size - 1] by links_per_hint {
     while first_links[node + 1] <= link { node += 1 }
@@ -76,14 +96,14 @@ fn nodes_near(first_links: [LinkNumber]) -> List<Node> {
 }
 
 // Takes the links that are gone out of the lists.
-pub fn Remains.sweep(edit self, stages: Stages) {
+pub fn Remains.sweep(edit self, stage_words: [u32]) {
   (spans, parts, bounds) = (@spans[..], @parts[..], @bounds[..])
   sizes = parallel.map_parts(edit @items, bounds, (k, edit items) => {
     var writer = Writer {}, from: Size = 0
     for span in spans[parts[k]..parts[k + 1]] {
       size = Int(span.size)
       writer.begin_row(size)
-      for at in from..from + size { writer.keep(items[at], items[at + size], stages) }
+      for at in from..from + size { writer.keep(items[at], items[at + size], stage_words) }
       writer.end_row(edit items)
       from += 2 * size
     }
@@ -118,7 +138,7 @@ type Writer {
   sizes: List<u32> = [],
   written: Size = 0,
   neighbors: List<Node> = [],
-  links: List<LinkNumber> = [],
+  links: List<Label> = [],
   kept: Size = 0,
 }
 
@@ -129,10 +149,10 @@ inline fn Writer.begin_row(edit self, most: Size) {
   @links.grow_to(most, 0)
 }
 
-inline fn Writer.keep(edit self, neighbor: Node, link: LinkNumber, stages: Stages) {
+inline fn Writer.keep(edit self, neighbor: Node, link: Label, stage_words: [u32]) {
   @neighbors[@kept] = neighbor
   @links[@kept] = link
-  @kept += Int(not stages.is_gone(link))
+  @kept += Int(not stages.is_gone(stage_words, link))
 }
 
 inline fn Writer.end_row(edit self, edit items: [u32]) {
@@ -146,11 +166,12 @@ inline fn Writer.end_row(edit self, edit items: [u32]) {
 pub inline fn Remains.row(self, node: Node) -> Row {
   span = @spans[node]
   items = @items[2 * Int(span.start)..]
-  Row { neighbors: Run { padded: items, size: span.size }, links: items[span.size..][..span.size] }
+  Row { neighbors: Run { padded: items, size: span.size }, labels: items[span.size..] }
 }
 
 // Returns the end of each link that has the greater number.
-pub fn Remains.later_ends(self, links: [LinkNumber]) -> List<Node> {
+pub fn Remains.later_ends(self, labels: [Label]) -> List<Node> {
+  links = labels.map(label => @labels.link(label))
   for link in links { @node_near.prefetch(link / links_per_hint) }
   var ends = links.map(link => @node_near[link / links_per_hint])
   for at, link in links {
@@ -168,9 +189,15 @@ pub fn Remains.later_ends(self, links: [LinkNumber]) -> List<Node> {
 }
 
 // Returns the node that one of a node's links leads to.
-pub inline fn Remains.other_end(self, node: Node, link: LinkNumber) -> Node {
+pub inline fn Remains.other_end(self, node: Node, link: Label) -> Node {
   row = @row(node)
-  row.neighbors.padded[row.links.partition_point(each => each < link)]
+  var at: Size = 0
+  loop {
+    block = blocks.load(row.labels, at)
+    lanes = blocks.lanes_where(k => block[k] == link)
+    if lanes != 0 { return row.neighbors.padded[at + lanes.trailing_zeros()] }
+    at += block_size
+  }
 }
 
 pub inline fn Remains.prefetch_span(self, node: Node) { @spans.prefetch(node) }
@@ -178,4 +205,19 @@ pub inline fn Remains.prefetch_span(self, node: Node) { @spans.prefetch(node) }
 pub inline fn Remains.prefetch_row(self, node: Node) {
   span = @spans[node]
   rows.prefetch_span(@items, 2 * Int(span.start), min(2 * Int(span.size), 512))
+}
+
+pub inline fn Remains.prefetch_row_start(self, node: Node) {
+  span = @spans[node]
+  @items.prefetch(2 * Int(span.start))
+  @items.prefetch(2 * Int(span.start) + span.size / 2)
+}
+
+pub inline fn Remains.prefetch_earlier_end(self, node: Node, later_end: Node) {
+  if @is_for_bits(node, later_end) { @hubs.prefetch(node, later_end) } else { @prefetch_row(node) }
+}
+
+// Says whether to look a row up in a hub's bits, and not merge it with the hub's row.
+pub inline fn Remains.is_for_bits(self, hub: Node, node: Node) -> Bool {
+  hub < @hubs.count() and (@hubs.covers(hub, node) or @spans[hub].size / 8 > @spans[node].size)
 }

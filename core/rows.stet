@@ -1,6 +1,7 @@
 // Sorted lists of nodes, one for each node, stored end to end.
 import parallel
-import ./intersect { Node, Run, block_size }
+import ./blocks { block_size }
+import ./intersect { Node, Run }
 
 const items_per_copy = 1 << 15
 

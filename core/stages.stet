@@ -1,42 +1,43 @@
 // How far each link has got in being peeled. Peeling reads these at random, twice for each
 // triangle, so they're packed into two bits each to stay in the cache.
-import parallel
+import ./blocks { Block, block_size }
 
-pub type Stage = present | leaving | gone
+pub const present = 0
+pub const leaving = 1
+pub const gone = 2
 
-pub type Stages { words: List<u32> }
+pub const links_per_word = 16
 
-// The links that are in no triangle start out gone.
-pub fn Stages.new(triangles: [u32]) -> Stages {
-  Stages {
-    words: parallel.filled_by(
-      triangles.size.ceil_div(16),
-      k => first_word(triangles.chunk_up_to(k, 16)),
-    ),
-  }
-}
-
-fn first_word(triangles: [u32]) -> u32 {
+// Returns the word for links that are in these numbers of triangles. One that's in none starts out
+// gone.
+pub inline fn first_word(triangles: [u32]) -> u32 {
   var word: u32 = 0
-  for at, count in triangles { word |= u32(Int(Stage.gone) * Int(count == 0)) << (2 * at) }
+  for at in 0..links_per_word {
+    word |= if triangles[at] == 0 { u32(gone) << (2 * at) } else { 0 }
+  }
+
   word
 }
 
-// Returns the position of a link's stage among the cases of Stage.
-pub inline fn Stages.number(self, link: u32) -> Int {
-  Int(@words[link / 16] >> (link % 16 * 2)) & 3
+pub inline fn is_gone(words: [u32], link: u32) -> Bool {
+  (words[link / 16] >> (link % 16 * 2)) & 3 == gone
 }
 
-pub inline fn Stages.is_gone(self, link: u32) -> Bool { @number(link) == Int(Stage.gone) }
+// Returns the stages of a block of links. A lane with junk in it gets any stage.
+pub inline fn of_block(words: [u32], links: Block) -> Block {
+  require 0 < words.size <= 1 << 28
 
-pub fn Stages.gone_count(self) -> Size { @words.sum(word => (word & 0xaaaa_aaaa).count_ones()) }
+  var stages = [u32(0); block_size]
+  last = u32(words.size - 1)
+  for k in 0..block_size { stages[k] = words[Int(min(links[k] >> 4, last))] }
+  for k in 0..block_size { stages[k] = (stages[k] >> ((links[k] & 15) << 1)) & 3 }
+  stages
+}
 
-// Moves each of these links on to its next stage.
-pub fn Stages.advance(edit self, links: [u32]) {
+// Moves each of these links on to its next stage. The words are those from link `first` on.
+pub fn advance(edit words: [u32], first: u32, links: [u32]) {
   for at, link in links {
-    if links.get(at + 24) is some(soon) { @words.prefetch(soon / 16) }
-    @words[link / 16] += u32(1) << (link % 16 * 2)
+    if links.get(at + 24) is some(soon) { words.prefetch((soon - first) / 16) }
+    words[(link - first) / 16] += u32(1) << (link % 16 * 2)
   }
 }
-
-pub inline fn Stages.prefetch(self, link: u32) { @words.prefetch(link / 16) }
