@@ -6,7 +6,7 @@
 import parallel
 import ./intersect { Node, each_shared }
 import ./rows { Rows }
-import ./tally { Tally }
+import ./tally { Route, Tally, Window }
 
 pub data Candidate { score: F64, node: Node, other: Node }
 
@@ -17,68 +17,217 @@ fn ranks_above(a: Candidate, b: Candidate) -> Bool {
 
 fn ranks_below(a: Candidate, b: Candidate) -> Bool { ranks_above(b, a) }
 
-// Returns the best links that one node lacks, best first.
+// Returns the best links that one node lacks, best first. It takes the other nodes in ever larger
+// windows. The best connected tend to score highest, and so spare it most of the work on the rest.
 pub fn best_for(neighbors: Rows, node: Node, count: Size) -> List<Candidate> {
   var shortlist = Shortlist { capacity: count }, tally = Tally()
-  routes = routes_from(neighbors, node)
-  tally.prepare(end_count(routes), neighbors.count())
-  for route in routes {
-    for other in route.ends { tally.add(other, route.weight) }
+  var routes = routes_from(neighbors, node), start: Size = 0, skipped: Size = 0
+  while count > 0 and start < neighbors.count() {
+    // The shortlist has only smaller nodes so far, which would win a tie.
+    to_beat = shortlist.score_to_beat()
+    if not can_beat(routes, neighbors.size_of(start), to_beat) { break }
+
+    // A route that was skipped hasn't kept up with the windows, so it stays skipped.
+    window = next_window(neighbors, start, routes[skipped..])
+    skipped = max(skipped, routes_to_skip(routes, window, to_beat))
+    shortlist.search(neighbors, node, edit routes, skipped, window, edit tally)
+    start = window.end
   }
 
-  tally.drain((other, score) => shortlist.offer(neighbors, Candidate { score, node, other }))
   shortlist.best_first()
 }
 
-// The nodes are dealt out to this many searches, which run side by side.
-const search_count = 16
+// A tally of this many ends stays in the cache.
+const few_ends = 4096
+const first_window_size = 256
+
+// Returns a window four times as far out as the last, or less if its tally would be large.
+fn next_window(neighbors: Rows, start: Size, routes: [Route]) -> Window {
+  ends = routes.sum(route => route.ends.size)
+
+  // Each window has a cost for each route, so many routes need large ones.
+  ends_per_window = max(few_ends, 32 * routes.size)
+  most = max(4 * few_ends, (neighbors.count() - start) / (ends / ends_per_window + 1))
+  window_of(
+    neighbors,
+    start,
+    min(start + (3 * start).clamp(first_window_size, most), neighbors.count()),
+  )
+}
+
+// Says whether a node with `degree` links might score more than `to_beat` on these routes.
+fn can_beat(routes: [Route], degree: Size, to_beat: F64) -> Bool {
+  total_weight(routes.last_items(degree)) > to_beat
+}
+
+const jobs_per_wave = 16
 
 // Returns the best links that the whole network lacks, best first. In each, `other` is below
 // `node`.
+//
+// The nodes are taken in waves, from the best connected down. A wave's jobs run side by side, and
+// all start from the score that the earlier waves have set.
 pub fn best_overall(neighbors: Rows, count: Size) -> List<Candidate> {
-  if count == 0 { return [] }
-  var best = parallel.filled_by(search_count, first => search(neighbors, first, count)).flatten()
-  best.sort_with(ranks_above)
-  best.truncate(count)
-  best
-}
+  var shortlist = Shortlist { capacity: count }, start: Size = 0
+  heaviest = heaviest_weights(neighbors)
+  while count > 0 and start < neighbors.count() {
+    (end, floor) =
+      (min(start + max(start / 4, jobs_per_wave), neighbors.count()), shortlist.score_to_beat())
+    (first, job_size) = (start, (end - start).ceil_div(jobs_per_wave))
+    found = parallel.filled_by((end - start).ceil_div(job_size), k => {
+      from = first + k * job_size
+      best_among(neighbors, heaviest, from, min(from + job_size, end), Shortlist {
+        capacity: count,
+        floor,
+      })
+    })
 
-// Finds the best links from every `search_count`th node to the nodes below it. It begins with the
-// best connected, which tend to score highest, and so spare it most of the work on the rest.
-simd fn search(neighbors: Rows, first: Size, count: Size) -> List<Candidate> {
-  var shortlist = Shortlist { capacity: count }, tally = Tally()
-  for number in first..neighbors.count() by search_count {
-    node = Node(number)
-    routes = routes_from(neighbors, node)
-
-    // The shortlist has only smaller nodes so far, which would win a tie.
-    to_beat = shortlist.score_to_beat()
-    if count_within(routes, to_beat) == routes.size { continue }
-
-    skipped = routes_to_skip(routes, to_beat)
-
-    // Supposing that a node is at the end of all the skipped routes gives the most that it can
-    // score.
-    tally.prepare(end_count(routes[skipped..]), node, head_start: total_weight(routes[..skipped]))
-    for route in routes[skipped..] { route.ends.prefetch(0) }
-    for route in routes[skipped..] {
-      for other in route.ends {
-        if other >= node { break }
-        tally.add(other, route.weight)
-      }
+    for candidates in found {
+      for candidate in candidates { shortlist.add(candidate) }
     }
 
-    tally.drain((other, at_most) => {
-      if not shortlist.has_room_for(Candidate { score: at_most, node, other }) { return }
-      score = if skipped == 0 { at_most } else { exact_score(neighbors, routes, node, other) }
-      shortlist.offer(neighbors, Candidate { score, node, other })
-    })
+    start = end
   }
 
   shortlist.best_first()
 }
 
-inline fn exact_score(neighbors: Rows, routes: [Route], node: Node, other: Node) -> F64 {
+// Finds the best links from some nodes to those below them.
+fn best_among(
+  neighbors: Rows,
+  heaviest: [F64],
+  start: Size,
+  end: Size,
+  take shortlist: Shortlist,
+) -> List<Candidate> {
+  var tally = Tally()
+  for number in start..end {
+    // The shortlist has only smaller nodes so far, which would win a tie.
+    (node, to_beat) = (Node(number), shortlist.score_to_beat())
+    var at_most = 0.0
+    for neighbor in neighbors.row(node) { at_most += heaviest[neighbor / nodes_per_page] }
+    if at_most <= to_beat { continue }
+
+    var routes = routes_from(neighbors, node)
+    window = window_of(neighbors, 0, number)
+    shortlist.search(
+      neighbors,
+      node,
+      edit routes,
+      routes_to_skip(routes, window, to_beat),
+      window,
+      edit tally,
+    )
+  }
+
+  shortlist.heap.into_list()
+}
+
+const nodes_per_page = 256
+
+// Returns the most that a node of each page weighs. Unlike the nodes' degrees, these fit in the
+// cache.
+fn heaviest_weights(neighbors: Rows) -> List<F64> {
+  List.filled_by(neighbors.count().ceil_div(nodes_per_page), page => {
+    last = min((page + 1) * nodes_per_page, neighbors.count()) - 1
+    if neighbors.size_of(page * nodes_per_page) < 2 {
+      0.0
+    } else {
+      weight_of(max(neighbors.size_of(last), 2))
+    }
+  })
+}
+
+fn window_of(neighbors: Rows, start: Size, end: Size) -> Window {
+  share = F64(neighbors.starts[end] - neighbors.starts[start]) / F64(neighbors.item_count())
+  Window { start, end, share }
+}
+
+// Offers a node's links to the nodes of a window, without following the first `skipped` routes.
+fn Shortlist.search(
+  edit self,
+  neighbors: Rows,
+  node: Node,
+  edit routes: [Route],
+  skipped: Size,
+  window: Window,
+  edit tally: Tally,
+) {
+  if skipped == routes.size { return }
+
+  // Supposing that a node is at the end of all the skipped routes gives the most that it can score.
+  head_start = total_weight(routes[..skipped])
+  var hopefuls = tally.follow(edit routes[skipped..], window, head_start, @score_to_beat())
+  drop_linked(edit hopefuls.nodes, neighbors.row(node), node)
+  if hopefuls.is_exact and skipped == 0 {
+    for (other, score) in hopefuls.nodes { @add(Candidate { score, node, other }) }
+  } else if not hopefuls.nodes.is_empty() {
+    @add_exactly(neighbors, node, routes, hopefuls.nodes, edit tally)
+  }
+}
+
+// This is where existing links are turned away. Both lists are in ascending order.
+fn drop_linked(edit scored: List<(Node, F64)>, linked: [Node], node: Node) {
+  var at: Size = 0
+  scored.retain(((other, _)) => {
+    while at < linked.size and linked[at] < other { at += 1 }
+    other != node and linked.get(at) != other
+  })
+}
+
+// These are roughly in the time that it takes to tally one end.
+const route_cost = 24.0
+const merge_cost = 0.75  // For each item of two rows.
+const hopeful_cost = 100.0
+
+// Works out the scores of some nodes that have only bounds. Each takes a merge of two rows, unless
+// it's quicker to follow all the routes again as far as that node, as it is for the best connected.
+fn Shortlist.add_exactly(
+  edit self,
+  neighbors: Rows,
+  node: Node,
+  routes: [Route],
+  hopefuls: [(Node, F64)],
+  edit tally: Tally,
+) {
+  for (other, _) in hopefuls { neighbors.starts.prefetch(other) }
+
+  var merging = 0.0, best_saving = 0.0, again: Size = 0
+  all_ends = F64(neighbors.row(node).sum(neighbor => neighbors.size_of(neighbor)))
+  for at, (other, _) in hopefuls {
+    merging += hopeful_cost + merge_cost * F64(routes.size + neighbors.size_of(other))
+    window = window_of(neighbors, 0, Int(other) + 1)
+    following = route_cost * F64(routes.size)
+      + min(all_ends * window.share, F64(routes.size) * F64(window.size()))
+    if merging - following > best_saving { (best_saving, again) = (merging - following, at + 1) }
+  }
+
+  if again > 0 {
+    var whole = routes_from(neighbors, node)
+    var exact = tally.follow_exactly(
+      edit whole,
+      window_of(neighbors, 0, Int(hopefuls[again - 1].0) + 1),
+      0.0,
+      @score_to_beat(),
+    )
+    exact.retain(((other, _)) => other >= hopefuls[0].0)
+    drop_linked(edit exact, neighbors.row(node), node)
+    for (other, score) in exact { @add(Candidate { score, node, other }) }
+  }
+
+  for at in again..hopefuls.size {
+    if hopefuls.get(at + 2) is some((soon, _)) {
+      rows.prefetch_span(neighbors.items, neighbors.starts[soon], min(neighbors.size_of(soon), 128))
+    }
+
+    (other, at_most) = hopefuls[at]
+    if @has_room_for(Candidate { score: at_most, node, other }) {
+      @add(Candidate { score: exact_score(neighbors, routes, node, other), node, other })
+    }
+  }
+}
+
+simd fn exact_score(neighbors: Rows, routes: [Route], node: Node, other: Node) -> F64 {
   var score = 0.0
   each_shared(neighbors.run(node), neighbors.run(other), (at, _) => {
     score += routes[at].weight
@@ -88,18 +237,19 @@ inline fn exact_score(neighbors: Rows, routes: [Route], node: Node, other: Node)
   score
 }
 
-// Roughly how many additions to a tally take as long as one `exact_score`.
-const exact_score_cost = 16
-
 // The first routes go through hubs, so they weigh least and lead to the most nodes. Those that
 // weigh no more than `to_beat` together needn't be followed, since a winner has to be on some other
 // route too. Without that, a hub would take time in the square of its degree.
 //
 // But the more weight is skipped, the more nodes seem to have a chance, and need an exact score. So
 // it's only half of what it could be, unless the other half saves a great deal.
-fn routes_to_skip(routes: [Route], to_beat: F64) -> Size {
+fn routes_to_skip(routes: [Route], window: Window, to_beat: F64) -> Size {
   (half, most) = (count_within(routes, to_beat / 2.0), count_within(routes, to_beat))
-  if exact_score_cost * end_count(routes[most..]) < end_count(routes[half..]) { most } else { half }
+  if hopeful_cost * window.likely_ends(routes[most..]) < window.likely_ends(routes[half..]) {
+    most
+  } else {
+    half
+  }
 }
 
 // Returns how many of the first routes weigh no more than `limit` together.
@@ -119,40 +269,42 @@ fn total_weight(routes: [Route]) -> F64 {
   total
 }
 
-fn end_count(routes: [Route]) -> Size { routes.sum(route => route.ends.size) }
+// Most nodes have few links, and a logarithm takes longer than following their routes.
+const small_weights: List<F64> = List.filled_by(256, degree => 1.0 / F64(degree).ln())
 
-// One of a node's neighbors, and the nodes that it leads on to.
-type Route { weight: F64, ends: [Node] }
+inline fn weight_of(degree: Size) -> F64 { small_weights.get(degree) else (1.0 / F64(degree).ln()) }
 
 // A neighbor with no other link leads nowhere, and is left out. Those are the last in a row.
 fn routes_from(neighbors: Rows, node: Node) -> List<Route> {
   var routes = List<Route>()
-  for neighbor in neighbors.row(node) { neighbors.starts.prefetch(neighbor) }
-  for neighbor in neighbors.row(node) {
+  row = neighbors.row(node)
+  routes.reserve(row.size)
+  for neighbor in row.first_items(32) { neighbors.starts.prefetch(neighbor) }
+  for at, neighbor in row {
+    if row.get(at + 32) is some(soon) { neighbors.starts.prefetch(soon) }
     ends = neighbors.row(neighbor)
     if ends.size < 2 { break }
-    routes.push(Route { weight: 1.0 / F64(ends.size).ln(), ends })
+    routes.push(Route { weight: weight_of(ends.size), ends })
   }
 
   routes
 }
 
-// The best candidates so far, with the worst of them on top of the heap.
-type Shortlist { capacity: Size, heap: Heap<Candidate> = Heap() }
+// The best candidates so far, with the worst of them on top of the heap. Each scores more than
+// `floor`.
+type Shortlist { capacity: Size, floor: F64 = 0.0, heap: Heap<Candidate> = Heap() }
 
 fn Shortlist.score_to_beat(self) -> F64 {
-  if @heap.size == @capacity and @heap.peek() is some(worst) { worst.score } else { 0.0 }
+  if @heap.size == @capacity and @heap.peek() is some(worst) { worst.score } else { @floor }
 }
 
 inline fn Shortlist.has_room_for(self, candidate: Candidate) -> Bool {
-  @heap.size < @capacity or (@heap.peek() is some(worst) and ranks_above(candidate, worst))
+  if @heap.size < @capacity { return candidate.score > @floor }
+  @heap.peek() is some(worst) and ranks_above(candidate, worst)
 }
 
-// This is the only way onto a shortlist, so it's where existing links are turned away.
-inline fn Shortlist.offer(edit self, neighbors: Rows, candidate: Candidate) {
-  if not @has_room_for(candidate) or candidate.node == candidate.other { return }
-  if neighbors.has(candidate.node, candidate.other) { return }
-
+inline fn Shortlist.add(edit self, candidate: Candidate) {
+  if not @has_room_for(candidate) { return }
   @heap.push(candidate, ranks_below)
   if @heap.size > @capacity { @heap.pop(ranks_below) }
 }

@@ -1,52 +1,193 @@
 // A score for each of some nodes. Its cost depends on how many are scored, and not on the size of
 // the network, so that a question about one node of a large network stays quick.
+import sorted/numbers
 import ./intersect { Node }
 
-// An open-addressed hash table. No node has a score of 0, so that marks a free slot.
-pub type Tally {
-  slots: List<Slot> = [],
-  filled: List<u32> = [],
-  head_start: F64 = 0.0,
-  multiplier: u64 = 0,
-  bits: Bits = 1,
+// One of a node's neighbors, and the nodes that it leads on to.
+pub data Route { weight: F64, ends: [Node] }
+
+// The nodes from `start` up to `end`, which have `share` of the ends of all links.
+pub data Window { start: Size, end: Size, share: F64 } where start <= end
+
+pub fn Window.size(self) -> Size { @end - @start }
+
+// Guesses how many of the routes' ends are in the window.
+pub fn Window.likely_ends(self, routes: [Route]) -> F64 {
+  var total = 0.0
+  for route in routes { total += min(F64(route.ends.size) * @share, F64(@size())) }
+  total
 }
 
+// Some nodes in ascending order, each with its score or, unless `is_exact`, a bound on that.
+pub data Scored { nodes: List<(Node, F64)>, is_exact: Bool }
+
+// `slots` is an open-addressed hash table. No node has a score of 0, so that marks a free slot.
+pub type Tally { scores: List<F64> = [], slots: List<Slot> = [], noted: List<u32> = [] }
+
 type Slot { node: Node = 0, score: F64 = 0.0 }
-type Bits = Int where 1 <= it <= 32
+type Bits = Int where 1 <= it <= 40
 
 pub fn Tally.new() -> Tally { Tally {} }
 
-// Prepares an empty tally for up to `count` additions, to nodes that are less than `node_limit`.
-// Each node that's added to starts from `head_start`.
-pub fn Tally.prepare(edit self, count: Size, node_limit: Size, head_start: F64 = 0.0) {
-  require @filled.is_empty()
-
-  // A table with a slot for every node needs no hashing, and has no collisions.
-  (direct_bits, hashed_bits) = (max(node_limit.bit_width(), 1), count.bit_width() + 1)
-  @bits = min(direct_bits, hashed_bits)
-  @multiplier = if @bits == direct_bits { u64(1) << (64 - @bits) } else { 0x9e37_79b9_7f4a_7c15 }
-  @slots.grow_to(1 << @bits, Slot {})
-  @head_start = head_start
-}
-
-pub inline fn Tally.add(edit self, node: Node, weight: F64) {
-  var at = Int((u64(node) *% @multiplier) >> (64 - @bits))
-  while @slots[at].node != node and @slots[at].score != 0.0 { at = (at + 1) & ((1 << @bits) - 1) }
-
-  if @slots[at].score == 0.0 {
-    @filled.push(u32(at))
-    @slots[at] = Slot { node, score: @head_start }
+// Follows the routes through a window, and leaves them with the ends beyond it. They may have none
+// before it. Each node starts from `head_start`, and gets the weight of each of its routes in turn.
+// Returns those whose scores are then above `floor`, which can't be less than `head_start`.
+pub fn Tally.follow(
+  edit self,
+  edit routes: [Route],
+  window: Window,
+  head_start: F64,
+  floor: F64,
+) -> Scored {
+  // Nodes can share their scores if it takes more than a few routes to pass the floor.
+  likely = window.likely_ends(routes)
+  if not window.is_dense(likely)
+      and routes.last_items(4).sum(route => route.weight) <= floor - head_start {
+    bits = max((2.0 * likely).to_int_clamped(0, 1 << 32).bit_width(), 6)
+    return Scored {
+      nodes: @follow_roughly(edit routes, window, bits, head_start, floor),
+      is_exact: false,
+    }
   }
 
-  @slots[at].score += weight
+  Scored { nodes: @follow_exactly(edit routes, window, head_start, floor), is_exact: true }
 }
 
-// Visits each node with its score, and leaves the tally empty.
-pub inline fn Tally.drain(edit self, visit: fn(Node, F64)) {
-  for at in @filled {
-    slot = replace(edit @slots[at], Slot {})
-    visit(slot.node, slot.score)
+// Does what `follow` does, but never returns a bound in place of a score.
+pub fn Tally.follow_exactly(
+  edit self,
+  edit routes: [Route],
+  window: Window,
+  head_start: F64,
+  floor: F64,
+) -> List<(Node, F64)> {
+  if window.is_dense(window.likely_ends(routes)) {
+    return @follow_densely(edit routes, window, head_start, floor)
   }
 
-  @filled.clear()
+  bits = routes.sum(route => route.count_before(window.end)).bit_width() + 1
+  @follow_sparsely(edit routes, window, bits, head_start, floor)
+}
+
+fn Window.is_dense(self, likely_ends: F64) -> Bool { F64(@size()) <= 8.0 * likely_ends + 256.0 }
+
+// Returns a bound on how many of the route's ends are before a node.
+fn Route.count_before(self, node: Size) -> Size {
+  if @ends.size < 256 { @ends.size } else { @ends.partition_point(end => end < node) }
+}
+
+// Nodes that have the same low bits share a score, which is then too high for each of them.
+simd fn Tally.follow_roughly(
+  edit self,
+  edit routes: [Route],
+  window: Window,
+  bits: Bits,
+  head_start: F64,
+  floor: F64,
+) -> List<(Node, F64)> {
+  @make_room(routes.sum(route => route.count_before(window.end)))
+  @scores.clear()
+  @scores.grow_by(1 << bits, head_start)
+  edit scores = @scores[..1 << bits]
+  edit seen = @noted[..]
+  var count: Size = 0
+  each_end(edit routes, window, (node, weight) => {
+    edit score = scores[Int(node) & ((1 << bits) - 1)]
+    score += weight
+    seen[count] = node
+    count += Int(score > floor)
+  })
+
+  var above = copy seen[..count]
+  if above.size > 1 { numbers.sort_u32s(edit above) }
+  above.dedup()
+  above.map(node => (node, scores[Int(node) & ((1 << bits) - 1)]))
+}
+
+// Has a score for each node of the window.
+simd fn Tally.follow_densely(
+  edit self,
+  edit routes: [Route],
+  window: Window,
+  head_start: F64,
+  floor: F64,
+) -> List<(Node, F64)> {
+  @scores.clear()
+  @scores.grow_by(window.size(), head_start)
+  edit scores = @scores[..]
+  each_end(edit routes, window, (node, weight) => { scores[node - window.start] += weight })
+
+  var found = List<(Node, F64)>()
+  for at, score in scores {
+    if score > floor { found.push((Node(window.start + at), score)) }
+  }
+
+  found
+}
+
+// Has a slot for each node that it meets.
+simd fn Tally.follow_sparsely(
+  edit self,
+  edit routes: [Route],
+  window: Window,
+  bits: Bits,
+  head_start: F64,
+  floor: F64,
+) -> List<(Node, F64)> {
+  @make_room(1 << (bits - 1))
+  if @slots.size < 1 << bits { @slots = List.filled(1 << bits, Slot {}) }
+  edit slots = @slots[..1 << bits]
+  edit filled = @noted[..]
+  var count: Size = 0
+  each_end(edit routes, window, (node, weight) => {
+    var at = Int((u64(node) *% 0x9e37_79b9_7f4a_7c15) >> (64 - bits))
+    while (slots[at].node != node) & (slots[at].score != 0.0) { at = (at + 1) & ((1 << bits) - 1) }
+    filled[count] = u32(at)
+    count += Int(slots[at].score == 0.0)
+    slots[at] = Slot { node, score: max(slots[at].score, head_start) + weight }
+  })
+
+  var found = List<(Node, F64)>()
+  for at in filled[..count] {
+    slot = replace(edit slots[at], Slot {})
+    if slot.score > floor { found.push((slot.node, slot.score)) }
+  }
+
+  found.sort_by_int(((node, _)) => node)
+  found
+}
+
+// Lets `noted` take this many numbers, and one more that isn't kept. What it held is lost.
+fn Tally.make_room(edit self, count: Size) {
+  if @noted.size <= count { @noted = List.filled(count + count / 2 + 1, 0) }
+}
+
+const routes_ahead = 8
+
+// Visits each route's ends in a window, and takes them off the route.
+inline fn each_end(edit routes: [Route], window: Window, visit: fn(Node, F64)) {
+  for route in routes.first_items(routes_ahead) { prefetch_ends(route, 16) }
+
+  var expected: Size = 16
+  for at in 0..routes.size {
+    if routes.get(at + routes_ahead) is some(soon) { prefetch_ends(soon, expected) }
+    (weight, ends) = (routes[at].weight, routes[at].ends)
+    var done: Size = 0
+    while done < ends.size and ends[done] < window.end {
+      visit(ends[done], weight)
+      done += 1
+    }
+
+    routes[at].ends = ends[done..]
+
+    // Neighboring routes are alike, so this says how much of those to come is worth loading.
+    expected = (3 * expected + done + done / 4) / 4
+  }
+}
+
+inline fn prefetch_ends(route: Route, count: Size) {
+  last = min(min(count, route.ends.size), 128)
+  route.ends.prefetch(0)
+  route.ends.prefetch(last)
+  for at in 16..last by 16 { route.ends.prefetch(at) }
 }

@@ -1,3 +1,4 @@
+import random
 import triangles { Graph, Suggestion }
 import ./plain { Model }
 import ./samples { Spread, clique, messy }
@@ -74,4 +75,23 @@ test "a hub's neighbors aren't all paired with each other" {
   // That would be 200 million pairs, all with the same score.
   star = Graph(List.filled_by(20_000, n => (-1, n)))
   expect star.suggest(3).map(it => (it.from, it.to)) == [(0, 1), (0, 2), (1, 2)]
+}
+
+// It takes hundreds of nodes to need several windows, and sparse tallies.
+test "short lists are the start of the full ones in a larger network" (seed: u64) {
+  var rng = random.new(seed)
+  groups = samples.overlapping_groups(seed).map(((a, b)) => (a % 150, b % 150))
+  strays = List.filled_by(500, _ => (rng.below(900), rng.below(900)))
+  graph = Graph(groups + strays + List.filled_by(rng.below(100), _ => (-1, rng.below(900))))
+  full = graph.suggest(1 << 56)
+  for count in [1, 20] { expect graph.suggest(count) == full.first_items(count) }
+
+  for id in [-1, 0, rng.below(150), rng.below(900)] {
+    scores = full.filter(it => it.from == id or it.to == id).map(it => it.score)
+    all = graph.suggest_for(id, 1 << 56)
+    expect all.map(it => it.score) == scores
+    for count in [1, 5] {
+      expect graph.suggest_for(id, count) == all.first_items(count)
+    }
+  }
 }
