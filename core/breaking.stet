@@ -2,9 +2,9 @@
 import cpu/simd
 import cpu/simd512
 import ./blocks { Block, Lanes, block_size, first_lanes, lanes_where, load, store, store_packed }
-import ./hubs
+import ./hubs { HubLinks }
 import ./intersect { Node, Run, each_block_pair }
-import ./labels { Label, ledger_count }
+import ./labels { Label, Labels }
 import ./ledger { Losses }
 import ./remains { Remains, Row }
 import ./stages
@@ -36,7 +36,8 @@ pub simd fn find_losses(
 ) {
   for edit pile in losses { pile.size = 0 }
   later_ends = remains.later_ends(leavers)
-  var earlier_ends = List<Node>.filled(leavers.size, 0), found = Found {}, searches = List<Search>()
+  var earlier_ends = List<Node>.filled(leavers.size, 0), found = Found {}
+  var at_hubs = AtHubs {}, searches = List<Search>()
 
   // Each step of this pipeline starts to load what the next one reads.
   for at in -9..leavers.size {
@@ -57,11 +58,8 @@ pub simd fn find_losses(
 
     (node, other) = (later_ends[at], earlier_ends[at])
     var ours = remains.row(node)
-    found.make_room(ours.neighbors.size)
     is_in_bits = remains.is_for_bits(other, node)
-    if is_in_bits {
-      ours = found.add_by_bits(leavers[at], ours, remains.hubs.hub(other), remains.labels)
-    }
+    if is_in_bits { ours = at_hubs.add(leavers[at], ours, other, remains.hubs) }
 
     if ours.neighbors.size > 0 {
       theirs = remains.row(other)
@@ -80,9 +78,11 @@ pub simd fn find_losses(
       }
     }
 
-    if found.size + searches.size >= batch_size or at == leavers.size - 1 {
+    if found.size + at_hubs.found.size + searches.size >= batch_size or at == leavers.size - 1 {
       found.add_by_searching(remains, searches)
       searches.clear()
+      at_hubs.find_labels(remains.hubs, remains.labels)
+      at_hubs.found.deal_out(stage_words, remains.labels.ledger_size, edit losses)
       found.deal_out(stage_words, remains.labels.ledger_size, edit losses)
     }
   }
@@ -99,6 +99,7 @@ inline fn Found.make_room(edit self, more: Size) {
 // Intersects two rows, a block at a time.
 simd fn Found.add_by_merging(edit self, leaver: Label, ours: Row, theirs: Row) {
   simd512.enable()
+  @make_room(ours.neighbors.size)
   var size = @size
   edit our_links = @ours[..]
   edit their_links = @theirs[..our_links.size]
@@ -127,38 +128,67 @@ inline fn Found.claim_up_to(edit self, size: Size, leaver: Label) {
   @size = size
 }
 
+// Triangles that were found in hubs' bits. Until `find_labels`, each has its third node in place of
+// the hub's link to that. Finding those for many at once lets the cache misses overlap.
+type AtHubs {
+  found: Found = Found {},
+  ends: List<(Node, Size)> = [],
+  slots: List<u32> = [],
+  labels: List<Label> = [],
+}
+
 // Looks a row up in a hub's bits, and returns the rest of the row, which they don't cover.
-simd fn Found.add_by_bits(
-  edit self,
-  leaver: Label,
-  ours: Row,
-  hub: hubs.Hub,
-  labels: labels.Labels,
-) -> Row {
+simd fn AtHubs.add(edit self, leaver: Label, ours: Row, hub: Node, all: HubLinks) -> Row {
   simd.enable_gathers()
   simd512.enable()
-  var size = @size, count = ours.neighbors.size
-  if ours.neighbors.padded[count - 1] >= hub.width() {
-    count = ours.neighbors.padded[..count].partition_point(node => node < hub.width())
+  words = all.bits.words_of(hub)
+  var size = @found.size, count = ours.neighbors.size
+  if ours.neighbors.padded[count - 1] / 32 >= words.size {
+    count = ours.neighbors.padded[..count].partition_point(node => node / 32 < words.size)
   }
 
-  // The third nodes are put in `their_links` for now.
-  edit our_links = @ours[..]
-  edit their_links = @theirs[..our_links.size]
+  @found.make_room(count)
+  edit our_links = @found.ours[..]
+  edit thirds = @found.theirs[..our_links.size]
   for at in 0..count by block_size {
     nodes = load(ours.neighbors.padded, at)
-    lanes = hubs.look_up(hub.words, nodes) & first_lanes(count - at)
+    lanes = hubs.look_up(words, nodes) & first_lanes(count - at)
     store_packed(edit our_links, size, load(ours.labels, at), lanes)
-    store_packed(edit their_links, size, nodes, lanes)
+    store_packed(edit thirds, size, nodes, lanes)
     size += lanes.count_ones()
   }
 
-  for at in @size..size by block_size {
-    store(edit their_links, at, hub.links_to(load(their_links, at), labels))
+  @ends.push((hub, size))
+  @found.claim_up_to(size, leaver)
+  ours.after(count)
+}
+
+simd fn AtHubs.find_labels(edit self, all: HubLinks, labels: Labels) {
+  simd.enable_gathers()
+  simd512.enable()
+  @slots.grow_to(@found.theirs.size, 0)
+  @labels.grow_to(@found.theirs.size, 0)
+  edit slots = @slots[..]
+  edit known = @labels[..]
+  edit theirs = @found.theirs[..]
+
+  var start: Size = 0
+  for (node, end) in @ends {
+    hub = all.hub(node)
+    for at in start..end by block_size {
+      (earlier, later) = hub.links_to(load(theirs, at), labels)
+      store(edit known, at, earlier)
+      store(edit slots, at, later)
+    }
+
+    start = end
   }
 
-  @claim_up_to(size, leaver)
-  ours.after(count)
+  for at in 0..start by block_size {
+    store(edit theirs, at, all.labels_at(load(slots, at), load(known, at)))
+  }
+
+  @ends.clear()
 }
 
 fn Found.add_by_searching(edit self, remains: Remains, searches: [Search]) {

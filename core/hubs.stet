@@ -64,7 +64,7 @@ inline fn gather(words: [u32], nodes: Block) -> Block {
 
 // Hubs whose links' numbers can be looked up too.
 pub type HubLinks {
-  bits: Hubs,
+  pub readonly bits: Hubs,
   before: List<u32>,  // For each word, how many bits the hub has before it.
   first_links: List<u32>,
   later_starts: List<u32>,
@@ -91,9 +91,9 @@ pub fn HubLinks.new(neighbors: Rows, first_links: [u32], take later_links: List<
     bits.starts,
     (hub, edit own) => count_before(bits.words_of(Node(hub)), edit own),
   )
-  later_starts = List.filled_by(count + 1, hub => neighbors.starts[hub] - first_links[hub])
-  later_links.truncate(later_starts[count])
-  later_links.push(0)  // This is for junk lanes to read.
+  later_starts = List.filled_by(count + 1, hub => neighbors.starts[hub] - first_links[hub] + 1)
+  later_links.truncate(later_starts[count] - 1)
+  later_links.insert(0, 0)
   later_links.shrink_to_fit()
   HubLinks { bits, before, first_links: copy first_links[..count + 1], later_starts, later_links }
 }
@@ -111,13 +111,8 @@ pub inline fn HubLinks.covers(self, hub: Node, node: Node) -> Bool {
   node / 32 < @bits.starts[hub + 1] - @bits.starts[hub]
 }
 
-pub data Hub {
-  words: [Word],
-  before: [u32],
-  first_link: u32,
-  earlier_count: u32,
-  later_links: [u32],
-} where before.size == words.size
+pub data Hub { words: [Word], before: [u32], first_link: u32, earlier_count: u32, later_start: u32 }
+  where before.size == words.size
 
 pub inline fn HubLinks.hub(self, hub: Node) -> Hub {
   words = @bits.words_of(hub)
@@ -126,34 +121,35 @@ pub inline fn HubLinks.hub(self, hub: Node) -> Hub {
     before: @before[@bits.starts[hub]..][..words.size],
     first_link: @first_links[hub],
     earlier_count: @first_links[hub + 1] - @first_links[hub],
-    later_links: @later_links[@later_starts[hub]..],
+    later_start: @later_starts[hub],
   }
 }
 
-// Starts to load a hub's bits for the nodes before `end`, if they aren't too many.
-pub inline fn HubLinks.prefetch(self, hub: Node, end: Node) {
-  if hub < 256 { return }
-  start = @bits.starts[hub]
-  rows.prefetch_span(@bits.words, start, min(Int(end) / 32 + 1, 256))
-  rows.prefetch_span(@before, start, 48)
+// Starts to load the words that a row will be looked up in.
+pub inline fn HubLinks.prefetch(self, hub: Node, row: [Node]) {
+  (start, words) = (@bits.starts[hub], @bits.words_of(hub))
+
+  // The start of a row is dense enough to need every line, and then it thins out.
+  var near = min(64 * row.size, 8192), count = row.size
+  while count > 0 and row[count - 1] >= near {
+    count -= 1
+    words.prefetch(min(row[count] / 32, words.size - 1))
+  }
+
+  if count == 0 or hub < cached_hubs { return }
+  for at in 0..row[count - 1] / 32 + 16 by 16 { words.prefetch(at) }
+  for at in 0..48 by 16 { @before.prefetch(start + at) }
 }
 
-// The words cover the nodes below this.
-pub inline fn Hub.width(self) -> Size { 32 * @words.size }
+const cached_hubs = 512
 
-// Returns the labels of the links to some of the hub's neighbors. Junk in a lane gives junk.
-pub inline fn Hub.links_to(self, nodes: Block, labels: Labels) -> Block {
-  require 0 < @later_links.size <= 1 << 31
-
+// Finds the links to some of the hub's neighbors. For an earlier neighbor it returns the label and
+// a slot of 0, and for a later one, a slot to pass to `labels_at`. Junk in a lane gives junk.
+pub inline fn Hub.links_to(self, nodes: Block, labels: Labels) -> (Block, Block) {
   (words, before) = (gather(@words, nodes), gather(@before, nodes))
-  var places = [u32(0); block_size], later = [u32(0); block_size], links = [u32(0); block_size]
+  var places = [u32(0); block_size], slots = [u32(0); block_size], links = [u32(0); block_size]
   for k in 0..block_size {
     places[k] = before[k] + u32((words[k] & ((Word(1) << (nodes[k] & 31)) - 1)).count_ones())
-  }
-
-  last = u32(@later_links.size - 1)
-  for k in 0..block_size {
-    later[k] = @later_links[Int(min(max(places[k], @earlier_count) - @earlier_count, last))]
   }
 
   for k in 0..block_size {
@@ -161,8 +157,26 @@ pub inline fn Hub.links_to(self, nodes: Block, labels: Labels) -> Block {
   }
 
   for k in 0..block_size {
-    links[k] = if places[k] < @earlier_count { links[k] } else { later[k] }
+    slots[k] = if places[k] < @earlier_count {
+      0
+    } else {
+      @later_start + (max(places[k], @earlier_count) - @earlier_count)
+    }
   }
 
-  links
+  (links, slots)
+}
+
+// Returns the label in each slot, or the one that's `known` where the slot is 0.
+pub inline fn HubLinks.labels_at(self, slots: Block, known: Block) -> Block {
+  require 0 < @later_links.size <= 1 << 31
+
+  var labels = [u32(0); block_size]
+  last = u32(@later_links.size - 1)
+  for k in 0..block_size { labels[k] = @later_links[Int(min(slots[k], last))] }
+  for k in 0..block_size {
+    labels[k] = if slots[k] == 0 { known[k] } else { labels[k] }
+  }
+
+  labels
 }

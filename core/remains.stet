@@ -214,7 +214,11 @@ pub inline fn Remains.prefetch_row_start(self, node: Node) {
 }
 
 pub inline fn Remains.prefetch_earlier_end(self, node: Node, later_end: Node) {
-  if @is_for_bits(node, later_end) { @hubs.prefetch(node, later_end) } else { @prefetch_row(node) }
+  if @is_for_bits(node, later_end) {
+    @hubs.prefetch(node, @row(later_end).neighbors.padded[..@spans[later_end].size])
+  } else {
+    @prefetch_row(node)
+  }
 }
 
 // Says whether to look a row up in a hub's bits, and not merge it with the hub's row.
