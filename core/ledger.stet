@@ -1,6 +1,7 @@
 // How many triangles some of the links have left as they're peeled, and which are due to leave.
 import sorted/numbers
 import ./blocks { Pile, block_size }
+import ./endgame { Settled }
 import ./labels { Label, Labels, ledger_count }
 import ./stages
 
@@ -127,4 +128,15 @@ pub simd fn Ledger.record(edit self, jobs: [Losses], level: u32) {
   // In order, a node's links are together, and its row is read just once for them all.
   if @queue.size > queued + 1 { numbers.sort_u32s(edit @queue[queued..]) }
   @waiting -= @queue.size - queued
+}
+
+// Sets the strengths of all the links that are waiting. The list has other ledgers' links too.
+pub fn Ledger.finish(edit self, all: [Settled]) {
+  for settled in all {
+    for link in settled.links {
+      if edit @counts.get(Int(link.label) - @first) is some(count) { count = settled.strength }
+    }
+  }
+
+  @waiting = 0
 }

@@ -6,16 +6,18 @@
 import parallel
 import ./blocks { Pile }
 import ./breaking
+import ./endgame
 import ./labels { Label, Labels, ledger_count }
 import ./ledger { Ledger, Losses }
 import ./network { Network }
 import ./remains { Remains }
 import ./stages
 
-// Returns, by link, the most triangles that can be required without removing it.
-pub fn strengths(network: Network) -> List<u32> {
+// Returns, by link, the most triangles that can be required without removing it. `patience` is
+// what `endgame.settle` takes, or 0 to do without that.
+pub fn strengths(network: Network, patience: Size = endgame.looks_per_link) -> List<u32> {
   labels = Labels(network.link_count())
-  ledgers = Peeler(network, labels).run()
+  ledgers = Peeler(network, labels, patience).run()
 
   var strengths = List<u32>.filled(network.link_count(), 0)
   strengths.parallel_chunks(labels.page_size(), (link, edit page) => {
@@ -33,11 +35,12 @@ type Peeler {
   losses: List<Losses> = [],  // One for each job of a round. They're kept for their space.
   level: u32 = 0,             // Links with no more triangles than this have been queued.
 
+  patience: Size,  // For the endgame, which is tried just once.
   listed: Size,    // How many links `remains` has.
   gone: Size = 0,  // How many of those are gone.
 }
 
-fn Peeler.new(network: Network, labels: Labels) -> Peeler {
+fn Peeler.new(network: Network, labels: Labels, patience: Size) -> Peeler {
   share = Int(labels.ledger_size) / stages.links_per_word
   var words = List<u32>.filled(ledger_count * share, 0)
   ledgers = parallel.map_parts(
@@ -51,16 +54,31 @@ fn Peeler.new(network: Network, labels: Labels) -> Peeler {
     listed: ledgers.sum(it => it.waiting),
     ledgers,
     stages: words,
+    patience,
   }
 }
 
 fn Peeler.run(take self) -> List<Ledger> {
   // Once all the links are queued, there are no counts left to lower.
   while @ledgers.any(ledger => ledger.waiting > 0) {
-    if @round_size() == 0 { @start_next_level() } else { @remove_round() }
+    if @round_size() > 0 { @remove_round() } else if not @finish_if_dense() { @start_next_level() }
   }
 
   take @ledgers
+}
+
+// Between levels, hands the rest of the links to the endgame if they suit it.
+fn Peeler.finish_if_dense(edit self) -> Bool {
+  // The first level is always taken as usual, as it's all that a clique needs.
+  if @level == 0 or @patience == 0 { return false }
+  if not endgame.suits(@remains.node_count, @listed - @gone) { return false }
+
+  patience = replace(edit @patience, 0)
+  @sweep()
+  found = endgame.settle(@remains.node_count, @remains.for_endgame(), @level + 1, patience)
+    else return false
+  @ledgers.parallel_each((_, edit ledger) => ledger.finish(found))
+  true
 }
 
 fn Peeler.round_size(self) -> Size { @ledgers.sum(ledger => ledger.round().size) }
@@ -136,6 +154,10 @@ fn Peeler.remove_round(edit self) {
 // The more triangles each link has, the more is wasted on those that are already broken.
 fn Peeler.sweep_if_due(edit self) {
   if @gone * min(2 + Int(@level) / 16, 8) <= @listed { return }
+  @sweep()
+}
+
+fn Peeler.sweep(edit self) {
   @remains.sweep(@stages)
   @listed -= replace(edit @gone, 0)
 }

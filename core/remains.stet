@@ -2,6 +2,7 @@
 // gone stay in them until the next sweep.
 import parallel
 import ./blocks { block_size }
+import ./matrix
 import ./hubs { HubLinks }
 import ./intersect { Node, Run }
 import ./labels { Label, Labels }
@@ -20,6 +21,8 @@ pub type Remains {
   // Part k is the rows of parts[k]..parts[k + 1], and has its own stretch of `items`.
   parts: List<Size>,
   bounds: List<Int>,
+
+  pub readonly node_count: Size = 0,  // How many of the rows aren't empty.
 }
 
 // `first_link` is here because it's read together with the rest.
@@ -126,6 +129,8 @@ fn Remains.resize(edit self, sizes: [List<u32>]) {
     }
   })
 
+  @node_count = sizes.sum(part => part.count(size => size > 0))
+
   // The least-connected nodes are the first to go, and later sweeps needn't look at them.
   while sizes.size > 0 and @parts.size > 1 and sizes[@parts.size - 2].all(size => size == 0) {
     @parts.pop()
@@ -224,4 +229,24 @@ pub inline fn Remains.prefetch_earlier_end(self, node: Node, later_end: Node) {
 // Says whether to look a row up in a hub's bits, and not merge it with the hub's row.
 pub inline fn Remains.is_for_bits(self, hub: Node, node: Node) -> Bool {
   hub < @hubs.count() and (@hubs.covers(hub, node) or @spans[hub].size / 8 > @spans[node].size)
+}
+
+// Returns the links that are listed, with the nodes that have any numbered from 0.
+pub fn Remains.for_endgame(self) -> List<matrix.Link> {
+  var numbers = List<u16>.filled(@parts[@parts.size - 1], 0)
+  var count: u16 = 0
+  var links = List<matrix.Link>()
+  for node in 0..numbers.size {
+    row = @row(Node(node))
+    if row.neighbors.size == 0 { continue }
+    for at, neighbor in row.neighbors.padded[..row.neighbors.size] {
+      if neighbor > node { break }
+      links.push(matrix.Link { later: count, earlier: numbers[neighbor], label: row.labels[at] })
+    }
+
+    numbers[node] = count
+    count += 1
+  }
+
+  links
 }
