@@ -1,11 +1,10 @@
-// Eight numbers that are worked on together, as one vector.
+// Sixteen numbers that are worked on together, as one vector with AVX-512 or two with AVX2.
 //
-// These are inlined, so they only get 32-byte vectors when they're called from a `simd fn`.
+// These are inlined, so they only get wide vectors when they're called from a `simd fn`.
 
 import hint
 
-// Blocks of 16 were no faster, even with AVX-512, as most lists are short.
-pub const block_size = 8
+pub const block_size = 16
 
 pub type Block = [u32; block_size]
 
@@ -40,12 +39,15 @@ pub inline fn lanes_where(test: fn(Int) -> Bool) -> Lanes {
 // Returns the lanes that are in use, when `count` items are left.
 pub inline fn first_lanes(count: Size) -> Lanes { (1 << min(count, block_size)) - 1 }
 
-// For each set of lanes, their positions.
-const positions: List<Block> = List.filled_by(1 << block_size, lanes => positions_of(lanes))
+// A block is packed a half at a time, which keeps this table small.
+const half = block_size / 2
 
-fn positions_of(lanes: Int) -> Block {
-  var found = [u32(0); block_size], count = 0
-  for k in 0..block_size {
+// For each set of a half's lanes, their positions.
+const positions: List<[u32; half]> = List.filled_by(1 << half, lanes => positions_of(lanes))
+
+fn positions_of(lanes: Int) -> [u32; half] {
+  var found = [u32(0); half], count = 0
+  for k in 0..half {
     if (lanes >> k) & 1 == 0 { continue }
     found[count] = u32(k)
     count += 1
@@ -54,16 +56,21 @@ fn positions_of(lanes: Int) -> Block {
   found
 }
 
-// Writes some of a block's lanes from `at` on. What it writes in the rest of that block is junk.
+// Writes some of a block's lanes from `at` on. It may write junk in the rest of that block.
 pub inline fn store_packed(edit items: [u32], at: Size, block: Block, lanes: Lanes) {
-  store(edit items, at, pick(block, positions[lanes]))
+  require at + block_size <= items.size
+
+  (low, high) = (lanes & ((1 << half) - 1), lanes >> half)
+  var first = [u32(0); half], second = [u32(0); half]
+  for k in 0..half { first[k] = block[k] }
+  for k in 0..half { second[k] = block[half + k] }
+  store_half(edit items, at, first, low)
+  store_half(edit items, at + low.count_ones(), second, high)
 }
 
-// Returns the lanes of a block that the low three bits of each position name.
-pub inline fn pick(block: Block, from: Block) -> Block {
-  var picked = [u32(0); block_size]
-  for k in 0..block_size { picked[k] = block[Int(from[k] & 7)] }
-  picked
+inline fn store_half(edit items: [u32], at: Size, values: [u32; half], lanes: Int) {
+  from = positions[lanes]
+  for k in 0..half { items[at + k] = values[Int(from[k] % half)] }
 }
 
 // A list that has junk after its items, so that whole blocks can be written to it and read from it.

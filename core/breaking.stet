@@ -104,7 +104,7 @@ simd fn Found.add_by_merging(edit self, leaver: Label, ours: Row, theirs: Row) {
   edit our_links = @ours[..]
   edit their_links = @theirs[..our_links.size]
   each_block_pair(ours.neighbors, theirs.neighbors, (our_at, their_at, matches) => {
-    lanes = lanes_where(k => matches[k] != 0)
+    lanes = intersect.lanes_in_first(matches)
     store_packed(edit our_links, size, load(ours.labels, our_at), lanes)
     store_packed(
       edit their_links,

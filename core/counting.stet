@@ -65,9 +65,6 @@ simd fn count_batch(
   end: Size,
   edit counts: [u32],
 ) -> List<Credit> {
-  simd.enable_gathers()
-  simd512.enable()
-
   // Blocks are added to `tallies` and single counts to `counts`, since a block can't be loaded
   // quickly just after a part of it was stored.
   var tallies = List<u32>.filled(counts.size + block_size, 0), credits = Credits {}
@@ -100,7 +97,7 @@ type Credits { list: List<Credit> = [], count: Size = 0 }
 
 // Adds 1 to the tally of each of our nodes that they have too, and returns how many those are.
 // Their links are numbered from `first_link`.
-inline fn tally_in_row(
+simd fn tally_in_row(
   ours: Run,
   theirs: Run,
   first_link: u32,
@@ -109,6 +106,7 @@ inline fn tally_in_row(
 ) -> u32 {
   require ours.size + block_size <= tallies.size
 
+  simd512.enable()
   room = credits.count + (ours.size + theirs.size) / block_size + 2
   if credits.list.size < room {
     credits.list.grow_to(2 * room, Credit { first: 0, links: 0 })
@@ -117,10 +115,10 @@ inline fn tally_in_row(
   var shared = 0, count = credits.count
   edit list = credits.list[..]
   each_block_pair(ours, theirs, (our_at, their_at, found) => {
-    tally(found, our_at, edit tallies)
+    tally(our_at, edit tallies, k => found[k] != intersect.absent)
     links = lanes_in_second(found)
     shared += links.count_ones()
-    list[count] = Credit { first: u32(first_link + their_at), links }
+    list[count] = Credit { first: u32(first_link + their_at), links: u32(links) }
     count += Int(links != 0)
     true
   })
@@ -144,25 +142,25 @@ inline fn prefetch_middles(earlier: Rows, hubs: Hubs, upcoming: [Node]) {
 }
 
 // Adds 1 to the tally of each of these nodes that a hub has, and returns how many those are.
-inline fn tally_in_hub(nodes: Run, words: [hubs.Word], edit tallies: [u32]) -> u32 {
+simd fn tally_in_hub(nodes: Run, words: [hubs.Word], edit tallies: [u32]) -> u32 {
   require nodes.size + block_size <= tallies.size
 
+  simd.enable_gathers()
+  simd512.enable()
   var count = 0
   for at in 0..nodes.size by block_size {
     lanes = hubs.look_up(words, blocks.load(nodes.padded, at)) & blocks.first_lanes(nodes.size - at)
-    var found = [u32(0); block_size]
-    for k in 0..block_size { found[k] = (u32(lanes) >> k) & 1 }
-    tally(found, at, edit tallies)
+    tally(at, edit tallies, k => (u32(lanes) >> k) & 1 != 0)
     count += lanes.count_ones()
   }
 
   u32(count)
 }
 
-// Adds 1 to the tallies from `at` on, in each lane that isn't 0.
-inline fn tally(found: [u32; block_size], at: Size, edit tallies: [u32]) {
+// Adds 1 to the tallies from `at` on, in each lane that passes a test.
+inline fn tally(at: Size, edit tallies: [u32], test: fn(Int) -> Bool) {
   // A tally counts nodes, so it fits. A guard would keep this from being one instruction.
-  for k in 0..block_size { tallies[at + k] +%= min(found[k], 1) }
+  for k in 0..block_size { tallies[at + k] +%= u32(test(k)) }
 }
 
 // A credit whose links are in two ranges goes in both.

@@ -1,9 +1,9 @@
 // Intersects sorted lists of nodes, by comparing a block of one with a block of the other.
 //
-// These are inlined, so they only get 32-byte vectors when they're called from a `simd fn`.
-import ./blocks { Block, block_size, lanes_where, load }
+// These are inlined, so they only get wide vectors when they're called from a `simd fn`.
+import ./blocks { Block, Lanes, block_size, lanes_where, load }
 
-// Inside the package, nodes are numbered from 0. At 32 bits, a vector holds eight of them.
+// Inside the package, nodes are numbered from 0. At 32 bits, a block holds sixteen of them.
 pub type Node = u32
 
 // A list in ascending order, with no repeats. It's followed by a block of items that aren't its
@@ -13,14 +13,11 @@ pub data Run { padded: [Node], size: Size } where size + block_size <= padded.si
 // Once a list is this many times as long as the other, it's quicker to search it than to read it.
 const search_ratio = 32
 
-// Two lists count as long if they have more items than this together.
-const long_pair = 96
-
 // Calls `visit` with each shared item's positions in a and b, in order, until it returns false.
 pub inline fn each_shared(a: Run, b: Run, visit: fn(Size, Size) -> Bool) {
   if is_lopsided(a, b) { return each_found(a, b, visit) }
   each_block_pair(a, b, (a_at, b_at, found) => {
-    var in_a = Int(lanes_where(k => found[k] != 0)), in_b = Int(lanes_in_second(found))
+    var in_a = Int(lanes_in_first(found)), in_b = Int(lanes_in_second(found))
     while in_a != 0 {
       if not visit(a_at + in_a.trailing_zeros(), b_at + in_b.trailing_zeros()) { return false }
       in_a &= in_a - 1
@@ -35,21 +32,9 @@ inline fn is_lopsided(a: Run, b: Run) -> Bool {
   max(a.size, b.size) > search_ratio * min(a.size, b.size)
 }
 
-// Merges the lists a block at a time. `visit` gets the positions and the `matches` of each pair of
-// blocks that share an item, and of some that don't.
+// Merges the lists a block at a time. `visit` gets each pair's positions and its `matches`.
 pub inline fn each_block_pair(a: Run, b: Run, visit: fn(Size, Size, Matches) -> Bool) {
   var a_at: Size = 0, b_at: Size = 0
-
-  // In long lists most pairs of blocks share nothing, or else most do, so it pays to test first.
-  if a.size + b.size > long_pair {
-    while a_at + block_size <= a.size and b_at + block_size <= b.size {
-      (a_last, b_last) = (a.padded[a_at + block_size - 1], b.padded[b_at + block_size - 1])
-      if any_match(a, a_at, b, b_at) and not visit(a_at, b_at, matches(a, a_at, b, b_at)) { return }
-      a_at += block_size * Int(a_last <= b_last)
-      b_at += block_size * Int(b_last <= a_last)
-    }
-  }
-
   while a_at < a.size and b_at < b.size {
     a_last = a.padded[min(a_at + block_size - 1, a.size - 1)]
     b_last = b.padded[min(b_at + block_size - 1, b.size - 1)]
@@ -61,68 +46,55 @@ pub inline fn each_block_pair(a: Run, b: Run, visit: fn(Size, Size, Matches) -> 
   }
 }
 
-inline fn any_match(a: Run, a_at: Size, b: Run, b_at: Size) -> Bool {
-  require a_at + block_size <= a.size, b_at + block_size <= b.size
-
-  ours = load(a.padded, a_at)
-  var hits = [u32(0); block_size]
-  for j in 0..block_size {
-    theirs = b.padded[b_at + j]
-    for k in 0..block_size {
-      hits[k] |= if ours[k] == theirs { 0xffff_ffff } else { 0 }
-    }
-  }
-
-  lanes_where(k => hits[k] != 0) != 0
-}
-
-// For each item of one block, a bit that says where another block has it, or 0 if it hasn't.
+// For each item of one block, the lane where another block has it, or `absent`.
 pub type Matches = Block
+
+pub const absent = block_size
 
 // Compares each item in a block of a with each in a block of b.
 inline fn matches(a: Run, a_at: Size, b: Run, b_at: Size) -> Matches {
   require a_at < a.size, b_at < b.size
 
   tested claim every k in 0..block_size {
-    (result[k] != 0)
+    (result[k] != absent)
       == (a_at + k < a.size and any j in 0..block_size {
         b_at + j < b.size and b.padded[b_at + j] == a.padded[a_at + k]
       })
   }
 
   ours = load(a.padded, a_at)
-  var found = [u32(0); block_size]
-  for j in 0..block_size {
+  var found = [u32(absent); block_size]
+
+  // The first lane is compared last, so that b's own items take the place of its padding.
+  for j in reverse 0..block_size {
     theirs = b.padded[b_at + j]
     for k in 0..block_size {
-      found[k] |= if ours[k] == theirs { u32(1) << j } else { 0 }
+      found[k] = if ours[k] == theirs { u32(j) } else { found[k] }
     }
   }
 
-  a_count = i32(min(a.size - a_at, block_size))
-  b_lanes = (u32(1) << min(b.size - b_at, block_size)) - 1
+  (a_count, b_count) = (u32(min(a.size - a_at, block_size)), u32(min(b.size - b_at, block_size)))
   for k in 0..block_size {
-    found[k] = if i32(k) < a_count { found[k] & b_lanes } else { 0 }
+    found[k] = if (u32(k) < a_count) & (found[k] < b_count) { found[k] } else { absent }
   }
 
   found
 }
 
-pub inline fn lanes_in_second(found: Matches) -> u32 {
+pub inline fn lanes_in_first(found: Matches) -> Lanes { lanes_where(k => found[k] != absent) }
+
+pub inline fn lanes_in_second(found: Matches) -> Lanes {
   var lanes: u32 = 0
-  for k in 0..block_size { lanes |= found[k] }
-  lanes
+  for k in 0..block_size { lanes |= u32(1) << (found[k] & 31) }
+  Int(lanes) & ((1 << block_size) - 1)
 }
 
 // Given a value for each item of the second block, returns the value of each item's match. A lane
 // that has no match gets junk.
 pub inline fn partners(found: Matches, values: Block) -> Block {
-  // Multiplying this pattern by each power of two leaves a different three bits at the top of its
-  // byte.
-  pattern: u32 = 0b0001_0111
-  var keys = [u32(0); block_size]
-  for k in 0..block_size { keys[k] = ((found[k] & 0xff) * pattern) >> 5 }
-  blocks.pick(blocks.pick(values, [0, 1, 2, 4, 7, 3, 6, 5]), keys)
+  var picked = [u32(0); block_size]
+  for k in 0..block_size { picked[k] = values[Int(found[k] % block_size)] }
+  picked
 }
 
 // Does what `each_shared` does, by searching the longer list for each item of the shorter.

@@ -19,7 +19,7 @@ fn expect_plain_answers(a: [Node], b: [Node]) {
 
   var tallies = List.filled(a_padded.size, 0)
   each_block_pair(a_run, b_run, (a_at, _, found) => {
-    for k in 0..block_size { tallies[a_at + k] += found[k].count_ones() }
+    for k in 0..block_size { tallies[a_at + k] += Int(found[k] != absent) }
     true
   })
 
@@ -41,8 +41,8 @@ fn padding_from(other: [Node]) -> List<Node> {
 fn multiples(step: Int, count: Int) -> List<Node> { List.filled_by(count, n => Node(n * step)) }
 
 test "lists of every size around the ends of the first blocks" {
-  for a_size in 0..=25 {
-    for b_size in 0..=25 {
+  for a_size in 0..=3 * block_size + 1 {
+    for b_size in 0..=3 * block_size + 1 {
       for (a_step, b_step) in [(1, 1), (2, 3), (5, 1)] {
         expect_plain_answers(multiples(a_step, a_size), multiples(b_step, b_size))
       }
@@ -53,8 +53,8 @@ test "lists of every size around the ends of the first blocks" {
 test "each lane is compared with each other lane" {
   for a_lane in 0..block_size {
     for b_lane in 0..block_size {
-      a = List.filled_by(block_size, k => Node(100 + 10 * (k - a_lane)))
-      b = List.filled_by(block_size, k => Node(100 + k - b_lane))
+      a = List.filled_by(block_size, k => Node(1000 + 20 * (k - a_lane)))
+      b = List.filled_by(block_size, k => Node(1000 + k - b_lane))
       expect_plain_answers(a, b)
     }
   }

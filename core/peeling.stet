@@ -87,7 +87,7 @@ fn Peeler.round_size(self) -> Size { @ledgers.sum(ledger => ledger.round().size)
 const work_per_link = 16
 
 // A ledger's share of a round is at most this much work, which bounds the round's memory.
-const most_work = 1 << 17
+const most_work = 1 << 19
 
 // Less work than this isn't worth handing to another core.
 const least_work = 1 << 9

@@ -4,6 +4,7 @@
 // two pairs whose shared neighbors have the same degrees get exactly the same float, and tie. And
 // since rounding keeps order, a sum of some of the weights is never above a sum of more of them.
 import parallel
+import cpu/simd512
 import ./intersect { Node, each_shared }
 import ./rows { Rows }
 import ./tally { Route, Tally, Window }
@@ -228,6 +229,7 @@ fn Shortlist.add_exactly(
 }
 
 simd fn exact_score(neighbors: Rows, routes: [Route], node: Node, other: Node) -> F64 {
+  simd512.enable()
   var score = 0.0
   each_shared(neighbors.run(node), neighbors.run(other), (at, _) => {
     score += routes[at].weight
