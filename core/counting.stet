@@ -12,10 +12,10 @@ import ./hubs { Hubs }
 import ./intersect { Node, Run, each_block_pair, lanes_in_second }
 import ./rows { Rows }
 
-const links_per_batch = 1 << 14
+const links_per_batch = 1 << 13
 
 // The most credits that are held at once is about this.
-const credits_per_wave = 1 << 25
+const credits_per_wave = 1 << 22
 
 // Credits are kept apart by which of this many ranges of links they're for.
 const range_count = 16
@@ -166,7 +166,7 @@ inline fn tally(at: Size, edit tallies: [u32], test: fn(Int) -> Bool) {
 // A credit whose links are in two ranges goes in both.
 fn by_range(credits: [Credit], range_bits: Size) -> List<List<Credit>> {
   var ranges = List.filled(range_count, List<Credit>())
-  for edit range in ranges { range.reserve(credits.size / 8) }
+  for edit range in ranges { range.reserve(credits.size / range_count) }
   for credit in credits {
     (low, high) = (credit.first >> range_bits, (credit.first + block_size - 1) >> range_bits)
     for range in low..=high { ranges[range].push(credit) }

@@ -3,6 +3,7 @@
 // Its links are in so many triangles that it's quicker to count those again than to take them off
 // one by one. To need few counts, it doesn't go up a level at a time. It peels to a level further
 // up, which divides the links into the weaker and the stronger, and then divides each of those.
+import parallel
 import ./matrix { Link, Matrix }
 
 // Says whether this many links among this many nodes are dense enough.
@@ -10,113 +11,93 @@ pub fn suits(node_count: Size, link_count: Size) -> Bool {
   node_count <= matrix.max_nodes and 32 * link_count >= node_count * node_count
 }
 
-// Some links that have the same strength.
-pub data Settled { strength: u32, links: List<Link> }
-
 // Each pass looks at all the links that are in doubt, however few it removes. A long chain of
 // removals would take too many, so the work is given up after this many looks for each link.
 pub const looks_per_link = 1000
 
-// Finds the links' strengths, given that none is weaker than `least`. Returns none if that would
-// take too long.
-pub fn settle(
-  node_count: Size,
-  take links: List<Link>,
-  least: u32,
-  patience: Size,
-) -> List<Settled>? {
+// Sets each link's `at_least` to its strength, given that none is weaker than `least`, and leaves
+// them in another order. Returns false if that would take too long.
+pub fn settle(node_count: Size, edit links: [Link], least: u32, patience: Size) -> Bool {
   var game = Game { matrix: Matrix(node_count), looks_left: patience * links.size }
-  game.matrix.add(links.chunks(1 << 14).list())
-  game.divide([links], least, node_count)
-  if game.looks_left < 0 { none } else { take game.settled }
+  game.matrix.add(links)
+  game.divide(edit links, least, node_count)
+  game.looks_left >= 0
 }
 
-type Game { matrix: Matrix, looks_left: Int, settled: List<Settled> = [] }
+type Game { matrix: Matrix, looks_left: Int }
 
 // Finds the strengths of some links, which are in low..high, and removes them. All the other links
 // that are left have to be stronger.
-fn Game.divide(edit self, take pieces: List<List<Link>>, low: Size, high: Size) {
-  var links = pieces, from = low
-  while high - from > 1 and @looks_left >= 0 and links.any(piece => not piece.is_empty()) {
+fn Game.divide(edit self, edit links: [Link], low: Size, high: Size) {
+  var done: Size = 0, from = low
+  while done < links.size and @looks_left >= 0 {
     // At first `high` is far too high, and few links would be left halfway there.
-    middle = min((from + high) / 2, 2 * from + 1)
-    (weaker, stronger) = @peel(links, middle)
-    if middle - from == 1 {
-      @record(weaker, from)
+    middle = min((from + high).ceil_div(2), 2 * from + 1)
+    count = if middle < high {
+      @peel(edit links[done..], middle)
     } else {
-      @matrix.add(weaker.map(piece => piece[..]))
-
-      // allow(may-not-terminate): the range is at least halved, so this is at most 13 calls deep.
-      @divide(weaker, from, middle)
+      @remove_all(links[done..])
     }
 
-    (links, from) = (stronger, middle)
-  }
+    edit weaker = links[done..][..count]
+    if middle == from + 1 {
+      for edit link in weaker { link.at_least = i32(from) }
+    } else {
+      @matrix.add(weaker)
 
-  _ = @matrix.remove(links.map(piece => piece[..]))
-  @record(links, from)
+      // allow(may-not-terminate): the range is about halved, so this is at most 13 calls deep.
+      @divide(edit weaker, from, middle)
+    }
+
+    (done, from) = (done + count, middle)
+  }
 }
 
-fn Game.record(edit self, take pieces: List<List<Link>>, strength: Size) {
-  for links in take pieces {
-    if not links.is_empty() { @settled.push(Settled { strength: u32(strength), links }) }
-  }
+fn Game.remove_all(edit self, links: [Link]) -> Size {
+  _ = @matrix.remove([links])
+  links.size
 }
-
-// A share of the links that are in doubt. The last `fresh` of `removed` went in the latest pass.
-type Job { links: List<Link>, removed: List<Link> = [], fresh: Size = 0 }
 
 const least_job_size = 1024
 const jobs_per_pass = 32
 
-// Removes those of the links that are in too few triangles, until there are none. Returns them, and
-// the rest.
-fn Game.peel(
-  edit self,
-  take pieces: List<List<Link>>,
-  required: Size,
-) -> (List<List<Link>>, List<List<Link>>) {
-  var jobs = shared_out(pieces), lost = List<u16>.filled(@matrix.node_count(), 0)
+// Removes those of the links that are in too few triangles, until there are none. Moves them to the
+// front, and returns how many they are.
+fn Game.peel(edit self, edit links: [Link], required: Size) -> Size {
+  job_size = max(links.size.ceil_div(jobs_per_pass), least_job_size)
+  bounds = List.filled_by(links.size.ceil_div(job_size) + 1, k => min(k * job_size, links.size))
+
+  // Each job's links that are left are at the start of its stretch.
+  var sizes = List.filled_by(bounds.size - 1, k => bounds[k + 1] - bounds[k])
+  var lost = List<u16>.filled(@matrix.node_count(), 0)
   while @looks_left >= 0 {
-    @looks_left -= jobs.sum(job => job.links.size) + lost.size / 8
-    (matrix, just_lost) = (@matrix, lost[..])
-    jobs.parallel_each((_, edit job) => job.sift(matrix, just_lost, i32(required)))
-    if jobs.all(job => job.fresh == 0) { break }
-    lost = @matrix.remove(jobs.map(job => job.removed.last_items(job.fresh)))
+    @looks_left -= sizes.sum() + lost.size / 8
+    (matrix, just_lost, before) = (@matrix, lost[..], sizes.take())
+    sizes = parallel.map_parts(edit links, bounds, (k, edit own) => {
+      sift(edit own[..before[k]], matrix, just_lost, i32(required))
+    })
+
+    if sizes == before { break }
+    lost = @matrix.remove(List.filled_by(sizes.size, k => links[bounds[k]..][sizes[k]..before[k]]))
   }
 
-  var removed = List<List<Link>>(), left = List<List<Link>>()
-  for job in take jobs {
-    removed.push(take job.removed)
-    left.push(take job.links)
+  // Only a link that was removed has a bound below what's required.
+  count = links.size - sizes.sum()
+  var back = count
+  for front in 0..count {
+    if links[front].at_least < required { continue }
+    while links[back].at_least >= required { back += 1 }
+    links.swap(front, back)
   }
 
-  (removed, left)
+  count
 }
 
-// Makes jobs of about the same size, by cutting up large pieces and joining small ones.
-fn shared_out(take pieces: List<List<Link>>) -> List<Job> {
-  size = max(pieces.sum(piece => piece.size).ceil_div(jobs_per_pass), least_job_size)
-  var jobs = List<Job>()
-  for links in take pieces {
-    if links.size > 2 * size {
-      for part in links.chunks(size) { jobs.push(Job { links: copy part }) }
-    } else if edit jobs.last() is some(last) and last.links.size + links.size <= size {
-      last.links.extend(links)
-    } else {
-      jobs.push(Job { links })
-    }
-  }
-
-  jobs
-}
-
-// Takes out the links that are in too few triangles. Each node has just lost some links, and each
-// of those can have broken one triangle on each of its others.
-simd fn Job.sift(edit self, matrix: Matrix, lost: [u16], required: i32) {
-  before = @removed.size
-  var doubtful = [u32(0); 257], weak = List<Size>()
-  edit links = @links[..]
+// Moves the links that are in too few triangles to the back, and returns how many are left. Each
+// node has just lost some links, and each of those can have broken one triangle on each of its
+// others.
+simd fn sift(edit links: [Link], matrix: Matrix, lost: [u16], required: i32) -> Int {
+  var doubtful = [u32(0); 257], weak = List<(Size, Link)>()
   for first in 0..links.size by 256 {
     edit batch = links[first..].first_items(256)
     var count: Size = 0
@@ -129,16 +110,16 @@ simd fn Job.sift(edit self, matrix: Matrix, lost: [u16], required: i32) {
     for at in doubtful[..count] {
       triangles = i32(matrix.triangles_on(batch[at]))
       batch[at].at_least = triangles
-      if triangles < required { weak.push(first + at) }
+      if triangles < required { weak.push((first + at, batch[at])) }
     }
   }
 
   // The links stay in order, so that those of a node are together.
-  for count, at in weak {
-    @removed.push(links[at])
-    links.copy_items(at + 1, at - count, (weak.get(count + 1) else links.size) - at - 1)
+  for count, (at, _) in weak {
+    links.copy_items(at + 1, at - count, (weak.get(count + 1)?.0 else links.size) - at - 1)
   }
 
-  @links.truncate(@links.size - weak.size)
-  @fresh = @removed.size - before
+  left = links.size - weak.size
+  for count, (_, link) in weak { links[left + count] = link }
+  left
 }

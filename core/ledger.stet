@@ -1,8 +1,8 @@
 // How many triangles some of the links have left as they're peeled, and which are due to leave.
 import sorted/numbers
 import ./blocks { Pile, block_size }
-import ./endgame { Settled }
 import ./labels { Label, Labels, ledger_count }
+import ./matrix
 import ./stages
 
 pub type Ledger {
@@ -130,12 +130,10 @@ pub simd fn Ledger.record(edit self, jobs: [Losses], level: u32) {
   @waiting -= @queue.size - queued
 }
 
-// Sets the strengths of all the links that are waiting. The list has other ledgers' links too.
-pub fn Ledger.finish(edit self, all: [Settled]) {
-  for settled in all {
-    for link in settled.links {
-      if edit @counts.get(Int(link.label) - @first) is some(count) { count = settled.strength }
-    }
+// Takes the strengths of all the links that are waiting. The list has other ledgers' links too.
+pub fn Ledger.finish(edit self, settled: [matrix.Link]) {
+  for link in settled {
+    if edit @counts.get(Int(link.label) - @first) is some(count) { count = u32(link.at_least) }
   }
 
   @waiting = 0

@@ -49,7 +49,7 @@ pub inline fn Matrix.triangles_on(self, link: Link) -> Int {
 }
 
 // Adds links that aren't here.
-pub fn Matrix.add(edit self, pieces: [[Link]]) { _ = @flip(pieces, 1) }
+pub fn Matrix.add(edit self, links: [Link]) { _ = @flip([links], 1) }
 
 // Removes links that are here, and returns how many of them each node had.
 pub fn Matrix.remove(edit self, pieces: [[Link]]) -> List<u16> { @flip(pieces, -1) }
@@ -82,7 +82,7 @@ fn Matrix.flip(edit self, pieces: [[Link]], change: Int) -> List<u16> {
 // Returns how many bits were flipped in each of the band's rows.
 simd fn flip_in_band(edit words: [u64], band: Size, stride: Size, pieces: [[Link]]) -> List<u16> {
   var counts = List<u16>.filled(words.size / stride, 0), own = List<(u16, u16)>()
-  for links in pieces {
+  for links in pieces.flat_map(piece => piece.chunks(1024).list()) {
     // The band's own bits are listed first, which needs no branch on whose each is.
     own.grow_to(2 * links.size + 1, (0, 0))
     var count: Size = 0

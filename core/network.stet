@@ -30,20 +30,22 @@ pub type Network {
 pub fn Network.new(links: [Link]) -> Network {
   require links.size <= max_links
 
-  // Nodes can't be put in order until their duplicate links are gone, so they get draft numbers.
   var draft = Draft(links)
-  distinct_links = Grouped(draft.ids.size, edit draft.pairs, :sorted_distinct)
-  Numbering { ids, degrees, by_id, final } =
-    number(draft.ids, distinct_links.degrees(draft.ids.size))
-  distinct_links.map_into(
-    edit draft.pairs,
-    pair => at_larger_end(final[pair.row], final[pair.item]),
-  )
-
+  Numbering { ids, degrees, by_id, .. } = renumber(take draft.ids, edit draft.pairs)
   earlier = earlier_rows(ids.size, edit draft.pairs)
-  neighbors = at_both_ends(earlier, degrees, draft.pairs)
+  neighbors = at_both_ends(earlier, degrees, take draft.pairs)
   triangles = counting.per_link(earlier, neighbors)
   Network { ids, by_id, neighbors, first_links: earlier.starts, triangles }
+}
+
+// Nodes can't be put in order until their duplicate links are gone, which is why they have draft
+// numbers first. This leaves each link in `pairs` once, with the final numbers.
+fn renumber(take draft_ids: List<Id>, edit pairs: List<Pair>) -> Numbering {
+  distinct = Grouped(draft_ids.size, edit pairs, :sorted_distinct)
+  numbering = number(draft_ids, distinct.degrees(draft_ids.size))
+  final = numbering.final[..]
+  distinct.map_into(edit pairs, pair => at_larger_end(final[pair.row], final[pair.item]))
+  numbering
 }
 
 // `final` has the number of each draft number's node. The other lists are as in a Network.
@@ -71,6 +73,7 @@ fn number(draft_ids: [Id], draft_degrees: [u32]) -> Numbering {
   }
 
   for at, (id, draft_node, degree) in linked {
+    if linked.get(at + 24) is some((_, soon, _)) { numbering.final.prefetch(soon) }
     node = replace(edit next[degree], next[degree] + 1)
     numbering.ids[node] = id
     numbering.degrees[node] = degree

@@ -75,9 +75,9 @@ fn Peeler.finish_if_dense(edit self) -> Bool {
 
   patience = replace(edit @patience, 0)
   @sweep()
-  found = endgame.settle(@remains.node_count, @remains.for_endgame(), @level + 1, patience)
-    else return false
-  @ledgers.parallel_each((_, edit ledger) => ledger.finish(found))
+  var links = @remains.for_endgame(@listed)
+  if not endgame.settle(@remains.node_count, edit links, @level + 1, patience) { return false }
+  @ledgers.parallel_each((_, edit ledger) => ledger.finish(links))
   true
 }
 

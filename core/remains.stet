@@ -232,10 +232,11 @@ pub inline fn Remains.is_for_bits(self, hub: Node, node: Node) -> Bool {
 }
 
 // Returns the links that are listed, with the nodes that have any numbered from 0.
-pub fn Remains.for_endgame(self) -> List<matrix.Link> {
+pub fn Remains.for_endgame(self, link_count: Size) -> List<matrix.Link> {
   var numbers = List<u16>.filled(@parts[@parts.size - 1], 0)
   var count: u16 = 0
   var links = List<matrix.Link>()
+  links.reserve(link_count)
   for node in 0..numbers.size {
     row = @row(Node(node))
     if row.neighbors.size == 0 { continue }
