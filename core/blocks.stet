@@ -2,8 +2,6 @@
 //
 // These are inlined, so they only get wide vectors when they're called from a `simd fn`.
 
-import hint
-
 pub const block_size = 16
 
 pub type Block = [u32; block_size]
@@ -80,9 +78,6 @@ pub inline fn Pile.make_room(edit self, more: Size) {
   if @padded.size < @size + more + block_size { @grow(more) }
 }
 
-fn Pile.grow(edit self, more: Size) {
-  hint.no_inline()
-  @padded.grow_to(@size + @size / 2 + more + block_size, 0)
-}
+fn Pile.grow(edit self, more: Size) { @padded.grow_to(@size + @size / 2 + more + block_size, 0) }
 
 pub inline fn Pile.items(self) -> [u32] { @padded[..@size] }

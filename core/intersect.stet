@@ -55,11 +55,18 @@ pub const absent = block_size
 inline fn matches(a: Run, a_at: Size, b: Run, b_at: Size) -> Matches {
   require a_at < a.size, b_at < b.size
 
-  tested claim every k in 0..block_size {
+  claim every k in 0..block_size {
     (result[k] != absent)
       == (a_at + k < a.size and any j in 0..block_size {
         b_at + j < b.size and b.padded[b_at + j] == a.padded[a_at + k]
       })
+  }
+
+  claim every k in 0..block_size {
+    result[k] == absent
+      or (result[k] < block_size
+        and b_at + result[k] < b.size
+        and b.padded[b_at + result[k]] == a.padded[a_at + k])
   }
 
   ours = load(a.padded, a_at)

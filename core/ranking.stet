@@ -62,6 +62,7 @@ fn can_beat(routes: [Route], degree: Size, to_beat: F64) -> Bool {
 }
 
 const jobs_per_wave = 16
+const least_links_per_job = 128
 
 // Returns the best links that the whole network lacks, best first. In each, `other` is below
 // `node`.
@@ -72,9 +73,10 @@ pub fn best_overall(neighbors: Rows, count: Size) -> List<Candidate> {
   var shortlist = Shortlist { capacity: count }, start: Size = 0
   heaviest = heaviest_weights(neighbors)
   while count > 0 and start < neighbors.count() {
-    (end, floor) =
-      (min(start + max(start / 4, jobs_per_wave), neighbors.count()), shortlist.score_to_beat())
-    (first, job_size) = (start, (end - start).ceil_div(jobs_per_wave))
+    job_size =
+      max(start / (4 * jobs_per_wave), least_links_per_job.ceil_div(neighbors.size_of(start)))
+    (first, end) = (start, min(start + jobs_per_wave * job_size, neighbors.count()))
+    floor = shortlist.score_to_beat()
     found = parallel.filled_by((end - start).ceil_div(job_size), k => {
       from = first + k * job_size
       best_among(neighbors, heaviest, from, min(from + job_size, end), Shortlist {
@@ -239,18 +241,23 @@ simd fn exact_score(neighbors: Rows, routes: [Route], node: Node, other: Node) -
   score
 }
 
+// This is the weight of a dozen ordinary routes or so.
+const spared_weight = 4.0
+
 // The first routes go through hubs, so they weigh least and lead to the most nodes. Those that
 // weigh no more than `to_beat` together needn't be followed, since a winner has to be on some other
 // route too. Without that, a hub would take time in the square of its degree.
 //
 // But the more weight is skipped, the more nodes seem to have a chance, and need an exact score. So
-// it's only half of what it could be, unless the other half saves a great deal.
+// some of the weight is spared, unless skipping that too saves a great deal. A high score is made
+// of many routes, and few nodes come near it by chance, so it needs a smaller share spared.
 fn routes_to_skip(routes: [Route], window: Window, to_beat: F64) -> Size {
-  (half, most) = (count_within(routes, to_beat / 2.0), count_within(routes, to_beat))
-  if hopeful_cost * window.likely_ends(routes[most..]) < window.likely_ends(routes[half..]) {
+  spared = spared_weight.clamp(to_beat / 3.0, to_beat / 2.0)
+  (fewer, most) = (count_within(routes, to_beat - spared), count_within(routes, to_beat))
+  if hopeful_cost * window.likely_ends(routes[most..]) < window.likely_ends(routes[fewer..]) {
     most
   } else {
-    half
+    fewer
   }
 }
 

@@ -65,7 +65,7 @@ pub fn Tally.follow_exactly(
     return @follow_densely(edit routes, window, head_start, floor)
   }
 
-  bits = routes.sum(route => route.count_before(window.end)).bit_width() + 1
+  bits = min(routes.sum(route => route.count_before(window.end)), window.size()).bit_width() + 1
   @follow_sparsely(edit routes, window, bits, head_start, floor)
 }
 
