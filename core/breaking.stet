@@ -6,7 +6,7 @@ import ./hubs { HubLinks }
 import ./intersect { Node, Run, each_block_pair }
 import ./labels { Label, Labels }
 import ./ledger { Losses }
-import ./remains { Remains, Row }
+import ./remains { Remains, Row, front_size }
 import ./stages
 
 // Triangles are collected until there are this many, and then dealt with together.
@@ -105,6 +105,7 @@ simd fn Found.add_by_merging(edit self, leaver: Label, ours: Row, theirs: Row) {
   edit their_links = @theirs[..our_links.size]
   each_block_pair(ours.neighbors, theirs.neighbors, (our_at, their_at, matches) => {
     lanes = intersect.lanes_in_first(matches)
+    if (lanes == 0) & (their_at >= front_size) { return true }
     store_packed(edit our_links, size, load(ours.labels, our_at), lanes)
     store_packed(
       edit their_links,

@@ -29,6 +29,10 @@ pub type Remains {
 type Span { start: u32, size: u32, first_link: u32 }
 
 const links_per_hint = 32
+
+// Most of the neighbors that a long row shares with another are among its first this many.
+pub const front_size = 96
+
 const part_count = 32
 const least_part_size = 1 << 12
 
@@ -221,8 +225,12 @@ pub inline fn Remains.prefetch_row_start(self, node: Node) {
 pub inline fn Remains.prefetch_earlier_end(self, node: Node, later_end: Node) {
   if @is_for_bits(node, later_end) {
     @hubs.prefetch(node, @row(later_end).neighbors.padded[..@spans[later_end].size])
-  } else {
+  } else if @spans[node].size <= front_size {
     @prefetch_row(node)
+  } else {
+    span = @spans[node]
+    rows.prefetch_span(@items, 2 * Int(span.start), min(Int(span.size), 512))
+    rows.prefetch_span(@items, 2 * Int(span.start) + span.size, front_size)
   }
 }
 
