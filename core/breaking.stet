@@ -36,8 +36,7 @@ pub simd fn find_losses(
 ) {
   for edit pile in losses { pile.size = 0 }
   later_ends = remains.later_ends(leavers)
-  var earlier_ends = List<Node>.filled(leavers.size, 0), found = Found {}
-  var at_hubs = AtHubs {}, searches = List<Search>()
+  var earlier_ends = List<Node>.filled(leavers.size, 0), batch = Batch {}
 
   // Each step of this pipeline starts to load what the next one reads.
   for at in -9..leavers.size {
@@ -55,37 +54,52 @@ pub simd fn find_losses(
     }
 
     if at < 0 { continue }
-
-    (node, other) = (later_ends[at], earlier_ends[at])
-    var ours = remains.row(node)
-    is_in_bits = remains.is_for_bits(other, node)
-    if is_in_bits { ours = at_hubs.add(leavers[at], ours, other, remains.hubs) }
-
-    if ours.neighbors.size > 0 {
-      theirs = remains.row(other)
-      if not is_in_bits or ours.neighbors.size * search_cost > theirs.neighbors.size {
-        found.add_by_merging(leavers[at], ours, theirs)
-      } else {
-        for k in 0..ours.neighbors.size {
-          if stages.is_gone(stage_words, ours.labels[k]) { continue }
-          searches.push(Search {
-            leaver: leavers[at],
-            ours: ours.labels[k],
-            third: ours.neighbors.padded[k],
-            sought: other,
-          })
-        }
-      }
-    }
-
-    if found.size + at_hubs.found.size + searches.size >= batch_size or at == leavers.size - 1 {
-      found.add_by_searching(remains, searches)
-      searches.clear()
-      at_hubs.find_labels(remains.hubs, remains.labels)
-      at_hubs.found.deal_out(stage_words, remains.labels.ledger_size, edit losses)
-      found.deal_out(stage_words, remains.labels.ledger_size, edit losses)
+    batch.add(remains, stage_words, leavers[at], later_ends[at], earlier_ends[at])
+    if batch.size() >= batch_size or at == leavers.size - 1 {
+      batch.deal_out(remains, stage_words, edit losses)
     }
   }
+}
+
+// The triangles of some links, by how they're being found.
+type Batch { found: Found = Found {}, at_hubs: AtHubs = AtHubs {}, searches: List<Search> = [] }
+
+inline fn Batch.size(self) -> Size { @found.size + @at_hubs.found.size + @searches.size }
+
+// Adds a link's triangles. Some of them may have been broken already.
+inline fn Batch.add(
+  edit self,
+  remains: Remains,
+  stage_words: [u32],
+  leaver: Label,
+  later_end: Node,
+  earlier_end: Node,
+) {
+  var ours = remains.row(later_end)
+  is_for_bits = remains.is_for_bits(earlier_end, later_end)
+  if is_for_bits { ours = @at_hubs.add(leaver, ours, earlier_end, remains.hubs) }
+  if ours.neighbors.size == 0 { return }
+
+  theirs = remains.row(earlier_end)
+  if not is_for_bits or ours.neighbors.size * search_cost > theirs.neighbors.size {
+    return @found.add_by_merging(leaver, ours, theirs)
+  }
+
+  // The nodes beyond a hub's bits have few links, so it's quickest to look for the hub in their
+  // rows.
+  for at, third in ours.neighbors.padded[..ours.neighbors.size] {
+    if stages.is_gone(stage_words, ours.labels[at]) { continue }
+    @searches.push(Search { leaver, ours: ours.labels[at], third, sought: earlier_end })
+  }
+}
+
+// Adds the links that lose these triangles to the losses, and empties the batch.
+inline fn Batch.deal_out(edit self, remains: Remains, stage_words: [u32], edit losses: Losses) {
+  @found.add_by_searching(remains, @searches)
+  @searches.clear()
+  @at_hubs.find_labels(remains.hubs, remains.labels)
+  @at_hubs.found.deal_out(stage_words, remains.labels.ledger_size, edit losses)
+  @found.deal_out(stage_words, remains.labels.ledger_size, edit losses)
 }
 
 inline fn Found.make_room(edit self, more: Size) {
@@ -105,6 +119,8 @@ simd fn Found.add_by_merging(edit self, leaver: Label, ours: Row, theirs: Row) {
   edit their_links = @theirs[..our_links.size]
   each_block_pair(ours.neighbors, theirs.neighbors, (our_at, their_at, matches) => {
     lanes = intersect.lanes_in_first(matches)
+
+    // In a short row, this test would be too hard to predict.
     if (lanes == 0) & (their_at >= front_size) { return true }
     store_packed(edit our_links, size, load(ours.labels, our_at), lanes)
     store_packed(
@@ -117,10 +133,11 @@ simd fn Found.add_by_merging(edit self, leaver: Label, ours: Row, theirs: Row) {
     true
   })
 
-  @claim_up_to(size, leaver)
+  @extend_to(size, leaver)
 }
 
-inline fn Found.claim_up_to(edit self, size: Size, leaver: Label) {
+// Takes in the triangles that were just written, up to `size`, as those of one leaver.
+inline fn Found.extend_to(edit self, size: Size, leaver: Label) {
   store(edit @leavers, @size, [leaver; block_size])
   for at in @size + block_size..size by block_size {
     store(edit @leavers, at, [leaver; block_size])
@@ -133,7 +150,9 @@ inline fn Found.claim_up_to(edit self, size: Size, leaver: Label) {
 // the hub's link to that. Finding those for many at once lets the cache misses overlap.
 type AtHubs {
   found: Found = Found {},
-  ends: List<(Node, Size)> = [],
+  ends: List<(Node, Size)> = [],  // Each leaver's hub, and where its triangles end.
+
+  // These are scratch space for `find_labels`.
   slots: List<u32> = [],
   labels: List<Label> = [],
 }
@@ -160,7 +179,7 @@ simd fn AtHubs.add(edit self, leaver: Label, ours: Row, hub: Node, all: HubLinks
   }
 
   @ends.push((hub, size))
-  @found.claim_up_to(size, leaver)
+  @found.extend_to(size, leaver)
   ours.after(count)
 }
 
@@ -243,9 +262,9 @@ simd fn Found.deal_out(edit self, stage_words: [u32], ledger_size: u32, edit los
 
 // A triangle is broken just once, by the first of its links to go. Links that leave in the same
 // round count as going in the order of their labels.
-inline fn outlast(links: Block, their_stages: Block, leavers: Block) -> Lanes {
+inline fn outlast(links: Block, link_stages: Block, leavers: Block) -> Lanes {
   lanes_where(
-    k => their_stages[k] <= if links[k] > leavers[k] { stages.leaving } else { stages.present }
+    k => link_stages[k] <= if links[k] > leavers[k] { stages.leaving } else { stages.present }
   )
 }
 

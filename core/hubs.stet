@@ -62,17 +62,19 @@ inline fn gather(words: [u32], nodes: Block) -> Block {
   found
 }
 
-// Hubs whose links' numbers can be looked up too.
+// Hubs whose links' labels can be looked up too.
 pub type HubLinks {
   pub readonly bits: Hubs,
   before: List<u32>,  // For each word, how many bits the hub has before it.
   first_links: List<u32>,
+
+  // The labels of each hub's links to later nodes. They start at slot 1, so that 0 can mean none.
   later_starts: List<u32>,
-  later_links: List<u32>,
+  later_labels: List<u32>,
 }
 
-// The lists are those of a Network.
-pub fn HubLinks.new(neighbors: Rows, first_links: [u32], take later_links: List<u32>) -> HubLinks {
+// The lists are those of a Network, with a label in place of each of its `later_links`.
+pub fn HubLinks.new(neighbors: Rows, first_links: [u32], take later_labels: List<u32>) -> HubLinks {
   (count, node_count) = (hub_count(neighbors), neighbors.count())
 
   // The very best connected get bits for all nodes, as far as that takes a few bits for each link.
@@ -92,10 +94,10 @@ pub fn HubLinks.new(neighbors: Rows, first_links: [u32], take later_links: List<
     (hub, edit own) => count_before(bits.words_of(Node(hub)), edit own),
   )
   later_starts = List.filled_by(count + 1, hub => neighbors.starts[hub] - first_links[hub] + 1)
-  later_links.truncate(later_starts[count] - 1)
-  later_links.insert(0, 0)
-  later_links.shrink_to_fit()
-  HubLinks { bits, before, first_links: copy first_links[..count + 1], later_starts, later_links }
+  later_labels.truncate(later_starts[count] - 1)
+  later_labels.insert(0, 0)
+  later_labels.shrink_to_fit()
+  HubLinks { bits, before, first_links: copy first_links[..count + 1], later_starts, later_labels }
 }
 
 simd fn count_before(words: [Word], edit before: [u32]) {
@@ -141,6 +143,7 @@ pub inline fn HubLinks.prefetch(self, hub: Node, row: [Node]) {
   for at in 0..48 by 16 { @before.prefetch(start + at) }
 }
 
+// The first words of this many hubs are read often enough to stay in the cache.
 const cached_hubs = 512
 
 // Finds the links to some of the hub's neighbors. For an earlier neighbor it returns the label and
@@ -169,11 +172,11 @@ pub inline fn Hub.links_to(self, nodes: Block, labels: Labels) -> (Block, Block)
 
 // Returns the label in each slot, or the one that's `known` where the slot is 0.
 pub inline fn HubLinks.labels_at(self, slots: Block, known: Block) -> Block {
-  require 0 < @later_links.size <= 1 << 31
+  require 0 < @later_labels.size <= 1 << 31
 
   var labels = [u32(0); block_size]
-  last = u32(@later_links.size - 1)
-  for k in 0..block_size { labels[k] = @later_links[Int(min(slots[k], last))] }
+  last = u32(@later_labels.size - 1)
+  for k in 0..block_size { labels[k] = @later_labels[Int(min(slots[k], last))] }
   for k in 0..block_size {
     labels[k] = if slots[k] == 0 { known[k] } else { labels[k] }
   }
