@@ -4,6 +4,7 @@
 - **Do two tight groups that share only a node form one community?** Here they do. A community is a connected piece of what's left after peeling, so no node is in two communities of one level. The other usual reading joins links only through triangles, and would keep apart groups that share just a node.
 - **How much more should a shared neighbor with few connections weigh?** Here one with d links weighs 1 / ln d (the Adamic-Adar index).
 - **Do links have a direction?** Here they don't, so (1, 2) and (2, 1) are duplicates.
+- **Must every intersection compare blocks of sorted IDs?** Here that's the general method, for counting, peeling and scoring. But a hub's list is looked up as bits, and a dense core is peeled with both lists as bits, 512 IDs to a block. On a web-like network, that's how most triangles are found.
 
 ## Rules that must always hold
 1. My triangle counts equal a plain version's exactly, whatever duplicates or self-links my input has.
