@@ -111,6 +111,9 @@ fn best_among(
     for neighbor in neighbors.row(node) { at_most += heaviest[neighbor / nodes_per_page] }
     if at_most <= to_beat { continue }
 
+    // In a clique, a node is linked to all those below it, and has no missing links to find.
+    if number == 0 or neighbors.row(node).get(number - 1) == Node(number - 1) { continue }
+
     var routes = routes_from(neighbors, node)
     window = window_of(neighbors, 0, number)
     shortlist.search(
