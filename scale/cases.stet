@@ -1,0 +1,108 @@
+// Networks on both sides of each size at which the package changes its method.
+import random { Rng }
+import triangles { Link }
+import ../bench/networks { Shape }
+import ../core/matrix { max_nodes }
+
+pub type Case = shaped(Shape, Size) | dense_core(Size) | wide_groups | spokes | far_ids
+
+// The slowest are first, so that the cores finish together.
+pub fn usual() -> List<Case> {
+  // A row of bits is read in blocks of 512 nodes.
+  var cases = [4097, 1025, 1024, 513, 512].map(node_count => Case.dense_core(node_count))
+  cases.extend([:far_ids, :wide_groups, :spokes])
+
+  // Most changes of method come at a power of two links. These sizes fall between those.
+  for bits in reverse 7..=19 {
+    for shape in Shape.all {
+      if bits <= most_bits(shape) { cases.push(:shaped(shape, 3 << bits)) }
+    }
+  }
+
+  cases
+}
+
+table most_bits(shape: Shape) -> Int {
+  :even_groups    => 19
+  :web or :social => 18
+  else            => 16
+}
+
+// These take the plain version minutes. The second core starts out too large to be peeled as bits.
+pub fn largest() -> List<Case> {
+  [
+    :dense_core(max_nodes),
+    :dense_core(max_nodes + 1),
+    :shaped(:web, 3 << 20),
+    :shaped(:social, 3 << 20),
+  ]
+}
+
+pub fn Case.links(self) -> List<Link> {
+  var rng = random.new(1)
+  match self {
+    :shaped(shape, link_count) => networks.make(shape, link_count)
+    :dense_core(node_count) => dense_core(edit rng, node_count)
+    :wide_groups => wide_groups(edit rng)
+    :spokes => spokes(edit rng)
+    :far_ids => far_ids()
+  }
+}
+
+fn add_group(edit links: List<Link>, edit rng: Rng, first: Int, size: Int, density: F64) {
+  for a in first..first + size {
+    for b in first..a {
+      if rng.chance(density) { links.push((a, b)) }
+    }
+  }
+}
+
+// Just dense enough to be peeled as bits, with tighter groups inside it. It has exactly this many
+// nodes, and the first level takes none of them.
+fn dense_core(edit rng: Rng, node_count: Size) -> List<Link> {
+  var links = List<Link>()
+  add_group(edit links, edit rng, 0, node_count, 0.064)
+  for first in 0..node_count - 40 by 20 { add_group(edit links, edit rng, first, 40, rng.float()) }
+  add_group(edit links, edit rng, node_count - 100, 100, 0.9)
+  links
+}
+
+// Groups whose nodes have long lists, but are too many to be hubs. Those are counted in many short
+// waves, and peeled by merging long rows, in levels that take several rounds.
+fn wide_groups(edit rng: Rng) -> List<Link> {
+  var links = List<Link>()
+  for group in 0..70 {
+    add_group(edit links, edit rng, 140 * group, 150, if group % 2 == 0 { 1.0 } else { 0.8 })
+  }
+
+  links
+}
+
+// Hubs of every size, among far more nodes than their bits cover.
+fn spokes(edit rng: Rng) -> List<Link> {
+  var links = List<Link>()
+  for first in 0..200_000 by 4 { add_group(edit links, edit rng, first, 5, 0.5) }
+  for hub in 1..=120 {
+    for other in 1..hub {
+      if rng.chance(0.3) { links.push((-hub, -other)) }
+    }
+
+    for _ in 0..3000 / hub {
+      first = rng.below(200_000)
+      for id in first..first + 4 { links.push((-hub, id)) }
+      links.push((-1 - rng.below(120), first))
+    }
+  }
+
+  links
+}
+
+// A strip of triangles whose IDs only turn out to be scattered after the first few links. New ones
+// keep coming until the waves that look them up have stopped growing.
+fn far_ids() -> List<Link> {
+  List.filled_by(2_500_000, n => (far_id(n / 2), far_id(n / 2 + 1 + n % 2)))
+}
+
+fn far_id(n: Int) -> Int {
+  if n < 100 { n } else { n *% 0x2545_f491_4f6c_dd1d }
+}

@@ -1,0 +1,143 @@
+// Prints a fingerprint of the package's answers for each of many large networks. With `--compare`,
+// it also compares the answers with a plain version's, and fails at the first that differs.
+// With `--largest`, it takes a few that are larger still.
+import cores
+import triangles { Community, Graph, Link, Peeling, Suggestion }
+import ./cases { Case }
+import ./plain { Missing, Reference }
+
+data Differs { answer: Text }
+
+fn check(is_same: Bool, answer: Str) {
+  if not is_same { fail Differs { answer } }
+}
+
+// Returns the best-connected nodes, and others from all over the network.
+fn sample_nodes(graph: Graph) -> List<Int> {
+  ids = graph.nodes()
+  all = List.filled_by(ids.size, node => node).sorted_by(node => -graph.degree(ids[node]))
+  all.first_items(4) + all.chunks(all.size / 20 + 1).map(chunk => chunk[0])
+}
+
+fn compare_links(graph: Graph, plain: Reference) {
+  check(graph.nodes() == plain.ids and graph.links() == plain.links, "the links")
+  check(plain.links.all(((a, b)) => graph.has_link(b, a)), "has_link")
+  for node, id in plain.ids {
+    check(graph.neighbors(id) == plain.neighbors(node), "neighbors")
+  }
+
+  nodes = sample_nodes(graph)
+  for a in nodes {
+    for b in nodes {
+      found = graph.mutual_neighbors(plain.ids[a], plain.ids[b])
+      check(found == plain.mutual_neighbors(a, b), "mutual_neighbors")
+    }
+  }
+}
+
+fn paired<T: Plain>(keys: [T], values: [Int]) -> List<(T, Int)> {
+  List.filled_by(keys.size, at => (keys[at], values[at]))
+}
+
+fn compare_counts(graph: Graph, plain: Reference, per_link: [Int]) {
+  check(3 * graph.triangle_count() == per_link.sum(), "triangle_count")
+  check(graph.triangles_per_link() == paired(plain.links, per_link), "triangles_per_link")
+  per_node = plain.triangles_per_node(per_link)
+  check(graph.triangles_per_node() == paired(plain.ids, per_node), "triangles_per_node")
+}
+
+// Each level takes a pass over the links, so a large network has only some of them compared.
+fn compare_communities(peeling: Peeling, plain: Reference, strengths: [Int]) {
+  levels = Set.of(strengths).keys().sorted()
+  step = 1 + levels.size * plain.links.size / 8_000_000
+  for at in reverse 0..levels.size {
+    if (levels.size - 1 - at) % step != 0 { continue }
+    found = peeling.communities(levels[at])
+    links = found.map(community => community.links.sorted()).sorted()
+    check(links == plain.pieces(strengths, levels[at]), "communities({levels[at]})")
+    check(found.all(has_just_its_nodes), "the nodes of communities({levels[at]})")
+  }
+}
+
+fn has_just_its_nodes(community: Community) -> Bool {
+  var ends = community.links.flat_map(((a, b)) => [a, b]).sorted()
+  ends.dedup()
+  community.nodes.sorted() == ends
+}
+
+fn as_missing(found: [Suggestion]) -> List<Missing> { found.map(it => (it.from, it.to, it.score)) }
+
+// The shorter a list is, the more of the search is skipped.
+const counts = [1, 10, 300, 10_000]
+
+fn compare_suggestions(graph: Graph, plain: Reference) {
+  best = plain.missing(counts[counts.size - 1])
+  for count in counts {
+    check(as_missing(graph.suggest(count)) == best.first_items(count), "suggest({count})")
+  }
+
+  for node in sample_nodes(graph) {
+    (id, expected) = (plain.ids[node], plain.missing_from(node))
+    for count in counts {
+      found = as_missing(graph.suggest_for(id, count))
+      check(found == expected.first_items(count), "suggest_for({id}, {count})")
+    }
+  }
+}
+
+fn compare(links: [Link], graph: Graph, peeling: Peeling) {
+  plain = Reference(links)
+  compare_links(graph, plain)
+  per_link = plain.triangles_per_link()
+  compare_counts(graph, plain, per_link)
+  strengths = plain.strengths(per_link)
+  check(graph.link_strengths() == paired(plain.links, strengths), "link_strengths")
+  compare_communities(peeling, plain, strengths)
+  compare_suggestions(graph, plain)
+}
+
+// Depends on every answer, and on the order of each list.
+fn fingerprint(graph: Graph, peeling: Peeling) -> Int {
+  var mixed = 0
+  for (_, count) in graph.triangles_per_link() { mix(edit mixed, count) }
+  for (_, count) in graph.triangles_per_node() { mix(edit mixed, count) }
+  for it in peeling.nested() {
+    for n in [it.strength, it.parent else -1, it.nodes.size, it.links.size] { mix(edit mixed, n) }
+    if it.parent is not none { continue }
+    for id in it.nodes { mix(edit mixed, id) }
+    for (a, b) in it.links { mix(edit mixed, a *% 3 +% b) }
+  }
+
+  for it in graph.suggest(300) + graph.suggest_for(graph.nodes()[0], 10) {
+    for n in [it.from, it.to, Int.wrap(it.score.bits())] { mix(edit mixed, n) }
+  }
+
+  mixed
+}
+
+fn mix(edit mixed: Int, n: Int) { mixed = (mixed.rotate_left(5) ^ n) *% 0x2545_f491_4f6c_dd1d }
+
+fn report(case: Case, is_compared: Bool) -> Text {
+  links = case.links()
+  graph = Graph(links)
+  peeling = graph.peel()
+  if is_compared {
+    compare(links, graph, peeling) catch e { fail Differs { answer: "{case}: {e.answer}" } }
+  }
+
+  "{case}: {fingerprint(graph, peeling)}"
+}
+
+fn main() {
+  args = Env.args().map(arg => "{arg}")
+  chosen = if args.has("--largest") { cases.largest() } else { cases.usual() }
+
+  // The plain version has one core for each network. By itself, the package gets them all.
+  lines = if args.has("--compare") {
+    cores.map(chosen, case => report(case, true))
+  } else {
+    chosen.map(case => report(case, false))
+  }
+
+  for line in lines { Console.print(line) }
+}
