@@ -22,3 +22,13 @@ test "sorted rows have no repeats or self-links" (given: List<(u8, u8)>, chunk: 
   grouped.map_into(edit pairs, pair => Pair { row: pair.item, item: pair.row })
   expect pairs.map(pair => (pair.item, pair.row)).sorted() == distinct
 }
+
+// With whole chunks, this would take 2^26 pairs.
+test "the number of buckets stops growing, and rows then share them" {
+  pairs =
+    List.filled_by(each(511, 512, 1024, 2100), n => Pair { row: Node(n * n % 3001), item: Node(n) })
+  var scratch = copy pairs
+  grouped = Grouped(3001, edit scratch, :as_given, chunk_size: 1)
+  expect grouped.buckets.size == if pairs.size < 512 { 512 } else { 1024 }
+  for row, own in pairs.group_by(it => it.row) { expect grouped.row(row) == own.map(it => it.item) }
+}
