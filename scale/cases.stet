@@ -100,7 +100,7 @@ fn spokes(edit rng: Rng) -> List<Link> {
 // A strip of triangles whose IDs only turn out to be scattered after the first few links. New ones
 // keep coming until the waves that look them up have stopped growing.
 fn far_ids() -> List<Link> {
-  List.filled_by(2_500_000, n => (far_id(n / 2), far_id(n / 2 + 1 + n % 2)))
+  List.filled_by(3_000_000, n => (far_id(n / 2), far_id(n / 2 + 1 + n % 2)))
 }
 
 fn far_id(n: Int) -> Int {

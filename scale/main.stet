@@ -78,7 +78,7 @@ fn compare_suggestions(graph: Graph, plain: Reference) {
 
   for node in sample_nodes(graph) {
     (id, expected) = (plain.ids[node], plain.missing_from(node))
-    for count in counts {
+    for count in counts[..] + [plain.ids.size] {
       found = as_missing(graph.suggest_for(id, count))
       check(found == expected.first_items(count), "suggest_for({id}, {count})")
     }
