@@ -10,6 +10,14 @@ pub type Node = u32
 // own, so that its last few can be loaded as a whole block, and need no loop of their own.
 pub data Run { padded: [Node], size: Size } where size + block_size <= padded.size
 
+pub spec fn Run.items(self) -> [Node] { @padded[..@size] }
+
+pub spec fn is_ascending(items: [Node]) -> Bool {
+  every j in 0..items.size {
+    every i in 0..j { items[i] < items[j] }
+  }
+}
+
 // Once a list is this many times as long as the other, it's quicker to search it than to read it.
 const search_ratio = 32
 

@@ -1,13 +1,77 @@
 // Sorted lists of nodes, one for each node, stored end to end.
 import parallel
 import ./blocks { block_size }
-import ./intersect { Node, Run }
+import ./intersect { Node, Run, is_ascending }
 
 const items_per_copy = 1 << 15
 
 // Row r is items[starts[r]..starts[r + 1]]. It's in ascending order, and has no repeats. The last
 // row is followed by a block of padding.
+//
+// The sorts that make the rows aren't proved, so what the proofs need of them is checked here.
 pub type Rows { pub readonly starts: List<u32>, pub readonly items: List<Node> }
+  where 0 < starts.size <= 1 << 32,
+    starts[0] == 0,
+    starts[starts.size - 1] + block_size == items.size,
+    every row in 0..starts.size - 1 { starts[row] <= starts[row + 1] <= items.size - block_size },
+    are_in_order(starts, items)
+  claim holds_rows(@starts, @items, 0, @starts.size - 1)
+
+pub spec fn is_row(items: [Node], node_count: Int) -> Bool {
+  is_ascending(items) and every item in items { item < node_count }
+}
+
+spec fn holds_rows(starts: [u32], items: [Node], first: Int, end: Int) -> Bool {
+  0 <= first and end < starts.size and every row in first..end {
+    starts[row] <= starts[row + 1] <= items.size
+      and is_row(items[starts[row]..starts[row + 1]], starts.size - 1)
+  }
+}
+
+fn are_in_order(starts: [u32], items: [Node]) -> Bool {
+  require starts.size > 0
+
+  claim if result { holds_rows(starts, items, 0, starts.size - 1) }
+
+  bounds = batches(starts, items_per_copy)
+  verdicts = parallel.filled_by(
+    bounds.size - 1,
+    k => is_batch_in_order(starts, items, bounds[k], bounds[k + 1]),
+  )
+  for k, is_good in verdicts {
+    invariant holds_rows(starts, items, 0, bounds[k])
+
+    if not is_good { return false }
+  }
+
+  true
+}
+
+simd fn is_batch_in_order(starts: [u32], items: [Node], first: Size, end: Size) -> Bool {
+  require end < starts.size
+
+  claim if result { holds_rows(starts, items, first, end) }
+
+  for row in first..end {
+    if not is_in_order(items[starts[row]..starts[row + 1]], starts.size - 1) { return false }
+  }
+
+  true
+}
+
+inline fn is_in_order(row: [Node], node_count: Int) -> Bool {
+  claim result == is_row(row, node_count)
+
+  last = row.last() else return true
+  var is_rising = true
+  for at in 1..row.size {
+    invariant is_rising == is_ascending(row[..at])
+
+    is_rising &= row[at - 1] < row[at]
+  }
+
+  is_rising and last < node_count
+}
 
 // Makes `count` rows, on all cores. `fill` is given each row's number and its items.
 pub inline fn Rows.build(
@@ -36,6 +100,11 @@ pub inline fn each_row<T: Plain>(starts: [u32], edit values: [T], visit: pure fn
 
 // Divides rows into batches of about `size` items. Batch k is result[k]..result[k + 1].
 pub fn batches(starts: [u32], size: Size) -> List<Size> {
+  require starts.size > 0
+
+  claim result.size > 0 and result[0] == 0 and result[result.size - 1] == starts.size - 1
+  claim every k in 1..result.size { result[k - 1] < result[k] < starts.size }
+
   var bounds: List<Size> = [0], row: Size = 0
   while row < starts.size - 1 {
     limit = Int(starts[row]) + size
@@ -52,13 +121,31 @@ pub fn Rows.item_count(self) -> Size { @starts[@count()] }
 
 pub inline fn Rows.size_of(self, row: Size) -> Size { @starts[row + 1] - @starts[row] }
 
-pub inline fn Rows.row(self, row: Size) -> [Node] { @items[@starts[row]..@starts[row + 1]] }
+// What `row` returns, for claims. A node that isn't here has no neighbors.
+pub spec fn Rows.of(self, row: Int) -> [Node] {
+  opaque
+
+  claim is_row(result, @starts.size - 1)
+  claim if 0 <= row < @starts.size - 1 { result.size == @starts[row + 1] - @starts[row] }
+
+  if 0 <= row < @starts.size - 1 { @items[@starts[row]..@starts[row + 1]] } else { [] }
+}
+
+pub inline fn Rows.row(self, row: Size) -> [Node] {
+  claim row < @count() and result == @of(row)
+
+  @items[@starts[row]..@starts[row + 1]]
+}
 
 pub inline fn Rows.run(self, row: Size) -> Run {
+  claim row < @count() and result.items() == @of(row)
+
   Run { padded: @items[@starts[row]..], size: @size_of(row) }
 }
 
 pub fn Rows.has(self, row: Node, item: Node) -> Bool {
+  claim result == @of(row).has(item)
+
   items = @row(row)
   items.get(items.partition_point(each => each < item)) == item
 }
