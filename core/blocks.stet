@@ -25,7 +25,11 @@ pub inline fn store(edit items: [u32], at: Size, block: Block) {
   for k in 0..block_size { items[at + k] = block[k] }
 }
 
+pub spec fn has_lane(lanes: Int, k: Int) -> Bool { 0 <= k < block_size and (lanes >> k) & 1 == 1 }
+
 pub inline fn lanes_where(test: fn(Int) -> Bool) -> Lanes {
+  claim every k in 0..block_size { has_lane(result, k) == test(k) }
+
   var lanes: u32 = 0
   for k in 0..block_size {
     lanes |= if test(k) { u32(1) << k } else { 0 }
@@ -35,7 +39,11 @@ pub inline fn lanes_where(test: fn(Int) -> Bool) -> Lanes {
 }
 
 // Returns the lanes that are in use, when `count` items are left.
-pub inline fn first_lanes(count: Size) -> Lanes { (1 << min(count, block_size)) - 1 }
+pub inline fn first_lanes(count: Size) -> Lanes {
+  claim every k in 0..block_size { has_lane(result, k) == (k < count) }
+
+  (1 << min(count, block_size)) - 1
+}
 
 // A block is packed a half at a time, which keeps this table small.
 const half = block_size / 2

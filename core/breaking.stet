@@ -121,7 +121,7 @@ simd fn Found.add_by_merging(edit self, leaver: Label, ours: Row, theirs: Row) {
     lanes = intersect.lanes_in_first(matches)
 
     // In a short row, this test would be too hard to predict.
-    if (lanes == 0) & (their_at >= front_size) { return true }
+    if (lanes == 0) & (their_at >= front_size) { return }
     store_packed(edit our_links, size, load(ours.labels, our_at), lanes)
     store_packed(
       edit their_links,
@@ -130,7 +130,6 @@ simd fn Found.add_by_merging(edit self, leaver: Label, ours: Row, theirs: Row) {
       lanes,
     )
     size += lanes.count_ones()
-    true
   })
 
   @extend_to(size, leaver)

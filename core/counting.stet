@@ -120,7 +120,6 @@ simd fn tally_in_row(
     shared += links.count_ones()
     list[count] = Credit { first: u32(first_link + their_at), links: u32(links) }
     count += Int(links != 0)
-    true
   })
 
   credits.count = count

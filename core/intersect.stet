@@ -1,7 +1,8 @@
 // Intersects sorted lists of nodes, by comparing a block of one with a block of the other.
 //
 // These are inlined, so they only get wide vectors when they're called from a `simd fn`.
-import ./blocks { Block, Lanes, block_size, lanes_where, load }
+import masks
+import ./blocks { Block, Lanes, block_size, has_lane, lanes_where, load }
 
 // Inside the package, nodes are numbered from 0. At 32 bits, a block holds sixteen of them.
 pub type Node = u32
@@ -21,32 +22,119 @@ pub spec fn is_ascending(items: [Node]) -> Bool {
 // Once a list is this many times as long as the other, it's quicker to search it than to read it.
 const search_ratio = 32
 
-// Calls `visit` with each shared item's positions in a and b, in order, until it returns false.
-pub inline fn each_shared(a: Run, b: Run, visit: fn(Size, Size) -> Bool) {
+// Calls `visit(done, at)` with the position in a of each item that b has too, in order. `done` is
+// one more than the position before, for a caller's invariant to say what it has so far.
+pub inline fn each_shared(a: Run, b: Run, visit: fn(Int, Int)) {
+  proved require is_ascending(a.items()), is_ascending(b.items())
+
   if is_lopsided(a, b) { return each_found(a, b, visit) }
+  var done = 0
   each_block_pair(a, b, (a_at, b_at, found) => {
-    var in_a = Int(lanes_in_first(found)), in_b = Int(lanes_in_second(found))
-    while in_a != 0 {
-      if not visit(a_at + in_a.trailing_zeros(), b_at + in_b.trailing_zeros()) { return false }
-      in_a &= in_a - 1
-      in_b &= in_b - 1
+    invariant 0 <= done <= a.size
+    invariant every at in 0..a.size {
+      is_met(a.items(), b.items(), a_at, b_at, at) == (at < done and b.items().has(a.padded[at]))
     }
 
-    true
+    proof step_meets_its_blocks(a.items(), b.items(), a_at, b_at)
+    prove every k in 0..block_size {
+      (found[k] != absent) == is_in_blocks(a.items(), b.items(), a_at, b_at, a_at + k)
+    }
+
+    spec before = done
+    var lanes = u64(lanes_in_first(found))
+    while lanes != 0 {
+      invariant before <= done <= a.size
+      invariant every k in 0..64 {
+        has_bit(lanes, k) == (k < block_size and found[k] != absent and a_at + k >= done)
+      }
+
+      invariant every at in before..done {
+        is_in_blocks(a.items(), b.items(), a_at, b_at, at) == b.items().has(a.padded[at])
+      }
+
+      at = a_at + masks.first_set_bit(lanes)
+      prove is_in_blocks(a.items(), b.items(), a_at, b_at, at)
+      prove every i in done..at { not is_in_blocks(a.items(), b.items(), a_at, b_at, i) }
+      proof blocks_are_next(a.items(), b.items(), a_at, b_at, at)
+      prove is_next_shared(a.items(), b.items(), done, at)
+      visit(done, at)
+      done = at + 1
+      lanes = masks.clear_first_set_bit(lanes)
+    }
   })
+
+  prove has_no_shared(a.items(), b.items(), done, a.size)
+}
+
+pub spec fn has_no_shared(a: [Node], b: [Node], from: Int, to: Int) -> Bool {
+  0 <= from <= to <= a.size and every at in from..to { not b.has(a[at]) }
+}
+
+pub spec fn is_next_shared(a: [Node], b: [Node], from: Int, at: Int) -> Bool {
+  has_no_shared(a, b, from, at) and at < a.size and b.has(a[at])
+}
+
+pub proof fn none_is_added(a: [Node], b: [Node], from: Int, to: Int) {
+  about has_no_shared(a, b, from, to)
+
+  require has_no_shared(a, b, from, to)
+
+  claim a[..to].filter(node => b.has(node)) == a[..from].filter(node => b.has(node))
 }
 
 inline fn is_lopsided(a: Run, b: Run) -> Bool {
   max(a.size, b.size) > search_ratio * min(a.size, b.size)
 }
 
+// Says whether a merge that has got this far has matched a's item at `in_a`.
+pub spec fn is_met(a: [Node], b: [Node], a_at: Int, b_at: Int, in_a: Int) -> Bool {
+  0 <= in_a < a.size
+    and any in_b in 0..b.size { a[in_a] == b[in_b] and (in_a < a_at or in_b < b_at) }
+}
+
+// Says whether the blocks at these positions both have a's item at `in_a`.
+pub spec fn is_in_blocks(a: [Node], b: [Node], a_at: Int, b_at: Int, in_a: Int) -> Bool {
+  0 <= in_a < a.size
+    and a_at <= in_a < a_at + block_size
+    and any in_b in max(b_at, 0)..min(b_at + block_size, b.size) { a[in_a] == b[in_b] }
+}
+
+// Where a merge goes next in the first of these lists.
+pub spec fn next_at(a: [Node], b: [Node], a_at: Int, b_at: Int) -> Int {
+  require 0 <= a_at < a.size, 0 <= b_at < b.size
+
+  (a_last, b_last) = (a[min(a_at + block_size, a.size) - 1], b[min(b_at + block_size, b.size) - 1])
+  if a_last <= b_last { a_at + block_size } else { a_at }
+}
+
+// A step of a merge passes just the shared items of its two blocks, none of which it had passed.
+pub proof fn step_meets_its_blocks(a: [Node], b: [Node], a_at: Int, b_at: Int) {
+  require is_ascending(a), is_ascending(b), 0 <= a_at < a.size, 0 <= b_at < b.size
+
+  claim every at in 0..a.size {
+    Int(is_met(a, b, next_at(a, b, a_at, b_at), next_at(b, a, b_at, a_at), at))
+      == Int(is_met(a, b, a_at, b_at, at)) + Int(is_in_blocks(a, b, a_at, b_at, at))
+  }
+}
+
+// A merge meets the shared items in order.
+proof fn blocks_are_next(a: [Node], b: [Node], a_at: Int, b_at: Int, at: Int) {
+  require is_ascending(a), is_ascending(b), is_in_blocks(a, b, a_at, b_at, at)
+
+  claim every i in 0..at {
+    if b.has(a[i]) {
+      is_met(a, b, a_at, b_at, i) or is_in_blocks(a, b, a_at, b_at, i)
+    }
+  }
+}
+
 // Merges the lists a block at a time. `visit` gets each pair's positions and its `matches`.
-pub inline fn each_block_pair(a: Run, b: Run, visit: fn(Size, Size, Matches) -> Bool) {
+pub inline fn each_block_pair(a: Run, b: Run, visit: fn(Int, Int, Matches)) {
   var a_at: Size = 0, b_at: Size = 0
   while a_at < a.size and b_at < b.size {
     a_last = a.padded[min(a_at + block_size - 1, a.size - 1)]
     b_last = b.padded[min(b_at + block_size - 1, b.size - 1)]
-    if not visit(a_at, b_at, matches(a, a_at, b, b_at)) { return }
+    visit(a_at, b_at, matches(a, a_at, b, b_at))
 
     // The block that ends first can match nothing more. A branch here would be unpredictable.
     a_at += block_size * Int(a_last <= b_last)
@@ -99,6 +187,12 @@ inline fn matches(a: Run, a_at: Size, b: Run, b_at: Size) -> Matches {
 pub inline fn lanes_in_first(found: Matches) -> Lanes { lanes_where(k => found[k] != absent) }
 
 pub inline fn lanes_in_second(found: Matches) -> Lanes {
+  claim if every k in 0..block_size { found[k] <= absent } {
+    every j in 0..block_size {
+      has_lane(result, j) == any k in 0..block_size { found[k] == j }
+    }
+  }
+
   var lanes: u32 = 0
   for k in 0..block_size { lanes |= u32(1) << (found[k] & 31) }
   Int(lanes) & ((1 << block_size) - 1)
@@ -113,26 +207,48 @@ pub inline fn partners(found: Matches, values: Block) -> Block {
 }
 
 // Does what `each_shared` does, by searching the longer list for each item of the shorter.
-inline fn each_found(a: Run, b: Run, visit: fn(Size, Size) -> Bool) {
+inline fn each_found(a: Run, b: Run, visit: fn(Int, Int)) {
+  proved require is_ascending(a.items()), is_ascending(b.items())
+
   a_is_short = a.size <= b.size
   short = if a_is_short { a.padded[..a.size] } else { b.padded[..b.size] }
   long = if a_is_short { b.padded[..b.size] } else { a.padded[..a.size] }
 
-  var in_long: Size = 0
+  var in_long: Size = 0, done = 0
   for in_short, item in short {
+    invariant in_long <= long.size and 0 <= done <= a.size
+    invariant in_short == short.size or every at in 0..in_long { long[at] < short[in_short] }
+    invariant every at in done..a.size {
+      if b.items().has(a.padded[at]) { in_short < short.size and short[in_short] <= a.padded[at] }
+    }
+
+    invariant done == 0 or (in_short > 0 and a.padded[done - 1] <= short[in_short - 1])
+
     in_long = gallop(long, in_long, item)
-    if in_long == long.size { return }
+    if in_long == long.size { break }
     if long[in_long] != item { continue }
-    (in_a, in_b) = if a_is_short { (in_short, in_long) } else { (in_long, in_short) }
-    if not visit(in_a, in_b) { return }
+    at = if a_is_short { in_short } else { in_long }
+    prove is_next_shared(a.items(), b.items(), done, at)
+    visit(done, at)
+    done = at + 1
   }
+
+  prove has_no_shared(a.items(), b.items(), done, a.size)
 }
 
 // Returns the first position from `from` on whose item isn't less than `item`. Its steps double, so
 // its time depends on how far it goes, and not on the size of the list.
 inline fn gallop(items: [Node], from: Size, item: Node) -> Size {
+  require from <= items.size
+  proved require is_ascending(items)
+
+  claim from <= result <= items.size
+  claim every at in from..items.size { (items[at] < item) == (at < result) }
+
   var low = from, step: Size = block_size
   while low + step < items.size and items[low + step] < item {
+    invariant every at in from..low { items[at] < item }
+
     low += step
     step *= 2
   }

@@ -5,33 +5,20 @@ fn expect_plain_answers(a: [Node], b: [Node]) {
   (a_padded, b_padded) = (a + padding_from(b), b + padding_from(a))
   (a_run, b_run) = (Run { padded: a_padded, size: a.size }, Run { padded: b_padded, size: b.size })
 
-  var expected = List<(Int, Int)>(), visited = List<(Int, Int)>()
-  for in_a, item in a {
-    if b.find(item) is some(in_b) { expected.push((in_a, in_b)) }
-  }
+  var visited = List<Int>()
+  each_shared(a_run, b_run, (_, at) => visited.push(at))
+  expect visited == List.filled_by(a.size, at => at).filter(at => b.has(a[at]))
 
-  each_shared(a_run, b_run, (in_a, in_b) => {
-    visited.push((in_a, in_b))
-    true
+  var partners = List<Int?>.filled(a_padded.size, none)
+  each_block_pair(a_run, b_run, (a_at, b_at, found) => {
+    for k in 0..block_size {
+      if found[k] == absent { continue }
+      expect partners[a_at + k] is none
+      partners[a_at + k] = b_at + found[k]
+    }
   })
 
-  expect visited == expected
-
-  var tallies = List.filled(a_padded.size, 0)
-  each_block_pair(a_run, b_run, (a_at, _, found) => {
-    for k in 0..block_size { tallies[a_at + k] += Int(found[k] != absent) }
-    true
-  })
-
-  expect tallies == a.map(item => Int(b.has(item))) + List.filled(block_size, 0)
-
-  visited.clear()
-  each_shared(a_run, b_run, (in_a, in_b) => {
-    visited.push((in_a, in_b))
-    visited.size < 2
-  })
-
-  expect visited == expected.first_items(2)
+  expect partners == a.map(item => b.find(item)) + List.filled(block_size, none)
 }
 
 fn padding_from(other: [Node]) -> List<Node> {

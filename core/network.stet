@@ -184,11 +184,15 @@ pub fn Network.links(self) -> List<Link> {
 
 // Returns the neighbors that two nodes share, in the order of their numbers.
 pub simd fn Network.mutual(self, a: Node, b: Node) -> List<Node> {
+  claim result == @neighbors.of(a).filter(node => @neighbors.of(b).has(node))
+
   var shared = List<Node>()
   ours = @neighbors.run(a)
-  each_shared(ours, @neighbors.run(b), (at, _) => {
+  each_shared(ours, @neighbors.run(b), (_done, at) => {
+    invariant shared == @neighbors.of(a)[.._done].filter(node => @neighbors.of(b).has(node))
+
+    proof intersect.none_is_added(ours.items(), @neighbors.of(b), _done, at)
     shared.push(ours.padded[at])
-    true
   })
 
   shared

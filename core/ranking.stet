@@ -236,10 +236,7 @@ fn Shortlist.add_exactly(
 simd fn exact_score(neighbors: Rows, routes: [Route], node: Node, other: Node) -> F64 {
   simd512.enable()
   var score = 0.0
-  each_shared(neighbors.run(node), neighbors.run(other), (at, _) => {
-    score += routes[at].weight
-    true
-  })
+  each_shared(neighbors.run(node), neighbors.run(other), (_, at) => { score += routes[at].weight })
 
   score
 }
