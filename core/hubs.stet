@@ -1,14 +1,32 @@
 // The rows of the best-connected nodes, as bits. A short list is intersected with a hub's long one
 // by looking each item up here, which takes no time in the hub's degree.
 import parallel
-import ./blocks { Block, Lanes, block_size }
-import ./intersect { Node }
+import ./blocks { Block, Lanes, block_size, has_lane }
+import ./intersect { Node, is_ascending }
 import ./labels { Labels }
 import ./rows { Rows }
 
 pub type Word = u32
 
-pub type Hubs { starts: List<Size>, words: List<Word> }
+pub type Hubs { starts: List<Size>, words: List<Word> } where starts.size > 0
+
+pub spec fn has_node(words: [Word], node: Int) -> Bool {
+  0 <= node < 32 * words.size and has_bit32(words[node / 32], node % 32)
+}
+
+// Says whether the words have just a row's nodes, as far as they go.
+pub spec fn are_bits_of(words: [Word], row: [Node]) -> Bool {
+  every node in 0..32 * words.size { has_node(words, node) == row.any(item => item == node) }
+}
+
+// What `words_of` returns, for claims.
+pub spec fn Hubs.of(self, hub: Int) -> [Word] {
+  if 0 <= hub < @starts.size - 1 and @starts[hub] <= @starts[hub + 1] <= @words.size {
+    @words[@starts[hub]..@starts[hub + 1]]
+  } else {
+    []
+  }
+}
 
 // A hub's bits cover at least this many nodes for each of its links, and so take about as much
 // space as its row.
@@ -26,16 +44,48 @@ pub fn hub_count(neighbors: Rows) -> Size {
 
 // Indexes the first `count` rows. Each gets bits for at least the nodes below its `width`.
 pub fn Hubs.new(rows: Rows, count: Size, width: fn(Node) -> Size) -> Hubs {
+  require count <= rows.count()
+
+  claim result.count() == count
+  claim every hub in 0..count { are_bits_of(result.of(hub), rows.of(hub)) }
+  claim every hub in 0..count {
+    if width(Node(hub)) returns least { 32 * result.of(hub).size >= least }
+  }
+
   var starts: List<Size> = [0]
-  for hub in 0..count { starts.push(starts[hub] + width(Node(hub)).ceil_div(32)) }
+  for hub in 0..count {
+    invariant starts.size == hub + 1
+    invariant every k in 0..hub {
+      if width(Node(k)) returns least { 32 * (starts[k + 1] - starts[k]) >= least }
+    }
+
+    invariant every j in 0..hub + 1 {
+      every i in 0..j + 1 { starts[i] <= starts[j] }
+    }
+
+    starts.push(starts[hub] + width(Node(hub)).ceil_div(32))
+  }
 
   var words = List<Word>.filled(starts[count], 0)
-  parallel.parts(edit words, starts, (hub, edit own) => fill(edit own, rows.row(hub)))
+  parallel.parts(edit words, starts, (hub, edit own) => {
+    invariant words.size == starts[count]
+    invariant every at in starts[hub]..words.size { words[at] == 0 }
+    invariant every k in 0..hub { are_bits_of(words[starts[k]..starts[k + 1]], rows.of(k)) }
+
+    fill(edit own, rows.row(hub))
+  })
+
   Hubs { starts, words }
 }
 
 fn fill(edit words: [Word], row: [Node]) {
-  for item in row {
+  proved require is_ascending(row), every word in words { word == 0 }
+
+  claim are_bits_of(words, row)
+
+  for at, item in row {
+    invariant are_bits_of(words, row[..at])
+
     if item / 32 >= words.size { break }
     words[item / 32] |= Word(1) << (item % 32)
   }
@@ -43,11 +93,19 @@ fn fill(edit words: [Word], row: [Node]) {
 
 pub inline fn Hubs.count(self) -> Size { @starts.size - 1 }
 
-pub inline fn Hubs.words_of(self, hub: Node) -> [Word] { @words[@starts[hub]..@starts[hub + 1]] }
+pub inline fn Hubs.words_of(self, hub: Node) -> [Word] {
+  claim result == @of(hub)
+
+  @words[@starts[hub]..@starts[hub + 1]]
+}
 
 // Returns the lanes whose nodes a hub has. The answer is junk for a node that its words don't
 // cover.
 pub inline fn look_up(words: [Word], nodes: Block) -> Lanes {
+  claim every k in 0..block_size {
+    if nodes[k] < 32 * words.size { has_lane(result, k) == has_node(words, nodes[k]) }
+  }
+
   found = gather(words, nodes)
   blocks.lanes_where(k => (found[k] >> (nodes[k] & 31)) & 1 != 0)
 }
@@ -55,6 +113,10 @@ pub inline fn look_up(words: [Word], nodes: Block) -> Lanes {
 // Returns the word for each node. A list's padding may be out of range, and gets the last word.
 inline fn gather(words: [u32], nodes: Block) -> Block {
   require 0 < words.size <= 1 << 27
+
+  claim every k in 0..block_size {
+    if nodes[k] < 32 * words.size { result[k] == words[nodes[k] / 32] }
+  }
 
   var found = [u32(0); block_size]
   last = u32(words.size - 1)
