@@ -5,11 +5,19 @@
 // since rounding keeps order, a sum of some of the weights is never above a sum of more of them.
 import parallel
 import cpu/simd512
-import ./intersect { Node, each_shared }
+import ./intersect { Node, each_shared, is_ascending }
 import ./rows { Rows }
-import ./tally { Route, Tally, Window }
+import ./tally { Route, Tally, Window, is_by_node }
 
 pub data Candidate { score: F64, node: Node, other: Node }
+
+pub spec fn is_missing(neighbors: Rows, node: Node, other: Node) -> Bool {
+  other != node and not neighbors.of(node).has(other)
+}
+
+pub spec fn are_missing(neighbors: Rows, candidates: [Candidate]) -> Bool {
+  every it in candidates { is_missing(neighbors, it.node, it.other) }
+}
 
 // Ties go to the smaller numbers, which are those of the better-connected nodes.
 fn ranks_above(a: Candidate, b: Candidate) -> Bool {
@@ -21,9 +29,16 @@ fn ranks_below(a: Candidate, b: Candidate) -> Bool { ranks_above(b, a) }
 // Returns the best links that one node lacks, best first. It takes the other nodes in ever larger
 // windows. The best connected tend to score highest, and so spare it most of the work on the rest.
 pub fn best_for(neighbors: Rows, node: Node, count: Size) -> List<Candidate> {
+  claim result.size <= count
+  claim every it in result { it.node == node and is_missing(neighbors, node, it.other) }
+
   var shortlist = Shortlist { capacity: count }, tally = Tally()
   var routes = routes_from(neighbors, node), start: Size = 0, skipped: Size = 0
   while count > 0 and start < neighbors.count() {
+    invariant shortlist.capacity == count and are_missing(neighbors, shortlist.heap.items())
+    invariant every it in shortlist.heap.items() { it.node == node }
+    decreases neighbors.count() - start
+
     // The shortlist has only smaller nodes so far, which would win a tie.
     to_beat = shortlist.score_to_beat()
     if not can_beat(routes, neighbors.size_of(start), to_beat) { break }
@@ -44,6 +59,10 @@ const first_window_size = 256
 
 // Returns a window four times as far out as the last, or less if its tally would be large.
 fn next_window(neighbors: Rows, start: Size, routes: [Route]) -> Window {
+  require start < neighbors.count()
+
+  claim start < result.end <= neighbors.count()
+
   ends = routes.sum(route => route.ends.size)
 
   // Each window has a cost for each route, so many routes need large ones.
@@ -70,9 +89,13 @@ const least_links_per_job = 128
 // The nodes are taken in waves, from the best connected down. A wave's jobs run side by side, and
 // all start from the score that the earlier waves have set.
 pub fn best_overall(neighbors: Rows, count: Size) -> List<Candidate> {
+  claim result.size <= count and are_missing(neighbors, result)
+
   var shortlist = Shortlist { capacity: count }, start: Size = 0
   heaviest = heaviest_weights(neighbors)
   while count > 0 and start < neighbors.count() {
+    invariant shortlist.capacity == count and are_missing(neighbors, shortlist.heap.items())
+
     job_size =
       max(start / (4 * jobs_per_wave), least_links_per_job.ceil_div(neighbors.size_of(start)))
     (first, end) = (start, min(start + jobs_per_wave * job_size, neighbors.count()))
@@ -103,8 +126,14 @@ fn best_among(
   end: Size,
   take shortlist: Shortlist,
 ) -> List<Candidate> {
+  proved require shortlist.heap.size == 0
+
+  claim are_missing(neighbors, result)
+
   var tally = Tally()
   for number in start..end {
+    invariant are_missing(neighbors, shortlist.heap.items())
+
     // The shortlist has only smaller nodes so far, which would win a tie.
     (node, to_beat) = (Node(number), shortlist.score_to_beat())
     var at_most = 0.0
@@ -145,6 +174,10 @@ fn heaviest_weights(neighbors: Rows) -> List<F64> {
 }
 
 fn window_of(neighbors: Rows, start: Size, end: Size) -> Window {
+  require start <= end <= neighbors.count()
+
+  claim result.start == start and result.end == end
+
   share = F64(neighbors.starts[end] - neighbors.starts[start]) / F64(neighbors.item_count())
   Window { start, end, share }
 }
@@ -159,6 +192,8 @@ fn Shortlist.search(
   window: Window,
   edit tally: Tally,
 ) {
+  claim @gains_only_missing(old self, neighbors, node)
+
   if skipped == routes.size { return }
 
   // Supposing that a node is at the end of all the skipped routes gives the most that it can score.
@@ -172,13 +207,30 @@ fn Shortlist.search(
   }
 }
 
-// This is where existing links are turned away. Both lists are in ascending order.
+// This is where existing links are turned away.
 fn drop_linked(edit scored: List<(Node, F64)>, linked: [Node], node: Node) {
-  var at: Size = 0
-  scored.retain(((other, _)) => {
+  proved require is_by_node(scored), is_ascending(linked)
+
+  claim identical(scored, (old scored).filter(it => it.0 != node and not linked.has(it.0)))
+
+  var at: Size = 0, kept: Size = 0
+  for next in 0..scored.size {
+    invariant kept <= next and at <= linked.size
+    invariant every i in next..scored.size { identical(scored[i], (old scored)[i]) }
+    invariant identical(
+      scored[..kept],
+      (old scored)[..next].filter(it => it.0 != node and not linked.has(it.0)),
+    )
+    invariant next == scored.size or every i in 0..at { linked[i] < scored[next].0 }
+
+    other = scored[next].0
     while at < linked.size and linked[at] < other { at += 1 }
-    other != node and linked.get(at) != other
-  })
+    if other == node or linked.get(at) == other { continue }
+    scored[kept] = scored[next]
+    kept += 1
+  }
+
+  scored.truncate(kept)
 }
 
 // These are roughly in the time that it takes to tally one end.
@@ -196,6 +248,10 @@ fn Shortlist.add_exactly(
   hopefuls: [(Node, F64)],
   edit tally: Tally,
 ) {
+  proved require every it in hopefuls { is_missing(neighbors, node, it.0) }
+
+  claim @gains_only_missing(old self, neighbors, node)
+
   for (other, _) in hopefuls { neighbors.starts.prefetch(other) }
 
   var merging = 0.0, best_saving = 0.0, again: Size = 0
@@ -302,6 +358,14 @@ fn routes_from(neighbors: Rows, node: Node) -> List<Route> {
 // The best candidates so far, with the worst of them on top of the heap. Each scores more than
 // `floor`.
 type Shortlist { capacity: Size, floor: F64 = 0.0, heap: Heap<Candidate> = Heap() }
+  claim @heap.size <= @capacity
+
+spec fn Shortlist.gains_only_missing(self, before: Shortlist, neighbors: Rows, node: Node) -> Bool {
+  @capacity == before.capacity and every it in @heap.items() {
+    (it.node == node and is_missing(neighbors, node, it.other))
+      or any had in before.heap.items() { identical(had, it) }
+  }
+}
 
 fn Shortlist.score_to_beat(self) -> F64 {
   if @heap.size == @capacity and @heap.peek() is some(worst) { worst.score } else { @floor }
@@ -313,12 +377,22 @@ inline fn Shortlist.has_room_for(self, candidate: Candidate) -> Bool {
 }
 
 inline fn Shortlist.add(edit self, candidate: Candidate) {
+  claim @capacity == old @capacity
+  claim every it in @heap.items() {
+    identical(it, candidate) or any had in (old self).heap.items() { identical(had, it) }
+  }
+
   if not @has_room_for(candidate) { return }
   @heap.push(candidate, ranks_below)
   if @heap.size > @capacity { @heap.pop(ranks_below) }
 }
 
 fn Shortlist.best_first(take self) -> List<Candidate> {
+  claim result.size == (old self).heap.size
+  claim every it in result {
+    any had in (old self).heap.items() { identical(had, it) }
+  }
+
   var candidates = @heap.into_list()
   candidates.sort_with(ranks_above)
   candidates

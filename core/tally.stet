@@ -21,6 +21,12 @@ pub fn Window.likely_ends(self, routes: [Route]) -> F64 {
 // Some nodes in ascending order, each with its score or, unless `is_exact`, a bound on that.
 pub data Scored { nodes: List<(Node, F64)>, is_exact: Bool }
 
+pub spec fn is_by_node(scored: [(Node, F64)]) -> Bool {
+  every j in 0..scored.size {
+    every i in 0..j { scored[i].0 <= scored[j].0 }
+  }
+}
+
 // `slots` is an open-addressed hash table. No node has a score of 0, so that marks a free slot.
 pub type Tally { scores: List<F64> = [], slots: List<Slot> = [], noted: List<u32> = [] }
 
@@ -39,6 +45,8 @@ pub fn Tally.follow(
   head_start: F64,
   floor: F64,
 ) -> Scored {
+  claim is_by_node(result.nodes)
+
   // Nodes can share their scores if it takes more than a few routes to pass the floor.
   likely = window.likely_ends(routes)
   if not window.is_dense(likely)
@@ -61,6 +69,8 @@ pub fn Tally.follow_exactly(
   head_start: F64,
   floor: F64,
 ) -> List<(Node, F64)> {
+  claim is_by_node(result)
+
   if window.is_dense(window.likely_ends(routes)) {
     return @follow_densely(edit routes, window, head_start, floor)
   }
@@ -85,6 +95,8 @@ simd fn Tally.follow_roughly(
   head_start: F64,
   floor: F64,
 ) -> List<(Node, F64)> {
+  claim is_by_node(result)
+
   @make_room(routes.sum(route => route.count_before(window.end)))
   @scores.clear()
   @scores.grow_by(1 << bits, head_start)
@@ -112,6 +124,8 @@ simd fn Tally.follow_densely(
   head_start: F64,
   floor: F64,
 ) -> List<(Node, F64)> {
+  claim is_by_node(result)
+
   @scores.clear()
   @scores.grow_by(window.size(), head_start)
   edit scores = @scores[..]
@@ -119,6 +133,8 @@ simd fn Tally.follow_densely(
 
   var found = List<(Node, F64)>()
   for at, score in scores {
+    invariant is_by_node(found) and every it in found { it.0 < window.start + at }
+
     if score > floor { found.push((Node(window.start + at), score)) }
   }
 
@@ -134,6 +150,8 @@ simd fn Tally.follow_sparsely(
   head_start: F64,
   floor: F64,
 ) -> List<(Node, F64)> {
+  claim is_by_node(result)
+
   @make_room(1 << (bits - 1))
   if @slots.size < 1 << bits { @slots = List.filled(1 << bits, Slot {}) }
   edit slots = @slots[..1 << bits]
