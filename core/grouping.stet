@@ -2,9 +2,12 @@
 //
 // Writing each item straight to its row would miss the cache every time. So the rows are dealt into
 // buckets that fit in it, and the pairs are put in order of bucket first, a chunk at a time.
+part proofs/grouping
+
 import parallel
 import sorted/numbers
-import ./intersect { Node }
+import ./dealing { are_cuts, deal, joined }
+import ./intersect { Node, is_ascending }
 
 pub data Pair { row: Node, item: Node }
 
@@ -16,8 +19,32 @@ type BucketBits = Int where 0 <= it <= 10
 
 // Each bucket has a stretch of `items`, and says where in that its rows start.
 pub type Grouped { items: List<Node>, buckets: List<Bucket>, bits: BucketBits }
+  where buckets.size == 1 << bits
+  claim every bucket in @buckets {
+    bucket.offset <= @items.size and are_cuts(bucket.starts, @items.size - bucket.offset)
+  }
 
-type Bucket { offset: Size, starts: List<u32> }
+type Bucket { offset: Size, starts: List<u32> } where starts.size > 0
+
+// The items of the pairs that have one row, in the order given.
+pub spec fn items_of(pairs: [Pair], row: Int) -> [Node] {
+  pairs.filter(pair => pair.row == row).map(pair => pair.item)
+}
+
+// Says whether `items` is what a row should have, if it was given these.
+pub spec fn is_in_order(items: [Node], given: [Node], row: Int, order: Order) -> Bool {
+  match order {
+    :as_given => items == given
+    :sorted_distinct => is_ascending(items)
+      and every node: Node { items.has(node) == (node != row and given.has(node)) }
+  }
+}
+
+// What `row` returns, for claims.
+pub spec fn Grouped.of(self, row: Node) -> [Node] {
+  bucket = @buckets[bucket_of(row, @bits)]
+  stretch(@items[bucket.offset..], bucket.starts, row >> @bits)
+}
 
 // Neighboring rows go to different buckets, since long rows tend to be together.
 inline fn bucket_of(row: Node, bits: BucketBits) -> Size {
@@ -32,41 +59,133 @@ pub fn Grouped.new(
   order: Order,
   chunk_size: Size = 1 << 16,
 ) -> Grouped {
+  require chunk_size > 0
+
+  claim pairs.size == old pairs.size
+  claim every row: Node {
+    is_in_order(result.of(row), items_of(old pairs, row), row, order)
+  }
+
   bits: BucketBits = min((pairs.size / chunk_size).bit_width(), 10)
   chunks = List.filled_by(pairs.size.ceil_div(chunk_size) + 1, k => min(k * chunk_size, pairs.size))
-  cuts = parallel.map_parts(edit pairs, chunks, (_, edit chunk) => sort_by_bucket(edit chunk, bits))
+  prove chunks[0] == 0 and chunks[chunks.size - 1] == pairs.size
+  cuts = sort_chunks(edit pairs, chunks, bits)
 
   var offsets = List.filled((1 << bits) + 1, 0), items = List<Node>.filled(pairs.size, 0)
   for cut in cuts {
     for bucket, before in cut { offsets[bucket] += before }
   }
 
+  spec var made = List<List<u32>>()
   buckets = parallel.map_parts(edit items, offsets, (bucket, edit own) => {
+    invariant made.size == bucket
+    invariant every b in 0..bucket {
+      0 <= offsets[b] <= offsets[b + 1] <= offsets[bucket] <= items.size
+        and has_rows(items[offsets[b]..offsets[b + 1]], made[b], old pairs, b, bits, order)
+    }
+
     pieces =
       List.filled_by(cuts.size, k => pairs[chunks[k]..][cuts[k][bucket]..cuts[k][bucket + 1]])
-    own.fill(0)  // This brings the items into the cache far sooner than scattered writes would.
-    var starts = place_by_row(pieces, (row_count >> bits) + 1, bits, edit own)
-    if order is :sorted_distinct { sort_rows(bucket, bits, edit starts, edit own) }
+    prove every k in 0..pieces.size {
+      pieces[k] == in_bucket((old pairs)[chunks[k]..chunks[k + 1]], bucket, bits)
+    }
+
+    proof pieces_make_bucket(old pairs, chunks, pieces, bucket, bits)
+    starts = fill_bucket(pieces, bucket, (row_count >> bits) + 1, bits, order, edit own)
+    prove every row: Node {
+      if bucket_of(row, bits) == bucket {
+        items_of(joined(pieces), row) == items_of(old pairs, row)
+      }
+    } by {
+      bucket_has_whole_row(old pairs, row, bits)
+    }
+
+    prove has_rows(own, starts, old pairs, bucket, bits, order)
+    spec made = made + [starts]
     Bucket { offset: offsets[bucket], starts }
   })
+
+  prove every b in 0..buckets.size {
+    buckets[b].offset == offsets[b] and buckets[b].starts == made[b]
+  }
+
+  prove every b in 0..buckets.size {
+    has_rows(items[buckets[b].offset..], buckets[b].starts, old pairs, b, bits, order)
+  } by {
+    rows_ignore_the_rest(items, offsets[b], offsets[b + 1], made[b], old pairs, b, bits, order)
+  }
 
   Grouped { items, buckets, bits }
 }
 
-// Returns where each bucket's pairs start, and where the last one's end.
-fn sort_by_bucket(edit chunk: [Pair], bits: BucketBits) -> List<u32> {
-  given = copy chunk
-  var next = List<u32>.filled((1 << bits) + 2, 0)
-  for pair in given { next[bucket_of(pair.row, bits) + 2] += 1 }
-  for at in 1..next.size { next[at] += next[at - 1] }
-  for pair in given {
-    edit place = next[bucket_of(pair.row, bits) + 1]
-    chunk[place] = pair
-    place += 1
+// Puts each chunk in order of bucket, and returns where each one's buckets start.
+fn sort_chunks(edit pairs: [Pair], chunks: [Int], bits: BucketBits) -> List<List<u32>> {
+  require chunks.size > 0
+
+  claim result.size == chunks.size - 1
+  claim every k in 0..result.size {
+    0 <= chunks[k] <= chunks[k + 1] <= pairs.size
+      and is_by_bucket(
+        pairs[chunks[k]..chunks[k + 1]],
+        result[k],
+        (old pairs)[chunks[k]..chunks[k + 1]],
+        bits,
+      )
   }
 
-  next.pop()
-  next
+  spec var made = List<List<u32>>()
+  parallel.map_parts(edit pairs, chunks, (number, edit chunk) => {
+    invariant made.size == number
+    invariant every at in max(chunks[number], 0)..pairs.size { pairs[at] == (old pairs)[at] }
+    invariant every k in 0..number {
+      chunks[k + 1] <= chunks[number]
+        and is_by_bucket(
+          pairs[chunks[k]..chunks[k + 1]],
+          made[k],
+          (old pairs)[chunks[k]..chunks[k + 1]],
+          bits,
+        )
+    }
+
+    cut = sort_by_bucket(edit chunk, bits)
+    spec made = made + [cut]
+    cut
+  })
+}
+
+// Groups one bucket's pairs, which come in pieces. Returns where each of its rows starts.
+fn fill_bucket(
+  pieces: [[Pair]],
+  bucket: Size,
+  row_count: Size,
+  bits: BucketBits,
+  order: Order,
+  edit items: [Node],
+) -> List<u32> {
+  spec all = joined(pieces)
+  proved require every pair in all { bucket_of(pair.row, bits) == bucket }
+
+  claim has_rows(items, result, all, bucket, bits, order)
+
+  items.fill(0)  // This brings the items into the cache far sooner than scattered writes would.
+  var starts = place_by_row(pieces, row_count, bits, edit items)
+  prove every row: Node {
+    if bucket_of(row, bits) == bucket { stretch(items, starts, row >> bits) == items_of(all, row) }
+  } by {
+    bucket_and_place_give_row(all, row, bits)
+  }
+
+  if order is :sorted_distinct { sort_rows(bucket, bits, edit starts, edit items) }
+  proof rows_are_found_again(bits)
+  starts
+}
+
+// Returns where each bucket's pairs start, and where the last one's end.
+fn sort_by_bucket(edit chunk: [Pair], bits: BucketBits) -> List<u32> {
+  claim is_by_bucket(chunk, result, old chunk, bits)
+
+  given = copy chunk
+  deal([given[..]], 1 << bits, pair => bucket_of(pair.row, bits), pair => pair, edit chunk)
 }
 
 // Returns where each of a bucket's rows starts, and where the last one ends.
@@ -76,46 +195,94 @@ fn place_by_row(
   bits: BucketBits,
   edit items: [Node],
 ) -> List<u32> {
-  var next = List<u32>.filled(row_count + 2, 0)
-  for at, piece in pieces {
-    if pieces.get(at + 1) is some(soon) {
-      for line in 0..soon.size by 8 { soon.prefetch(line) }
-    }
-
-    for pair in piece { next[Int(pair.row >> bits) + 2] += 1 }
+  claim result.size == row_count + 1 and are_cuts(result, items.size)
+  claim every pair in joined(pieces) { pair.row >> bits < row_count }
+  claim every place in 0..row_count {
+    items[result[place]..result[place + 1]] == in_place(joined(pieces), place, bits)
   }
 
-  for at in 1..next.size { next[at] += next[at - 1] }
-  for piece in pieces {
-    for pair in piece {
-      edit place = next[Int(pair.row >> bits) + 1]
-      items[place] = pair.item
-      place += 1
-    }
-  }
-
-  next.pop()
-  next
+  deal(pieces, row_count, pair => Int(pair.row >> bits), pair => pair.item, edit items)
 }
 
 // Sorts each row, and closes the gaps that repeats and self-links leave.
 fn sort_rows(bucket: Size, bits: BucketBits, edit starts: [u32], edit items: [Node]) {
+  proved require are_cuts(starts, items.size)
+
+  claim are_cuts(starts, items.size)
+  claim every place in 0..starts.size - 1 {
+    is_in_order(
+      stretch(items, starts, place),
+      stretch(old items, old starts, place),
+      row_at(bucket, place, bits),
+      :sorted_distinct,
+    )
+  }
+
   var from: Size = 0, kept: Size = 0
   for place in 0..starts.size - 1 {
-    (row, end) = (row_at(bucket, place, bits), Int(starts[place + 1]))
-    if end - from > 1 { numbers.sort_u32s(edit items[from..end]) }
-
-    var previous = row
-    for at in from..end {
-      item = Int(items[at])
-      items[kept] = items[at]
-      kept += Int((item != previous) & (item != row))
-      previous = item
+    invariant from == (old starts)[place] and kept == starts[place] and kept <= from
+    invariant are_cuts(starts[..place + 1], kept)
+    invariant every later in place + 1..starts.size { starts[later] == (old starts)[later] }
+    invariant every at in from..items.size { items[at] == (old items)[at] }
+    invariant every p in 0..place {
+      is_in_order(
+        stretch(items, starts, p),
+        stretch(old items, old starts, p),
+        row_at(bucket, p, bits),
+        :sorted_distinct,
+      )
     }
 
+    spec items_before = items
+    spec starts_before = starts
+    (row, end) = (row_at(bucket, place, bits), Int(starts[place + 1]))
+    prove items[from..end] == stretch(old items, old starts, place)
+    if end - from > 1 { numbers.sort_u32s(edit items[from..end]) }
+    prove every node: Node {
+      items[from..end].has(node) == stretch(old items, old starts, place).has(node)
+    }
+
+    kept = keep_distinct(edit items, from, end, kept, row)
     starts[place + 1] = u32(kept)
+    prove every p in 0..place {
+      stretch(items, starts, p) == stretch(items_before, starts_before, p)
+    }
+
     from = end
   }
+}
+
+// Moves the sorted items from..end down to `start`, without repeats or the row itself. Returns
+// where they end.
+inline fn keep_distinct(edit items: [Node], from: Size, end: Size, start: Size, row: Int) -> Size {
+  proved require start <= from <= end <= items.size
+  proved require every j in from..end {
+    every i in from..j { items[i] <= items[j] }
+  }
+
+  claim start <= result <= end
+  claim is_in_order(items[start..result], (old items)[from..end], row, :sorted_distinct)
+  claim every at in 0..items.size { start <= at < end or items[at] == (old items)[at] }
+
+  var kept = start, previous = row
+  for at in from..end {
+    invariant start <= kept <= at
+      and previous == if at == from { row } else { Int((old items)[at - 1]) }
+    invariant every i in 0..items.size { start <= i < at or items[i] == (old items)[i] }
+    invariant is_in_order(items[start..kept], (old items)[from..at], row, :sorted_distinct)
+    invariant every i in start..kept { at > from and items[i] <= previous }
+
+    spec before = items[start..kept]
+    item = Int(items[at])
+    items[kept] = items[at]
+    kept += Int((item != previous) & (item != row))
+    prove items[start..kept]
+      == before + if item != previous and item != row { [Node(item)] } else { [] }
+    prove (old items)[from..at + 1] == (old items)[from..at] + [Node(item)]
+    previous = item
+  }
+
+  kept
 }
 
 inline fn row_at(bucket: Size, place: Size, bits: BucketBits) -> Int {
@@ -123,6 +290,8 @@ inline fn row_at(bucket: Size, place: Size, bits: BucketBits) -> Int {
 }
 
 pub inline fn Grouped.row(self, row: Node) -> [Node] {
+  claim result == @of(row)
+
   bucket = @buckets[bucket_of(row, @bits)]
   (items, place) = (@items[bucket.offset..], Int(row >> @bits))
 
