@@ -41,27 +41,22 @@ pub spec fn has_both_ends(neighbors: Rows, earlier: Rows) -> Bool {
 
 // Returns how many triangles each link is in, by its position in `earlier`.
 pub fn per_link(earlier: Rows, neighbors: Rows) -> List<u32> {
-  require every node in 0..earlier.count() { earlier.row(node).last_items(1).all(it => it < node) }
+  proved require has_only_earlier(earlier), has_both_ends(neighbors, earlier)
 
   // A link's count is exactly the number of neighbors that its ends share.
   claim result.size == earlier.item_count()
-  claim if has_both_ends(neighbors, earlier) {
-    every link in 0..result.size {
-      result[link]
-        == shared_count(neighbors.of(earlier.row_at(link)), neighbors.of(earlier.items[link]))
-    }
+  claim every link in 0..result.size {
+    result[link]
+      == shared_count(neighbors.of(earlier.row_at(link)), neighbors.of(earlier.items[link]))
   }
 
-  prove has_only_earlier(earlier)
   hubs = Hubs(earlier, hubs.hub_count(neighbors), hub => hub)
   var counts = List<u32>.filled(earlier.item_count() + block_size, 0)
   count_from_last_nodes(earlier, hubs, edit counts)
   count_between_hubs(earlier, neighbors, hubs.count(), edit counts)
   prove every link in 0..earlier.item_count() {
-    if has_both_ends(neighbors, earlier) {
-      counts[link]
-        == shared_count(neighbors.of(earlier.row_at(link)), neighbors.of(earlier.items[link]))
-    }
+    counts[link]
+      == shared_count(neighbors.of(earlier.row_at(link)), neighbors.of(earlier.items[link]))
   } by {
     each_triangle_is_of_one_kind(earlier, neighbors, link)
   }
@@ -478,14 +473,12 @@ simd fn add_credits(credits: [Credit], start: Size, edit counts: [u32]) {
 // quickest to count every path of two links from the hub, whether or not it makes one.
 fn count_between_hubs(earlier: Rows, neighbors: Rows, hub_count: Size, edit counts: [u32]) {
   require counts.size == earlier.items.size, hub_count <= earlier.count()
-  proved require has_only_earlier(earlier)
+  proved require has_only_earlier(earlier), has_both_ends(neighbors, earlier)
 
-  claim if has_both_ends(neighbors, earlier) {
-    every link in 0..earlier.item_count() {
-      counts[link]
-        == (old counts)[link]
-          + if link < earlier.starts[hub_count] { closers(earlier, link) } else { 0 }
-    }
+  claim every link in 0..earlier.item_count() {
+    counts[link]
+      == (old counts)[link]
+        + if link < earlier.starts[hub_count] { closers(earlier, link) } else { 0 }
   }
 
   proof earlier.starts_rise()
@@ -493,16 +486,14 @@ fn count_between_hubs(earlier: Rows, neighbors: Rows, hub_count: Size, edit coun
   bounds = earlier.starts[..hub_count + 1].map(start => Int(start))
   parallel.parts(edit counts, bounds, (hub, edit own) => {
     invariant every link in bounds[hub]..counts.size { counts[link] == (old counts)[link] }
-    invariant if has_both_ends(neighbors, earlier) {
-      every link in 0..bounds[hub] { counts[link] == (old counts)[link] + closers(earlier, link) }
+    invariant every link in 0..bounds[hub] {
+      counts[link] == (old counts)[link] + closers(earlier, link)
     }
 
     if own.is_empty() { return }
     paths = paths_to_earlier(earlier, Node(hub), neighbors.row(hub)[own.size..])
     prove every at in 0..own.size {
-      if has_both_ends(neighbors, earlier) {
-        paths[earlier.of(hub)[at]] == closers(earlier, bounds[hub] + at)
-      }
+      paths[earlier.of(hub)[at]] == closers(earlier, bounds[hub] + at)
     } by {
       later_neighbors_close(earlier, neighbors, bounds[hub] + at)
     }

@@ -6,6 +6,24 @@ import ./intersect { Node }
 // The links, as positions in `ids`. Some of the IDs may have no links.
 pub data Draft { ids: List<Int>, pairs: List<Pair> }
 
+pub spec fn are_distinct(ids: [Int]) -> Bool {
+  every j in 0..ids.size {
+    every i in 0..j { ids[i] != ids[j] }
+  }
+}
+
+// Says whether a pair's nodes have these two IDs, either way round.
+pub spec fn names(ids: [Int], pair: Pair, a: Int, b: Int) -> Bool {
+  pair.row < ids.size
+    and pair.item < ids.size
+    and ((ids[pair.row] == a and ids[pair.item] == b)
+      or (ids[pair.row] == b and ids[pair.item] == a))
+}
+
+pub spec fn joins(pairs: [Pair], ids: [Int], a: Int, b: Int) -> Bool {
+  any pair in pairs { names(ids, pair, a, b) }
+}
+
 const links_per_job = 1 << 12
 
 pub fn Draft.new(links: [(Int, Int)]) -> Draft { by_offset(links) else by_lookup(links) }

@@ -300,47 +300,158 @@ pub inline fn Grouped.row(self, row: Node) -> [Node] {
   items[bucket.starts[place]..bucket.starts[place + 1]]
 }
 
-// Overwrites `pairs` with what `change` makes of each pair that's here, in no particular order.
-pub inline fn Grouped.map_into(self, edit pairs: List<Pair>, change: pure fn(Pair) -> Pair) {
+// Overwrites `pairs` with those that are here, in no particular order. Each node gets its number
+// from `numbers`, and the larger of the two is then the row.
+pub fn Grouped.renumber_into(self, edit pairs: List<Pair>, numbers: [Node]) {
+  claim every pair in pairs { @gives(pair, numbers) }
+  claim every row: Node {
+    every item in @of(row) { pairs.has(renumbered(row, item, numbers)) }
+  }
+
   var bounds: List<Int> = [0]
-  for at, bucket in @buckets { bounds.push(bounds[at] + bucket.item_count()) }
+  for at, bucket in @buckets {
+    invariant bounds.size == at + 1 and bounds[0] == 0
+    invariant every b in 0..at { bounds[b + 1] == bounds[b] + @buckets[b].item_count() }
+
+    bounds.push(bounds[at] + bucket.item_count())
+  }
+
   pairs.truncate(bounds[@buckets.size])
   parallel.parts(edit pairs, bounds, (number, edit part) => {
-    bucket = @buckets[number]
-    for place in 0..bucket.starts.size - 1 {
-      for at in bucket.starts[place]..bucket.starts[place + 1] {
-        row = Node(row_at(number, place, @bits))
-        part[at] = change(Pair { row, item: @items[bucket.offset + at] })
+    invariant every at in 0..bounds[number] { @gives(pairs[at], numbers) }
+    invariant every b in 0..number {
+      0 <= bounds[b] <= bounds[b + 1] <= bounds[number] <= pairs.size
+        and @is_renumbered(b, pairs[bounds[b]..bounds[b + 1]], numbers)
+    }
+
+    @renumber_bucket(number, edit part, numbers)
+  })
+
+  prove every row: Node {
+    every item in @of(row) { pairs.has(renumbered(row, item, numbers)) }
+  } by {
+    b = bucket_of(row, @bits)
+    prove @is_renumbered(b, pairs[bounds[b]..bounds[b + 1]], numbers)
+    prove pairs[bounds[b]..bounds[b + 1]].has(renumbered(row, item, numbers))
+  }
+}
+
+pub spec fn renumbered(row: Node, item: Node, numbers: [Node]) -> Pair {
+  at_larger_end(numbers.get(row) else 0, numbers.get(item) else 0)
+}
+
+// Says whether one of the pairs that are here becomes this one.
+pub spec fn Grouped.gives(self, pair: Pair, numbers: [Node]) -> Bool {
+  any row: Node {
+    any item in @of(row) { pair == renumbered(row, item, numbers) }
+  }
+}
+
+fn Grouped.renumber_bucket(self, number: Size, edit pairs: [Pair], numbers: [Node]) {
+  require number < @buckets.size and pairs.size == @buckets[number].item_count()
+
+  claim every pair in pairs { @gives(pair, numbers) }
+  claim @is_renumbered(number, pairs, numbers)
+
+  proof rows_are_found_again(@bits)
+  bucket = @buckets[number]
+  for place in 0..bucket.starts.size - 1 {
+    invariant every at in 0..bucket.starts[place] { @gives(pairs[at], numbers) }
+    invariant every row: Node {
+      if bucket_of(row, @bits) == number and row >> @bits < place {
+        every item in @of(row) {
+          pairs[..bucket.starts[place]].has(renumbered(row, item, numbers))
+        }
       }
     }
-  })
+
+    (start, end) = (bucket.starts[place], bucket.starts[place + 1])
+    if start == end { continue }
+    row = Node(row_at(number, place, @bits))
+    proof places_are_found_again(number, place, @bits)
+    spec before = pairs[..start]
+    for at in start..end {
+      invariant pairs[..start] == before
+      invariant every i in start..at { pairs[i] == renumbered(row, @of(row)[i - start], numbers) }
+
+      pairs[at] = at_larger_end(numbers[row], numbers[@items[bucket.offset + at]])
+    }
+
+    prove every i in 0..@of(row).size { pairs[start + i] == renumbered(row, @of(row)[i], numbers) }
+  }
 }
 
 fn Bucket.item_count(self) -> Size { @starts[@starts.size - 1] }
 
 // Returns how many pairs each node is in, as a row or as an item.
 pub fn Grouped.degrees(self, row_count: Size) -> List<u32> {
+  claim result.size == row_count
+  claim every row: Node {
+    every item in @of(row) { has_degree(result, row) and has_degree(result, item) }
+  }
+
   // Each part needs a count for every node, so there are only a few.
-  parallel.fold(
-    @buckets.size,
-    4,
-    List<u32>.filled(row_count, 0),
-    (edit degrees, number) => @add_degrees(number, edit degrees),
-    (edit degrees, take more) => {
-      for node, degree in more { degrees[node] += degree }
-    },
-  )
+  share = @buckets.size.ceil_div(4)
+  bounds = List.filled_by(min(@buckets.size, 4) + 1, k => min(k * share, @buckets.size))
+  var parts =
+    parallel.filled_by(bounds.size - 1, k => @degrees_in(bounds[k], bounds[k + 1], row_count))
+  var degrees = parts.pop() else never
+  for k, more in reverse parts {
+    invariant degrees.size == row_count and @are_counted(degrees, bounds[k], @buckets.size)
+
+    spec before = degrees
+    for node, degree in more {
+      invariant degrees.size == row_count
+      invariant every i in 0..row_count {
+        degrees[i] == before[i] + if i < node { more[i] } else { 0 }
+      }
+
+      degrees[node] += degree
+    }
+  }
+
+  degrees
+}
+
+pub spec fn has_degree(degrees: [u32], node: Int) -> Bool {
+  0 <= node < degrees.size and degrees[node] > 0
+}
+
+fn Grouped.degrees_in(self, first: Size, end: Size, row_count: Size) -> List<u32> {
+  claim result.size == row_count and @are_counted(result, first, end)
+
+  var degrees = List<u32>.filled(row_count, 0)
+  for number in first..end {
+    invariant degrees.size == row_count and @are_counted(degrees, first, number)
+
+    @add_degrees(number, edit degrees)
+  }
+
+  degrees
 }
 
 fn Grouped.add_degrees(self, number: Size, edit degrees: [u32]) {
+  claim @are_counted(degrees, number, number + 1)
+  claim every node in 0..degrees.size { degrees[node] >= (old degrees)[node] }
+
+  proof rows_are_found_again(@bits)
   bucket = @buckets[number]
   for place in 0..bucket.starts.size - 1 {
+    invariant every node in 0..degrees.size { degrees[node] >= (old degrees)[node] }
+    invariant every p in 0..place {
+      bucket.starts[p] == bucket.starts[p + 1] or has_degree(degrees, row_at(number, p, @bits))
+    }
+
     size = bucket.starts[place + 1] - bucket.starts[place]
     if size > 0 { degrees[row_at(number, place, @bits)] += size }
   }
 
+  spec before = degrees
   items = @items[bucket.offset..][..bucket.item_count()]
   for at, item in items {
+    invariant every node in 0..degrees.size { degrees[node] >= before[node] }
+    invariant every i in 0..at { has_degree(degrees, items[i]) }
+
     if items.get(at + 32) is some(soon) { degrees.prefetch(soon) }
     degrees[item] += 1
   }

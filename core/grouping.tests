@@ -19,8 +19,8 @@ test "sorted rows have no repeats or self-links" (given: List<(u8, u8)>, chunk: 
     expect degrees[row] == distinct.count(((a, b)) => a == row or b == row)
   }
 
-  grouped.map_into(edit pairs, pair => Pair { row: pair.item, item: pair.row })
-  expect pairs.map(pair => (pair.item, pair.row)).sorted() == distinct
+  grouped.renumber_into(edit pairs, List.filled_by(20, node => Node(19 - node)))
+  expect pairs.map(pair => (19 - pair.item, 19 - pair.row)).sorted() == distinct
 }
 
 // With whole chunks, this would take 2^26 pairs.

@@ -1,10 +1,12 @@
 // Turns a caller's links into sorted neighbor lists.
+part proofs/network
+
 import parallel
-import ./counting
-import ./drafting { Draft }
-import ./grouping { Grouped, Pair, at_larger_end }
-import ./intersect { Node, each_shared }
-import ./rows { Rows }
+import ./counting { has_both_ends, has_only_earlier }
+import ./drafting { Draft, are_distinct, joins, names }
+import ./grouping { Grouped, Pair, items_of, renumbered }
+import ./intersect { Node, each_shared, is_ascending, shared_count }
+import ./rows { Rows, is_row }
 
 pub type Id = Int
 pub type Link = (Id, Id)
@@ -41,10 +43,37 @@ pub fn Network.new(links: [Link]) -> Network {
 // Nodes can't be put in order until their duplicate links are gone, which is why they have draft
 // numbers first. This leaves each link in `pairs` once, with the final numbers.
 fn renumber(take draft_ids: List<Id>, edit pairs: List<Pair>) -> Numbering {
+  proved require are_distinct(draft_ids)
+
+  claim lists_in_order(result.by_id, result.ids) and result.degrees.size == result.ids.size
+  claim every pair in pairs { pair.item < pair.row < result.ids.size }
+  claim every a: Id, b: Id {
+    joins(pairs, result.ids, a, b) == (a != b and joins(old pairs, old draft_ids, a, b))
+  }
+
   distinct = Grouped(draft_ids.size, edit pairs, :sorted_distinct)
+  prove every row: Node, item: Node {
+    distinct.of(row).has(item) == (item != row and (old pairs).has(Pair { row, item }))
+  } by {
+    grouping.items_are_of_pairs(old pairs, row, item)
+  }
+
   numbering = number(draft_ids, distinct.degrees(draft_ids.size))
-  final = numbering.final[..]
-  distinct.map_into(edit pairs, pair => at_larger_end(final[pair.row], final[pair.item]))
+  prove every row: Node {
+    every item in distinct.of(row) {
+      row < draft_ids.size
+        and item < draft_ids.size
+        and draft_ids[row] != draft_ids[item]
+        and names(
+          numbering.ids,
+          renumbered(row, item, numbering.final),
+          draft_ids[row],
+          draft_ids[item],
+        )
+    }
+  }
+
+  distinct.renumber_into(edit pairs, numbering.final)
   numbering
 }
 
@@ -52,19 +81,18 @@ fn renumber(take draft_ids: List<Id>, edit pairs: List<Pair>) -> Numbering {
 type Numbering { ids: List<Id>, degrees: List<u32>, by_id: List<Node>, final: List<Node> }
 
 fn number(draft_ids: [Id], draft_degrees: [u32]) -> Numbering {
-  var linked = List<(Id, Node, u32)>(), greatest_degree: u32 = 0
-  for node, degree in draft_degrees {
-    if degree > 0 { linked.push((draft_ids[node], Node(node), degree)) }
-    greatest_degree = max(greatest_degree, degree)
+  require draft_degrees.size == draft_ids.size
+  proved require are_distinct(draft_ids)
+
+  claim result.final.size == draft_ids.size and result.degrees.size == result.ids.size
+  claim every draft in 0..draft_ids.size {
+    if draft_degrees[draft] > 0 { result.ids.get(result.final[draft]) == draft_ids[draft] }
   }
 
-  if not linked.is_sorted_by(((id, _, _)) => id) { parallel.sort_by_int(edit linked, it => it.0) }
+  claim lists_in_order(result.by_id, result.ids)
 
-  // This is a counting sort by degree. `next` has the next number for a node of each.
-  var next = List<Node>.filled(Int(greatest_degree) + 1, 0)
-  for (_, _, degree) in linked { next[degree - 1] += 1 }
-  for degree in reverse 1..next.size { next[degree - 1] += next[degree] }
-
+  linked = linked_by_id(draft_ids, draft_degrees)
+  var next = first_numbers(linked)
   var numbering = Numbering {
     ids: List.filled(linked.size, 0),
     degrees: List.filled(linked.size, 0),
@@ -72,7 +100,18 @@ fn number(draft_ids: [Id], draft_degrees: [u32]) -> Numbering {
     final: List.filled(draft_ids.size, 0),
   }
 
+  proof numbers_differ(linked)
   for at, (id, draft_node, degree) in linked {
+    invariant every d in 1..next.size {
+      next[d] == more_linked(linked, d) + as_linked(linked[..at], d)
+    }
+
+    invariant every i in 0..at {
+      numbering.by_id[i] == number_at(linked, i)
+        and numbering.ids[number_at(linked, i)] == linked[i].0
+        and numbering.final[linked[i].1] == number_at(linked, i)
+    }
+
     if linked.get(at + 24) is some((_, soon, _)) { numbering.final.prefetch(soon) }
     node = replace(edit next[degree], next[degree] + 1)
     numbering.ids[node] = id
@@ -81,34 +120,150 @@ fn number(draft_ids: [Id], draft_degrees: [u32]) -> Numbering {
     numbering.final[draft_node] = node
   }
 
+  proof pigeonhole_in_range(numbering.by_id, node => Int(node), 0, linked.size)
   numbering
 }
 
-fn earlier_rows(node_count: Size, edit pairs: [Pair]) -> Rows {
-  grouped = Grouped(node_count, edit pairs, :sorted_distinct)
-  Rows.build(
-    node_count,
-    node => grouped.row(node).size,
-    (node, edit row) => { row.copy_from(grouped.row(node)) },
-  )
+// An ID, with its draft number and its degree.
+type Linked = (Id, Node, u32)
+
+// Returns the IDs that have links, in ascending order.
+fn linked_by_id(draft_ids: [Id], draft_degrees: [u32]) -> List<Linked> {
+  require draft_degrees.size == draft_ids.size
+  proved require are_distinct(draft_ids)
+
+  claim every (id, draft, degree) in result { degree > 0 and draft_ids.get(draft) == id }
+  claim every draft in 0..draft_ids.size {
+    draft_degrees[draft] == 0 or any it in result { it.1 == draft }
+  }
+
+  claim every j in 0..result.size {
+    every i in 0..j { result[i].0 < result[j].0 }
+  }
+
+  var linked = List<Linked>()
+  for node, degree in draft_degrees {
+    invariant every it in linked { it.2 > 0 and it.1 < node and draft_ids[it.1] == it.0 }
+    invariant every draft in 0..node {
+      draft_degrees[draft] == 0 or any it in linked { it.1 == draft }
+    }
+
+    invariant linked.all_distinct(it => it.0)
+
+    if degree > 0 { linked.push((draft_ids[node], Node(node), degree)) }
+  }
+
+  if not linked.is_sorted_by(((id, _, _)) => id) { parallel.sort_by_int(edit linked, it => it.0) }
+  linked
 }
 
-// Lists each link at both its ends. `pairs` is scratch space, with room for each link.
-fn at_both_ends(earlier: Rows, degrees: [u32], take pairs: List<Pair>) -> Rows {
-  rows.each_row(earlier.starts, edit pairs, (node, edit turned) => {
-    for at, neighbor in earlier.row(node) { turned[at] = Pair { row: neighbor, item: node } }
-  })
+// Begins a counting sort by degree. Returns the number of the first node that has each.
+fn first_numbers(linked: [Linked]) -> List<Node> {
+  claim every degree in 0..result.size { result[degree] == more_linked(linked, degree) }
 
+  var greatest: u32 = 0
+  for (_, _, degree) in linked { greatest = max(greatest, degree) }
+
+  var first = List<Node>.filled(Int(greatest) + 1, 0)
+  for at, (_, _, degree) in linked {
+    invariant first.size == Int(greatest) + 1
+      and every d in 0..first.size { first[d] == as_linked(linked[..at], d + 1) }
+
+    first[degree - 1] += 1
+  }
+
+  proof degrees_add_up(linked)
+  prove more_linked(linked, greatest) == 0
+  for degree in reverse 1..first.size {
+    invariant first.size == Int(greatest) + 1 and every d in 0..first.size {
+      first[d] == if d >= degree - 1 { more_linked(linked, d) } else { as_linked(linked, d + 1) }
+    }
+
+    first[degree - 1] += first[degree]
+  }
+
+  first
+}
+
+// Says whether `by_id` has every node once, in ascending order of ID.
+spec fn lists_in_order(by_id: [Node], ids: [Id]) -> Bool {
+  by_id.size == ids.size
+    and (every node in by_id { node < ids.size })
+    and (every node in 0..ids.size {
+      any each in by_id { each == node }
+    })
+    and every j in 0..by_id.size {
+      every i in 0..j { ids[by_id[i]] < ids[by_id[j]] }
+    }
+}
+
+fn earlier_rows(node_count: Size, edit pairs: [Pair]) -> Rows {
+  proved require every pair in pairs { pair.item < pair.row < node_count }
+
+  claim result.count() == node_count
+  claim every row: Node, item: Node {
+    result.of(row).has(item) == (old pairs).has(Pair { row, item })
+  }
+
+  grouped = Grouped(node_count, edit pairs, :sorted_distinct)
+  prove every row: Node, item: Node {
+    grouped.of(row).has(item) == (old pairs).has(Pair { row, item })
+  } by {
+    grouping.items_are_of_pairs(old pairs, row, item)
+  }
+
+  prove every row: Node { is_row(grouped.of(row), node_count) }
+  Rows.empty(node_count).extended(grouped, node => grouped.row(node).size)
+}
+
+// Lists each link at both its ends. `pairs` is scratch space, with an item for each link.
+fn at_both_ends(earlier: Rows, degrees: [u32], take pairs: List<Pair>) -> Rows {
+  require pairs.size == earlier.item_count(), degrees.size == earlier.count()
+  proved require has_only_earlier(earlier)
+
+  claim has_both_ends(result, earlier)
+  claim every node in 0..earlier.count() { earlier.of(node).is_prefix_of(result.of(node)) }
+
+  turn_round(earlier, edit pairs)
+  spec turned = pairs
   later = Grouped(degrees.size, edit pairs, :as_given)
   pairs = []
-  Rows.build(
-    degrees.size,
-    node => degrees[node],
-    (node, edit row) => {
-      row[..earlier.size_of(node)].copy_from(earlier.row(node))
-      row[earlier.size_of(node)..].copy_from(later.row(node))
-    },
-  )
+  prove every node: Node {
+    is_ascending(later.of(node))
+      and every other: Node { later.of(node).has(other) == earlier.of(other).has(node) }
+  } by {
+    turned_pairs_give_later_rows(earlier, turned, node)
+  }
+
+  prove every node: Node { is_row(earlier.of(node) + later.of(node), degrees.size) }
+  earlier.extended(later, node => degrees[node])
+}
+
+// Writes each link as a pair whose row is its earlier end.
+fn turn_round(earlier: Rows, edit pairs: [Pair]) {
+  require pairs.size == earlier.item_count()
+
+  claim every link in 0..pairs.size { pairs[link] == turned(earlier, link) }
+
+  proof earlier.starts_rise()
+  proof earlier.items_are_in_rows()
+  batches = rows.batches(earlier.starts, rows.items_per_copy)
+  parallel.parts(edit pairs, batches.map(node => Int(earlier.starts[node])), (k, edit own) => {
+    invariant every link in 0..earlier.starts[batches[k]] { pairs[link] == turned(earlier, link) }
+
+    first = earlier.starts[batches[k]]
+    for node in batches[k]..batches[k + 1] {
+      invariant every link in first..earlier.starts[node] {
+        own[link - first] == turned(earlier, link)
+      }
+
+      for link in earlier.starts[node]..earlier.starts[node + 1] {
+        invariant every done in first..link { own[done - first] == turned(earlier, done) }
+
+        own[link - first] = Pair { row: earlier.items[link], item: Node(node) }
+      }
+    }
+  })
 }
 
 pub fn Network.node(self, id: Id) -> Node? {

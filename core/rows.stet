@@ -1,89 +1,73 @@
 // Sorted lists of nodes, one for each node, stored end to end.
 import parallel
 import ./blocks { block_size }
+import ./grouping { Grouped }
 import ./intersect { Node, Run, is_ascending }
 
-const items_per_copy = 1 << 15
+pub const items_per_copy = 1 << 15
 
 // Row r is items[starts[r]..starts[r + 1]]. It's in ascending order, and has no repeats. The last
 // row is followed by a block of padding.
-//
-// The sorts that make the rows aren't proved, so what the proofs need of them is checked here.
 pub type Rows { pub readonly starts: List<u32>, pub readonly items: List<Node> }
   where 0 < starts.size <= 1 << 32,
     starts[0] == 0,
-    starts[starts.size - 1] + block_size == items.size,
-    every row in 0..starts.size - 1 { starts[row] <= starts[row + 1] <= items.size - block_size },
-    are_in_order(starts, items)
-  claim holds_rows(@starts, @items, 0, @starts.size - 1)
+    starts[starts.size - 1] + block_size == items.size
+  claim every row in 0..@starts.size - 1 {
+    @starts[row] <= @starts[row + 1] <= @items.size - block_size
+      and is_row(@items[@starts[row]..@starts[row + 1]], @starts.size - 1)
+  }
 
 pub spec fn is_row(items: [Node], node_count: Int) -> Bool {
   is_ascending(items) and every item in items { item < node_count }
 }
 
-spec fn holds_rows(starts: [u32], items: [Node], first: Int, end: Int) -> Bool {
-  0 <= first and end < starts.size and every row in first..end {
-    starts[row] <= starts[row + 1] <= items.size
-      and is_row(items[starts[row]..starts[row + 1]], starts.size - 1)
-  }
+pub fn Rows.empty(count: Size) -> Rows {
+  require count < 1 << 32
+
+  claim result.count() == count and every row: Size { result.of(row).is_empty() }
+
+  Rows { starts: List.filled(count + 1, 0), items: List.filled(block_size, 0) }
 }
 
-fn are_in_order(starts: [u32], items: [Node]) -> Bool {
-  require starts.size > 0
+// Returns these rows, each followed by the same row of `more`, on all cores. `size_of` says how
+// long that makes each one.
+pub inline fn Rows.extended(self, more: Grouped, size_of: fn(Node) -> Size) -> Rows {
+  proved require every row in 0..@count() { is_row(@of(row) + more.of(Node(row)), @count()) }
 
-  claim if result { holds_rows(starts, items, 0, starts.size - 1) }
+  claim result.count() == @count()
+  claim every row in 0..@count() { result.of(row) == @of(row) + more.of(Node(row)) }
 
-  bounds = batches(starts, items_per_copy)
-  verdicts = parallel.filled_by(
-    bounds.size - 1,
-    k => is_batch_in_order(starts, items, bounds[k], bounds[k + 1]),
-  )
-  for k, is_good in verdicts {
-    invariant holds_rows(starts, items, 0, bounds[k])
-
-    if not is_good { return false }
-  }
-
-  true
-}
-
-simd fn is_batch_in_order(starts: [u32], items: [Node], first: Size, end: Size) -> Bool {
-  require end < starts.size
-
-  claim if result { holds_rows(starts, items, first, end) }
-
-  for row in first..end {
-    if not is_in_order(items[starts[row]..starts[row + 1]], starts.size - 1) { return false }
-  }
-
-  true
-}
-
-inline fn is_in_order(row: [Node], node_count: Int) -> Bool {
-  claim result == is_row(row, node_count)
-
-  last = row.last() else return true
-  var is_rising = true
-  for at in 1..row.size {
-    invariant is_rising == is_ascending(row[..at])
-
-    is_rising &= row[at - 1] < row[at]
-  }
-
-  is_rising and last < node_count
-}
-
-// Makes `count` rows, on all cores. `fill` is given each row's number and its items.
-pub inline fn Rows.build(
-  count: Size,
-  size_of: fn(Node) -> Size,
-  fill: pure fn(Node, edit [Node]),
-) -> Rows {
+  count = @count()
   var starts = List<u32>.filled(count + 1, 0)
-  for row in 0..count { starts[row + 1] = u32(starts[row] + size_of(Node(row))) }
+  for row in 0..count {
+    invariant starts.size == count + 1 and starts[0] == 0
+    invariant every j in 0..row + 1 {
+      every i in 0..j { starts[i] <= starts[j] }
+    }
+
+    starts[row + 1] = u32(starts[row] + size_of(Node(row)))
+  }
 
   var items = List<Node>.filled(Int(starts[count]) + block_size, 0)
-  each_row(starts, edit items, fill)
+  bounds = batches(starts, items_per_copy)
+  parallel.parts(edit items, bounds.map(row => Int(starts[row])), (k, edit part) => {
+    invariant every row in 0..bounds[k] {
+      items[starts[row]..starts[row + 1]] == @of(row) + more.of(Node(row))
+    }
+
+    offset = starts[bounds[k]]
+    for row in bounds[k]..bounds[k + 1] {
+      invariant every done in bounds[k]..row {
+        part[starts[done] - offset..starts[done + 1] - offset] == @of(done) + more.of(Node(done))
+      }
+
+      (front, back) = (@row(row), more.row(Node(row)))
+      edit own = part[starts[row] - offset..starts[row + 1] - offset]
+      own[..front.size].copy_from(front)
+      own[front.size..].copy_from(back)
+    }
+  })
+
   Rows { starts, items }
 }
 

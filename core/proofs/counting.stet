@@ -2,7 +2,7 @@
 part of counting
 
 // Says whether each row has only earlier nodes.
-spec fn has_only_earlier(earlier: Rows) -> Bool {
+pub spec fn has_only_earlier(earlier: Rows) -> Bool {
   every node in 0..earlier.count() {
     every other in earlier.of(node) { other < node }
   }

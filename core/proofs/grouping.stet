@@ -101,3 +101,46 @@ proof fn pieces_make_bucket(
 proof fn bucket_has_whole_row(pairs: [Pair], row: Node, bits: BucketBits) {
   claim items_of(in_bucket(pairs, bucket_of(row, bits), bits), row) == items_of(pairs, row)
 }
+
+proof fn places_are_found_again(bucket: Size, place: Size, bits: BucketBits) {
+  require bucket < 1 << bits, place < 1 << 32, 0 <= row_at(bucket, place, bits) < 1 << 32
+
+  claim bucket_of(Node(row_at(bucket, place, bits)), bits) == bucket
+  claim row_at(bucket, place, bits) >> bits == place
+}
+
+pub proof fn items_are_of_pairs(pairs: [Pair], row: Node, item: Node) {
+  claim items_of(pairs, row).has(item) == pairs.has(Pair { row, item })
+}
+
+pub proof fn items_keep_their_order(pairs: [Pair], row: Node) {
+  require every j in 0..pairs.size {
+    every i in 0..j {
+      pairs[i].row != pairs[j].row or pairs[i].item < pairs[j].item
+    }
+  }
+
+  claim is_ascending(items_of(pairs, row))
+
+  if pairs.size > 0 { items_keep_their_order(pairs[..pairs.size - 1], row) }
+}
+
+// Says whether these have each of a bucket's pairs, with its new numbers.
+spec fn Grouped.is_renumbered(self, bucket: Int, pairs: [Pair], numbers: [Node]) -> Bool {
+  opaque
+
+  every row: Node {
+    if bucket_of(row, @bits) == bucket {
+      every item in @of(row) { pairs.has(renumbered(row, item, numbers)) }
+    }
+  }
+}
+
+// Says whether each node of the pairs in buckets first..end has a degree.
+spec fn Grouped.are_counted(self, degrees: [u32], first: Int, end: Int) -> Bool {
+  every row: Node {
+    if first <= bucket_of(row, @bits) < end {
+      every item in @of(row) { has_degree(degrees, row) and has_degree(degrees, item) }
+    }
+  }
+}
