@@ -7,6 +7,7 @@ import ./core/nesting { Group, Nesting }
 import ./core/network { Network, max_links }
 import ./core/peeling
 import ./core/ranking
+import ./core/rules { are_linked, has_each_id_once, triangles_at, triangles_on }
 
 // Any Int can name a node. IDs needn't be small or consecutive.
 pub type Id = Int
@@ -25,10 +26,21 @@ TooManyLinks is Shown {
 // A network that has been cleaned and indexed. It never changes, so tasks can share one.
 pub type Graph { network: Network }
 
+// The links that the graph was made from, as they were given. The claims are all about these.
+pub spec fn Graph.given(self) -> [Link] { @network.given }
+
+// The IDs that the claims count over.
+pub spec fn Graph.ids(self) -> [Id] {
+  claim has_each_id_once(@given(), result)
+
+  @network.ids
+}
+
 // Takes links in any order, and drops self-links and duplicates, including reversed ones. It also
 // counts the triangles on each link, once for all the calls that need them.
 pub fn Graph.new(links: [Link]) -> Graph fails TooManyLinks {
   claim fails == (links.size >= 1 << 31)
+  claim if succeeds { result.given() == links }
 
   if links.size > max_links { fail TooManyLinks { given: links.size } }
   Graph { network: Network(links) }
@@ -43,12 +55,19 @@ pub fn Graph.nodes(self) -> List<Id> { @network.by_id.map(node => @network.ids[n
 
 // Returns each link once, in ascending order.
 pub fn Graph.links(self) -> List<Link> {
+  claim every a: Id, b: Id { result.has((a, b)) == (a < b and are_linked(@given(), a, b)) }
+  claim result.all_distinct(link => link)
+
   var links = @network.links()
   parallel.sort_by(edit links, link => link)
   links
 }
 
-pub fn Graph.has_link(self, a: Id, b: Id) -> Bool { @network.has_link(a, b) }
+pub fn Graph.has_link(self, a: Id, b: Id) -> Bool {
+  claim result == are_linked(@given(), a, b)
+
+  @network.has_link(a, b)
+}
 
 // Returns how many links an ID has.
 pub fn Graph.degree(self, id: Id) -> Size {
@@ -57,27 +76,61 @@ pub fn Graph.degree(self, id: Id) -> Size {
 
 // Returns the IDs that are linked to this one, in ascending order.
 pub fn Graph.neighbors(self, id: Id) -> List<Id> {
+  claim every other: Id { result.has(other) == are_linked(@given(), id, other) }
+
   node = @network.node(id) else return []
-  @network.neighbors.row(node).map(neighbor => @network.ids[neighbor]).sorted()
+  proof @network.row_has_linked_ids(node)
+  @ids_of(@network.neighbors.row(node))
 }
 
 // Returns the IDs that are linked to both a and b, in ascending order.
 pub fn Graph.mutual_neighbors(self, a: Id, b: Id) -> List<Id> {
+  claim every id: Id {
+    result.has(id) == (are_linked(@given(), a, id) and are_linked(@given(), b, id))
+  }
+
   (some(first), some(second)) = (@network.node(a), @network.node(b)) else return []
-  @network.mutual(first, second).map(node => @network.ids[node]).sorted()
+  proof @network.row_has_linked_ids(first)
+  proof @network.row_has_linked_ids(second)
+  @ids_of(@network.mutual(first, second))
+}
+
+fn Graph.ids_of(self, nodes: [u32]) -> List<Id> {
+  claim every id: Id {
+    result.has(id) == any node in nodes { @network.ids.get(node) == id }
+  }
+
+  nodes.map(node => @network.ids[node]).sorted()
 }
 
 // Returns how many sets of three nodes are all linked to each other.
-pub fn Graph.triangle_count(self) -> Int { @network.triangle_count() }
+pub fn Graph.triangle_count(self) -> Int {
+  claim result == rules.triangle_count(@given(), @ids())
+
+  @network.triangle_count()
+}
 
 // Returns each node with the number of triangles that it's in, in ascending order of ID.
 pub fn Graph.triangles_per_node(self) -> List<(Id, Int)> {
+  claim every (id, count) in result { count == triangles_at(@given(), @ids(), id) }
+  claim every id in @ids() { result.any(it => it.0 == id) }
+  claim result.all_distinct(it => it.0)
+
   counts = @network.triangles_per_node()
   parallel.map(@network.by_id, node => (@network.ids[node], counts[node]))
 }
 
 // Returns each link with the number of triangles that it's in, in ascending order of link.
-pub fn Graph.triangles_per_link(self) -> List<(Link, Int)> { @links_with(@network.triangles) }
+pub fn Graph.triangles_per_link(self) -> List<(Link, Int)> {
+  claim every ((a, b), count) in result { count == triangles_on(@given(), @ids(), a, b) }
+  claim every a: Id, b: Id {
+    result.any(it => it.0 == (a, b)) == (a < b and are_linked(@given(), a, b))
+  }
+
+  claim result.all_distinct(it => it.0)
+
+  @links_with(@network.triangles)
+}
 
 // Returns each link with its strength, in ascending order of link. If links that are in fewer than
 // n triangles are removed until there are none, a link is left just when its strength is at least
@@ -104,8 +157,15 @@ pub data Suggestion {
   score: F64,  // The sum of 1 / ln(degree) over the shared neighbors: the Adamic-Adar index.
 }
 
+// Says whether this is between two IDs that none of the links joins, either way round.
+pub spec fn Suggestion.is_new_to(self, links: [Link]) -> Bool {
+  @from != @to and not links.has((@from, @to)) and not links.has((@to, @from))
+}
+
 // Returns up to `count` links that one ID lacks, best first. Each has that ID as its `from`.
 pub fn Graph.suggest_for(self, id: Id, count: Size) -> List<Suggestion> {
+  claim result.size <= count and every it in result { it.from == id and it.is_new_to(@given()) }
+
   node = @network.node(id) else return []
   ranking.best_for(@network.neighbors, node, count).map(candidate => {
     Suggestion { from: id, to: @network.ids[candidate.other], score: candidate.score }
@@ -115,6 +175,8 @@ pub fn Graph.suggest_for(self, id: Id, count: Size) -> List<Suggestion> {
 // Returns up to `count` of the links that the whole graph lacks, best first. Each is listed once,
 // with its smaller ID as `from`.
 pub fn Graph.suggest(self, count: Size) -> List<Suggestion> {
+  claim result.size <= count and every it in result { it.from < it.to and it.is_new_to(@given()) }
+
   ranking.best_overall(@network.neighbors, count).map(candidate => {
     (from, to) = @network.link(candidate.node, candidate.other)
     Suggestion { from, to, score: candidate.score }

@@ -3,7 +3,8 @@ import parallel
 import ./grouping { Pair }
 import ./intersect { Node }
 import ./levels { Batch, Levels }
-import ./network { Id, Link, Network }
+import ./network { Network }
+import ./rules { Id, Link }
 import ./rows
 
 pub data Span { start: Size = 0, size: Size = 0 }

@@ -6,10 +6,8 @@ import ./counting { has_both_ends, has_only_earlier }
 import ./drafting { Draft, are_distinct, joins, names }
 import ./grouping { Grouped, Pair, items_of, renumbered }
 import ./intersect { Node, each_shared, is_ascending, shared_count }
+import ./rules { Id, Link, are_linked, has_each_id_once, sum_from, triangles_on }
 import ./rows { Rows, is_row }
-
-pub type Id = Int
-pub type Link = (Id, Id)
 
 // With this many links, the number of each node and of each link still fits in 32 bits.
 pub const max_links = (1 << 31) - 1
@@ -27,17 +25,42 @@ pub type Network {
 
   // How many triangles each link is in. All the other counts, and peeling, start from these.
   pub readonly triangles: List<u32>,
+
+  pub readonly given: ProofOnly<List<Link>>,
+  // The start of each row of `neighbors`. A link's number is its position here.
+  earlier_rows: ProofOnly<Rows>,
 }
+  claim lists_in_order(@by_id, @ids) and has_each_id_once(@given, @ids)
+  claim has_just_the_links(@neighbors, @ids, @given)
+  claim are_earlier_rows(@earlier_rows, @neighbors) and @first_links == @earlier_rows.starts
+  claim are_triangle_counts(@triangles, @earlier_rows, @ids, @given)
 
 pub fn Network.new(links: [Link]) -> Network {
   require links.size <= max_links
 
+  claim result.given == links
+
   var draft = Draft(links)
-  Numbering { ids, degrees, by_id, .. } = renumber(take draft.ids, edit draft.pairs)
-  earlier = earlier_rows(ids.size, edit draft.pairs)
-  neighbors = at_both_ends(earlier, degrees, take draft.pairs)
+  var pairs = take draft.pairs
+  Numbering { ids, degrees, by_id, .. } = renumber(take draft.ids, edit pairs)
+  spec cleaned = pairs
+  prove every a: Id, b: Id { joins(cleaned, ids, a, b) == are_linked(links, a, b) }
+  earlier = earlier_rows(ids.size, edit pairs)
+  neighbors = at_both_ends(earlier, degrees, take pairs)
+  proof sorted_ids_differ(by_id, ids)
+  proof rows_have_the_links(neighbors, earlier, cleaned, ids, links)
   triangles = counting.per_link(earlier, neighbors)
-  Network { ids, by_id, neighbors, first_links: earlier.starts, triangles }
+  proof shared_nodes_are_triangles(triangles, neighbors, earlier, ids, links)
+  spec kept = earlier
+  Network {
+    ids,
+    by_id,
+    neighbors,
+    first_links: earlier.starts,
+    triangles,
+    given: proof_only(links),
+    earlier_rows: proof_only(kept),
+  }
 }
 
 // Nodes can't be put in order until their duplicate links are gone, which is why they have draft
@@ -185,18 +208,6 @@ fn first_numbers(linked: [Linked]) -> List<Node> {
   first
 }
 
-// Says whether `by_id` has every node once, in ascending order of ID.
-spec fn lists_in_order(by_id: [Node], ids: [Id]) -> Bool {
-  by_id.size == ids.size
-    and (every node in by_id { node < ids.size })
-    and (every node in 0..ids.size {
-      any each in by_id { each == node }
-    })
-    and every j in 0..by_id.size {
-      every i in 0..j { ids[by_id[i]] < ids[by_id[j]] }
-    }
-}
-
 fn earlier_rows(node_count: Size, edit pairs: [Pair]) -> Rows {
   proved require every pair in pairs { pair.item < pair.row < node_count }
 
@@ -267,6 +278,8 @@ fn turn_round(earlier: Rows, edit pairs: [Pair]) {
 }
 
 pub fn Network.node(self, id: Id) -> Node? {
+  claim if result is some(found) { @ids.get(found) == id } else { not @ids.has(id) }
+
   node = try @by_id.get(@by_id.partition_point(each => @ids[each] < id))
   if @ids[node] == id { node } else { none }
 }
@@ -274,12 +287,16 @@ pub fn Network.node(self, id: Id) -> Node? {
 pub fn Network.link_count(self) -> Size { @triangles.size }
 
 pub fn Network.has_link(self, a: Id, b: Id) -> Bool {
+  claim result == are_linked(@given, a, b)
+
   (some(first), some(second)) = (@node(a), @node(b)) else return false
   @neighbors.has(max(first, second), min(first, second))
 }
 
 // Returns the neighbors that have smaller numbers.
 pub inline fn Network.earlier(self, node: Size) -> [Node] {
+  claim result == @earlier_rows.of(node)
+
   @neighbors.items[@neighbors.starts[node]..][..@first_links[node + 1] - @first_links[node]]
 }
 
@@ -328,11 +345,33 @@ pub fn Network.link(self, a: Node, b: Node) -> Link {
 
 // Returns every link, in the order of their numbers.
 pub fn Network.links(self) -> List<Link> {
+  claim result.size == @link_count()
+  claim every number, (a, b) in result {
+    a < b and are_linked(@given, a, b) and @triangles[number] == triangles_on(@given, @ids, a, b)
+  }
+
+  claim every a: Id, b: Id {
+    if a < b and are_linked(@given, a, b) { result.has((a, b)) }
+  }
+
+  claim result.all_distinct(link => link)
+
+  proof @earlier_rows.items_are_in_rows()
   var links = List<Link>()
   links.reserve(@link_count())
   for node in 0..@ids.size {
-    for neighbor in @earlier(node) { links.push(@link(Node(node), neighbor)) }
+    invariant links.size == @first_links[node]
+      and every i in 0..links.size { links[i] == @link_at(i) }
+
+    for at, neighbor in @earlier(node) {
+      invariant links.size == @first_links[node] + at
+        and every i in 0..links.size { links[i] == @link_at(i) }
+
+      links.push(@link(Node(node), neighbor))
+    }
   }
+
+  proof @numbers_are_links()
 
   links
 }
@@ -353,45 +392,100 @@ pub simd fn Network.mutual(self, a: Node, b: Node) -> List<Node> {
   shared
 }
 
+const links_per_sum = 1 << 16
+
 // Each triangle is on three links.
 pub fn Network.triangle_count(self) -> Int {
-  parallel.reduce(@triangles, 0, (sum, count) => sum + count, (a, b) => a + b) / 3
+  claim result == rules.triangle_count(@given, @ids)
+
+  batches = rows.batches(@first_links, links_per_sum)
+  sums = parallel.filled_by(
+    batches.size - 1,
+    k => sum_of(@triangles[@first_links[batches[k]]..@first_links[batches[k + 1]]]),
+  )
+  proof @earlier_rows.starts_rise()
+  prove every k in 0..batches.size {
+    sums[..k].sum() == @triangles[..@first_links[batches[k]]].sum()
+  }
+
+  proof @rows_add_up(@ids.size)
+  proof rules.each_is_on_three_links(@given, @ids)
+  sums.sum() / 3
+}
+
+fn sum_of(counts: [u32]) -> Int {
+  claim result == counts.sum()
+
+  counts.sum(count => Int(count))
 }
 
 // Returns how many triangles each node is in, by the node's number.
 pub fn Network.triangles_per_node(self) -> List<Int> {
-  batches = rows.batches(@first_links, 1 << 16)
+  claim result.size == @ids.size
+  claim every node, id in @ids { result[node] == rules.triangles_at(@given, @ids, id) }
 
   // Each part needs a sum for every node, so there are only a few.
-  var sums = parallel.fold(
-    batches.size - 1,
-    4,
-    List.filled(@ids.size, 0),
-    (edit sums, k) => @add_to_both_ends(batches[k], batches[k + 1], edit sums),
-    (edit sums, take more) => {
-      for node, sum in more { sums[node] += sum }
-    },
-  )
+  batches = rows.batches(@first_links, max(@link_count().ceil_div(4), links_per_sum))
+  var parts =
+    parallel.filled_by(batches.size - 1, k => @sums_at_both_ends(batches[k], batches[k + 1]))
+  var sums = parts.pop() else return []
+  for k, more in reverse parts {
+    invariant sums.size == @ids.size and every i in 0..sums.size {
+      sums[i] == @added_to(i, @ids.size) - @added_to(i, batches[k])
+    }
+
+    spec before = sums
+    for node, sum in more {
+      invariant sums.size == @ids.size and every i in 0..sums.size {
+        sums[i] == before[i] + if i < node { more[i] } else { 0 }
+      }
+
+      sums[node] += sum
+    }
+  }
 
   // Each of a node's triangles is on two of its links.
+  prove every node, id in @ids { sums[node] == 2 * rules.triangles_at(@given, @ids, id) } by {
+    rules.each_is_on_two_of_a_nodes_links(@given, @ids, id)
+  }
+
   for edit sum in sums { sum /= 2 }
   sums
 }
 
-// Adds the triangles on each link of rows first..end to the sums of its nodes.
-fn Network.add_to_both_ends(self, first: Size, end: Size, edit sums: [Int]) {
+// Adds the triangles on each link of rows first..end to a sum for each of its nodes.
+fn Network.sums_at_both_ends(self, first: Size, end: Size) -> List<Int> {
+  require first <= end <= @ids.size
+
+  claim result.size == @ids.size
+    and every i in 0..result.size { result[i] == @added_to(i, end) - @added_to(i, first) }
+
+  var sums = List.filled(@ids.size, 0)
   for node in first..end {
+    invariant sums.size == @ids.size
+      and every i in 0..sums.size { sums[i] == @added_to(i, node) - @added_to(i, first) }
+
     if node + 3 < end {
       for neighbor in @earlier(node + 3) { sums.prefetch(neighbor) }
     }
 
-    counts = @triangles[@first_links[node]..]
+    proof @row_adds_up(node)
+    proof @one_more_row(node)
+    spec before = sums
+    (row, counts) = (@earlier(node), @triangles[@first_links[node]..])
     var sum = 0
-    for at, neighbor in @earlier(node) {
+    for at, neighbor in row {
+      invariant sums.size == @ids.size and sum == counts[..at].sum()
+      invariant every i in 0..sums.size {
+        sums[i] == before[i] + if row[..at].has(Node(i)) { @on(node, i) } else { 0 }
+      }
+
       sum += counts[at]
       sums[neighbor] += counts[at]
     }
 
     sums[node] += sum
   }
+
+  sums
 }

@@ -58,7 +58,7 @@ proof fn shared_either_way(a: [Node], b: [Node]) {
 }
 
 // A count over a row is a count over all the nodes.
-proof fn count_by_node(row: [Node], node_count: Int, test: fn(Node) -> Bool) {
+pub proof fn count_by_node(row: [Node], node_count: Int, test: fn(Node) -> Bool) {
   require 0 <= node_count <= 1 << 32, is_row(row, node_count)
   decreases node_count
 
