@@ -18,6 +18,8 @@ pub const looks_per_link = 1000
 // Sets each link's `at_least` to its strength, given that none is weaker than `least`, and leaves
 // them in another order. Returns false if that would take too long.
 pub fn settle(node_count: Size, edit links: [Link], least: u32, patience: Size) -> Bool {
+  require least < node_count <= matrix.max_nodes
+
   var game = Game { matrix: Matrix(node_count), looks_left: patience * links.size }
   game.matrix.add(links)
   game.divide(edit links, least, node_count)
@@ -29,8 +31,11 @@ type Game { matrix: Matrix, looks_left: Int }
 // Finds the strengths of some links, which are in low..high, and removes them. All the other links
 // that are left have to be stronger.
 fn Game.divide(edit self, edit links: [Link], low: Size, high: Size) {
+  require low < high <= matrix.max_nodes
+  decreases high - low
+
   var done: Size = 0, from = low
-  while done < links.size and @looks_left >= 0 {
+  while from < high and done < links.size and @looks_left >= 0 {
     // At first `high` is far too high, and few links would be left halfway there.
     middle = min((from + high).ceil_div(2), 2 * from + 1)
     count = if middle < high {
@@ -44,8 +49,6 @@ fn Game.divide(edit self, edit links: [Link], low: Size, high: Size) {
       for edit link in weaker { link.at_least = i32(from) }
     } else {
       @matrix.add(weaker)
-
-      // allow(may-not-terminate): the range is about halved, so this is at most 13 calls deep.
       @divide(edit weaker, from, middle)
     }
 
@@ -54,6 +57,8 @@ fn Game.divide(edit self, edit links: [Link], low: Size, high: Size) {
 }
 
 fn Game.remove_all(edit self, links: [Link]) -> Size {
+  claim result == links.size
+
   _ = @matrix.remove([links])
   links.size
 }
@@ -64,14 +69,20 @@ const jobs_per_pass = 32
 // Removes those of the links that are in too few triangles, until there are none. Moves them to the
 // front, and returns how many they are.
 fn Game.peel(edit self, edit links: [Link], required: Size) -> Size {
+  require required <= matrix.max_nodes
+
+  claim result <= links.size
+
   job_size = max(links.size.ceil_div(jobs_per_pass), least_job_size)
   bounds = List.filled_by(links.size.ceil_div(job_size) + 1, k => min(k * job_size, links.size))
 
   // Each job's links that are left are at the start of its stretch.
-  var sizes = List.filled_by(bounds.size - 1, k => bounds[k + 1] - bounds[k])
+  var sizes = List<Size>.filled_by(bounds.size - 1, k => bounds[k + 1] - bounds[k])
   var lost = List<u16>.filled(@matrix.node_count(), 0)
   while @looks_left >= 0 {
-    @looks_left -= sizes.sum() + lost.size / 8
+    decreases @looks_left
+
+    @looks_left -= sizes.sum() + lost.size / 8 + 1
     (matrix, just_lost, before) = (@matrix, lost[..], sizes.take())
     sizes = parallel.map_parts(edit links, bounds, (k, edit own) => {
       sift(edit own[..before[k]], matrix, just_lost, i32(required))
@@ -96,7 +107,7 @@ fn Game.peel(edit self, edit links: [Link], required: Size) -> Size {
 // Moves the links that are in too few triangles to the back, and returns how many are left. Each
 // node has just lost some links, and each of those can have broken one triangle on each of its
 // others.
-simd fn sift(edit links: [Link], matrix: Matrix, lost: [u16], required: i32) -> Int {
+simd fn sift(edit links: [Link], matrix: Matrix, lost: [u16], required: i32) -> Size {
   var doubtful = [u32(0); 257], weak = List<(Size, Link)>()
   for first in 0..links.size by 256 {
     edit batch = links[first..].first_items(256)

@@ -53,6 +53,10 @@ type Forest {
   leaders: List<Node>,
   outermost: List<GroupNumber>,
 }
+  where strengths.size == parents.size,
+    node_homes.size == leaders.size,
+    outermost.size == leaders.size,
+    every node in 0..leaders.size { leaders[node] <= node }
 
 fn Forest.new(node_count: Size) -> Forest {
   Forest {
@@ -103,6 +107,8 @@ fn Forest.add_level(edit self, strength: u32, pieces: [[Pair]], batch_size: Size
 
 // Returns as many of the first pieces as it takes to have `size` links.
 fn first_wave(pieces: [[Pair]], size: Size) -> [[Pair]] {
+  claim pieces.is_empty() or 0 < result.size <= pieces.size
+
   var total = 0
   for at, piece in pieces {
     total += piece.size
@@ -145,6 +151,8 @@ inline fn Forest.join(edit self, link: Pair, edit absorbed: List<(GroupNumber, N
 inline fn Forest.leader(edit self, node: Node) -> Node {
   var at = node
   while @leaders[at] != at {
+    decreases at
+
     @leaders[at] = @leaders[@leaders[at]]
     at = @leaders[at]
   }
@@ -181,6 +189,13 @@ fn lay_out_links(network: Network, levels: Levels, forest: Forest) -> (List<Span
   (link_spans, links)
 }
 
+// Returns the next group out, which the caller knows there is.
+inline fn Forest.parent_of(self, group: GroupNumber) -> GroupNumber {
+  require @parents.get(group) is some(some(parent)) and parent > group
+
+  @parents[group] else never
+}
+
 // A link's tightest group is the one of its strength that either of its ends is in.
 fn Forest.stretches(self, ends: [Pair], batch: Batch) -> List<Stretch> {
   var stretches = List<Stretch>(), groups = copy @node_homes[batch.first_node..batch.end_node]
@@ -189,7 +204,9 @@ fn Forest.stretches(self, ends: [Pair], batch: Batch) -> List<Stretch> {
     for at in start..batch.starts[strength + 1] {
       edit group = groups[ends[at].row - batch.first_node]
       while @strengths[group] > strength {
-        group = @parents[group] else panic("a link's end is in its group")
+        decreases no_group - group
+
+        group = @parent_of(group)
       }
 
       if group == home { continue }

@@ -38,7 +38,7 @@ type Peeler {
   patience: Size,  // For the endgame, which is tried just once.
   listed: Size,    // How many links `remains` has.
   gone: Size = 0,  // How many of those are gone.
-}
+} where gone <= listed, ledgers.size == ledger_count
 
 fn Peeler.new(network: Network, labels: Labels, patience: Size) -> Peeler {
   share = Int(labels.ledger_size) / stages.links_per_word
@@ -60,12 +60,23 @@ fn Peeler.new(network: Network, labels: Labels, patience: Size) -> Peeler {
 
 fn Peeler.run(take self) -> List<Ledger> {
   // Once all the links are queued, there are no counts left to lower.
-  while @ledgers.any(ledger => ledger.waiting > 0) {
-    if @round_size() > 0 { @remove_round() } else if not @finish_if_dense() { @start_next_level() }
+  while @is_waiting() and not @finish_if_dense() {
+    decreases u32.max_value() - @level
+
+    @start_next_level()
+    while @is_waiting() {
+      decreases @listed - @gone
+
+      size = @round_size()
+      if size == 0 { break }
+      @remove_round(size)
+    }
   }
 
   take @ledgers
 }
+
+fn Peeler.is_waiting(self) -> Bool { @ledgers.any(ledger => ledger.waiting > 0) }
 
 // Between levels, hands the rest of the links to the endgame if they suit it.
 fn Peeler.finish_if_dense(edit self) -> Bool {
@@ -98,9 +109,13 @@ fn links_for(work: Size, level: u32) -> Size { work.ceil_div(Int(level) + work_p
 
 // Queues the waiting links that have the fewest triangles. That's usually one more than the level.
 fn Peeler.start_next_level(edit self) {
-  var fewest = [@level + 1; ledger_count]
-  while @round_size() == 0 {
-    level = fewest.min() else panic("there are ledgers")
+  claim @level > old @level
+
+  var fewest = [u32(0); ledger_count]
+  loop {
+    decreases u32.max_value() - @level
+
+    level = max(fewest.min() else never, @level + 1)
     @level = level
     share = @stages.size / ledger_count
     edit ledgers = @ledgers[..]
@@ -110,12 +125,16 @@ fn Peeler.start_next_level(edit self) {
       fewest[k] = ledger.start_level(level)
       ledger.next_round(links_for(most_work, level), edit words.chunk(k, share))
     })
+
+    if @round_size() > 0 { return }
   }
 }
 
-fn Peeler.remove_round(edit self) {
+fn Peeler.remove_round(edit self, size: Size) {
+  claim @listed - @gone == old (@listed - @gone) - size
+
   @sweep_if_due()
-  (level, size, share) = (@level, @round_size(), @stages.size / ledger_count)
+  (level, share) = (@level, @stages.size / ledger_count)
   @gone += size
   if size <= links_for(least_work, level) {
     @losses.grow_to(1, [Pile {}; ledger_count])
@@ -153,11 +172,15 @@ fn Peeler.remove_round(edit self) {
 
 // The more triangles each link has, the more is wasted on those that are already broken.
 fn Peeler.sweep_if_due(edit self) {
+  claim @listed - @gone == old (@listed - @gone)
+
   if @gone * min(2 + Int(@level) / 16, 8) <= @listed { return }
   @sweep()
 }
 
 fn Peeler.sweep(edit self) {
+  claim @listed - @gone == old (@listed - @gone)
+
   @remains.sweep(@stages)
   @listed -= replace(edit @gone, 0)
 }

@@ -153,13 +153,16 @@ simd fn Tally.follow_sparsely(
   claim is_by_node(result)
 
   @make_room(1 << (bits - 1))
-  if @slots.size < 1 << bits { @slots = List.filled(1 << bits, Slot {}) }
-  edit slots = @slots[..1 << bits]
+
+  // A search doesn't wrap around. There's room for every node after the last one's home.
+  room = (1 << bits) + (1 << (bits - 1))
+  if @slots.size < room { @slots = List.filled(room, Slot {}) }
+  edit slots = @slots[..room]
   edit filled = @noted[..]
   var count: Size = 0
   each_end(edit routes, window, (node, weight) => {
     var at = Int((u64(node) *% 0x9e37_79b9_7f4a_7c15) >> (64 - bits))
-    while (slots[at].node != node) & (slots[at].score != 0.0) { at = (at + 1) & ((1 << bits) - 1) }
+    while (slots[at].node != node) & (slots[at].score != 0.0) { at += 1 }
     filled[count] = u32(at)
     count += Int(slots[at].score == 0.0)
     slots[at] = Slot { node, score: max(slots[at].score, head_start) + weight }
