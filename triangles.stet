@@ -197,6 +197,8 @@ pub data Community {
 // Returns the connected pieces that are left when links in fewer than `min_triangles` triangles are
 // removed until there are none. Those with the most nodes are first.
 pub fn Peeling.communities(self, min_triangles: Size) -> List<Community> {
+  claim every community in result { community.strength >= min_triangles }
+
   groups = @nesting.groups
   var found = List<Community>()
   for group in groups[groups.partition_point(group => group.strength < min_triangles)..] {
@@ -212,7 +214,9 @@ pub fn Peeling.communities(self, min_triangles: Size) -> List<Community> {
 // parent are the graph's connected pieces.
 pub fn Peeling.nested(self) -> List<Community> { @nesting.groups.map(group => @community(group)) }
 
-fn Peeling.community(self, group: Group) -> Community {
+inline fn Peeling.community(self, group: Group) -> Community {
+  claim result.strength == group.strength
+
   Community {
     strength: group.strength,
     nodes: @nesting.nodes[group.nodes.start..][..group.nodes.size],

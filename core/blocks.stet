@@ -110,7 +110,7 @@ inline fn store_half(edit items: [u32], at: Size, values: [u32; half], lanes: In
 }
 
 // A list that has junk after its items, so that whole blocks can be written to it and read from it.
-pub data Pile { padded: List<u32> = [], size: Size = 0 }
+pub data Pile { padded: List<u32> = [], size: Size = 0 } where size <= padded.size
 
 pub inline fn Pile.make_room(edit self, more: Size) {
   if @padded.size < @size + more + block_size { @grow(more) }

@@ -22,7 +22,7 @@ type Found {
   ours: List<Label> = [],
   theirs: List<Label> = [],
   size: Size = 0,
-}
+} where ours.size == leavers.size, theirs.size == leavers.size
 
 // There's a triangle if `third` has `sought` in its row.
 type Search { leaver: Label, ours: Label, third: Node, sought: Node }
@@ -98,11 +98,13 @@ inline fn Batch.deal_out(edit self, remains: Remains, stage_words: [u32], edit l
   @found.add_by_searching(remains, @searches)
   @searches.clear()
   @at_hubs.find_labels(remains.hubs, remains.labels)
-  @at_hubs.found.deal_out(stage_words, remains.labels.ledger_size, edit losses)
-  @found.deal_out(stage_words, remains.labels.ledger_size, edit losses)
+  @at_hubs.found.deal_out(stage_words, remains.labels, edit losses)
+  @found.deal_out(stage_words, remains.labels, edit losses)
 }
 
 inline fn Found.make_room(edit self, more: Size) {
+  claim @size == old @size and @size + more + block_size <= @ours.size
+
   if @ours.size >= @size + more + block_size { return }
   room = 2 * (@size + more + block_size)
   @leavers.grow_to(room, 0)
@@ -226,7 +228,7 @@ fn Found.add_by_searching(edit self, remains: Remains, searches: [Search]) {
 }
 
 // Adds the present links of the triangles that their leavers break to the losses, and empties this.
-simd fn Found.deal_out(edit self, stage_words: [u32], ledger_size: u32, edit losses: Losses) {
+simd fn Found.deal_out(edit self, stage_words: [u32], labels: Labels, edit losses: Losses) {
   simd.enable_gathers()
   simd512.enable()
 
@@ -250,6 +252,7 @@ simd fn Found.deal_out(edit self, stage_words: [u32], ledger_size: u32, edit los
     their_count += their_lanes.count_ones()
   }
 
+  ledger_size = labels.ledger_size
   for number, edit pile in losses {
     pile.make_room(our_count + their_count)
     first = u32(number * ledger_size)

@@ -433,9 +433,10 @@ fn by_range(credits: [Credit], range_bits: RangeBits) -> List<List<Credit>> {
       }
     }
 
-    (low, high) = (credit.first >> range_bits, (credit.first + block_size - 1) >> range_bits)
+    (low, high) =
+      (Int(credit.first) >> range_bits, (Int(credit.first) + block_size - 1) >> range_bits)
     spec before = ranges
-    for range in low..Int(high) + 1 {
+    for range in low..high + 1 {
       invariant ranges.size == range_count
       invariant every r in 0..range_count {
         ranges[r] == if low <= r < range { before[r] + [credit] } else { before[r] }

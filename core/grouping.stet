@@ -19,7 +19,8 @@ type BucketBits = Int where 0 <= it <= 10
 
 // Each bucket has a stretch of `items`, and says where in that its rows start.
 pub type Grouped { items: List<Node>, buckets: List<Bucket>, bits: BucketBits }
-  where buckets.size == 1 << bits
+  where buckets.size == 1 << bits,
+    buckets.all(bucket => bucket.offset + bucket.item_count() <= items.size)
   claim every bucket in @buckets {
     bucket.offset <= @items.size and are_cuts(bucket.starts, @items.size - bucket.offset)
   }

@@ -8,7 +8,9 @@ import ./rows { Rows }
 
 pub type Word = u32
 
-pub type Hubs { starts: List<Size>, words: List<Word> } where starts.size > 0
+pub type Hubs { starts: List<Size>, words: List<Word> }
+  where 0 < starts.size < 1 << 32,
+    every hub in 0..starts.size - 1 { starts[hub] <= starts[hub + 1] <= words.size }
 
 pub spec fn has_node(words: [Word], node: Int) -> Bool {
   0 <= node < 32 * words.size and has_bit32(words[node / 32], node % 32)
@@ -34,6 +36,8 @@ pub const nodes_per_link = 16
 
 // Returns how many of the first nodes have enough links for their bits to cover all earlier nodes.
 pub fn hub_count(neighbors: Rows) -> Size {
+  claim result <= neighbors.count()
+
   var count: Size = 0
   while count < neighbors.count() and count < nodes_per_link * neighbors.size_of(count) {
     count += 1
@@ -134,6 +138,10 @@ pub type HubLinks {
   later_starts: List<u32>,
   later_labels: List<u32>,
 }
+  where before.size == bits.words.size,
+    first_links.size == bits.starts.size,
+    later_starts.size == bits.starts.size,
+    0 < later_labels.size <= 1 << 31
 
 // The lists are those of a Network, with a label in place of each of its `later_links`.
 pub fn HubLinks.new(neighbors: Rows, first_links: [u32], take later_labels: List<u32>) -> HubLinks {
@@ -179,6 +187,8 @@ pub data Hub { words: [Word], before: [u32], first_link: u32, earlier_count: u32
   where before.size == words.size
 
 pub inline fn HubLinks.hub(self, hub: Node) -> Hub {
+  require hub < @count()
+
   words = @bits.words_of(hub)
   Hub {
     words,
@@ -234,8 +244,6 @@ pub inline fn Hub.links_to(self, nodes: Block, labels: Labels) -> (Block, Block)
 
 // Returns the label in each slot, or the one that's `known` where the slot is 0.
 pub inline fn HubLinks.labels_at(self, slots: Block, known: Block) -> Block {
-  require 0 < @later_labels.size <= 1 << 31
-
   var labels = [u32(0); block_size]
   last = u32(@later_labels.size - 1)
   for k in 0..block_size { labels[k] = @later_labels[Int(min(slots[k], last))] }

@@ -11,8 +11,11 @@ type PageBits = Int where 4 <= it <= 9
 
 // Each ledger has `ledger_size` labels. Those of its last page needn't all be in use.
 pub type Labels { page_bits: PageBits, pub readonly ledger_size: u32 }
+  where 0 < ledger_size <= (1 << 29) + (1 << 9)
 
 pub fn Labels.new(link_count: Size) -> Labels {
+  require link_count <= 1 << 31
+
   page_bits: PageBits = (link_count.bit_width() - 6).clamp(4, 9)
   Labels {
     page_bits,

@@ -6,7 +6,7 @@ import ./matrix
 import ./stages
 
 pub type Ledger {
-  number: Size,
+  number: LedgerNumber,
   first: Label,
   page_size: Size,
 
@@ -19,14 +19,16 @@ pub type Ledger {
   queue: List<Label> = [],
   round_start: Size = 0,
   round_end: Size = 0,
-}
+} where round_start <= round_end <= queue.size, first + counts.size < 1 << 32
+
+type LedgerNumber = Int where 0 <= it < ledger_count
 
 // For each ledger, its links that have lost a triangle, once for each that they've lost.
 pub type Losses = [Pile; ledger_count]
 
 // Takes its share of the links that are in these numbers of triangles, and sets their stages.
 pub simd fn Ledger.new(
-  number: Size,
+  number: LedgerNumber,
   labels: Labels,
   triangles: [u32],
   edit words: [u32],

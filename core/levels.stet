@@ -11,6 +11,7 @@ pub data Levels { ends: List<Pair>, batches: List<Batch> }
 
 // The batch's links of strength s are ends[starts[s]..starts[s + 1]].
 pub data Batch { first_node: Size, end_node: Size, starts: List<u32> }
+  where first_node <= end_node, starts.size > 0
 
 pub fn Levels.new(network: Network, strengths: [u32], batch_size: Size) -> Levels {
   nodes = rows.batches(network.first_links, batch_size)

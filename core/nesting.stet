@@ -15,6 +15,12 @@ pub data Group { strength: u32, parent: Size? = none, nodes: Span = Span {}, lin
 // A group's spans lie inside its parent's, so each node and link is stored once however deep the
 // nesting goes. The groups are in ascending order of strength.
 pub data Nesting { groups: List<Group>, nodes: List<Id>, links: List<Link> }
+  where groups.all(
+    it => it.nodes.start + it.nodes.size <= nodes.size
+      and it.links.start + it.links.size <= links.size
+  ),
+    groups.all(it => (it.parent else -1) < groups.size),
+    groups.is_sorted_by(it => it.strength)
 
 pub fn nest(network: Network, take strengths: List<u32>, batch_size: Size = 1 << 15) -> Nesting {
   levels = Levels(network, strengths, batch_size)
@@ -59,6 +65,8 @@ type Forest {
     every node in 0..leaders.size { leaders[node] <= node }
 
 fn Forest.new(node_count: Size) -> Forest {
+  require node_count < 1 << 32
+
   Forest {
     node_homes: List.filled(node_count, no_group),
     leaders: List.filled_by(node_count, node => Node(node)),
@@ -165,6 +173,8 @@ type Stretch { home: GroupNumber, start: u32, size: u32 }
 
 // Arranges the links as `lay_out` would, but a stretch at a time.
 fn lay_out_links(network: Network, levels: Levels, forest: Forest) -> (List<Span>, List<Link>) {
+  claim result.0.size == forest.parents.size
+
   found = parallel.map(levels.batches, batch => forest.stretches(levels.ends, batch)).flatten()
   (spans, stretches) = lay_out(forest.parents, found.map(stretch => stretch.home), found)
 
@@ -173,7 +183,7 @@ fn lay_out_links(network: Network, levels: Levels, forest: Forest) -> (List<Span
 
   var links = List<Link>.filled(levels.ends.size, (0, 0))
   rows.each_row(starts, edit links, (number, edit own) => {
-    if stretches.get(Int(number) + 8) is some(soon) { levels.ends.prefetch(soon.start) }
+    if stretches.get(number + 8) is some(soon) { levels.ends.prefetch(soon.start) }
     ends = levels.ends[stretches[number].start..]
     for at, edit link in own {
       if ends.get(at + 24) is some(soon) { network.ids.prefetch(soon.item) }
@@ -231,6 +241,10 @@ fn lay_out<T: Plain>(
   homes: [GroupNumber],
   items: [T],
 ) -> (List<Span>, List<T>) {
+  require homes.size == items.size
+
+  claim result.0.size == parents.size
+
   var spans = List.filled(parents.size, Span {})
   for home in homes { spans[home].size += 1 }
   for group, parent in parents {

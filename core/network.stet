@@ -30,6 +30,16 @@ pub type Network {
   // The start of each row of `neighbors`. A link's number is its position here.
   earlier_rows: ProofOnly<Rows>,
 }
+  where by_id.size == ids.size,
+    neighbors.starts.size == ids.size + 1,
+    first_links.size == ids.size + 1,
+    first_links[ids.size] == triangles.size,
+    by_id.all(node => node < ids.size),
+    every node in 0..ids.size {
+      first_links[node] <= first_links[node + 1] <= triangles.size
+        and first_links[node + 1] - first_links[node]
+          <= neighbors.starts[node + 1] - neighbors.starts[node]
+    }
   claim lists_in_order(@by_id, @ids) and has_each_id_once(@given, @ids)
   claim has_just_the_links(@neighbors, @ids, @given)
   claim are_earlier_rows(@earlier_rows, @neighbors) and @first_links == @earlier_rows.starts
@@ -262,19 +272,29 @@ fn turn_round(earlier: Rows, edit pairs: [Pair]) {
   parallel.parts(edit pairs, batches.map(node => Int(earlier.starts[node])), (k, edit own) => {
     invariant every link in 0..earlier.starts[batches[k]] { pairs[link] == turned(earlier, link) }
 
-    first = earlier.starts[batches[k]]
-    for node in batches[k]..batches[k + 1] {
-      invariant every link in first..earlier.starts[node] {
-        own[link - first] == turned(earlier, link)
-      }
-
-      for link in earlier.starts[node]..earlier.starts[node + 1] {
-        invariant every done in first..link { own[done - first] == turned(earlier, done) }
-
-        own[link - first] = Pair { row: earlier.items[link], item: Node(node) }
-      }
-    }
+    turn_rows(earlier, batches[k], batches[k + 1], edit own)
   })
+}
+
+fn turn_rows(earlier: Rows, first: Size, end: Size, edit pairs: [Pair]) {
+  require first <= end <= earlier.count(), pairs.size == earlier.starts[end] - earlier.starts[first]
+
+  claim every at in 0..pairs.size { pairs[at] == turned(earlier, earlier.starts[first] + at) }
+
+  proof earlier.starts_rise()
+  proof earlier.items_are_in_rows()
+  offset = Int(earlier.starts[first])
+  for node in first..end {
+    invariant every link in offset..earlier.starts[node] {
+      pairs[link - offset] == turned(earlier, link)
+    }
+
+    for link in earlier.starts[node]..earlier.starts[node + 1] {
+      invariant every done in offset..link { pairs[done - offset] == turned(earlier, done) }
+
+      pairs[link - offset] = Pair { row: earlier.items[link], item: Node(node) }
+    }
+  }
 }
 
 pub fn Network.node(self, id: Id) -> Node? {

@@ -16,6 +16,8 @@ import ./stages
 // Returns, by link, the most triangles that can be required without removing it. `patience` is
 // what `endgame.settle` takes, or 0 to do without that.
 pub fn strengths(network: Network, patience: Size = endgame.looks_per_link) -> List<u32> {
+  claim result.size == network.link_count()
+
   labels = Labels(network.link_count())
   ledgers = Peeler(network, labels, patience).run()
 

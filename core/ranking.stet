@@ -126,6 +126,7 @@ fn best_among(
   end: Size,
   take shortlist: Shortlist,
 ) -> List<Candidate> {
+  require end <= neighbors.count()
   proved require shortlist.heap.size == 0
 
   claim are_missing(neighbors, result)
@@ -192,6 +193,8 @@ fn Shortlist.search(
   window: Window,
   edit tally: Tally,
 ) {
+  require skipped <= routes.size
+
   claim @gains_only_missing(old self, neighbors, node)
 
   if skipped == routes.size { return }
@@ -308,6 +311,8 @@ const spared_weight = 4.0
 // some of the weight is spared, unless skipping that too saves a great deal. A high score is made
 // of many routes, and few nodes come near it by chance, so it needs a smaller share spared.
 fn routes_to_skip(routes: [Route], window: Window, to_beat: F64) -> Size {
+  claim result <= routes.size
+
   spared = spared_weight.clamp(to_beat / 3.0, to_beat / 2.0)
   (fewer, most) = (count_within(routes, to_beat - spared), count_within(routes, to_beat))
   if hopeful_cost * window.likely_ends(routes[most..]) < window.likely_ends(routes[fewer..]) {
@@ -319,6 +324,8 @@ fn routes_to_skip(routes: [Route], window: Window, to_beat: F64) -> Size {
 
 // Returns how many of the first routes weigh no more than `limit` together.
 fn count_within(routes: [Route], limit: F64) -> Size {
+  claim result <= routes.size
+
   var total = 0.0
   for at, route in routes {
     total += route.weight

@@ -23,7 +23,7 @@ pub type Remains {
   bounds: List<Int>,
 
   pub readonly node_count: Size = 0,  // How many of the rows aren't empty.
-}
+} where parts.size > 0, bounds.size == parts.size, spans.size <= 1 << 32
 
 // `first_link` is here because it's read together with the rest.
 type Span { start: u32, size: u32, first_link: u32 }
@@ -93,6 +93,8 @@ pub fn Remains.new(network: Network, labels: Labels, stage_words: [u32]) -> Rema
 }
 
 fn nodes_near(first_links: [u32]) -> List<Node> {
+  require 0 < first_links.size <= 1 << 32
+
   var nodes = List<Node>(), node: Size = 0
   for link in 0..first_links[first_links.size - 1] by links_per_hint {
     while first_links[node + 1] <= link { node += 1 }
@@ -149,7 +151,7 @@ type Writer {
   neighbors: List<Node> = [],
   links: List<Label> = [],
   kept: Size = 0,
-}
+} where neighbors.size == links.size, kept <= links.size
 
 inline fn Writer.begin_row(edit self, most: Size) {
   @kept = 0
@@ -180,6 +182,8 @@ pub inline fn Remains.row(self, node: Node) -> Row {
 
 // Returns the end of each link that has the greater number.
 pub fn Remains.later_ends(self, labels: [Label]) -> List<Node> {
+  claim result.size == labels.size
+
   links = labels.map(label => @labels.link(label))
   for link in links { @node_near.prefetch(link / links_per_hint) }
   var ends = links.map(link => @node_near[link / links_per_hint])

@@ -11,10 +11,10 @@ pub const items_per_copy = 1 << 15
 pub type Rows { pub readonly starts: List<u32>, pub readonly items: List<Node> }
   where 0 < starts.size <= 1 << 32,
     starts[0] == 0,
-    starts[starts.size - 1] + block_size == items.size
+    starts[starts.size - 1] + block_size == items.size,
+    every row in 0..starts.size - 1 { starts[row] <= starts[row + 1] <= items.size - block_size }
   claim every row in 0..@starts.size - 1 {
-    @starts[row] <= @starts[row + 1] <= @items.size - block_size
-      and is_row(@items[@starts[row]..@starts[row + 1]], @starts.size - 1)
+    is_row(@items[@starts[row]..@starts[row + 1]], @starts.size - 1)
   }
 
 pub spec fn is_row(items: [Node], node_count: Int) -> Bool {
@@ -55,7 +55,7 @@ pub inline fn Rows.extended(self, more: Grouped, size_of: fn(Node) -> Size) -> R
       items[starts[row]..starts[row + 1]] == @of(row) + more.of(Node(row))
     }
 
-    offset = starts[bounds[k]]
+    offset = Int(starts[bounds[k]])
     for row in bounds[k]..bounds[k + 1] {
       invariant every done in bounds[k]..row {
         part[starts[done] - offset..starts[done + 1] - offset] == @of(done) + more.of(Node(done))
@@ -72,12 +72,12 @@ pub inline fn Rows.extended(self, more: Grouped, size_of: fn(Node) -> Size) -> R
 }
 
 // Visits each row's stretch of a list that has a value for each item, on all cores.
-pub inline fn each_row<T: Plain>(starts: [u32], edit values: [T], visit: pure fn(Node, edit [T])) {
+pub inline fn each_row<T: Plain>(starts: [u32], edit values: [T], visit: pure fn(Size, edit [T])) {
   bounds = batches(starts, items_per_copy)
   parallel.parts(edit values, bounds.map(row => Int(starts[row])), (k, edit part) => {
-    offset = starts[bounds[k]]
+    offset = Int(starts[bounds[k]])
     for row in bounds[k]..bounds[k + 1] {
-      visit(Node(row), edit part[starts[row] - offset..starts[row + 1] - offset])
+      visit(row, edit part[starts[row] - offset..starts[row + 1] - offset])
     }
   })
 }
@@ -88,6 +88,7 @@ pub fn batches(starts: [u32], size: Size) -> List<Size> {
 
   claim result.size > 0 and result[0] == 0 and result[result.size - 1] == starts.size - 1
   claim every k in 1..result.size { result[k - 1] < result[k] < starts.size }
+  claim result.all(row => row < starts.size)
 
   var bounds: List<Size> = [0], row: Size = 0
   while row < starts.size - 1 {

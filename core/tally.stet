@@ -7,7 +7,7 @@ import ./intersect { Node }
 pub data Route { weight: F64, ends: [Node] }
 
 // The nodes from `start` up to `end`, which have `share` of the ends of all links.
-pub data Window { start: Size, end: Size, share: F64 } where start <= end
+pub data Window { start: Size, end: Size, share: F64 } where start <= end <= 1 << 32
 
 pub fn Window.size(self) -> Size { @end - @start }
 
