@@ -1,7 +1,9 @@
 // Finds the triangles that break when links are peeled away.
 import cpu/simd
 import cpu/simd512
-import ./blocks { Block, Lanes, block_size, first_lanes, lanes_where, load, store, store_packed }
+import ./blocks {
+  Block, Lanes, block_size, first_lanes, has_lane, lanes_where, load, store, store_packed,
+}
 import ./hubs { HubLinks }
 import ./intersect { Node, Run, each_block_pair }
 import ./labels { Label, Labels }
@@ -265,9 +267,24 @@ simd fn Found.deal_out(edit self, stage_words: [u32], labels: Labels, edit losse
 // A triangle is broken just once, by the first of its links to go. Links that leave in the same
 // round count as going in the order of their labels.
 inline fn outlast(links: Block, link_stages: Block, leavers: Block) -> Lanes {
+  claim every k in 0..block_size {
+    has_lane(result, k) == outlasts(links[k], link_stages[k], leavers[k])
+  }
+
   lanes_where(
     k => link_stages[k] <= if links[k] > leavers[k] { stages.leaving } else { stages.present }
   )
+}
+
+spec fn outlasts(link: Label, stage: u32, leaver: Label) -> Bool {
+  stage == stages.present or (stage == stages.leaving and link > leaver)
+}
+
+// If two links of a triangle leave in one round, the third loses it once, and not twice or never.
+pub proof fn just_one_leaver_breaks_a_triangle(a: Label, b: Label) {
+  require a != b
+
+  claim outlasts(a, stages.leaving, b) != outlasts(b, stages.leaving, a)
 }
 
 // Writes those of the first `count` labels that are in a range to `kept`, from `start` on, and

@@ -107,19 +107,60 @@ pub fn Ledger.next_round(edit self, most: Size, edit words: [u32]) {
   stages.advance(edit words, @first, @round())
 }
 
+spec fn times_in(labels: [Label], label: Int) -> Int { labels.count(each => each == label) }
+
+spec fn losses_of(jobs: [Losses], number: LedgerNumber, label: Int) -> Int {
+  jobs.sum(losses => times_in(losses[number].padded[..losses[number].size], label))
+}
+
+spec fn is_lowered(count: u32, had: u32, level: u32, losses: Int) -> Bool {
+  losses >= 0 and (had < level or count == max(had - losses, level))
+}
+
 // Lowers the counts, though none below `level`, and queues the links that reach it.
 pub simd fn Ledger.record(edit self, jobs: [Losses], level: u32) {
+  // A link that's waiting loses each triangle that's listed for it, and no others.
+  claim @counts.size == old @counts.size
+  claim every at, had in old @counts {
+    is_lowered(@counts[at], had, level, losses_of(jobs, @number, @first + at))
+  }
+
   (queued, first, above) = (@queue.size, Int(@first), level + 1)
+  spec number = @number
+  spec given = @counts
   edit counts = @counts[..]
   edit queue = @queue
-  for losses in jobs {
+  for job, losses in jobs {
+    invariant every i, had in given {
+      is_lowered(counts[i], had, level, losses_of(jobs[..job], number, first + i))
+    }
+
     labels = losses[@number].items()
     for at in 0..labels.size by 32 {
+      invariant every i, had in given {
+        is_lowered(
+          counts[i],
+          had,
+          level,
+          losses_of(jobs[..job], number, first + i)
+            + times_in(labels[..min(at, labels.size)], first + i),
+        )
+      }
+
       for soon in labels.last_items(max(labels.size - at - 32, 0)).first_items(32) {
         counts.prefetch(soon - first)
       }
 
-      for label in labels[at..].first_items(32) {
+      for done, label in labels[at..].first_items(32) {
+        invariant every i, was in given {
+          is_lowered(
+            counts[i],
+            was,
+            level,
+            losses_of(jobs[..job], number, first + i) + times_in(labels[..at + done], first + i),
+          )
+        }
+
         had = counts[label - first]
         counts[label - first] = max(had, above) - 1
         if had == above { queue.push(label) }

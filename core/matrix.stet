@@ -22,6 +22,20 @@ pub type Matrix {
   degrees: List<Int>,
   width: Size = 0,  // No row has a bit beyond this many words.
 }
+  where band_rows <= max_nodes,
+    0 < stride <= max_nodes,
+    words.size == band_count * band_rows * stride
+  claim every node, degree in @degrees { degree <= 0 or node < 64 * @width }
+
+// One word of a node's row.
+spec fn Matrix.word(self, node: Int, at: Int) -> u64 {
+  @words.get((node % band_count * @band_rows + node / band_count) * @stride + at) else 0
+}
+
+// How many bits two rows share in their first words.
+spec fn Matrix.shared_bits(self, a: Int, b: Int, word_count: Int) -> Int {
+  range_list(0, word_count).sum(at => (@word(a, at) & @word(b, at)).count_ones())
+}
 
 pub fn Matrix.new(node_count: Size) -> Matrix {
   require 0 < node_count <= max_nodes
@@ -41,10 +55,18 @@ inline fn Matrix.row(self, node: u16) -> [u64] {
 
 // Returns how many neighbors a link's ends share.
 pub inline fn Matrix.triangles_on(self, link: Link) -> Int {
+  // By the type's claim, that's as far as the last node that has any links.
+  claim result == @shared_bits(link.later, link.earlier, @width)
+
   simd512.enable()
   (ours, theirs) = (@row(link.later), @row(link.earlier))
   var count = 0
-  for at in 0..ours.size { count += (ours[at] & theirs[at]).count_ones() }
+  for at in 0..ours.size {
+    invariant count == @shared_bits(link.later, link.earlier, at)
+
+    count += (ours[at] & theirs[at]).count_ones()
+  }
+
   count
 }
 
