@@ -7,7 +7,7 @@ import parallel
 import cpu/simd512
 import ./intersect { Node, each_shared, is_ascending }
 import ./rows { Rows }
-import ./tally { Route, Tally, Window, is_by_node }
+import ./tally { Route, Tally, Window, is_by_node, start_at }
 
 pub data Candidate { score: F64, node: Node, other: Node }
 
@@ -37,6 +37,7 @@ pub fn best_for(neighbors: Rows, node: Node, count: Size) -> List<Candidate> {
   while count > 0 and start < neighbors.count() {
     invariant shortlist.capacity == count and are_missing(neighbors, shortlist.heap.items())
     invariant every it in shortlist.heap.items() { it.node == node }
+    invariant skipped <= routes.size and start_at(routes[skipped..], start)
     decreases neighbors.count() - start
 
     // The shortlist has only smaller nodes so far, which would win a tie.
@@ -61,7 +62,7 @@ const first_window_size = 256
 fn next_window(neighbors: Rows, start: Size, routes: [Route]) -> Window {
   require start < neighbors.count()
 
-  claim start < result.end <= neighbors.count()
+  claim start == result.start < result.end <= neighbors.count()
 
   ends = routes.sum(route => route.ends.size)
 
@@ -194,8 +195,10 @@ fn Shortlist.search(
   edit tally: Tally,
 ) {
   require skipped <= routes.size
+  proved require start_at(routes[skipped..], window.start)
 
   claim @gains_only_missing(old self, neighbors, node)
+  claim start_at(routes[skipped..], window.end)
 
   if skipped == routes.size { return }
 
@@ -348,6 +351,8 @@ inline fn weight_of(degree: Size) -> F64 { small_weights.get(degree) else (1.0 /
 
 // A neighbor with no other link leads nowhere, and is left out. Those are the last in a row.
 fn routes_from(neighbors: Rows, node: Node) -> List<Route> {
+  claim start_at(result, 0)
+
   var routes = List<Route>()
   row = neighbors.row(node)
   routes.reserve(row.size)

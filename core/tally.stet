@@ -1,7 +1,7 @@
 // A score for each of some nodes. Its cost depends on how many are scored, and not on the size of
 // the network, so that a question about one node of a large network stays quick.
 import sorted/numbers
-import ./intersect { Node }
+import ./intersect { Node, is_ascending }
 
 // One of a node's neighbors, and the nodes that it leads on to.
 pub data Route { weight: F64, ends: [Node] }
@@ -27,6 +27,13 @@ pub spec fn is_by_node(scored: [(Node, F64)]) -> Bool {
   }
 }
 
+// Says whether the routes' ends are in order, and none is before a node.
+pub spec fn start_at(routes: [Route], node: Int) -> Bool {
+  every route in routes {
+    is_ascending(route.ends) and every end in route.ends { end >= node }
+  }
+}
+
 // `slots` is an open-addressed hash table. No node has a score of 0, so that marks a free slot.
 pub type Tally { scores: List<F64> = [], slots: List<Slot> = [], noted: List<u32> = [] }
 
@@ -45,7 +52,9 @@ pub fn Tally.follow(
   head_start: F64,
   floor: F64,
 ) -> Scored {
-  claim is_by_node(result.nodes)
+  proved require start_at(routes, window.start)
+
+  claim is_by_node(result.nodes) and start_at(routes, window.end)
 
   // Nodes can share their scores if it takes more than a few routes to pass the floor.
   likely = window.likely_ends(routes)
@@ -69,7 +78,9 @@ pub fn Tally.follow_exactly(
   head_start: F64,
   floor: F64,
 ) -> List<(Node, F64)> {
-  claim is_by_node(result)
+  proved require start_at(routes, window.start)
+
+  claim is_by_node(result) and start_at(routes, window.end)
 
   if window.is_dense(window.likely_ends(routes)) {
     return @follow_densely(edit routes, window, head_start, floor)
@@ -95,7 +106,9 @@ simd fn Tally.follow_roughly(
   head_start: F64,
   floor: F64,
 ) -> List<(Node, F64)> {
-  claim is_by_node(result)
+  proved require start_at(routes, window.start)
+
+  claim is_by_node(result) and start_at(routes, window.end)
 
   @make_room(routes.sum(route => route.count_before(window.end)))
   @scores.clear()
@@ -124,7 +137,9 @@ simd fn Tally.follow_densely(
   head_start: F64,
   floor: F64,
 ) -> List<(Node, F64)> {
-  claim is_by_node(result)
+  proved require start_at(routes, window.start)
+
+  claim is_by_node(result) and start_at(routes, window.end)
 
   @scores.clear()
   @scores.grow_by(window.size(), head_start)
@@ -150,7 +165,9 @@ simd fn Tally.follow_sparsely(
   head_start: F64,
   floor: F64,
 ) -> List<(Node, F64)> {
-  claim is_by_node(result)
+  proved require start_at(routes, window.start)
+
+  claim is_by_node(result) and start_at(routes, window.end)
 
   @make_room(1 << (bits - 1))
 
@@ -187,10 +204,16 @@ const routes_ahead = 8
 
 // Visits each route's ends in a window, and takes them off the route.
 inline fn each_end(edit routes: [Route], window: Window, visit: fn(Node, F64)) {
+  proved require start_at(routes, window.start)
+
+  claim start_at(routes, window.end)
+
   for route in routes.first_items(routes_ahead) { prefetch_ends(route, 16) }
 
   var expected: Size = 16
   for at in 0..routes.size {
+    invariant start_at(routes[..at], window.end) and start_at(routes[at..], window.start)
+
     if routes.get(at + routes_ahead) is some(soon) { prefetch_ends(soon, expected) }
     (weight, ends) = (routes[at].weight, routes[at].ends)
     var done: Size = 0
