@@ -91,7 +91,6 @@ pub fn Graph.mutual_neighbors(self, a: Id, b: Id) -> List<Id> {
 
   (some(first), some(second)) = (@network.node(a), @network.node(b)) else return []
   proof @network.row_has_linked_ids(first)
-  proof @network.row_has_linked_ids(second)
   @ids_of(@network.mutual(first, second))
 }
 

@@ -78,6 +78,7 @@ fn count_from_last_nodes(earlier: Rows, hubs: Hubs, edit counts: [u32]) {
 
   wave_size = max(credits_per_wave / (links_per_batch * (1 + 2 * longest / block_size)), 16)
   for first in 0..batches.size - 1 by wave_size {
+    // The rows of the waves so far have their own triangles, and all those waves' credits.
     invariant is_counted_to(earlier, hubs.count(), counts, batches[min(first, batches.size - 1)])
 
     count_wave(earlier, hubs, batches[first..].first_items(wave_size + 1), range_bits, edit counts)
@@ -158,19 +159,16 @@ simd fn count_batch(
   }
 
   proof earlier.starts_rise()
-  proof earlier.items_are_in_rows()
   spec base = earlier.starts[first]
 
   // Blocks are added to `tallies` and single counts to `counts`, since a block can't be loaded
   // quickly just after a part of it was stored.
   var tallies = List<u32>.filled(counts.size + block_size, 0), credits = Credits {}
   for node in first..end {
-    invariant tallies.size == counts.size + block_size
     invariant every at in 0..earlier.starts[node] - base {
       counts[at] + tallies[at] == own_triangles(earlier, base + at)
     }
 
-    invariant every at in earlier.starts[node] - base..tallies.size { tallies[at] == 0 }
     invariant every link in 0..earlier.item_count() {
       credited(credits.items(), link) == credits_due(earlier, hubs.count(), link, first, node)
     }
@@ -229,7 +227,6 @@ inline fn count_row(
       tallies[i] == tallied(earlier, row[..at], row[i]) and tallies[i] <= at
     }
 
-    invariant every i in row.size..tallies.size { tallies[i] == 0 }
     invariant every link in 0..earlier.item_count() {
       credited(credits.items(), link)
         == credited((old credits).items(), link) + Int(
@@ -242,7 +239,6 @@ inline fn count_row(
     prefetch_middles(earlier, hubs, ours.padded[at..])
     (below, middle) = (Run { ..ours, size: at }, ours.padded[at])
     prove middle == row[at] and below.items() == row[..at] and at <= middle < node
-    prove every i in at..row.size { not earlier.of(middle).has(row[i]) }
     prove shared_count(row, earlier.of(middle)) == shared_count(row[..at], earlier.of(middle))
     proof shared_either_way(row[..at], earlier.of(middle))
     counts[at] = if middle < hubs.count() {
@@ -426,7 +422,6 @@ fn by_range(credits: [Credit], range_bits: RangeBits) -> List<List<Credit>> {
   var ranges = List.filled(range_count, List<Credit>())
   for edit range in ranges { range.reserve(credits.size / range_count) }
   for at, credit in credits {
-    invariant ranges.size == range_count
     invariant every link: Size {
       if link >> range_bits < range_count {
         credited(ranges[link >> range_bits], link) == credited(credits[..at], link)
@@ -437,7 +432,6 @@ fn by_range(credits: [Credit], range_bits: RangeBits) -> List<List<Credit>> {
       (Int(credit.first) >> range_bits, (Int(credit.first) + block_size - 1) >> range_bits)
     spec before = ranges
     for range in low..high + 1 {
-      invariant ranges.size == range_count
       invariant every r in 0..range_count {
         ranges[r] == if low <= r < range { before[r] + [credit] } else { before[r] }
       }
@@ -454,10 +448,6 @@ simd fn add_credits(credits: [Credit], start: Size, edit counts: [u32]) {
   claim every i in 0..counts.size { counts[i] == (old counts)[i] + credited(credits, start + i) }
 
   for at, credit in credits {
-    invariant every i in 0..counts.size {
-      counts[i] == (old counts)[i] + credited(credits[..at], start + i)
-    }
-
     if credits.get(at + 24) is some(soon) { counts.prefetch(soon.first - start) }
     first = credit.first - start
     if 0 <= first <= counts.size - block_size {
@@ -483,13 +473,9 @@ fn count_between_hubs(earlier: Rows, neighbors: Rows, hub_count: Size, edit coun
   }
 
   proof earlier.starts_rise()
-  proof earlier.items_are_in_rows()
   bounds = earlier.starts[..hub_count + 1].map(start => Int(start))
   parallel.parts(edit counts, bounds, (hub, edit own) => {
     invariant every link in bounds[hub]..counts.size { counts[link] == (old counts)[link] }
-    invariant every link in 0..bounds[hub] {
-      counts[link] == (old counts)[link] + closers(earlier, link)
-    }
 
     if own.is_empty() { return }
     paths = paths_to_earlier(earlier, Node(hub), neighbors.row(hub)[own.size..])
@@ -499,14 +485,7 @@ fn count_between_hubs(earlier: Rows, neighbors: Rows, hub_count: Size, edit coun
       later_neighbors_close(earlier, neighbors, bounds[hub] + at)
     }
 
-    spec given = own
-    for at, neighbor in earlier.row(hub) {
-      invariant every i in 0..own.size {
-        own[i] == given[i] + if i < at { paths[earlier.of(hub)[i]] } else { 0 }
-      }
-
-      own[at] += paths[neighbor]
-    }
+    for at, neighbor in earlier.row(hub) { own[at] += paths[neighbor] }
   })
 }
 

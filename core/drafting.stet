@@ -35,7 +35,6 @@ pub fn Draft.new(links: [(Int, Int)]) -> Draft {
   }
 
   draft = by_offset(links) else by_lookup(links)
-  prove name_links(draft.ids, draft.pairs, links)
   draft
 }
 
@@ -94,6 +93,7 @@ fn by_lookup(links: [(Int, Int)]) -> Draft {
 
   var known = Directory(), pairs = List.filled(links.size, Pair { row: 0, item: 0 }), done: Size = 0
   while done < links.size {
+    // Every ID that has a number can be found, so none gets a second one.
     invariant known.is_complete() and done <= links.size and pairs.size == links.size
     invariant name_links(known.ids, pairs[..done], links[..done])
 
@@ -117,13 +117,10 @@ fn Directory.number_wave(edit self, links: [(Int, Int)], edit pairs: [Pair]) {
   missed = @look_up_all(links, jobs, edit pairs)
   spec found = pairs
   for k, misses in missed {
-    invariant @is_complete() and (old @ids).is_prefix_of(@ids)
-    invariant every at in 0..jobs[k] { names(@ids, pairs[at], links[at].0, links[at].1) }
     invariant every at in jobs[k]..pairs.size { pairs[at] == found[at] }
 
     spec ids = @ids
     spec own = links[jobs[k]..jobs[k + 1]]
-    prove found[jobs[k]..jobs[k + 1]] == pairs[jobs[k]..jobs[k + 1]]
     proof still_named_or_missed(old @ids, ids, pairs[jobs[k]..jobs[k + 1]], own, misses)
     @add_missed(misses, edit pairs[jobs[k]..jobs[k + 1]])
     prove name_links(@ids, pairs[jobs[k]..jobs[k + 1]], own)
@@ -153,17 +150,6 @@ fn Directory.look_up_all(
 
   spec var made = List<List<Miss>>()
   parallel.map_parts(edit pairs, jobs, (job, edit part) => {
-    invariant made.size == job
-    invariant every k in 0..job {
-      0 <= jobs[k] <= jobs[k + 1] <= jobs[job] <= links.size
-        and are_named_or_missed(
-          @ids,
-          pairs[jobs[k]..jobs[k + 1]],
-          links[jobs[k]..jobs[k + 1]],
-          made[k],
-        )
-    }
-
     misses = @look_up(links[jobs[job]..jobs[job + 1]], edit part)
     spec made = made + [misses]
     misses
@@ -218,9 +204,7 @@ inline fn Directory.rank_of(self, id: Int) -> u32 {
       }
 
       own = bin.ranks[k] * u32(bin.ids[k] == id)
-      prove own == 0 or @ids.get(own - 1) == id
       prove rank == 0 or own == 0 or own == rank
-      prove rank | own == max(rank, own)
       rank |= own
     }
 
@@ -241,11 +225,6 @@ simd fn Directory.look_up(self, links: [(Int, Int)], edit pairs: [Pair]) -> List
 
   var misses = List<Miss>()
   for at, (a, b) in links {
-    invariant every miss in misses { links.get(miss.at) == miss.link }
-    invariant every i in 0..at {
-      names(@ids, pairs[i], links[i].0, links[i].1) or any miss in misses { miss.at == i }
-    }
-
     if links.get(at + 16) is some(soon) { @prefetch(soon) }
     (first, second) = (@rank_of(a), @rank_of(b))
     if min(first, second) == 0 {
@@ -265,7 +244,6 @@ fn Directory.add_missed(edit self, misses: [Miss], edit pairs: [Pair]) {
   claim every at in 0..pairs.size { is_mended(@ids, pairs[at], (old pairs)[at], at, misses) }
 
   for at, miss in misses {
-    invariant @is_complete() and (old @ids).is_prefix_of(@ids)
     invariant every i in 0..pairs.size {
       is_mended(@ids, pairs[i], (old pairs)[i], i, misses[..at])
     }
@@ -315,12 +293,6 @@ inline fn Directory.place(edit self, id: Int, number: Node) {
       bin.ids[bin.used] = id
       bin.ranks[bin.used] = number + 1
       bin.used += 1
-      prove @bins[at].holds(id)
-      prove every p in 0..@bins.size {
-        every other: Int {
-          if (old @bins)[p].holds(other) { @bins[p].holds(other) }
-        }
-      }
 
       return
     }
@@ -339,7 +311,6 @@ fn Directory.grow(edit self) {
   old_bins = replace(edit @bins, List.filled((1 << @bits) + max_probes, Bin {}))
   crowded_out = replace(edit @crowded_out, Map())
   for id, number in crowded_out {
-    invariant @is_sound() and @ids == old @ids
     invariant every other, _ in crowded_out { _rest.has(other) or @has_place_for(other) }
 
     @place(id, number)

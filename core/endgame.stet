@@ -49,6 +49,8 @@ fn Game.divide(edit self, edit links: [Link], low: Size, high: Size) {
       for edit link in weaker { link.at_least = i32(from) }
     } else {
       @matrix.add(weaker)
+
+      // allow(deep-input): the range is about halved, so this is at most 13 calls deep.
       @divide(edit weaker, from, middle)
     }
 

@@ -87,9 +87,6 @@ pub fn Grouped.new(
 
     pieces =
       List.filled_by(cuts.size, k => pairs[chunks[k]..][cuts[k][bucket]..cuts[k][bucket + 1]])
-    prove every k in 0..pieces.size {
-      pieces[k] == in_bucket((old pairs)[chunks[k]..chunks[k + 1]], bucket, bits)
-    }
 
     proof pieces_make_bucket(old pairs, chunks, pieces, bucket, bits)
     starts = fill_bucket(pieces, bucket, (row_count >> bits) + 1, bits, order, edit own)
@@ -105,10 +102,6 @@ pub fn Grouped.new(
     spec made = made + [starts]
     Bucket { offset: offsets[bucket], starts }
   })
-
-  prove every b in 0..buckets.size {
-    buckets[b].offset == offsets[b] and buckets[b].starts == made[b]
-  }
 
   prove every b in 0..buckets.size {
     has_rows(items[buckets[b].offset..], buckets[b].starts, old pairs, b, bits, order)
@@ -223,16 +216,7 @@ fn sort_rows(bucket: Size, bits: BucketBits, edit starts: [u32], edit items: [No
   for place in 0..starts.size - 1 {
     invariant from == (old starts)[place] and kept == starts[place] and kept <= from
     invariant are_cuts(starts[..place + 1], kept)
-    invariant every later in place + 1..starts.size { starts[later] == (old starts)[later] }
     invariant every at in from..items.size { items[at] == (old items)[at] }
-    invariant every p in 0..place {
-      is_in_order(
-        stretch(items, starts, p),
-        stretch(old items, old starts, p),
-        row_at(bucket, p, bits),
-        :sorted_distinct,
-      )
-    }
 
     spec items_before = items
     spec starts_before = starts
@@ -269,17 +253,11 @@ inline fn keep_distinct(edit items: [Node], from: Size, end: Size, start: Size, 
   for at in from..end {
     invariant start <= kept <= at
       and previous == if at == from { row } else { Int((old items)[at - 1]) }
-    invariant every i in 0..items.size { start <= i < at or items[i] == (old items)[i] }
-    invariant is_in_order(items[start..kept], (old items)[from..at], row, :sorted_distinct)
     invariant every i in start..kept { at > from and items[i] <= previous }
 
-    spec before = items[start..kept]
     item = Int(items[at])
     items[kept] = items[at]
     kept += Int((item != previous) & (item != row))
-    prove items[start..kept]
-      == before + if item != previous and item != row { [Node(item)] } else { [] }
-    prove (old items)[from..at + 1] == (old items)[from..at] + [Node(item)]
     previous = item
   }
 
@@ -312,14 +290,12 @@ pub fn Grouped.renumber_into(self, edit pairs: List<Pair>, numbers: [Node]) {
   var bounds: List<Int> = [0]
   for at, bucket in @buckets {
     invariant bounds.size == at + 1 and bounds[0] == 0
-    invariant every b in 0..at { bounds[b + 1] == bounds[b] + @buckets[b].item_count() }
 
     bounds.push(bounds[at] + bucket.item_count())
   }
 
   pairs.truncate(bounds[@buckets.size])
   parallel.parts(edit pairs, bounds, (number, edit part) => {
-    invariant every at in 0..bounds[number] { @gives(pairs[at], numbers) }
     invariant every b in 0..number {
       0 <= bounds[b] <= bounds[b + 1] <= bounds[number] <= pairs.size
         and @is_renumbered(b, pairs[bounds[b]..bounds[b + 1]], numbers)
@@ -373,7 +349,6 @@ fn Grouped.renumber_bucket(self, number: Size, edit pairs: [Pair], numbers: [Nod
     spec before = pairs[..start]
     for at in start..end {
       invariant pairs[..start] == before
-      invariant every i in start..at { pairs[i] == renumbered(row, @of(row)[i - start], numbers) }
 
       pairs[at] = at_larger_end(numbers[row], numbers[@items[bucket.offset + at]])
     }
@@ -400,15 +375,7 @@ pub fn Grouped.degrees(self, row_count: Size) -> List<u32> {
   for k, more in reverse parts {
     invariant degrees.size == row_count and @are_counted(degrees, bounds[k], @buckets.size)
 
-    spec before = degrees
-    for node, degree in more {
-      invariant degrees.size == row_count
-      invariant every i in 0..row_count {
-        degrees[i] == before[i] + if i < node { more[i] } else { 0 }
-      }
-
-      degrees[node] += degree
-    }
+    for node, degree in more { degrees[node] += degree }
   }
 
   degrees
@@ -422,11 +389,7 @@ fn Grouped.degrees_in(self, first: Size, end: Size, row_count: Size) -> List<u32
   claim result.size == row_count and @are_counted(result, first, end)
 
   var degrees = List<u32>.filled(row_count, 0)
-  for number in first..end {
-    invariant degrees.size == row_count and @are_counted(degrees, first, number)
-
-    @add_degrees(number, edit degrees)
-  }
+  for number in first..end { @add_degrees(number, edit degrees) }
 
   degrees
 }
@@ -438,7 +401,6 @@ fn Grouped.add_degrees(self, number: Size, edit degrees: [u32]) {
   proof rows_are_found_again(@bits)
   bucket = @buckets[number]
   for place in 0..bucket.starts.size - 1 {
-    invariant every node in 0..degrees.size { degrees[node] >= (old degrees)[node] }
     invariant every p in 0..place {
       bucket.starts[p] == bucket.starts[p + 1] or has_degree(degrees, row_at(number, p, @bits))
     }

@@ -58,7 +58,6 @@ pub fn Hubs.new(rows: Rows, count: Size, width: fn(Node) -> Size) -> Hubs {
 
   var starts: List<Size> = [0]
   for hub in 0..count {
-    invariant starts.size == hub + 1
     invariant every k in 0..hub {
       if width(Node(k)) returns least { 32 * (starts[k + 1] - starts[k]) >= least }
     }
@@ -73,7 +72,6 @@ pub fn Hubs.new(rows: Rows, count: Size, width: fn(Node) -> Size) -> Hubs {
   var words = List<Word>.filled(starts[count], 0)
   parallel.parts(edit words, starts, (hub, edit own) => {
     invariant words.size == starts[count]
-    invariant every at in starts[hub]..words.size { words[at] == 0 }
     invariant every k in 0..hub { are_bits_of(words[starts[k]..starts[k + 1]], rows.of(k)) }
 
     fill(edit own, rows.row(hub))
@@ -87,9 +85,7 @@ fn fill(edit words: [Word], row: [Node]) {
 
   claim are_bits_of(words, row)
 
-  for at, item in row {
-    invariant are_bits_of(words, row[..at])
-
+  for item in row {
     if item / 32 >= words.size { break }
     words[item / 32] |= Word(1) << (item % 32)
   }

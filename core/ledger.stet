@@ -131,22 +131,8 @@ pub simd fn Ledger.record(edit self, jobs: [Losses], level: u32) {
   edit counts = @counts[..]
   edit queue = @queue
   for job, losses in jobs {
-    invariant every i, had in given {
-      is_lowered(counts[i], had, level, losses_of(jobs[..job], number, first + i))
-    }
-
     labels = losses[@number].items()
     for at in 0..labels.size by 32 {
-      invariant every i, had in given {
-        is_lowered(
-          counts[i],
-          had,
-          level,
-          losses_of(jobs[..job], number, first + i)
-            + times_in(labels[..min(at, labels.size)], first + i),
-        )
-      }
-
       for soon in labels.last_items(max(labels.size - at - 32, 0)).first_items(32) {
         counts.prefetch(soon - first)
       }

@@ -54,10 +54,8 @@ pub fn Network.new(links: [Link]) -> Network {
   var pairs = take draft.pairs
   Numbering { ids, degrees, by_id, .. } = renumber(take draft.ids, edit pairs)
   spec cleaned = pairs
-  prove every a: Id, b: Id { joins(cleaned, ids, a, b) == are_linked(links, a, b) }
   earlier = earlier_rows(ids.size, edit pairs)
   neighbors = at_both_ends(earlier, degrees, take pairs)
-  proof sorted_ids_differ(by_id, ids)
   proof rows_have_the_links(neighbors, earlier, cleaned, ids, links)
   triangles = counting.per_link(earlier, neighbors)
   proof shared_nodes_are_triangles(triangles, neighbors, earlier, ids, links)
@@ -87,8 +85,6 @@ fn renumber(take draft_ids: List<Id>, edit pairs: List<Pair>) -> Numbering {
   distinct = Grouped(draft_ids.size, edit pairs, :sorted_distinct)
   prove every row: Node, item: Node {
     distinct.of(row).has(item) == (item != row and (old pairs).has(Pair { row, item }))
-  } by {
-    grouping.items_are_of_pairs(old pairs, row, item)
   }
 
   numbering = number(draft_ids, distinct.degrees(draft_ids.size))
@@ -205,7 +201,6 @@ fn first_numbers(linked: [Linked]) -> List<Node> {
     first[degree - 1] += 1
   }
 
-  proof degrees_add_up(linked)
   prove more_linked(linked, greatest) == 0
   for degree in reverse 1..first.size {
     invariant first.size == Int(greatest) + 1 and every d in 0..first.size {
@@ -266,12 +261,8 @@ fn turn_round(earlier: Rows, edit pairs: [Pair]) {
 
   claim every link in 0..pairs.size { pairs[link] == turned(earlier, link) }
 
-  proof earlier.starts_rise()
-  proof earlier.items_are_in_rows()
   batches = rows.batches(earlier.starts, rows.items_per_copy)
   parallel.parts(edit pairs, batches.map(node => Int(earlier.starts[node])), (k, edit own) => {
-    invariant every link in 0..earlier.starts[batches[k]] { pairs[link] == turned(earlier, link) }
-
     turn_rows(earlier, batches[k], batches[k + 1], edit own)
   })
 }
@@ -282,16 +273,9 @@ fn turn_rows(earlier: Rows, first: Size, end: Size, edit pairs: [Pair]) {
   claim every at in 0..pairs.size { pairs[at] == turned(earlier, earlier.starts[first] + at) }
 
   proof earlier.starts_rise()
-  proof earlier.items_are_in_rows()
   offset = Int(earlier.starts[first])
   for node in first..end {
-    invariant every link in offset..earlier.starts[node] {
-      pairs[link - offset] == turned(earlier, link)
-    }
-
     for link in earlier.starts[node]..earlier.starts[node + 1] {
-      invariant every done in offset..link { pairs[done - offset] == turned(earlier, done) }
-
       pairs[link - offset] = Pair { row: earlier.items[link], item: Node(node) }
     }
   }
@@ -423,7 +407,6 @@ pub fn Network.triangle_count(self) -> Int {
     batches.size - 1,
     k => sum_of(@triangles[@first_links[batches[k]]..@first_links[batches[k + 1]]]),
   )
-  proof @earlier_rows.starts_rise()
   prove every k in 0..batches.size {
     sums[..k].sum() == @triangles[..@first_links[batches[k]]].sum()
   }
@@ -454,14 +437,7 @@ pub fn Network.triangles_per_node(self) -> List<Int> {
       sums[i] == @added_to(i, @ids.size) - @added_to(i, batches[k])
     }
 
-    spec before = sums
-    for node, sum in more {
-      invariant sums.size == @ids.size and every i in 0..sums.size {
-        sums[i] == before[i] + if i < node { more[i] } else { 0 }
-      }
-
-      sums[node] += sum
-    }
+    for node, sum in more { sums[node] += sum }
   }
 
   // Each of a node's triangles is on two of its links.

@@ -35,8 +35,7 @@ pub fn best_for(neighbors: Rows, node: Node, count: Size) -> List<Candidate> {
   var shortlist = Shortlist { capacity: count }, tally = Tally()
   var routes = routes_from(neighbors, node), start: Size = 0, skipped: Size = 0
   while count > 0 and start < neighbors.count() {
-    invariant shortlist.capacity == count and are_missing(neighbors, shortlist.heap.items())
-    invariant every it in shortlist.heap.items() { it.node == node }
+    // The routes that are still followed have kept up with the windows.
     invariant skipped <= routes.size and start_at(routes[skipped..], start)
     decreases neighbors.count() - start
 
@@ -134,8 +133,6 @@ fn best_among(
 
   var tally = Tally()
   for number in start..end {
-    invariant are_missing(neighbors, shortlist.heap.items())
-
     // The shortlist has only smaller nodes so far, which would win a tie.
     (node, to_beat) = (Node(number), shortlist.score_to_beat())
     var at_most = 0.0
@@ -221,7 +218,6 @@ fn drop_linked(edit scored: List<(Node, F64)>, linked: [Node], node: Node) {
 
   var at: Size = 0, kept: Size = 0
   for next in 0..scored.size {
-    invariant kept <= next and at <= linked.size
     invariant every i in next..scored.size { identical(scored[i], (old scored)[i]) }
     invariant identical(
       scored[..kept],

@@ -148,8 +148,6 @@ simd fn Tally.follow_densely(
 
   var found = List<(Node, F64)>()
   for at, score in scores {
-    invariant is_by_node(found) and every it in found { it.0 < window.start + at }
-
     if score > floor { found.push((Node(window.start + at), score)) }
   }
 
@@ -212,8 +210,6 @@ inline fn each_end(edit routes: [Route], window: Window, visit: fn(Node, F64)) {
 
   var expected: Size = 16
   for at in 0..routes.size {
-    invariant start_at(routes[..at], window.end) and start_at(routes[at..], window.start)
-
     if routes.get(at + routes_ahead) is some(soon) { prefetch_ends(soon, expected) }
     (weight, ends) = (routes[at].weight, routes[at].ends)
     var done: Size = 0

@@ -127,7 +127,6 @@ proof fn later_neighbors_follow(earlier: Rows, neighbors: Rows, node: Node) {
 
   row = neighbors.of(node)
   cut = row.find_where(other => other > node) else row.size
-  prove every other: Node { row[..cut].has(other) == earlier.of(node).has(other) }
   same_members_sorted(row[..cut], earlier.of(node), (a, b) => a < b)
 }
 

@@ -7,12 +7,6 @@ spec fn has_at<U: Exact>(list: [U], start: Int, end: Int, part: [U]) -> Bool {
     and every at in start..end { at < list.size and identical(list[at], part[at - start]) }
 }
 
-proof fn start_is_prefix<T: Exact>(pieces: [[T]], at: Int, done: Int) {
-  require 0 <= at < pieces.size, 0 <= done <= pieces[at].size
-
-  claim (joined(pieces[..at]) + pieces[at][..done]).is_prefix_of(joined(pieces))
-}
-
 proof fn part_has_no_more<T: Exact, U: Exact>(
   pieces: [[T]],
   at: Int,
@@ -25,8 +19,4 @@ proof fn part_has_no_more<T: Exact, U: Exact>(
 
   spec part = joined(pieces[..at]) + pieces[at][..done] + [pieces[at][done]]
   claim with_key(part, k, key, value).size <= with_key(joined(pieces), k, key, value).size
-
-  start_is_prefix(pieces, at, done + 1)
-  prove identical(part + joined(pieces)[part.size..], joined(pieces))
-  count_join(part, joined(pieces)[part.size..], item => key(item) == k)
 }

@@ -55,10 +55,6 @@ proof fn rows_ignore_the_rest(
     has_rows(items[start..end], starts, pairs, bucket, bits, order)
 
   claim has_rows(items[start..], starts, pairs, bucket, bits, order)
-
-  prove every place: Size {
-    stretch(items[start..], starts, place) == stretch(items[start..end], starts, place)
-  }
 }
 
 proof fn rows_are_found_again(bits: BucketBits) {
@@ -94,7 +90,6 @@ proof fn pieces_make_bucket(
   if pieces.size > 0 {
     last = pieces.size - 1
     pieces_make_bucket(pairs, chunks, pieces[..last], bucket, bits)
-    prove pairs[..chunks[last + 1]] == pairs[..chunks[last]] + pairs[chunks[last]..chunks[last + 1]]
   }
 }
 

@@ -12,12 +12,6 @@ spec fn number_at(linked: [Linked], at: Int) -> Int {
   more_linked(linked, linked[at].2) + as_linked(linked[..at], linked[at].2)
 }
 
-proof fn degrees_add_up(linked: [Linked]) {
-  claim every d in 0..1 << 32 {
-    more_linked(linked, d) == more_linked(linked, d + 1) + as_linked(linked, d + 1)
-  }
-}
-
 proof fn numbers_differ(linked: [Linked]) {
   claim every at in 0..linked.size { 0 <= number_at(linked, at) < linked.size }
   claim every j in 0..linked.size {
@@ -69,19 +63,7 @@ proof fn turned_pairs_give_later_rows(earlier: Rows, pairs: [Pair], node: Node) 
     }
   }
 
-  prove every j in 0..pairs.size {
-    every i in 0..j {
-      pairs[i].row != pairs[j].row or pairs[i].item < pairs[j].item
-    }
-  }
-
   grouping.items_keep_their_order(pairs, node)
-}
-
-proof fn sorted_ids_differ(by_id: [Node], ids: [Id]) {
-  require lists_in_order(by_id, ids)
-
-  claim are_distinct(ids)
 }
 
 proof fn rows_have_the_links(
@@ -123,7 +105,6 @@ proof fn shared_nodes_are_triangles(
 
   claim are_triangle_counts(counts, earlier, ids, given)
 
-  earlier.items_are_in_rows()
   prove every link in 0..counts.size {
     earlier.items[link] < ids.size
       and counts[link]
@@ -131,7 +112,6 @@ proof fn shared_nodes_are_triangles(
   } by {
     (a, b) = (earlier.row_at(link), earlier.items[link])
     prove earlier.of(a).has(b) and b < ids.size
-    prove are_linked(given, ids[a], ids[b])
     counting.count_by_node(neighbors.of(a), ids.size, node => neighbors.of(b).has(node))
     prove every end in 0..ids.size + 1 {
       triangles_on(given, ids[..end], ids[a], ids[b]) == range_list(0, end)
@@ -191,7 +171,6 @@ proof fn Network.numbers_are_links(self) {
   prove every j in 0..@triangles.size {
     every i in 0..j { @link_at(i) != @link_at(j) }
   } by {
-    prove earlier.items[i] < earlier.row_at(i) and earlier.items[j] < earlier.row_at(j)
     prove earlier.row_at(i) != earlier.row_at(j) or earlier.items[i] < earlier.items[j]
   }
 }
@@ -201,15 +180,6 @@ pub proof fn Network.row_has_linked_ids(self, node: Node) {
 
   claim every id: Id {
     are_linked(@given, @ids[node], id) == any other in @neighbors.of(node) { @ids[other] == id }
-  }
-
-  prove every id: Id {
-    if are_linked(@given, @ids[node], id) {
-      any other in @neighbors.of(node) { @ids[other] == id }
-    }
-  } by {
-    prove are_linked(@given, id, @ids[node]) and @ids.has(id)
-    prove @neighbors.of(node).has(Node(@ids.find(id) else 0))
   }
 }
 
@@ -293,9 +263,7 @@ proof fn Network.one_more_row(self, end: Int) {
 
   claim @added_to(end, end + 1) == sum_from(@given, @ids, @ids[end], @ids[..end])
 
-  prove every node in 0..end { @on(end, node) == @on(node, end) } by {
-    rules.ends_can_swap(@given, @ids, @ids[node], @ids[end])
-  }
+  prove every node in 0..end { @on(end, node) == @on(node, end) }
 
   prove @on(end, end) == 0
 }

@@ -21,6 +21,4 @@ pub proof fn Rows.items_are_in_rows(self) {
   claim every at in 0..@item_count() {
     every row in 0..@starts.size { (at < @starts[row]) == (@row_at(at) < row) }
   }
-
-  @starts_rise()
 }

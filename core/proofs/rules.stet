@@ -61,7 +61,6 @@ pub proof fn each_is_on_three_links(links: [Link], ids: [Id]) {
 
   if ids.last() is some(a) {
     rest = ids[..ids.size - 1]
-    prove ids == rest + [a]
     each_is_on_three_links(links, rest)
     new_id_adds_among(links, rest, a, rest)
     new_id_adds_from(links, rest, a, a, rest)
