@@ -4,13 +4,13 @@ import triangles { Link }
 import ../bench/networks { Shape }
 import ../core/matrix { max_nodes }
 
-pub type Case = shaped(Shape, Size) | dense_core(Size) | wide_groups | spokes | far_ids
+pub type Case = shaped(Shape, Size) | dense_core(Size) | wide_groups(Size) | spokes(Size) | far_ids
 
 // The slowest are first, so that the cores finish together.
 pub fn usual() -> List<Case> {
   // A row of bits is read in blocks of 512 nodes.
   var cases = [4097, 1025, 1024, 513, 512].map(node_count => Case.dense_core(node_count))
-  cases.extend([:far_ids, :wide_groups, :spokes])
+  cases.extend([:wide_groups(330), :far_ids, :wide_groups(150), :spokes(5), :spokes(16)])
 
   // Most changes of method come at a power of two links. These sizes fall between those.
   for bits in reverse 7..=19 {
@@ -43,8 +43,8 @@ pub fn Case.links(self) -> List<Link> {
   match self {
     :shaped(shape, link_count) => networks.make(shape, link_count)
     :dense_core(node_count) => dense_core(edit rng, node_count)
-    :wide_groups => wide_groups(edit rng)
-    :spokes => spokes(edit rng)
+    :wide_groups(size) => wide_groups(edit rng, size)
+    :spokes(group_size) => spokes(edit rng, group_size)
     :far_ids => far_ids()
   }
 }
@@ -64,32 +64,40 @@ fn dense_core(edit rng: Rng, node_count: Size) -> List<Link> {
   add_group(edit links, edit rng, 0, node_count, 0.064)
   for first in 0..node_count - 40 by 20 { add_group(edit links, edit rng, first, 40, rng.float()) }
   add_group(edit links, edit rng, node_count - 100, 100, 0.9)
+
+  // The link between these two loses hundreds of triangles at a time.
+  for other in 0..node_count { links.extend([(0, other), (1, other)]) }
   links
 }
 
 // Groups whose nodes have long lists, but are too many to be hubs. Those are counted in many short
 // waves, and peeled by merging long rows, in levels that take several rounds.
-fn wide_groups(edit rng: Rng) -> List<Link> {
+fn wide_groups(edit rng: Rng, size: Size) -> List<Link> {
   var links = List<Link>()
-  for group in 0..70 {
-    add_group(edit links, edit rng, 140 * group, 150, if group % 2 == 0 { 1.0 } else { 0.8 })
+  for group in 0..8000 / size {
+    density = if group % 2 == 0 { 1.0 } else { 0.95 }
+    add_group(edit links, edit rng, (size - 10) * group, size, density)
   }
 
   links
 }
 
 // Hubs of every size, among far more nodes than their bits cover.
-fn spokes(edit rng: Rng) -> List<Link> {
+fn spokes(edit rng: Rng, group_size: Size) -> List<Link> {
   var links = List<Link>()
-  for first in 0..200_000 by 4 { add_group(edit links, edit rng, first, 5, 0.5) }
+  node_count = 1_000_000 / group_size
+  for first in 0..node_count by group_size - 1 {
+    add_group(edit links, edit rng, first, group_size, 0.7)
+  }
+
   for hub in 1..=120 {
     for other in 1..hub {
       if rng.chance(0.3) { links.push((-hub, -other)) }
     }
 
-    for _ in 0..3000 / hub {
-      first = rng.below(200_000)
-      for id in first..first + 4 { links.push((-hub, id)) }
+    for _ in 0..15_000 / group_size / hub {
+      first = rng.below(node_count)
+      for id in first..first + group_size { links.push((-hub, id)) }
       links.push((-1 - rng.below(120), first))
     }
   }
