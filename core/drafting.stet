@@ -148,8 +148,11 @@ fn Directory.look_up_all(
       )
   }
 
+  // Each job's pairs are described by the misses that it returned.
   spec var made = List<List<Miss>>()
   parallel.map_parts(edit pairs, jobs, (job, edit part) => {
+    invariant made.size == job
+
     misses = @look_up(links[jobs[job]..jobs[job + 1]], edit part)
     spec made = made + [misses]
     misses

@@ -15,6 +15,15 @@ test "strengths are the plain version's wherever in the rows the nodes are" (see
   expect found.sorted() == model.link_strengths()
 }
 
+test "a link that loses all its triangles in one pass goes too" {
+  pages = each(3, 255, 256, 257, 600, matrix.max_nodes - 2)
+  var links =
+    List.filled_by(2 * pages, n => Link { later: u16(2 + n / 2), earlier: u16(n % 2), label: 0 })
+  links.push(Link { later: 1, earlier: 0, label: 0 })
+  expect settle(pages + 2, edit links, 1, looks_per_link)
+  expect links.all(link => link.at_least == 1)
+}
+
 test suits {
   8192, 1 << 21       => true
   8192, (1 << 21) - 1 => false
