@@ -7,7 +7,7 @@ import ./intersect { Node, is_ascending }
 pub data Route { weight: F64, ends: [Node] }
 
 // The nodes from `start` up to `end`, which have `share` of the ends of all links.
-pub data Window { start: Size, end: Size, share: F64 } where start <= end <= 1 << 32
+pub data Window { start: Size, end: Size, share: F64 } where start <= end
 
 pub fn Window.size(self) -> Size { @end - @start }
 
@@ -146,6 +146,8 @@ simd fn Tally.follow_densely(
   edit scores = @scores[..]
   each_end(edit routes, window, (node, weight) => { scores[node - window.start] += weight })
 
+  // Few scores pass. If the guard on `Node` is proved away, this is compiled without a branch, and
+  // takes twice as long.
   var found = List<(Node, F64)>()
   for at, score in scores {
     if score > floor { found.push((Node(window.start + at), score)) }
@@ -168,16 +170,20 @@ simd fn Tally.follow_sparsely(
   claim is_by_node(result) and start_at(routes, window.end)
 
   @make_room(1 << (bits - 1))
-
-  // A search doesn't wrap around. There's room for every node after the last one's home.
-  room = (1 << bits) + (1 << (bits - 1))
-  if @slots.size < room { @slots = List.filled(room, Slot {}) }
-  edit slots = @slots[..room]
+  if @slots.size < 1 << bits { @slots = List.filled(1 << bits, Slot {}) }
+  edit slots = @slots[..1 << bits]
   edit filled = @noted[..]
   var count: Size = 0
   each_end(edit routes, window, (node, weight) => {
     var at = Int((u64(node) *% 0x9e37_79b9_7f4a_7c15) >> (64 - bits))
-    while (slots[at].node != node) & (slots[at].score != 0.0) { at += 1 }
+    var untried: Size = 1 << bits
+    while (slots[at].node != node) & (slots[at].score != 0.0) {
+      decreases untried
+
+      untried -= 1
+      at = (at + 1) & ((1 << bits) - 1)
+    }
+
     filled[count] = u32(at)
     count += Int(slots[at].score == 0.0)
     slots[at] = Slot { node, score: max(slots[at].score, head_start) + weight }
