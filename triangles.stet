@@ -2,6 +2,8 @@
 
 pub module
 
+must terminate
+
 import parallel
 import ./core/nesting { Group, Nesting }
 import ./core/network { Network, max_links }
