@@ -66,13 +66,36 @@ These times are in seconds, for 16 million links among up to a million nodes, on
 `suggest` and `suggest_for` are exact, but skip the paths of two links that can't change their lists. So they're slower for a large count, or if a great many pairs score nearly as well as the best.
 
 ## What's proved, and what's only tested
-Two things are proved:
-- Comparing one block of IDs with another marks exactly the items of the first that the second has, and says where it has each, whatever lies past the end of either list. The loops that move from block to block are only tested, and so are the searches and the bits that replace them for hubs and dense cores.
+The claims are in triangles.stet. They're about the very links that you passed to `Graph`, with any duplicates and self-links, and core/rules.stet defines the right answers in those terms.
+
+**Proved,** for every network, if the call returns:
+- **Triangle counts are exact.** `triangle_count` equals what trying every three IDs gives. `triangles_per_link` and `triangles_per_node` have each link or linked ID just once, with its exact count. The proof covers all that those rest on: numbering the IDs, dropping duplicates, sorting the lists, comparing blocks and moving between them, the hubs' bits, and every batch and wave.
+- **No existing link is suggested,** either way round, and nor is a link from an ID to itself. That's for both `suggest` and `suggest_for`, which also return no more than you ask for.
+- `has_link` and `links` give just the links that were passed in, apart from self-links, and `links` has each once. `neighbors` and `mutual_neighbors` have just the right IDs, whether the lists are merged or searched.
 - `Graph(links)` fails just when it's given 2^31 links or more.
 
-Everything else is only tested:
-- Cleaning, triangle counts, strengths, communities and suggestions equal those of a plain version (tests/plain.tests) on generated networks that have duplicates and self-links. Counts and strengths are also compared on every network of five nodes, and strengths both with and without the method for dense cores.
-- Each community's links have their triangles inside it, no existing link is suggested, and the order of the input changes no answer.
-- The survey command agrees with plain Python on one core and on four, and gives the known answers for lopsided networks of a million nodes (test/) and for a clique with over 2^32 triangles (slow/).
+It's also proved that no call loops forever.
 
-Indexes and sums that the compiler can't prove safe are checked at run time.
+**That each link of a community has its triangles inside that community is only tested.** A few steps on the way are proved, each by itself:
+- Two blocks of IDs are compared correctly, and a hub's bits have just its neighbors, as far as they go.
+- In a dense core, a link's count is the bits that its ends' rows share, as far as the last node that's recorded as having links.
+- Of two links that leave a triangle together, just one breaks it. A waiting link's count falls by one for each loss that's listed for it, down to the level.
+- `communities(n)` lists none whose `strength` is below n.
+
+Finding the triangles that break, keeping the lists and the core's bits up to date, and joining links into communities aren't proved.
+
+**Also only tested:**
+- That peeling keeps every link that could stay, and how communities nest.
+- Suggestions' scores, that the best are found, and that none is listed twice. The proof above would hold of an empty list.
+- `nodes`, `degree`, `node_count` and `link_count`, that an ID with only self-links is left out, the order of every list, and that the input's order and the number of cores change no answer.
+
+| Tests | What they compare |
+|-|-|
+| tests/, core/ | The answers with a slow plain version's, on small generated networks and on every network of five nodes. They also check the rule for communities directly, and try the limits of single modules, up to a dense core's 8,192 nodes |
+| test/at_scale.sh | The answers with a quicker plain version's (scale/), in an optimized build, on over 100 networks of 400 to 3 million links. These lie on both sides of the sizes at which the package changes its method. A large network has only some of its levels' communities and some of its nodes' suggestions compared. It runs on one core and on four, with and without AVX-512 |
+| test/*.py | The survey command with plain Python, and with the known answers for lopsided networks of a million nodes |
+| slow/ | The same for dense cores of 8,192 and 8,193 nodes, for 3 million links of web and social, and for a clique with over 2^32 triangles. Run these by hand |
+
+No test has more than 5 million links, so what only happens near 2^31 is untried.
+
+**Checked at run time:** about 320 indexes, sums and conditions that the compiler can't prove safe. No input is known to fail one. If one failed, the call would panic. The proofs rely on these checks, and so don't show that a call never panics.
