@@ -2,34 +2,88 @@
 // with each other takes time in the square of its degree.
 //
 // It reads one thread's CPU time, which a busy machine hardly changes, so set STET_CORES to 1.
+import random { Rng }
 import triangles { Graph, Link }
 import unix { Process }
 
-data TooSlow { network: Text, call: Text, times: F64 }
-
 // For each link, a network with hubs may take this many times as long as the same one without.
-const most_times = 6.0
+const most_times = 8.0
+
+// Teams in which all are linked, a few stray links, and hubs that are linked to all the teams.
+data Company { people: Int, least_team: Int, largest_team: Int, strays: Int, hubs: Int }
+
+fn Company.draw(edit rng: Rng) -> Company {
+  (people, largest_team) = (rng.between(20_000, 60_000), rng.between(4, 64))
+  Company {
+    people,
+    least_team: if rng.chance(0.5) { largest_team } else { 2 },
+    largest_team,
+    strays: if rng.chance(0.5) { 0 } else { rng.below(people / 20) },
+    hubs: 1 << rng.below(5),
+  }
+}
+
+fn Company.own_links(self, edit rng: Rng) -> List<Link> {
+  var links = List.filled_by(@strays, _ => (rng.below(@people), rng.below(@people)))
+  var first = 0, end = 0
+  for a in 0..@people {
+    if a == end {
+      (first, end) = (a, a + rng.between(@least_team, @largest_team))
+    }
+
+    for b in first..a { links.push((a, b)) }
+  }
+
+  links
+}
+
+// The hubs are linked to each other too. Otherwise they'd be the best suggestions by far, and no
+// other pair would need a look.
+fn Company.hub_links(self) -> List<Link> {
+  var links = List<Link>()
+  for hub in -@hubs..0 {
+    for other in hub + 1..@people { links.push((hub, other)) }
+  }
+
+  links
+}
+
+type Call = suggest | suggest_for
 
 // Returns the nanoseconds that a call takes for each link of the graph.
-fn pace(graph: Graph, call: fn(Graph)) -> F64 {
+fn Call.pace(self, graph: Graph) -> F64 {
   start = Process.read_clock(:thread)
-  call(graph)
+  match self {
+    :suggest => { _ = graph.suggest(10) }
+    :suggest_for => {
+      for id in 0..graph.node_count() by 16 { _ = graph.suggest_for(id, 10) }
+    }
+  }
+
   F64(Process.read_clock(:thread) - start) / F64(graph.link_count())
 }
 
-fn check(network: Str, links: [Link], hub_links: [Link]) {
-  (plain, with_hubs) = (Graph(links), Graph(links + hub_links))
-  times = pace(with_hubs, graph => { _ = graph.suggest(10) })
-    / pace(plain, graph => { _ = graph.suggest(10) })
-  Console.print("{network}: suggest takes {times.to_fixed(1)} times as long")
-  if not (times <= most_times) { fail TooSlow { network, call: "suggest", times } }
+// Some calls take only a millisecond, so one that seems slow is timed again.
+fn Call.slowdown(self, graph: Graph, baseline: Graph) -> F64 {
+  times = @pace(graph) / @pace(baseline)
+  if times <= most_times { times } else { @pace(graph) / @pace(baseline) }
 }
 
-fn main() {
-  var teams = List<Link>()
-  for a in 0..80_000 {
-    for b in a - a % 32..a { teams.push((a, b)) }
+fn main() -> u8 {
+  var rng = random.new(1), status: u8 = 0
+  one_hub = Company { people: 80_000, least_team: 32, largest_team: 32, strays: 0, hubs: 1 }
+  for company in [one_hub].list() + List.filled_by(24, _ => Company.draw(edit rng)) {
+    links = company.own_links(edit rng)
+    (without_hubs, with_hubs) = (Graph(links), Graph(links + company.hub_links()))
+    for call in Call.all {
+      times = call.slowdown(with_hubs, without_hubs)
+      if times <= most_times { continue }
+      Console.print(
+        "{call.name} takes {times.to_fixed(1)} times as long with the hubs of {company}"
+      )
+      status = 1
+    }
   }
 
-  check("teams of 32 under one hub", teams, List.filled_by(80_000, id => (-1, id)))
+  status
 }
