@@ -45,7 +45,7 @@ pub fn best_for(neighbors: Rows, node: Node, count: Size) -> List<Candidate> {
 
     // A route that was skipped hasn't kept up with the windows, so it stays skipped.
     window = next_window(neighbors, start, routes[skipped..])
-    skipped = max(skipped, routes_to_skip(routes, window, to_beat))
+    skipped = max(skipped, routes_to_skip(neighbors, node, routes, window, to_beat))
     shortlist.search(neighbors, node, edit routes, skipped, window, edit tally)
     start = window.end
   }
@@ -148,7 +148,7 @@ fn best_among(
       neighbors,
       node,
       edit routes,
-      routes_to_skip(routes, window, to_beat),
+      routes_to_skip(neighbors, node, routes, window, to_beat),
       window,
       edit tally,
     )
@@ -302,6 +302,9 @@ simd fn exact_score(neighbors: Rows, routes: [Route], node: Node, other: Node) -
 // This is the weight of a dozen ordinary routes or so.
 const spared_weight = 4.0
 
+// Unless skipping more routes would leave this many times fewer ends, it isn't worth looking into.
+const least_saving = 4.0
+
 // The first routes go through hubs, so they weigh least and lead to the most nodes. Those that
 // weigh no more than `to_beat` together needn't be followed, since a winner has to be on some other
 // route too. Without that, a hub would take time in the square of its degree.
@@ -309,16 +312,40 @@ const spared_weight = 4.0
 // But the more weight is skipped, the more nodes seem to have a chance, and need an exact score. So
 // some of the weight is spared, unless skipping that too saves a great deal. A high score is made
 // of many routes, and few nodes come near it by chance, so it needs a smaller share spared.
-fn routes_to_skip(routes: [Route], window: Window, to_beat: F64) -> Size {
+fn routes_to_skip(
+  neighbors: Rows,
+  node: Node,
+  routes: [Route],
+  window: Window,
+  to_beat: F64,
+) -> Size {
   claim result <= routes.size
 
   spared = spared_weight.clamp(to_beat / 3.0, to_beat / 2.0)
   (fewer, most) = (count_within(routes, to_beat - spared), count_within(routes, to_beat))
-  if hopeful_cost * window.likely_ends(routes[most..]) < window.likely_ends(routes[fewer..]) {
-    most
-  } else {
-    fewer
+  (budget, ends) = (window.likely_ends(routes[fewer..]), window.likely_ends(routes[most..]))
+  if hopeful_cost * ends < budget { return most }
+  if least_saving * ends >= budget { return fewer }
+
+  // That took every end to need a score. But one that's linked to the node doesn't, and in a tight
+  // group that's nearly all of them.
+  var hopefuls = 0.0
+  for at in most..routes.size {
+    unlinked = unlinked_share(neighbors, node, neighbors.row(node)[at])
+    hopefuls += unlinked * window.likely_ends(routes[at..at + 1])
+    if hopeful_cost * hopefuls >= budget { return fewer }
   }
+
+  most
+}
+
+// Returns the share of a neighbor's links that lead to neither the node nor its other neighbors.
+simd fn unlinked_share(neighbors: Rows, node: Node, neighbor: Node) -> F64 {
+  simd512.enable()
+  theirs = neighbors.run(neighbor)
+  var linked = 1
+  each_shared(neighbors.run(node), theirs, (_, _) => { linked += 1 })
+  1.0 - F64(linked) / F64(theirs.size)
 }
 
 // Returns how many of the first routes weigh no more than `limit` together.

@@ -4,13 +4,19 @@ import triangles { Link }
 import ../bench/networks { Shape }
 import ../core/matrix { max_nodes }
 
-pub type Case = shaped(Shape, Size) | dense_core(Size) | wide_groups(Size) | spokes(Size) | far_ids
+pub type Case =
+  | shaped(Shape, Size)
+  | dense_core(Size)
+  | wide_groups(Size)
+  | spokes(Size)
+  | teams
+  | far_ids
 
 // The slowest are first, so that the cores finish together.
 pub fn usual() -> List<Case> {
   // A row of bits is read in blocks of 512 nodes.
   var cases = [4097, 1025, 1024, 513, 512].map(node_count => Case.dense_core(node_count))
-  cases.extend([:wide_groups(330), :far_ids, :wide_groups(150), :spokes(5), :spokes(16)])
+  cases.extend([:wide_groups(330), :far_ids, :wide_groups(150), :spokes(5), :spokes(16), :teams])
 
   // Most changes of method come at a power of two links. These sizes fall between those.
   for bits in reverse 7..=19 {
@@ -45,6 +51,7 @@ pub fn Case.links(self) -> List<Link> {
     :dense_core(node_count) => dense_core(edit rng, node_count)
     :wide_groups(size) => wide_groups(edit rng, size)
     :spokes(group_size) => spokes(edit rng, group_size)
+    :teams => teams(edit rng)
     :far_ids => far_ids()
   }
 }
@@ -100,6 +107,18 @@ fn spokes(edit rng: Rng, group_size: Size) -> List<Link> {
       for id in first..first + group_size { links.push((-hub, id)) }
       links.push((-1 - rng.below(120), first))
     }
+  }
+
+  links
+}
+
+// Teams under hubs that are linked to all. The hubs are most of each score, and most of a node's
+// other routes end at its own neighbors.
+fn teams(edit rng: Rng) -> List<Link> {
+  var links = List.filled_by(200, _ => (rng.below(10_000), rng.below(10_000)))
+  for first in 0..10_000 by 25 { add_group(edit links, edit rng, first, 25, 1.0) }
+  for hub in -4..0 {
+    for other in hub + 1..10_000 { links.push((hub, other)) }
   }
 
   links
