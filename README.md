@@ -63,7 +63,7 @@ These times are in seconds, for 16 million links among up to a million nodes, on
 
 `Graph` counts the triangles on each link once, for all the calls that need them, so `triangle_count` takes a few milliseconds. A caller who never asks about triangles pays for that too: a third to two thirds of `Graph`'s time on the first two networks, and 4 bytes a link.
 
-`suggest` and `suggest_for` are exact, but skip the paths of two links that can't change their lists. So they're slower for a large count, or if a great many pairs score nearly as well as the best.
+`suggest` and `suggest_for` are exact, but skip the paths of two links that can't change their lists. So they're slower for a large count, or if a great many pairs score nearly as well as the last one that's listed. At worst, `suggest` takes time in the square of the number of nodes. With 300,000 users who each have about 10 of 40 tags, `suggest(500)` takes 0.03 s, since it lists only pairs of tags, but `suggest(1000)` has to compare the users, and takes 11 s.
 
 ## What's proved, and what's only tested
 The claims are in triangles.stet. They're about the very links that you passed to `Graph`, with any duplicates and self-links, and core/rules.stet defines the right answers in those terms.
@@ -74,7 +74,7 @@ The claims are in triangles.stet. They're about the very links that you passed t
 - `has_link` and `links` give just the links that were passed in, apart from self-links, and `links` has each once. `neighbors` and `mutual_neighbors` have just the right IDs, whether the lists are merged or searched.
 - `Graph(links)` fails just when it's given 2^31 links or more.
 
-It's also proved that no call loops forever.
+It's also proved that no call loops forever, though for a few loops that's because a check at run time would stop them with a panic.
 
 **That each link of a community has its triangles inside that community is only tested.** A few steps on the way are proved, each by itself:
 - Two blocks of IDs are compared correctly, and a hub's bits have just its neighbors, as far as they go.
@@ -87,12 +87,13 @@ Finding the triangles that break, keeping the lists and the core's bits up to da
 **Also only tested:**
 - That peeling keeps every link that could stay, and how communities nest.
 - Suggestions' scores, that the best are found, and that none is listed twice. The proof above would hold of an empty list.
-- `nodes`, `degree`, `node_count` and `link_count`, that an ID with only self-links is left out, the order of every list, and that the input's order and the number of cores change no answer.
+- `nodes`, `degree`, `node_count` and `link_count`, that an ID with only self-links is left out, that `neighbors` and `mutual_neighbors` list no ID twice, the order of every list, and that the input's order and the number of cores change no answer.
 
 | Tests | What they compare |
 |-|-|
 | tests/, core/ | The answers with a slow plain version's, on small generated networks and on every network of five nodes. They also check the rule for communities directly, and try the limits of single modules, up to a dense core's 8,192 nodes |
 | test/at_scale.sh | The answers with a quicker plain version's (scale/), in an optimized build, on over 100 networks of 400 to 3 million links. These lie on both sides of the sizes at which the package changes its method. A large network has only some of its levels' communities and some of its nodes' suggestions compared. It runs on one core and on four, with and without AVX-512 |
+| test/pace.sh | The time that suggestions take with hubs and without, in networks of close-knit teams (pace/) |
 | test/*.py | The survey command with plain Python, and with the known answers for lopsided networks of a million nodes |
 | slow/ | The same for dense cores of 8,192 and 8,193 nodes, for 3 million links of web and social, and for a clique with over 2^32 triangles. Run these by hand |
 
