@@ -1,0 +1,53 @@
+// These tests run the real main on a simulated machine.
+import server/scenarios { CommandResult, run_command, start_command }
+
+const links = "1 2\n2 3\n3 1\n3 4\n"
+
+const refusal = "error: survey takes no arguments. To give it a file, run: survey < links.txt\n"
+
+fn with_survey(scene: fn()) {
+  scenarios.run(main, autostart: false, files: [("links.txt", links)], scene)
+}
+
+test "the links on standard input are surveyed" with scenarios {
+  report = """
+    4 nodes, 4 links
+    1 triangles
+    strength 0: 1 communities, 4 nodes, 4 links
+    strength 1: 1 communities, 3 nodes, 3 links
+    suggest 1 4: 0.910239
+    suggest 2 4: 0.910239
+
+    """
+  with_survey(() => {
+    expect run_command("", input: links) == CommandResult { stdout: report }
+  })
+}
+
+test "empty input is an empty network" with scenarios {
+  with_survey(() => {
+    expect run_command("") == CommandResult { stdout: "0 nodes, 0 links\n0 triangles\n" }
+  })
+}
+
+test "a file's name is refused, whether or not the file exists" with scenarios {
+  name = each("links.txt", "missing.txt")
+  with_survey(() => {
+    expect run_command(name) == CommandResult { exit_code: 1, stderr: refusal }
+  })
+}
+
+test "a file's name is refused without waiting for standard input" with scenarios {
+  with_survey(() => {
+    survey = start_command("links.txt")
+    expect survey.wait_for_exit(1s) == 1
+    expect survey.stdout() == "" and survey.stderr() == refusal
+  })
+}
+
+test "arguments are refused even with links on standard input" with scenarios {
+  arguments = each("--help", "-", "a b", `""`)
+  with_survey(() => {
+    expect run_command(arguments, input: links) == CommandResult { exit_code: 1, stderr: refusal }
+  })
+}
