@@ -21,6 +21,13 @@ fn read_links() -> List<Link> {
 }
 
 fn main() {
+  // A report that left out an argument would look like the answer for it.
+  claim before Console.print(_) {
+    any Env.args returned arguments { arguments.is_empty() }
+  }
+
+  claim never uses Stdout except [Console.print]
+
   graph = Graph(read_links())
   Console.print("{graph.node_count()} nodes, {graph.link_count()} links")
   Console.print("{graph.triangle_count()} triangles")

@@ -1,4 +1,4 @@
-// These tests run the real main on a simulated machine.
+import system { FakeEnv, FakeLog, FakeStdin, FakeStdout }
 import server/scenarios { CommandResult, run_command, start_command }
 
 const links = "1 2\n2 3\n3 1\n3 4\n"
@@ -50,4 +50,16 @@ test "arguments are refused even with links on standard input" with scenarios {
   with_survey(() => {
     expect run_command(arguments, input: links) == CommandResult { exit_code: 1, stderr: refusal }
   })
+}
+
+// This calls main itself, since `run_command` takes a first word such as a=b for a variable.
+test "any arguments are refused before input is read" (first: Text, others: List<Text>)
+    with Env = FakeEnv.new(),
+      Stdin = FakeStdin.new(links),
+      Console, Stdout = FakeStdout.new(),
+      Log = FakeLog.new() {
+  Env.arguments = [first].list() + others
+  expect main() == 1
+  expect Stdout.out.is_empty() and Log.lines == [refusal.trim_end()]
+  expect Stdin.input == links.bytes
 }
