@@ -14,6 +14,7 @@
 4. I'm never offered a link that already exists, a link from a node to itself, or one link twice.
 5. No link that's left out of my suggestions scores higher than one that's in them.
 6. The same network gives the same answers, in any order of its links and on any number of cores.
+7. The survey never prints a report after ignoring an argument that I gave it.
 
 ## Other rules
 - An ID that appears only in self-links isn't a node.

@@ -22,10 +22,11 @@ fn main() {
   }
 }
 ```
-demo/main.stet does the same for people with names. To try your own network, build the survey command, and give it two IDs on each line:
+demo/main.stet does the same for people with names. To try your own network, build the survey command, and give it two IDs on each line. It reads only standard input, and refuses any argument, so give it a file with `<`:
 
     stet build src/survey/main.stet -o tmp/survey
-    printf '1 2\n2 3\n3 1\n3 4\n' | tmp/survey
+    printf '1 2\n2 3\n3 1\n3 4\n' > tmp/links.txt
+    tmp/survey < tmp/links.txt
 
 ## Calls
 | Call | What it returns |
@@ -76,6 +77,8 @@ The claims are in triangles.stet. They're about the very links that you passed t
 
 It's also proved that no call loops forever, though for a few loops that's because a check at run time would stop them with a panic.
 
+The survey command is proved to print nothing on standard output if it's given any argument (src/survey/main.stet). Its report is only tested, and so is how it refuses: at once, with one line on standard error and exit status 1.
+
 **That each link of a community has its triangles inside that community is only tested.** A few steps on the way are proved, each by itself:
 - Two blocks of IDs are compared correctly, and a hub's bits have just its neighbors, as far as they go.
 - In a dense core, a link's count is the bits that its ends' rows share, as far as the last node that's recorded as having links.
@@ -92,6 +95,7 @@ Finding the triangles that break, keeping the lists and the core's bits up to da
 | Tests | What they compare |
 |-|-|
 | tests/, core/ | The answers with a slow plain version's, on small generated networks and on every network of five nodes. They also check the rule for communities directly, and try the limits of single modules, up to a dense core's 8,192 nodes |
+| src/survey/ | The survey command's output and exit status with the expected ones, with no arguments and with generated ones |
 | test/at_scale.sh | The answers with a quicker plain version's (scale/), in an optimized build, on over 100 networks of 400 to 3 million links. These lie on both sides of the sizes at which the package changes its method. A large network has only some of its levels' communities and some of its nodes' suggestions compared. It runs on one core and on four, with and without AVX-512 |
 | test/pace.sh | The time that suggestions take with hubs and without, in networks of close-knit teams (pace/) |
 | test/*.py | The survey command with plain Python, and with the known answers for lopsided networks of a million nodes |

@@ -28,6 +28,10 @@ fn main() {
 
   claim never uses Stdout except [Console.print]
 
+  if not Env.args().is_empty() {
+    fail error.other("survey takes no arguments. To give it a file, run: survey < links.txt")
+  }
+
   graph = Graph(read_links())
   Console.print("{graph.node_count()} nodes, {graph.link_count()} links")
   Console.print("{graph.triangle_count()} triangles")
