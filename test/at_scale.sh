@@ -9,6 +9,15 @@ trap 'rm -rf "$work"' EXIT
 stet build scale/main.stet -o "$work/wide"
 stet build scale/main.stet --no-avx512 -o "$work/narrow"
 
+# A misspelled option mustn't pass for the check that it was meant to ask for.
+for arguments in --larger "--compare largest" "links.txt --compare"; do
+  status=0
+  "$work/wide" $arguments > "$work/refused" 2> "$work/usage" || status=$?
+  test "$status" = 2 || { echo "scale $arguments exited with $status" >&2; exit 1; }
+  test ! -s "$work/refused"
+  grep -q "^usage: " "$work/usage"
+done
+
 "$work/wide" --compare "$@" > "$work/expected"
 STET_CORES=4 "$work/wide" "$@" > "$work/four_cores"
 STET_CORES=1 "$work/narrow" "$@" > "$work/one_core"
