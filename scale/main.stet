@@ -128,8 +128,13 @@ fn report(case: Case, is_compared: Bool) -> Text {
   "{case}: {fingerprint(graph, peeling)}"
 }
 
-fn main() {
+fn main() -> u8 {
   args = Env.args().map(arg => "{arg}")
+  if args.any(arg => arg != "--compare" and arg != "--largest") {
+    Log.line("usage: scale [--compare] [--largest]")
+    return 2
+  }
+
   chosen = if args.has("--largest") { cases.largest() } else { cases.usual() }
 
   // The plain version has one core for each network. By itself, the package gets them all.
@@ -140,4 +145,6 @@ fn main() {
   }
 
   for line in lines { Console.print(line) }
+
+  0
 }
