@@ -20,6 +20,12 @@ test "cliques that share a node are one community" {
   expect members(peeling.nested()) == [[1, 2, 3, 4, 5, 6, 7]]
 }
 
+test "so are two triangles that share a node, with all of their links" {
+  found = Graph([(1, 2), (2, 3), (3, 1), (3, 4), (4, 5), (5, 3)]).peel().communities(1)
+  expect members(found) == [[1, 2, 3, 4, 5]]
+  expect found[0].links.sorted() == [(1, 2), (1, 3), (2, 3), (3, 4), (3, 5), (4, 5)]
+}
+
 test "a weak link between two of a community's nodes isn't one of its links" {
   peeling = Graph(clique(1, 4) + clique(4, 7) + [(1, 7)]).peel()
   expect peeling.communities(1)[0].links.has((1, 7))
