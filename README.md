@@ -67,7 +67,7 @@ These times are in seconds, for 16 million links among up to a million nodes, on
 `suggest` and `suggest_for` are exact, but skip the paths of two links that can't change their lists. So they're slower for a large count, or if a great many pairs score nearly as well as the last one that's listed. At worst, `suggest` takes time in the square of the number of nodes. With 300,000 users who each have about 10 of 40 tags, `suggest(500)` takes 0.03 s, since it lists only pairs of tags, but `suggest(1000)` has to compare the users, and takes 11 s.
 
 ## What's proved, and what's only tested
-The claims are in triangles.stet. They're about the very links that you passed to `Graph`, with any duplicates and self-links, and core/rules.stet defines the right answers in those terms.
+The package's claims are in triangles.stet. They're about the very links that you passed to `Graph`, with any duplicates and self-links, and core/rules.stet defines the right answers in those terms.
 
 **Proved,** for every network, if the call returns:
 - **Triangle counts are exact.** `triangle_count` equals what trying every three IDs gives. `triangles_per_link` and `triangles_per_node` have each link or linked ID just once, with its exact count. The proof covers all that those rest on: numbering the IDs, dropping duplicates, sorting the lists, comparing blocks and moving between them, the hubs' bits, and every batch and wave.
