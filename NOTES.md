@@ -8,6 +8,9 @@
 5. No link that's left out of my suggestions scores higher than one that's in them.
 6. The same network gives the same answers, in any order of its links and on any number of cores.
 7. The survey never prints a report after ignoring an argument that I gave it.
+8. At each level of 1 or more, every link that peeling leaves is in exactly one circle, and has at least that many triangles inside that circle.
+9. Two links share a circle just when a chain of that level's triangles joins them.
+10. What I'm told of a node, a pair or the bridges always agrees with the whole lists of circles.
 
 ## Other rules
 - An ID that appears only in self-links isn't a node.
@@ -21,3 +24,6 @@
 - `suggest` and `suggest_for` stay exact, however long near-ties take. They leave out no popular neighbor, and never give up. README.md has to keep its warning about the time.
 - Comparing blocks of sorted IDs stays the general method of intersecting. Hubs and dense cores may use bits.
 - `peel` isn't to be slowed by counting each answer's triangles again. The rule on communities, the scores and the ranking need tests but no proof, so long as README.md says which they have.
+- Circles have to serve networks of 16 million links. Preparing them, once for all levels, may take a few times as long as peeling, but no memory for each triangle.
+- A question about the circles of one node or one pair mustn't go through the whole network.
+- A caller who never asks for circles pays no time or memory for them.
