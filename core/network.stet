@@ -304,6 +304,13 @@ pub inline fn Network.earlier(self, node: Size) -> [Node] {
   @neighbors.items[@neighbors.starts[node]..][..@first_links[node + 1] - @first_links[node]]
 }
 
+// Returns the number of the link between two nodes, if there is one.
+pub inline fn Network.link_number(self, a: Node, b: Node) -> Size? {
+  (row, earlier_end) = (@earlier(max(a, b)), min(a, b))
+  at = row.partition_point(node => node < earlier_end)
+  if row.get(at) == earlier_end { @first_links[max(a, b)] + at } else { none }
+}
+
 // Returns the number of each link from each node in turn to its later neighbors.
 pub fn Network.later_links(self) -> List<u32> {
   starts = List.filled_by(@ids.size + 1, node => u32(@later_start(node)))

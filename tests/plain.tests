@@ -1,4 +1,5 @@
-// The plain version: slow and obvious, written from SPEC.md. It calls nothing of the package's.
+// The plain version: slow and obvious, written from SPEC.md and the tickets. It calls nothing of the
+// package's.
 
 pub type Link = (Int, Int)
 
@@ -77,6 +78,27 @@ pub fn Model.pieces(self) -> List<List<Link>> {
   }
 
   pieces.sorted()
+}
+
+// Returns each set of links that a chain of triangles joins and that can't be made larger, sorted.
+pub fn Model.joined_sets(self) -> List<List<Link>> {
+  var sets = List<List<Link>>(), seen = Set<Link>()
+  for first in @links {
+    if seen.has(first) or @triangles_on(first) == 0 { continue }
+    var members = Set.of([first]), to_visit: List<Link> = [first]
+    while to_visit.pop() is some((a, b)) {
+      for c in @mutual_neighbors(a, b) {
+        for side in [ordered(a, c), ordered(b, c)] {
+          if members.add(side) { to_visit.push(side) }
+        }
+      }
+    }
+
+    seen.add_all(members)
+    sets.push(members.keys().sorted())
+  }
+
+  sets.sorted()
 }
 
 // The weights are added from the smallest up, so that equal degrees give equal floats.
