@@ -1,10 +1,13 @@
-// Counts a network's triangles, peels out its tightly knit communities and suggests missing links.
+// Counts a network's triangles, peels out its tightly knit communities and circles, and suggests
+// missing links.
 
 pub module
 
 must terminate
 
 import parallel
+import ./core/catalog { Catalog }
+import ./core/circling
 import ./core/nesting { Group, Nesting }
 import ./core/network { Network, max_links }
 import ./core/peeling
@@ -151,6 +154,11 @@ pub fn Graph.peel(self) -> Peeling {
   Peeling { nesting: nesting.nest(@network, peeling.strengths(@network)) }
 }
 
+// Finds the circles of every level at once.
+pub fn Graph.circles(self) -> Circles {
+  Circles { catalog: circling.find_circles(@network, peeling.strengths(@network)) }
+}
+
 // A link that the graph lacks, between two nodes that share a neighbor.
 pub data Suggestion {
   from: Id,
@@ -223,5 +231,38 @@ inline fn Peeling.community(self, group: Group) -> Community {
     nodes: @nesting.nodes[group.nodes.start..][..group.nodes.size],
     links: @nesting.links[group.links.start..][..group.links.size],
     parent: group.parent,
+  }
+}
+
+// A graph's circles. Its space is in proportion to the links, and each circle borrows from it.
+//
+// The *usual order* of circles is most nodes first, then most links, and then by smallest link.
+pub type Circles { catalog: Catalog }
+
+// A set of links that are joined through triangles, and their nodes. Neither list is sorted.
+pub data Circle {
+  strength: Int,  // The highest level at which it's a circle with just these links.
+  nodes: [Id],
+  links: [Link],
+  parent: Size?,  // Where `nested` lists the smallest other circle that has all of these links.
+}
+
+// Returns the circles that are left when links in fewer than `level` triangles are removed until
+// there are none, in the usual order. They may share nodes, but never a link.
+pub fn Circles.at(self, level: Size) -> List<Circle> {
+  @catalog.at(level).map(number => @circle(number))
+}
+
+// Returns each circle of any level once, from the lowest strength to the highest, and in the usual
+// order within a strength.
+pub fn Circles.nested(self) -> List<Circle> { @catalog.nested().map(number => @circle(number)) }
+
+inline fn Circles.circle(self, number: Size) -> Circle {
+  entry = @catalog.entries[number]
+  Circle {
+    strength: entry.strength,
+    nodes: @catalog.nodes[entry.nodes.start..][..entry.nodes.size],
+    links: @catalog.links[entry.links.start..][..entry.links.size],
+    parent: entry.parent,
   }
 }

@@ -45,15 +45,15 @@ pub fn nest(network: Network, take strengths: List<u32>, batch_size: Size = 1 <<
 }
 
 // Groups are numbered as they're found, so a parent's number is larger than its children's.
-type GroupNumber = u32
+pub type GroupNumber = u32
 
-const no_group: GroupNumber = 0xffff_ffff
+pub const no_group: GroupNumber = 0xffff_ffff
 
-type Forest {
-  strengths: List<u32> = [],
-  parents: List<GroupNumber?> = [],
+pub type Forest {
+  pub readonly strengths: List<u32> = [],
+  pub readonly parents: List<GroupNumber?> = [],
 
-  node_homes: List<GroupNumber>,  // The tightest group that each node is in.
+  pub readonly node_homes: List<GroupNumber>,  // The tightest group that each node is in.
 
   // The connected pieces so far, as a union-find, and the loosest group of each piece's leader.
   leaders: List<Node>,
@@ -64,7 +64,7 @@ type Forest {
     outermost.size == leaders.size,
     every node in 0..leaders.size { leaders[node] <= node }
 
-fn Forest.new(node_count: Size) -> Forest {
+pub fn Forest.new(node_count: Size) -> Forest {
   require node_count < 1 << 32
 
   Forest {
@@ -77,7 +77,7 @@ fn Forest.new(node_count: Size) -> Forest {
 // Puts back all the links of one strength. Each piece that gains a link becomes a new group.
 //
 // Most links change nothing. So they're taken in waves, and all cores pick out the few that may.
-fn Forest.add_level(edit self, strength: u32, pieces: [[Pair]], batch_size: Size) {
+pub fn Forest.add_level(edit self, strength: u32, pieces: [[Pair]], batch_size: Size) {
   var absorbed = List<(GroupNumber, Node)>(), added = List<Pair>(), done: Size = 0
   while done < pieces.size {
     wave = first_wave(pieces[done..], batch_size * min(1 + done / 4, 8))
@@ -236,7 +236,7 @@ fn Forest.stretches(self, ends: [Pair], batch: Batch) -> List<Stretch> {
 
 // Arranges items so that those in a group, or in any group inside it, are together. `homes` has
 // each item's tightest group. Returns each group's span, and the items.
-fn lay_out<T: Plain>(
+pub fn lay_out<T: Plain>(
   parents: [GroupNumber?],
   homes: [GroupNumber],
   items: [T],

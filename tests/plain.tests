@@ -1,5 +1,5 @@
-// The plain version: slow and obvious, written from SPEC.md and the tickets. It calls nothing of the
-// package's.
+// The plain version: slow and obvious, written from SPEC.md and the tickets. It calls nothing of
+// the package's.
 
 pub type Link = (Int, Int)
 
@@ -99,6 +99,35 @@ pub fn Model.joined_sets(self) -> List<List<Link>> {
   }
 
   sets.sorted()
+}
+
+// Both lists are sorted.
+pub data Circle { nodes: List<Int>, links: List<Link>, strength: Int, parent: Size? }
+
+// Returns the links of each circle of a level, in the usual order.
+pub fn Model.circles(self, level: Int) -> List<List<Link>> {
+  @peeled(level).joined_sets().sorted_by(links => (-Model(links).nodes.size, -links.size, links[0]))
+}
+
+pub fn Model.nested_circles(self) -> List<Circle> {
+  var found = List<Circle>(), left = self, level = 1, circles = @circles(1)
+  while not circles.is_empty() {
+    left = left.peeled(level + 1)
+    next = left.circles(level + 1)
+    for links in circles.filter(links => not next.has(links)) {
+      found.push(Circle { nodes: Model(links).nodes, links, strength: level, parent: none })
+    }
+
+    (circles, level) = (next, level + 1)
+  }
+
+  sets = found.map(circle => Set.of(circle.links))
+  for at, edit circle in found {
+    holders = List.filled_by(sets.size, k => k).filter(k => k != at and sets[k].has_all(sets[at]))
+    circle.parent = holders.min_by(k => sets[k].size).map(k => Size(k))
+  }
+
+  found
 }
 
 // The weights are added from the smallest up, so that equal degrees give equal floats.

@@ -13,6 +13,26 @@ pub fn clique(first: Int, last: Int) -> List<Link> {
   links
 }
 
+// Links every two IDs of each group.
+pub fn cliques(groups: [List<Int>]) -> List<Link> {
+  groups.flat_map(ids => clique(0, ids.size - 1).map(((a, b)) => (ids[a], ids[b])))
+}
+
+// Returns the same network with its links shuffled, some reversed or repeated, and some self-links.
+pub fn disguised(links: [Link], seed: u64) -> List<Link> {
+  var rng = random.new(seed), given = List<Link>()
+  for (a, b) in links + [(99, 99)] {
+    for _ in 0..=rng.below(3) {
+      given.push(if rng.chance(0.5) { (a, b) } else { (b, a) })
+    }
+
+    if rng.chance(0.2) { given.push((a, a)) }
+  }
+
+  rng.shuffle(edit given)
+  given
+}
+
 // How a generated network's IDs are spread.
 pub type Spread = consecutive | with_gaps | any_int
 
@@ -102,4 +122,14 @@ pub fn overlapping_groups(seed: u64) -> List<Link> {
   }
 
   links
+}
+
+// Makes a network of small cliques among few nodes. Many are the same size, and share a node or
+// two.
+pub fn crowded_cliques(seed: u64) -> List<Link> {
+  var rng = random.new(seed)
+  node_count = 8 + rng.below(30)
+  cliques(List.filled_by(rng.below(12), _ => {
+    List.filled_by(3 + rng.below(4), _ => rng.below(node_count) - 10)
+  }))
 }

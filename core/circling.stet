@@ -1,0 +1,142 @@
+// Finds the circles of every level, with their links and their nodes.
+//
+// Circles are the communities of another network, which has a node for each of this one's links,
+// and a link for each join. So they're nested in the same way.
+import parallel
+import ./catalog { Catalog, Entry }
+import ./grouping { Grouped, Pair }
+import ./intersect { Node }
+import ./joining { Joins }
+import ./nesting { Forest, GroupNumber, Span, no_group }
+import ./network { Network }
+import ./rules { Id, Link }
+
+const joins_per_wave = 1 << 15
+
+pub fn find_circles(network: Network, take strengths: List<u32>) -> Catalog {
+  joins = joining.find_joins(network, strengths)
+  strengths = []
+
+  forest = nest_links(network.link_count(), take joins)
+  homed = homed_links(network, forest.node_homes)
+  (spans, arranged) = nesting.lay_out(forest.parents, homed.map(link => link.home), homed)
+  tree = Tree { strengths: forest.strengths, parents: forest.parents, spans }
+
+  links = parallel.map(arranged, link => network.link(link.ends.row, link.ends.item))
+  smallest_links = tree.smallest_links(arranged, links)
+  var pairs = tree.memberships(arranged, network.ids.size)
+  members = Grouped(spans.size, edit pairs, :as_given)
+  var entries = parallel.filled_by(spans.size, group => Entry {
+    strength: tree.strengths[group],
+    lowest_level: if tree.parents[group] is some(parent) { tree.strengths[parent] + 1 } else { 0 },
+    parent: none,
+    nodes: Span { size: members.row(GroupNumber(group)).size },
+    links: spans[group],
+    smallest_link: smallest_links[group],
+  })
+
+  groups = put_in_order(edit entries, tree.parents)
+  var nodes = List<Id>()
+  nodes.reserve(pairs.size)
+  for number, group in groups {
+    entries[number].nodes.start = nodes.size
+    for node in members.row(group) { nodes.push(network.ids[node]) }
+  }
+
+  Catalog { entries, nodes, links }
+}
+
+// Each of the result's groups is a circle, and each of its nodes is a link.
+fn nest_links(link_count: Size, take batches: List<Joins>) -> Forest {
+  var forest = Forest(link_count)
+  for strength in reverse 1..(batches.map(joins => joins.size).max() else 0) {
+    var pieces = List<List<Pair>>()
+    for edit joins in batches {
+      if joins.size > strength { pieces.push(joins.pop() else never) }
+    }
+
+    forest.add_level(u32(strength), pieces.map(piece => piece[..]), joins_per_wave)
+  }
+
+  forest
+}
+
+// A link, and the tightest circle that it's in.
+type Homed { ends: Pair, home: GroupNumber }
+
+// Leaves out the links that are in no circle.
+fn homed_links(network: Network, homes: [GroupNumber]) -> List<Homed> {
+  var links = List<Homed>()
+  links.reserve(homes.count(home => home != no_group))
+  for node in 0..network.ids.size {
+    for at, neighbor in network.earlier(node) {
+      home = homes[network.first_links[node] + at]
+      if home != no_group {
+        links.push(Homed { ends: Pair { row: Node(node), item: neighbor }, home })
+      }
+    }
+  }
+
+  links
+}
+
+// The circles as they were found, each with its span of the arranged links.
+type Tree { strengths: List<u32>, parents: List<GroupNumber?>, spans: List<Span> }
+
+fn Tree.smallest_links(self, arranged: [Homed], links: [Link]) -> List<Link> {
+  var smallest = @spans.map(span => links[span.start])
+  for at, link in arranged {
+    if links[at] < smallest[link.home] { smallest[link.home] = links[at] }
+  }
+
+  for group, parent in @parents {
+    if parent is some(outer) and smallest[group] < smallest[outer] {
+      smallest[outer] = smallest[group]
+    }
+  }
+
+  smallest
+}
+
+// Pairs each circle, as the row, with each of its nodes once. A circle's links are together, so a
+// node is new to those circles that start after its previous link.
+fn Tree.memberships(self, arranged: [Homed], node_count: Size) -> List<Pair> {
+  var pairs = List<Pair>(), after_previous = List<u32>.filled(node_count, 0)
+  for at, link in arranged {
+    if arranged.get(at + 16) is some(soon) { after_previous.prefetch(soon.ends.item) }
+    for node in [link.ends.row, link.ends.item] {
+      var group = link.home
+      since = replace(edit after_previous[node], u32(at + 1))
+      while @spans[group].start >= since {
+        decreases no_group - group
+
+        pairs.push(Pair { row: group, item: node })
+        group = @parents[group] else break
+      }
+    }
+  }
+
+  pairs
+}
+
+// Sorts the groups' entries as a Catalog has them, and sets their parents. Returns the group that
+// each is for.
+fn put_in_order(edit entries: List<Entry>, parents: [GroupNumber?]) -> List<GroupNumber> {
+  var groups = List.filled_by(entries.size, group => GroupNumber(group))
+  parallel.sort_by(
+    edit groups,
+    group => (-Int(entries[group].strength), entries[group].usual_key()),
+  )
+  entries = parallel.map(groups, group => entries[group])
+
+  var positions = List<u32>.filled(groups.size, 0)
+  for position, number in catalog.loosest_first(entries) {
+    positions[groups[number]] = u32(position)
+  }
+
+  for number, group in groups {
+    entries[number].parent = parents[group].map(parent => Size(positions[parent]))
+  }
+
+  groups
+}
