@@ -257,6 +257,21 @@ pub fn Circles.at(self, level: Size) -> List<Circle> {
 // order within a strength.
 pub fn Circles.nested(self) -> List<Circle> { @catalog.nested().map(number => @circle(number)) }
 
+// Returns the circles of a level that have this ID, in the usual order.
+pub fn Circles.of_node(self, id: Id, level: Size) -> List<Circle> {
+  @catalog.of_node(id, level).map(number => @circle(number))
+}
+
+// Returns each node that's in two or more of a level's circles, with how many. Those in the most
+// are first, and then the smaller ID.
+pub fn Circles.bridges(self, level: Size) -> List<(Id, Int)> { @catalog.bridges(level) }
+
+// Of the circles of any level that have both IDs, returns the one of highest strength, and the
+// first in the usual order if several tie. The IDs needn't be linked, and may be the same.
+pub fn Circles.tightest_shared(self, a: Id, b: Id) -> Circle? {
+  @circle(try @catalog.tightest_shared(a, b))
+}
+
 inline fn Circles.circle(self, number: Size) -> Circle {
   entry = @catalog.entries[number]
   Circle {

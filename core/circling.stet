@@ -9,7 +9,7 @@ import ./intersect { Node }
 import ./joining { Joins }
 import ./nesting { Forest, GroupNumber, Span, no_group }
 import ./network { Network }
-import ./rules { Id, Link }
+import ./rules { Link }
 
 const joins_per_wave = 1 << 15
 
@@ -36,14 +36,15 @@ pub fn find_circles(network: Network, take strengths: List<u32>) -> Catalog {
   })
 
   groups = put_in_order(edit entries, tree.parents)
-  var nodes = List<Id>()
+  var id_positions = List<u32>.filled(network.ids.size, 0), nodes = List<u32>()
+  for position, node in network.by_id { id_positions[node] = u32(position) }
   nodes.reserve(pairs.size)
   for number, group in groups {
     entries[number].nodes.start = nodes.size
-    for node in members.row(group) { nodes.push(network.ids[node]) }
+    for node in members.row(group) { nodes.push(id_positions[node]) }
   }
 
-  Catalog { entries, nodes, links }
+  Catalog(entries, nodes, links, network.by_id.map(node => network.ids[node]))
 }
 
 // Each of the result's groups is a circle, and each of its nodes is a link.

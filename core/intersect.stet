@@ -182,6 +182,20 @@ inline fn each_found(a: Run, b: Run, visit: fn(Int, Int)) {
   prove has_no_shared(a.items(), b.items(), done, a.size)
 }
 
+// Returns the least item that both lists have. It takes little time in the longer one's size.
+pub fn first_shared(a: [Node], b: [Node]) -> Node? {
+  proved require is_ascending(a), is_ascending(b)
+
+  (short, long) = if a.size <= b.size { (a, b) } else { (b, a) }
+  var in_long: Size = 0
+  for item in short {
+    in_long = gallop(long, in_long, item)
+    if long.get(in_long) == item { return item }
+  }
+
+  none
+}
+
 // Returns the first position from `from` on whose item isn't less than `item`. Its steps double, so
 // its time depends on how far it goes, and not on the size of the list.
 inline fn gallop(items: [Node], from: Size, item: Node) -> Size {

@@ -8,6 +8,7 @@ fn expect_plain_answers(a: [Node], b: [Node]) {
   var visited = List<Int>()
   each_shared(a_run, b_run, (_, at) => visited.push(at))
   expect visited == List.filled_by(a.size, at => at).filter(at => b.has(a[at]))
+  expect first_shared(a, b) == a.filter(item => b.has(item)).first()
 
   var partners = List<Int?>.filled(a_padded.size, none)
   each_block_pair(a_run, b_run, (a_at, b_at, found) => {
