@@ -2,7 +2,7 @@
 // should have, and which shapes to try. Each answer is printed with a fingerprint, so that two
 // builds can be compared.
 import random
-import triangles { Community, Graph, Link, Suggestion }
+import triangles { Circle, Community, Graph, Link, Suggestion }
 import ./networks { Shape }
 
 type Stopwatch { total: Duration = 0s }
@@ -74,6 +74,7 @@ fn time_each_step(take links: List<Link>) {
     found => { describe_suggestions(found) },
   )
 
+  time_circles(edit watch, graph, sample)
   report("total", watch.total, "")
 }
 
@@ -94,6 +95,31 @@ fn time_communities(edit watch: Stopwatch, graph: Graph) {
     it => {
       "{it} #{fingerprint(peeling.communities(0) + peeling.communities(3), read_community)}"
     },
+  )
+}
+
+fn describe_circles(found: [Circle]) -> Text {
+  mixed = fingerprint(found, it => it.nodes.size *% 3 +% it.links.size +% (it.parent else -1))
+  "{found.size} circles #{mixed}"
+}
+
+fn time_circles(edit watch: Stopwatch, graph: Graph, sample: [Int]) {
+  circles = watch.time("circles", () => graph.circles(), it => describe_circles(it.nested()))
+  _ = watch.time("at", () => circles.at(2).size, _ => describe_circles(circles.at(2)))
+  _ = watch.time(
+    "bridges",
+    () => circles.bridges(2),
+    found => "{found.size} nodes #{fingerprint(found, ((id, count)) => id *% 3 +% count)}",
+  )
+
+  _ = watch.time("of_node", () => sample.sum(id => circles.of_node(id, 2).size), n => "{n} circles")
+
+  // Linked nodes are far likelier to share a circle than any two are.
+  pairs = sample.map(id => (id, graph.neighbors(id)[0]))
+  _ = watch.time(
+    "tightest_shared",
+    () => pairs.sum(((a, b)) => circles.tightest_shared(a, b)?.strength else 0),
+    strength => "#{strength}",
   )
 }
 

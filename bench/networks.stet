@@ -3,7 +3,18 @@ import random { Rng }
 import triangles { Link }
 
 // The first two are the ones that the package is tuned for. The rest show what that costs others.
-pub type Shape = web | social | power_law | even_groups | one_hub | uniform | dense | strip | pairs
+pub type Shape =
+  | web
+  | social
+  | power_law
+  | even_groups
+  | one_hub
+  | uniform
+  | dense
+  | strip
+  | pairs
+  | fan
+  | clique
 
 // Returns about `link_count` links in no order. A tenth are duplicates, reversals and self-links.
 pub fn make(shape: Shape, link_count: Size) -> List<Link> {
@@ -76,8 +87,16 @@ fn simple_link(shape: Shape, edit rng: Rng, n: Size, count: Size, nodes: Size) -
     :dense => (rng.below(4 * count.isqrt()), rng.below(4 * count.isqrt()))
     :strip => (n / 2, n / 2 + 1 + n % 2)
     :pairs => (2 * n, 2 * n + 1)
+    :fan => [(0, 2 * (n / 3) + 1), (0, 2 * (n / 3) + 2), (2 * (n / 3) + 1, 2 * (n / 3) + 2)][n % 3]
+    :clique => clique_link(n)
     else => (rng.below(nodes), rng.below(nodes))
   }
+}
+
+// Each node in turn is linked to all those before it.
+fn clique_link(n: Size) -> Link {
+  node = (1 + (1 + 8 * n).isqrt()) / 2
+  (node, n - node * (node - 1) / 2)
 }
 
 fn skewed_id(edit rng: Rng, nodes: Size) -> Int {

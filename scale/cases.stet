@@ -31,6 +31,7 @@ pub fn usual() -> List<Case> {
 table most_bits(shape: Shape) -> Int {
   :even_groups    => 19
   :web or :social => 18
+  :fan or :clique => 13
   else            => 16
 }
 
