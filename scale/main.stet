@@ -2,7 +2,7 @@
 // it also compares the answers with a plain version's, and fails at the first that differs.
 // With `--largest`, it takes a few that are larger still.
 import cores
-import triangles { Community, Graph, Link, Peeling, Suggestion }
+import triangles { Circle, Circles, Graph, Link, Peeling, Suggestion }
 import ./cases { Case }
 import ./plain { Missing, Reference }
 
@@ -47,22 +47,69 @@ fn compare_counts(graph: Graph, plain: Reference, per_link: [Int]) {
 }
 
 // Each level takes a pass over the links, so a large network has only some of them compared.
+fn sample_levels(strengths: [Int]) -> List<Int> {
+  levels = Set.of(strengths).keys().sorted().reversed()
+  levels.chunks(1 + levels.size * strengths.size / 8_000_000).map(chunk => chunk[0])
+}
+
 fn compare_communities(peeling: Peeling, plain: Reference, strengths: [Int]) {
-  levels = Set.of(strengths).keys().sorted()
-  step = 1 + levels.size * plain.links.size / 8_000_000
-  for at in reverse 0..levels.size {
-    if (levels.size - 1 - at) % step != 0 { continue }
-    found = peeling.communities(levels[at])
+  for level in sample_levels(strengths) {
+    found = peeling.communities(level)
     links = found.map(community => community.links.sorted()).sorted()
-    check(links == plain.pieces(strengths, levels[at]), "communities({levels[at]})")
-    check(found.all(has_just_its_nodes), "the nodes of communities({levels[at]})")
+    check(links == plain.pieces(strengths, level), "communities({level})")
+    check(
+      found.all(it => it.nodes.sorted() == ends_of(it.links)),
+      "the nodes of communities({level})",
+    )
   }
 }
 
-fn has_just_its_nodes(community: Community) -> Bool {
-  var ends = community.links.flat_map(((a, b)) => [a, b]).sorted()
+fn ends_of(links: [Link]) -> List<Int> {
+  var ends = links.flat_map(((a, b)) => [a, b]).sorted()
   ends.dedup()
-  community.nodes.sorted() == ends
+  ends
+}
+
+// `ids` are the nodes to ask about.
+fn compare_circles(circles: Circles, plain: Reference, strengths: [Int], ids: [Int]) {
+  levels = sample_levels(strengths).filter(level => level > 1) + [1]
+  for at, sets in plain.circles(strengths, levels) {
+    (level, found) = (levels[at], circles.at(levels[at]))
+    expected = sets
+      .map(links => (ends_of(links), links))
+      .sorted_by(((nodes, links)) => (-nodes.size, -links.size, links[0]))
+    check(found.map(it => (it.nodes.sorted(), it.links.sorted())) == expected, "at({level})")
+
+    var held = Map<Int, Int>()
+    for circle in found {
+      for id in circle.nodes { held.increment(id) }
+    }
+
+    bridges = held.map((id, count) => (id, count)).filter(it => it.1 >= 2)
+    check(circles.bridges(level) == bridges.sorted_by(it => (-it.1, it.0)), "bridges({level})")
+    for id in ids {
+      check(circles.of_node(id, level) == found.filter(it => it.nodes.has(id)), "of_node({id})")
+    }
+  }
+
+  compare_tightest(circles, ids)
+}
+
+fn compare_tightest(circles: Circles, ids: [Int]) {
+  by_tightness = circles.nested().sorted_by(it => -it.strength)
+  for a in ids {
+    holders = by_tightness.filter(it => it.nodes.has(a))
+    for b in ids {
+      expected = holders.first_where(it => it.nodes.has(b)).map(it => outline(it))
+      check(circles.tightest_shared(a, b).map(it => outline(it)) == expected, "tightest({a}, {b})")
+    }
+  }
+}
+
+// Tells a circle from all the others of its graph.
+fn outline(circle: Circle) -> List<Int> {
+  (a, b) = circle.links[0]
+  [circle.strength, circle.parent else -1, circle.nodes.size, circle.links.size, a, b]
 }
 
 fn as_missing(found: [Suggestion]) -> List<Missing> { found.map(it => (it.from, it.to, it.score)) }
@@ -85,7 +132,7 @@ fn compare_suggestions(graph: Graph, plain: Reference) {
   }
 }
 
-fn compare(links: [Link], graph: Graph, peeling: Peeling) {
+fn compare(links: [Link], graph: Graph, peeling: Peeling, circles: Circles) {
   plain = Reference(links)
   compare_links(graph, plain)
   per_link = plain.triangles_per_link()
@@ -93,11 +140,12 @@ fn compare(links: [Link], graph: Graph, peeling: Peeling) {
   strengths = plain.strengths(per_link)
   check(graph.link_strengths() == paired(plain.links, strengths), "link_strengths")
   compare_communities(peeling, plain, strengths)
+  compare_circles(circles, plain, strengths, sample_nodes(graph).map(node => plain.ids[node]))
   compare_suggestions(graph, plain)
 }
 
 // Depends on every answer, and on the order of each list.
-fn fingerprint(graph: Graph, peeling: Peeling) -> Int {
+fn fingerprint(graph: Graph, peeling: Peeling, circles: Circles) -> Int {
   var mixed = 0
   for (_, count) in graph.triangles_per_link() { mix(edit mixed, count) }
   for (_, count) in graph.triangles_per_node() { mix(edit mixed, count) }
@@ -105,6 +153,13 @@ fn fingerprint(graph: Graph, peeling: Peeling) -> Int {
     for n in [it.strength, it.parent else -1, it.nodes.size, it.links.size] { mix(edit mixed, n) }
     if it.parent is not none { continue }
     for id in it.nodes { mix(edit mixed, id) }
+    for (a, b) in it.links { mix(edit mixed, a *% 3 +% b) }
+  }
+
+  for it in circles.nested() {
+    for n in outline(it) { mix(edit mixed, n) }
+    for id in it.nodes { mix(edit mixed, id) }
+    if it.parent is not none { continue }
     for (a, b) in it.links { mix(edit mixed, a *% 3 +% b) }
   }
 
@@ -120,12 +175,14 @@ fn mix(edit mixed: Int, n: Int) { mixed = (mixed.rotate_left(5) ^ n) *% 0x2545_f
 fn report(case: Case, is_compared: Bool) -> Text {
   links = case.links()
   graph = Graph(links)
-  peeling = graph.peel()
+  (peeling, circles) = (graph.peel(), graph.circles())
   if is_compared {
-    compare(links, graph, peeling) catch e { fail Differs { answer: "{case}: {e.answer}" } }
+    compare(links, graph, peeling, circles) catch e {
+      fail Differs { answer: "{case}: {e.answer}" }
+    }
   }
 
-  "{case}: {fingerprint(graph, peeling)}"
+  "{case}: {fingerprint(graph, peeling, circles)}"
 }
 
 fn main() -> u8 {

@@ -114,6 +114,44 @@ pub fn Reference.pieces(self, strengths: [Int], least: Int) -> List<List<Link>> 
   pieces
 }
 
+// Returns the links of each circle of each of these levels, which have to be in descending order.
+// It puts the links back from the strongest down, and joins the sides of every triangle.
+pub fn Reference.circles(self, strengths: [Int], levels: [Int]) -> List<List<List<Link>>> {
+  var leaders = range_of(@links.size)
+  var waiting = range_of(@links.size).sorted_by(at => strengths[at])
+  levels.map(level => {
+    while waiting.last() is some(link) and strengths[link] >= level {
+      waiting.pop()
+      each_shared(@rows[@ends[link].0], @rows[@ends[link].1], (ours, theirs) => {
+        if min(strengths[ours.link], strengths[theirs.link]) < strengths[link] { return }
+        for side in [ours.link, theirs.link] {
+          (a, b) = (leader(edit leaders, link), leader(edit leaders, side))
+          leaders[max(a, b)] = min(a, b)
+        }
+      })
+    }
+
+    var circles = Map<Int, List<Link>>()
+    for at, link in @links {
+      if strengths[at] >= level {
+        circles.get_or_insert(leader(edit leaders, at), []).push(link)
+      }
+    }
+
+    circles.values()
+  })
+}
+
+fn leader(edit leaders: [Int], member: Int) -> Int {
+  var at = member
+  while leaders[at] != at {
+    leaders[at] = leaders[leaders[at]]
+    at = leaders[at]
+  }
+
+  at
+}
+
 // A missing link, as its IDs and its score.
 pub type Missing = (Int, Int, F64)
 

@@ -16,6 +16,9 @@ test "the quick plain version agrees with the slow one" (seed: u64, spread: Spre
     expect quick.pieces(strengths, least) == model.peeled(least).pieces()
   }
 
+  levels: List<Int> = [4, 2, 1]
+  expect quick.circles(strengths, levels) == levels.map(level => model.peeled(level).joined_sets())
+
   missing = model.missing()
   for count in [1, 5, 1000] { expect quick.missing(count) == missing.first_items(count) }
   for node, id in quick.ids { expect quick.missing_from(node) == model.missing_from(id) }
