@@ -49,11 +49,19 @@ type Spoke {
 }
 
 // A node's links, and the joins of its batch so far.
-type Star { node: Node = 0, spokes: List<Spoke> = [], joins: Joins = [] }
+type Star {
+  node: Node = 0,
+  spokes: List<Spoke> = [],
+  bundles: List<Place> = [],  // Each one's first spoke, and some spokes that are no longer first.
+  bundle_count: Size = 0,
+  joins: Joins = [],
+}
 
 fn Star.start(edit self, network: Network, strengths: [u32], later_links: [u32], node: Node) {
   @node = node
   @spokes.clear()
+  @bundles.clear()
+  @bundle_count = 0
   for link in network.first_links[node]..network.first_links[node + 1] {
     @spokes.push(Spoke { link: u32(link), strength: strengths[link] })
   }
@@ -71,14 +79,68 @@ simd fn Star.put_back_all(edit self, network: Network, strengths: [u32]) {
 
   order.sort_by_int(place => -Int(@spokes[place].strength))
   ours = network.neighbors.run(@node)
-  for place in order {
+  for at, place in order {
+    if order.get(at + 6) is some(soon) { prefetch_starts(network, ours.padded[soon]) }
+    if order.get(at + 3) is some(soon) { prefetch_row(network, strengths, ours.padded[soon]) }
     @spokes[place] = Spoke { ..@spokes[place], bundle: place, last: place, size: 1 }
-    each_shared(ours, network.neighbors.run(ours.padded[place]), (_, other) => {
-      bundle = @spokes[other].bundle
-      if bundle == nowhere or bundle == @spokes[place].bundle { return }
-      if @makes_triangle(network, strengths, place, Place(other)) { @join(place, bundle) }
-    })
+    @bundle_count += 1
+    theirs = network.neighbors.run(ours.padded[place])
+    if not @try_each_bundle(network, strengths, place, tries_for(theirs.size)) {
+      each_shared(ours, theirs, (_, other) => {
+        bundle = @spokes[other].bundle
+        if bundle == nowhere or bundle == @spokes[place].bundle { return }
+        if @makes_triangle(network, strengths, place, Place(other)) { @join(place, bundle) }
+      })
+    }
+
+    if @spokes[place].bundle == place { @bundles.push(place) }
   }
+}
+
+inline fn prefetch_starts(network: Network, node: Node) {
+  network.neighbors.starts.prefetch(node)
+  network.first_links.prefetch(node)
+}
+
+inline fn prefetch_row(network: Network, strengths: [u32], node: Node) {
+  size = min(network.neighbors.size_of(node), 64)
+  rows.prefetch_span(network.neighbors.items, network.neighbors.starts[node], size)
+  rows.prefetch_span(strengths, network.first_links[node], min(network.earlier(node).size, 64))
+}
+
+// This many tries take about as long as intersecting with a row of this size.
+fn tries_for(row_size: Size) -> Size { 2 + row_size / 8 }
+
+// Joins a spoke to each bundle by the first triangle that it finds there. Most nodes have only a
+// few bundles, so this passes over nearly all of their triangles. Returns false if it runs out of
+// tries, and then some joins may be missing.
+fn Star.try_each_bundle(
+  edit self,
+  network: Network,
+  strengths: [u32],
+  place: Place,
+  tries: Size,
+) -> Bool {
+  if @bundle_count - 1 > tries { return false }
+  if @bundles.size >= @bundle_count { @bundles.retain(first => @spokes[first].size > 0) }
+
+  var tries_left = tries
+  for at in 0..@bundles.size {
+    bundle = @bundles[at]
+    var other = bundle
+    for _ in 0..@spokes[bundle].size {
+      if tries_left == 0 { return false }
+      tries_left -= 1
+      if @makes_triangle(network, strengths, place, other) {
+        @join(place, bundle)
+        break
+      }
+
+      other = @spokes[other].next
+    }
+  }
+
+  true
 }
 
 // Says whether the far ends of two spokes have a link that's as strong as the first of them.
@@ -115,4 +177,5 @@ fn Star.join(edit self, place: Place, bundle: Place) {
   @spokes[@spokes[kept].last].next = added
   @spokes[kept].last = @spokes[added].last
   @spokes[kept].size += replace(edit @spokes[added].size, 0)
+  @bundle_count -= 1
 }
