@@ -16,13 +16,21 @@ pub type Joins = List<List<Pair>>
 
 // A chain of these joins leads from one link to another at a level just when a chain of that
 // level's triangles does.
-pub fn find_joins(network: Network, strengths: [u32], batch_size: Size = 1 << 15) -> List<Joins> {
+//
+// A node that's linked to one in `hub_ratio` of all nodes gets a table of its neighbors.
+pub fn find_joins(
+  network: Network,
+  strengths: [u32],
+  batch_size: Size = 1 << 15,
+  hub_ratio: Size = 64,
+) -> List<Joins> {
   later_links = network.later_links()
   batches = rows.batches(network.neighbors.starts, batch_size)
   parallel.filled_by(batches.size - 1, k => {
     var star = Star {}
     for node in batches[k]..batches[k + 1] {
       star.start(network, strengths, later_links, Node(node))
+      if hub_ratio * star.spokes.size >= network.ids.size { star.make_table(network) }
       star.put_back_all(network, strengths)
     }
 
@@ -52,6 +60,7 @@ type Spoke {
 type Star {
   node: Node = 0,
   spokes: List<Spoke> = [],
+  places: List<Place> = [],   // Where a hub's row has each node. Other nodes leave this empty.
   bundles: List<Place> = [],  // Each one's first spoke, and some spokes that are no longer first.
   bundle_count: Size = 0,
   joins: Joins = [],
@@ -60,6 +69,7 @@ type Star {
 fn Star.start(edit self, network: Network, strengths: [u32], later_links: [u32], node: Node) {
   @node = node
   @spokes.clear()
+  @places.clear()
   @bundles.clear()
   @bundle_count = 0
   for link in network.first_links[node]..network.first_links[node + 1] {
@@ -71,6 +81,12 @@ fn Star.start(edit self, network: Network, strengths: [u32], later_links: [u32],
   }
 }
 
+// A hub's links are all put back on one core, so that mustn't take a search of its row for each.
+fn Star.make_table(edit self, network: Network) {
+  @places.grow_to(network.ids.size, nowhere)
+  for place, neighbor in network.neighbors.row(@node) { @places[neighbor] = Place(place) }
+}
+
 simd fn Star.put_back_all(edit self, network: Network, strengths: [u32]) {
   var order = List<Place>()
   for place, spoke in @spokes {
@@ -78,19 +94,14 @@ simd fn Star.put_back_all(edit self, network: Network, strengths: [u32]) {
   }
 
   order.sort_by_int(place => -Int(@spokes[place].strength))
-  ours = network.neighbors.run(@node)
+  row = network.neighbors.row(@node)
   for at, place in order {
-    if order.get(at + 6) is some(soon) { prefetch_starts(network, ours.padded[soon]) }
-    if order.get(at + 3) is some(soon) { prefetch_row(network, strengths, ours.padded[soon]) }
+    if order.get(at + 6) is some(soon) { prefetch_starts(network, row[soon]) }
+    if order.get(at + 3) is some(soon) { prefetch_row(network, strengths, row[soon]) }
     @spokes[place] = Spoke { ..@spokes[place], bundle: place, last: place, size: 1 }
     @bundle_count += 1
-    theirs = network.neighbors.run(ours.padded[place])
-    if not @try_each_bundle(network, strengths, place, tries_for(theirs.size)) {
-      each_shared(ours, theirs, (_, other) => {
-        bundle = @spokes[other].bundle
-        if bundle == nowhere or bundle == @spokes[place].bundle { return }
-        if @makes_triangle(network, strengths, place, Place(other)) { @join(place, bundle) }
-      })
+    if not @try_each_bundle(network, strengths, place) {
+      @try_each_triangle(network, strengths, place)
     }
 
     if @spokes[place].bundle == place { @bundles.push(place) }
@@ -108,23 +119,14 @@ inline fn prefetch_row(network: Network, strengths: [u32], node: Node) {
   rows.prefetch_span(strengths, network.first_links[node], min(network.earlier(node).size, 64))
 }
 
-// This many tries take about as long as intersecting with a row of this size.
-fn tries_for(row_size: Size) -> Size { 2 + row_size / 8 }
-
 // Joins a spoke to each bundle by the first triangle that it finds there. Most nodes have only a
-// few bundles, so this passes over nearly all of their triangles. Returns false if it runs out of
-// tries, and then some joins may be missing.
-fn Star.try_each_bundle(
-  edit self,
-  network: Network,
-  strengths: [u32],
-  place: Place,
-  tries: Size,
-) -> Bool {
-  if @bundle_count - 1 > tries { return false }
+// few bundles, so this passes over nearly all of their triangles. Gives up and returns false once
+// that has taken about as long as `try_each_triangle` would.
+fn Star.try_each_bundle(edit self, network: Network, strengths: [u32], place: Place) -> Bool {
+  var tries_left = 2 + network.neighbors.size_of(network.neighbors.row(@node)[place]) / 8
+  if @bundle_count - 1 > tries_left { return false }
   if @bundles.size >= @bundle_count { @bundles.retain(first => @spokes[first].size > 0) }
 
-  var tries_left = tries
   for at in 0..@bundles.size {
     bundle = @bundles[at]
     var other = bundle
@@ -141,6 +143,34 @@ fn Star.try_each_bundle(
   }
 
   true
+}
+
+// Joins a spoke to bundles through each neighbor that its ends share.
+inline fn Star.try_each_triangle(edit self, network: Network, strengths: [u32], place: Place) {
+  ours = network.neighbors.run(@node)
+  far_end = ours.padded[place]
+  if @places.is_empty() {
+    each_shared(ours, network.neighbors.run(far_end), (_, other) => {
+      @join_through(network, strengths, place, Place(other))
+    })
+  } else {
+    for neighbor in network.neighbors.row(far_end) {
+      other = @places[neighbor]
+      if other != nowhere { @join_through(network, strengths, place, other) }
+    }
+  }
+}
+
+inline fn Star.join_through(
+  edit self,
+  network: Network,
+  strengths: [u32],
+  place: Place,
+  other: Place,
+) {
+  bundle = @spokes[other].bundle
+  if bundle == nowhere or bundle == @spokes[place].bundle { return }
+  if @makes_triangle(network, strengths, place, other) { @join(place, bundle) }
 }
 
 // Says whether the far ends of two spokes have a link that's as strong as the first of them.

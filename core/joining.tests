@@ -19,7 +19,7 @@ test "the joins do what the triangles do, whatever the strengths are" (seed: u64
   network = Network(samples.messy(rng.next(), :consecutive, max_nodes: 16))
   (links, strengths) =
     (network.links(), List.filled_by(network.link_count(), _ => u32(rng.below(6))))
-  joins = find_joins(network, strengths, batch_size: 1 + rng.below(40))
+  joins = find_joins(network, strengths, batch_size: 1 + rng.below(40), hub_ratio: rng.below(4))
   for level in 1..=6 {
     kept = List.filled_by(links.size, at => at).filter(at => strengths[at] >= level)
     expect joined_links(links, joins, level) == Model(kept.map(at => links[at])).joined_sets()
