@@ -70,7 +70,7 @@ pub inline fn each_shared(a: Run, b: Run, visit: fn(Int, Int)) {
   prove has_no_shared(a.items(), b.items(), done, a.size)
 }
 
-inline fn is_lopsided(a: Run, b: Run) -> Bool {
+pub inline fn is_lopsided(a: Run, b: Run) -> Bool {
   max(a.size, b.size) > search_ratio * min(a.size, b.size)
 }
 

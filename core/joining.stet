@@ -4,9 +4,12 @@
 // one at each of its ends. So each node is taken by itself. Its links are put back from the
 // strongest down, and each is joined to the bundles of those before it that it makes a triangle
 // with. A node thus has fewer joins than links, however many triangles it's in.
+import masks
 import parallel
+import cpu/simd512
+import ./blocks { block_size }
 import ./grouping { Pair }
-import ./intersect { Node, each_shared }
+import ./intersect { Node, absent, each_block_pair, each_shared, is_lopsided }
 import ./network { Network }
 import ./rows
 
@@ -48,8 +51,7 @@ const nowhere: Place = 0xffff_ffff
 type Spoke {
   link: u32,
   strength: u32,
-  bundle: Place = nowhere,  // Its bundle's first spoke, once it has been put back.
-  next: Place = nowhere,    // The next spoke of that bundle.
+  next: Place = nowhere,  // The next spoke of its bundle.
 
   // Only a bundle's first spoke has these.
   last: Place = nowhere,
@@ -60,6 +62,7 @@ type Spoke {
 type Star {
   node: Node = 0,
   spokes: List<Spoke> = [],
+  firsts: List<Place> = [],   // The first spoke of each one's bundle, once it's back. Then padding.
   places: List<Place> = [],   // Where a hub's row has each node. Other nodes leave this empty.
   bundles: List<Place> = [],  // Each one's first spoke, and some spokes that are no longer first.
   bundle_count: Size = 0,
@@ -79,6 +82,9 @@ fn Star.start(edit self, network: Network, strengths: [u32], later_links: [u32],
   for link in later_links[network.later_start(node)..network.later_start(node + 1)] {
     @spokes.push(Spoke { link, strength: strengths[link] })
   }
+
+  @firsts.clear()
+  @firsts.grow_to(@spokes.size + block_size, nowhere)
 }
 
 // A hub's links are all put back on one core, so that mustn't take a search of its row for each.
@@ -88,6 +94,7 @@ fn Star.make_table(edit self, network: Network) {
 }
 
 simd fn Star.put_back_all(edit self, network: Network, strengths: [u32]) {
+  simd512.enable()
   var order = List<Place>()
   for place, spoke in @spokes {
     if spoke.strength > 0 { order.push(Place(place)) }
@@ -98,13 +105,14 @@ simd fn Star.put_back_all(edit self, network: Network, strengths: [u32]) {
   for at, place in order {
     if order.get(at + 6) is some(soon) { prefetch_starts(network, row[soon]) }
     if order.get(at + 3) is some(soon) { prefetch_row(network, strengths, row[soon]) }
-    @spokes[place] = Spoke { ..@spokes[place], bundle: place, last: place, size: 1 }
+    @spokes[place] = Spoke { ..@spokes[place], last: place, size: 1 }
+    @firsts[place] = place
     @bundle_count += 1
     if not @try_each_bundle(network, strengths, place) {
       @try_each_triangle(network, strengths, place)
     }
 
-    if @spokes[place].bundle == place { @bundles.push(place) }
+    if @firsts[place] == place { @bundles.push(place) }
   }
 }
 
@@ -123,7 +131,7 @@ inline fn prefetch_row(network: Network, strengths: [u32], node: Node) {
 // few bundles, so this passes over nearly all of their triangles. Gives up and returns false once
 // that has taken about as long as `try_each_triangle` would.
 fn Star.try_each_bundle(edit self, network: Network, strengths: [u32], place: Place) -> Bool {
-  var tries_left = 2 + network.neighbors.size_of(network.neighbors.row(@node)[place]) / 8
+  var tries_left = 2 + network.neighbors.size_of(network.neighbors.row(@node)[place]) / 32
   if @bundle_count - 1 > tries_left { return false }
   if @bundles.size >= @bundle_count { @bundles.retain(first => @spokes[first].size > 0) }
 
@@ -148,13 +156,23 @@ fn Star.try_each_bundle(edit self, network: Network, strengths: [u32], place: Pl
 // Joins a spoke to bundles through each neighbor that its ends share.
 inline fn Star.try_each_triangle(edit self, network: Network, strengths: [u32], place: Place) {
   ours = network.neighbors.run(@node)
-  far_end = ours.padded[place]
-  if @places.is_empty() {
-    each_shared(ours, network.neighbors.run(far_end), (_, other) => {
-      @join_through(network, strengths, place, Place(other))
+  theirs = network.neighbors.run(ours.padded[place])
+  if not is_lopsided(ours, theirs) {
+    each_block_pair(ours, theirs, (at, _, found) => {
+      // Most triangles are with the spoke's own bundle, so those are dropped a block at a time.
+      (firsts, own) = (blocks.load(@firsts, at), @firsts[place])
+      var lanes = u64(
+        blocks.lanes_where(k => (found[k] != absent) & (firsts[k] != nowhere) & (firsts[k] != own))
+      )
+      while lanes != 0 {
+        @join_through(network, strengths, place, Place(at + masks.first_set_bit(lanes)))
+        lanes = masks.clear_first_set_bit(lanes)
+      }
     })
+  } else if @places.is_empty() {
+    each_shared(ours, theirs, (_, other) => @join_through(network, strengths, place, Place(other)))
   } else {
-    for neighbor in network.neighbors.row(far_end) {
+    for neighbor in theirs.padded[..theirs.size] {
       other = @places[neighbor]
       if other != nowhere { @join_through(network, strengths, place, other) }
     }
@@ -168,8 +186,8 @@ inline fn Star.join_through(
   place: Place,
   other: Place,
 ) {
-  bundle = @spokes[other].bundle
-  if bundle == nowhere or bundle == @spokes[place].bundle { return }
+  bundle = @firsts[other]
+  if bundle == nowhere or bundle == @firsts[place] { return }
   if @makes_triangle(network, strengths, place, other) { @join(place, bundle) }
 }
 
@@ -188,7 +206,7 @@ inline fn Star.makes_triangle(
 
 // Joins the spoke that's being put back to another bundle. The larger bundle keeps its first spoke.
 fn Star.join(edit self, place: Place, bundle: Place) {
-  Spoke { link, strength, bundle: own, .. } = @spokes[place]
+  (Spoke { link, strength, .. }, own) = (@spokes[place], @firsts[place])
   @joins.grow_to(Int(strength) + 1, [])
   @joins[strength].push(Pair { row: @spokes[bundle].link, item: link })
 
@@ -200,7 +218,7 @@ fn Star.join(edit self, place: Place, bundle: Place) {
 
   var member = added
   for _ in 0..@spokes[added].size {
-    @spokes[member].bundle = kept
+    @firsts[member] = kept
     member = @spokes[member].next
   }
 

@@ -1,4 +1,4 @@
-import random
+import random { Rng }
 import ../tests/plain { Link, Model }
 import ../tests/samples { Spread }
 import ./peeling
@@ -14,16 +14,29 @@ fn joined_links(links: [Link], batches: [Joins], level: Size) -> List<List<Link>
 }
 
 // Strengths that are dealt at random break up a node's bundles, as real ones seldom do.
-test "the joins do what the triangles do, whatever the strengths are" (seed: u64) {
-  var rng = random.new(seed)
-  network = Network(samples.messy(rng.next(), :consecutive, max_nodes: 16))
-  (links, strengths) =
-    (network.links(), List.filled_by(network.link_count(), _ => u32(rng.below(6))))
-  joins = find_joins(network, strengths, batch_size: 1 + rng.below(40), hub_ratio: rng.below(4))
-  for level in 1..=6 {
+fn expect_plain_joins(given: [Link], edit rng: Rng, hub_ratio: Size) {
+  (network, top) = (Network(given), 1 + rng.below(5))
+  links = network.links()
+  strengths = links.map(_ => u32(rng.between(rng.below(2), top)))
+  joins = find_joins(network, strengths, 1 + rng.below(40), hub_ratio)
+  for level in 1..=top + 1 {
     kept = List.filled_by(links.size, at => at).filter(at => strengths[at] >= level)
     expect joined_links(links, joins, level) == Model(kept.map(at => links[at])).joined_sets()
   }
+}
+
+test "the joins do what the triangles do, whatever the strengths are" (seed: u64) {
+  var rng = random.new(seed)
+  expect_plain_joins(samples.messy(seed, :consecutive, max_nodes: 16), edit rng, 64)
+}
+
+test "so do those of a hub with far more links than its neighbors, with a table or not" (
+  seed: u64,
+) {
+  var rng = random.new(seed)
+  links =
+    List.filled_by(100, id => (-1, id)) + List.filled_by(50, _ => (rng.below(100), rng.below(100)))
+  for hub_ratio in [0, 64] { expect_plain_joins(links, edit rng, hub_ratio) }
 }
 
 test "there are fewer than two joins for each link" (seed: u64, spread: Spread) {
