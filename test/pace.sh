@@ -1,5 +1,5 @@
 #!/bin/sh
-# Checks, in an optimized build, that hubs don't make suggestions slow.
+# Checks, in an optimized build, that hubs don't make suggestions slow, and that circles are quick.
 set -eu
 work=$(mktemp -d)
 trap 'rm -rf "$work"' EXIT

@@ -1,0 +1,80 @@
+// Checks that circles are prepared in a few times as long as peeling takes, and that a question
+// about a node or a pair doesn't go through the whole network.
+import triangles { Circle, Circles, Graph }
+import unix { Process }
+import ../bench/networks { Shape }
+
+// They take up to about 3 times as long, but not if each of the clique's triangles is looked at.
+const most_times = 12.0
+
+const most_seconds = 3.0
+
+const fan_size = 300_000
+
+// Returns what's wrong.
+pub fn problems() -> List<Text> {
+  var found = fan_problems()
+  for shape in [Shape.web, :social, :one_hub, :fan, :clique] {
+    graph = Graph(networks.make(shape, 1_000_000))
+
+    // One that seems slow is timed again.
+    if slowdown(graph) <= most_times { continue }
+    times = slowdown(graph)
+    if times > most_times {
+      found.push("the circles of {shape.name} take {times.to_fixed(1)} times as long as peeling")
+    }
+  }
+
+  found
+}
+
+fn slowdown(graph: Graph) -> F64 {
+  seconds_of(() => { _ = graph.circles() }) / seconds_of(() => { _ = graph.peel() })
+}
+
+fn seconds_of(run: fn()) -> F64 {
+  start = Process.read_clock(:thread)
+  run()
+  F64(Process.read_clock(:thread) - start) / 1e9
+}
+
+// The fan has the cliques {0, 2i - 1, 2i}, for each i from 1 up.
+fn fan_problems() -> List<Text> {
+  links =
+    List.filled_by(fan_size, k => 2 * k + 1).flat_map(id => [(0, id), (0, id + 1), (id, id + 1)])
+  circles = Graph(links).circles()
+  var found = List<Text>(), wrong = 0
+  all = circles.at(1)
+  if all.size != fan_size or circles.bridges(1) != [(0, fan_size)] or circles.of_node(0, 1) != all {
+    found.push("the fan has the wrong circles or bridges")
+  }
+
+  for at, circle in all { wrong += Int(not is_blade_of(circle, 2 * at + 1)) }
+
+  seconds = seconds_of(() => {
+    for id in 1..=2 * fan_size { wrong += Int(not has_right_answers(circles, id)) }
+  })
+
+  if wrong > 0 { found.push("the fan has {wrong} wrong answers") }
+  if seconds > most_seconds {
+    found.push("the fan's questions take {seconds.to_fixed(1)} s")
+  }
+
+  found
+}
+
+// The hub is asked about too, since it's in every circle.
+fn has_right_answers(circles: Circles, id: Int) -> Bool {
+  [own] = circles.of_node(id, 1) else return false
+  is_blade_of(own, id)
+    and circles.tightest_shared(0, id) == own
+    and circles.tightest_shared(id, 0) == own
+    and circles.tightest_shared(0, 0) is some(first)
+    and is_blade_of(first, 1)
+    and circles.of_node(0, 2).is_empty()
+}
+
+fn is_blade_of(circle: Circle, id: Int) -> Bool {
+  last = id.round_up(2)
+  circle.nodes.sorted() == [0, last - 1, last] and circle.links.size == 3
+}
