@@ -250,6 +250,10 @@ pub data Circle {
 // Returns the circles that are left when links in fewer than `level` triangles are removed until
 // there are none, in the usual order. They may share nodes, but never a link.
 pub fn Circles.at(self, level: Size) -> List<Circle> {
+  claim every id: Id {
+    result.count(it => it.nodes.has(id)) == @catalog.count_at(level, id)
+  }
+
   @catalog.at(level).map(number => @circle(number))
 }
 
@@ -259,16 +263,41 @@ pub fn Circles.nested(self) -> List<Circle> { @catalog.nested().map(number => @c
 
 // Returns the circles of a level that have this ID, in the usual order.
 pub fn Circles.of_node(self, id: Id, level: Size) -> List<Circle> {
+  claim if @at(level) returns whole {
+    every it: Circle { result.has(it) == (whole.has(it) and it.nodes.has(id)) }
+  }
+
   @catalog.of_node(id, level).map(number => @circle(number))
 }
 
 // Returns each node that's in two or more of a level's circles, with how many. Those in the most
 // are first, and then the smaller ID.
-pub fn Circles.bridges(self, level: Size) -> List<(Id, Int)> { @catalog.bridges(level) }
+pub fn Circles.bridges(self, level: Size) -> List<(Id, Int)> {
+  claim if @at(level) returns whole {
+    every id: Id, count: Int {
+      result.has((id, count)) == (count >= 2 and count == whole.count(it => it.nodes.has(id)))
+    }
+  }
+
+  @catalog.bridges(level)
+}
 
 // Of the circles of any level that have both IDs, returns the one of highest strength, and the
 // first in the usual order if several tie. The IDs needn't be linked, and may be the same.
 pub fn Circles.tightest_shared(self, a: Id, b: Id) -> Circle? {
+  claim if result is some(found) { found.nodes.has(a) and found.nodes.has(b) }
+  claim if @nested() returns whole {
+    if result is some(found) { whole.has(found) }
+  }
+
+  claim if @nested() returns whole {
+    every it in whole {
+      if it.nodes.has(a) and it.nodes.has(b) {
+        result is some(found) and found.strength >= it.strength
+      }
+    }
+  }
+
   @circle(try @catalog.tightest_shared(a, b))
 }
 

@@ -112,12 +112,19 @@ fn Tree.memberships(self, arranged: [Homed], node_count: Size) -> List<Pair> {
         decreases no_group - group
 
         pairs.push(Pair { row: group, item: node })
-        group = @parents[group] else break
+        if @parents[group] is none { break }
+        group = @parent_of(group)
       }
     }
   }
 
   pairs
+}
+
+inline fn Tree.parent_of(self, group: GroupNumber) -> GroupNumber {
+  require @parents.get(group) is some(some(parent)) and parent > group
+
+  @parents[group] else never
 }
 
 // Sorts the groups' entries as a Catalog has them, and sets their parents. Returns the group that

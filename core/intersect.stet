@@ -186,9 +186,17 @@ inline fn each_found(a: Run, b: Run, visit: fn(Int, Int)) {
 pub fn first_shared(a: [Node], b: [Node]) -> Node? {
   proved require is_ascending(a), is_ascending(b)
 
+  claim if result is some(found) { a.has(found) and b.has(found) }
+  claim every item in a {
+    if b.has(item) { result is some(found) and found <= item }
+  }
+
   (short, long) = if a.size <= b.size { (a, b) } else { (b, a) }
   var in_long: Size = 0
-  for item in short {
+  for done, item in short {
+    invariant in_long <= long.size and every it in short[..done] { not long.has(it) }
+    invariant done == short.size or every at in 0..in_long { long[at] < short[done] }
+
     in_long = gallop(long, in_long, item)
     if long.get(in_long) == item { return item }
   }
