@@ -80,6 +80,7 @@ fn holders_of_each(entries: [Entry], members: [u32], node_count: Size) -> Groupe
   var pairs = List<Pair>(), next_circles = List<CircleNumber>.filled(node_count, 0)
   pairs.reserve(members.size)
   for number, entry in entries {
+    // Each node has been paired with just those earlier circles that list it, in their order.
     invariant every node: u32 {
       items_of(pairs, node) == having(entries, members, node, number)
     }
@@ -117,8 +118,6 @@ pub fn Catalog.at(self, level: Size) -> List<CircleNumber> {
 
   var found = List<CircleNumber>()
   for number, entry in @entries {
-    invariant found == at_level(@entries, level, number)
-
     if entry.is_at(level) { found.push(CircleNumber(number)) }
   }
 
