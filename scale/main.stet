@@ -1,6 +1,7 @@
 // Prints a fingerprint of the package's answers for each of many large networks. With `--compare`,
 // it also compares the answers with a plain version's, and fails at the first that differs.
-// With `--largest`, it takes a few that are larger still.
+// With `--largest`, it takes a few that are larger still. With `--circles`, it does the circles
+// instead of the other answers.
 import cores
 import triangles { Circle, Circles, Graph, Link, Peeling, Suggestion }
 import ./cases { Case }
@@ -70,8 +71,10 @@ fn ends_of(links: [Link]) -> List<Int> {
   ends
 }
 
-// `ids` are the nodes to ask about.
-fn compare_circles(circles: Circles, plain: Reference, strengths: [Int], ids: [Int]) {
+// This takes the package's strengths, which `compare` checks.
+fn compare_circles(graph: Graph, circles: Circles, plain: Reference) {
+  strengths = graph.link_strengths().map(it => it.1)
+  ids = sample_nodes(graph).map(node => plain.ids[node])
   levels = sample_levels(strengths).filter(level => level > 1) + [1]
   for at, sets in plain.circles(strengths, levels) {
     (level, found) = (levels[at], circles.at(levels[at]))
@@ -132,7 +135,7 @@ fn compare_suggestions(graph: Graph, plain: Reference) {
   }
 }
 
-fn compare(links: [Link], graph: Graph, peeling: Peeling, circles: Circles) {
+fn compare(links: [Link], graph: Graph, peeling: Peeling) {
   plain = Reference(links)
   compare_links(graph, plain)
   per_link = plain.triangles_per_link()
@@ -140,12 +143,11 @@ fn compare(links: [Link], graph: Graph, peeling: Peeling, circles: Circles) {
   strengths = plain.strengths(per_link)
   check(graph.link_strengths() == paired(plain.links, strengths), "link_strengths")
   compare_communities(peeling, plain, strengths)
-  compare_circles(circles, plain, strengths, sample_nodes(graph).map(node => plain.ids[node]))
   compare_suggestions(graph, plain)
 }
 
 // Depends on every answer, and on the order of each list.
-fn fingerprint(graph: Graph, peeling: Peeling, circles: Circles) -> Int {
+fn fingerprint(graph: Graph, peeling: Peeling) -> Int {
   var mixed = 0
   for (_, count) in graph.triangles_per_link() { mix(edit mixed, count) }
   for (_, count) in graph.triangles_per_node() { mix(edit mixed, count) }
@@ -156,13 +158,6 @@ fn fingerprint(graph: Graph, peeling: Peeling, circles: Circles) -> Int {
     for (a, b) in it.links { mix(edit mixed, a *% 3 +% b) }
   }
 
-  for it in circles.nested() {
-    for n in outline(it) { mix(edit mixed, n) }
-    for id in it.nodes { mix(edit mixed, id) }
-    if it.parent is not none { continue }
-    for (a, b) in it.links { mix(edit mixed, a *% 3 +% b) }
-  }
-
   for it in graph.suggest(300) + graph.suggest_for(graph.nodes()[0], 10) {
     for n in [it.from, it.to, Int.wrap(it.score.bits())] { mix(edit mixed, n) }
   }
@@ -170,35 +165,59 @@ fn fingerprint(graph: Graph, peeling: Peeling, circles: Circles) -> Int {
   mixed
 }
 
-fn mix(edit mixed: Int, n: Int) { mixed = (mixed.rotate_left(5) ^ n) *% 0x2545_f491_4f6c_dd1d }
-
-fn report(case: Case, is_compared: Bool) -> Text {
-  links = case.links()
-  graph = Graph(links)
-  (peeling, circles) = (graph.peel(), graph.circles())
-  if is_compared {
-    compare(links, graph, peeling, circles) catch e {
-      fail Differs { answer: "{case}: {e.answer}" }
-    }
+fn fingerprint_circles(circles: Circles) -> Int {
+  var mixed = 0
+  for it in circles.nested() {
+    for n in outline(it) { mix(edit mixed, n) }
+    for id in it.nodes { mix(edit mixed, id) }
+    if it.parent is not none { continue }
+    for (a, b) in it.links { mix(edit mixed, a *% 3 +% b) }
   }
 
-  "{case}: {fingerprint(graph, peeling, circles)}"
+  mixed
+}
+
+fn mix(edit mixed: Int, n: Int) { mixed = (mixed.rotate_left(5) ^ n) *% 0x2545_f491_4f6c_dd1d }
+
+fn try_circles(links: [Link], is_compared: Bool) -> Int {
+  graph = Graph(links)
+  circles = graph.circles()
+  if is_compared { compare_circles(graph, circles, Reference(links)) }
+  fingerprint_circles(circles)
+}
+
+fn try_the_rest(links: [Link], is_compared: Bool) -> Int {
+  graph = Graph(links)
+  peeling = graph.peel()
+  if is_compared { compare(links, graph, peeling) }
+  fingerprint(graph, peeling)
+}
+
+fn report(case: Case, is_for_circles: Bool, is_compared: Bool) -> Text {
+  links = case.links()
+  {
+    if is_for_circles { return "{case}: {try_circles(links, is_compared)}" }
+    "{case}: {try_the_rest(links, is_compared)}"
+  } catch Differs(e) {
+    fail Differs { answer: "{case}: {e.answer}" }
+  }
 }
 
 fn main() -> u8 {
   args = Env.args().map(arg => "{arg}")
-  if args.any(arg => arg != "--compare" and arg != "--largest") {
-    Log.line("usage: scale [--compare] [--largest]")
+  if args.any(arg => arg != "--compare" and arg != "--largest" and arg != "--circles") {
+    Log.line("usage: scale [--compare] [--largest] [--circles]")
     return 2
   }
 
+  is_for_circles = args.has("--circles")
   chosen = if args.has("--largest") { cases.largest() } else { cases.usual() }
 
   // The plain version has one core for each network. By itself, the package gets them all.
   lines = if args.has("--compare") {
-    cores.map(chosen, case => report(case, true))
+    cores.map(chosen, case => report(case, is_for_circles, true))
   } else {
-    chosen.map(case => report(case, false))
+    chosen.map(case => report(case, is_for_circles, false))
   }
 
   for line in lines { Console.print(line) }

@@ -1,7 +1,7 @@
 #!/bin/sh
-# Compares every call's answers with a plain version's on large networks, in an optimized build.
-# Then expects the same answers, in the same order, on any number of cores and without AVX-512.
-# Its arguments are passed on to scale/main.stet.
+# Compares the answers, apart from circles, with a plain version's on large networks, in an
+# optimized build. Then expects the same answers, in the same order, on any number of cores and
+# without AVX-512. Its arguments are passed on to scale/main.stet.
 set -eu
 work=$(mktemp -d)
 trap 'rm -rf "$work"' EXIT
