@@ -1,5 +1,5 @@
 # triangles
-A Stet package that counts a network's triangles, peels out its tightly knit communities and suggests missing links. It works by intersecting sorted neighbor lists, sixteen IDs against sixteen with SIMD, on all cores. The long lists of hubs, and of a dense core, are also kept as bits.
+A Stet package that counts a network's triangles, peels out its tightly knit communities and circles, and suggests missing links. It works by intersecting sorted neighbor lists, sixteen IDs against sixteen with SIMD, on all cores. The long lists of hubs, and of a dense core, are also kept as bits.
 
 Add it to a project with `stet add PATH/TO/THIS/FOLDER graphs/triangles`.
 
@@ -41,12 +41,54 @@ demo/main.stet does the same for people with names. To try your own network, bui
 | `peel()` | A `Peeling`, which has the communities of every level |
 | `peeling.communities(n)` | The communities whose links are each in at least n triangles, largest first |
 | `peeling.nested()` | Every community once, loosest first, each with the position of its `parent` |
+| `circles()` | A `Circles`, which has the circles of every level. Its calls are under Circles, below |
 | `suggest(count)` | The best missing links of the whole graph |
 | `suggest_for(id, count)` | The best missing links of one node |
 
 To *peel* is to remove the links that are in fewer than n triangles, again and again until there are none. The connected pieces that are left are the *communities*, which papers call k-trusses, with k = n + 2. Each lies inside one for a smaller n.
 
 A missing link's *score* adds 1 / ln d for each shared neighbor that has d links, so a neighbor with few links counts for more. This is the Adamic-Adar index.
+
+## Circles
+One shared node fuses two communities, so if people belong to several groups, a single community can swallow most of the network. **Choose circles if your groups overlap,** or to ask which groups a node is in, and which nodes bridge them. Choose communities if you want each node in at most one group of a level, or the connected pieces. They're also quicker.
+
+Peel at level n. Two links that are left are *joined* if they're sides of one triangle whose three links are all left. A *circle* is a set of links that are joined, directly or by a chain, and that can't be made larger. So the circles of one level may share nodes, but never a link. A link in no triangle is in no circle, and level 0 gives what level 1 gives.
+
+```stet
+import graphs/triangles { Graph }
+
+fn main() {
+  // Two teams of three, and node 3 is in both.
+  graph = Graph([(1, 2), (1, 3), (2, 3), (3, 4), (3, 5), (4, 5), (5, 6)])
+  Console.print("{graph.peel().communities(1).size} community")  // 1 community
+
+  circles = graph.circles()  // Prepare once, and then ask as often as you like.
+  for circle in circles.at(1) {
+    Console.print("{circle.nodes.sorted()}")  // [1, 2, 3], and then [3, 4, 5]
+  }
+
+  for (id, count) in circles.bridges(1) {
+    Console.print("{id} is in {count} circles")  // 3 is in 2 circles
+  }
+
+  if circles.tightest_shared(3, 5) is some(circle) {
+    Console.print("3 and 5 share {circle.nodes.sorted()}")  // 3 and 5 share [3, 4, 5]
+  }
+}
+```
+`stet run demo/circles.stet` runs this.
+
+| Call | What it returns |
+|-|-|
+| `circles.at(n)` | The circles of level n, in the usual order |
+| `circles.nested()` | Every circle once, from the lowest strength to the highest, and in the usual order within a strength |
+| `circles.of_node(id, n)` | The circles of level n that have the ID, in the usual order |
+| `circles.bridges(n)` | Each node that's in two or more circles of level n, with how many. Those in the most are first, and then the smaller ID |
+| `circles.tightest_shared(a, b)` | Of the circles of any level that have both IDs, the one of highest strength, or none. Ties go by the usual order. The two needn't be linked, and one ID twice gives its own tightest circle |
+
+A `Circle` has its `nodes` and its `links`, each once and unsorted, with a link's smaller ID first. Its `strength` is the highest level at which it's a circle with just these links. Its `parent`, if it has one, is the position in `nested()` of the smallest other circle that holds all of its links.
+
+The *usual order* is most nodes first, then most links, and then the one whose smallest link is smaller. Links are compared by their smaller ID, and then by their larger. An ID that isn't a node is in no circle, and a level above every strength has no circles and no bridges.
 
 ## Speed
 These times are in seconds, for 16 million links among up to a million nodes, on four cores of a 2 GHz Xeon with AVX-512. They vary by a tenth from run to run. A run peaks at 500 to 620 MB, which includes the caller's 256 MB of links until the graph is made.
@@ -66,13 +108,29 @@ These times are in seconds, for 16 million links among up to a million nodes, on
 
 `suggest` and `suggest_for` are exact, but skip the paths of two links that can't change their lists. So they're slower for a large count, or if a great many pairs score nearly as well as the last one that's listed. At worst, `suggest` takes time in the square of the number of nodes. With 300,000 users who each have about 10 of 40 tags, `suggest(500)` takes 0.03 s, since it lists only pairs of tags, but `suggest(1000)` has to compare the users, and takes 11 s.
 
+Circles are timed here on the same networks, in seconds, beside `peel` in the same run. `circles()` does its own peeling, and nothing is spent on circles until it's called.
+
+| Network | Circles | `peel` | `circles` | `bridges(2)` | 2,000 × `of_node` or `tightest_shared` | Peak |
+|-|-:|-:|-:|-:|-:|-:|
+| web | 400 | 4.2 | 8.0 | 0.03 | 0.003 | 700 MB |
+| social | 73,252 | 1.9 | 5.8 | 0.05 | 0.004 | 730 MB |
+| power_law | 183 | 1.8 | 3.5 | 0.03 | 0.004 | 600 MB |
+| even_groups | 96,577 | 1.1 | 2.6 | 0.02 | 0.003 | 550 MB |
+| one_hub | 96,062 | 1.4 | 3.9 | 0.02 | 0.003 | 650 MB |
+| fan: triangles that share one hub, among 9.6 million nodes | 4.8 million | 0.8 | 2.9 | 0.2 | 0.005 | 1,570 MB |
+
+Its memory grows with the links, and not with the triangles. `of_node` and `tightest_shared` look only at the circles of the nodes that you name, while `at`, `nested` and `bridges` go through all the circles.
+
+If all the links have one strength, `peel` has almost nothing to do, so `circles` can take many times as long. The worst that's known is 62,500 people who are each in two cliques of 250: `Graph` takes 2.2 s, `peel` 0.3 s and `circles` 9 s.
+
 ## What's proved, and what's only tested
-The package's claims are in triangles.stet. They're about the very links that you passed to `Graph`, with any duplicates and self-links, and core/rules.stet defines the right answers in those terms.
+The package's claims are in triangles.stet. Apart from those on circles, they're about the very links that you passed to `Graph`, with any duplicates and self-links, and core/rules.stet defines the right answers in those terms.
 
 **Proved,** for every network, if the call returns:
 - **Triangle counts are exact.** `triangle_count` equals what trying every three IDs gives. `triangles_per_link` and `triangles_per_node` have each link or linked ID just once, with its exact count. The proof covers all that those rest on: numbering the IDs, dropping duplicates, sorting the lists, comparing blocks and moving between them, the hubs' bits, and every batch and wave.
 - **No existing link is suggested,** either way round, and nor is a link from an ID to itself. That's for both `suggest` and `suggest_for`, which also return no more than you ask for.
 - `has_link` and `links` give just the links that were passed in, apart from self-links, and `links` has each once. `neighbors` and `mutual_neighbors` have just the right IDs, whether the lists are merged or searched.
+- **What you're told of a node, a pair or the bridges agrees with the whole lists of circles.** `of_node` has just those circles of `at` that have the ID. `bridges` has just the IDs that are in two or more of them, with their exact counts. `tightest_shared` finds a circle of `nested` that has both IDs whenever there is one, and none that has both is stronger. These say nothing of whether the lists themselves are right, which is only tested.
 - `Graph(links)` fails just when it's given 2^31 links or more.
 
 It's also proved that no call loops forever, though for a few loops that's because a check at run time would stop them with a panic.
@@ -87,6 +145,8 @@ The survey command is proved to print nothing on standard output if it's given a
 
 Finding the triangles that break, keeping the lists and the core's bits up to date, and joining links into communities aren't proved.
 
+**Finding the circles is only tested.** That covers the rules that each link that peeling leaves is in exactly one circle and has its triangles inside it, and that two links share a circle just when a chain of triangles joins them. It also covers a circle's nodes, strength and parent, which circle wins a tie in `tightest_shared`, and that no circle or bridge is listed twice. That a circle lists no node twice is checked on every call of `circles()`.
+
 **Also only tested:**
 - That peeling keeps every link that could stay, and how communities nest.
 - Suggestions' scores, that the best are found, and that none is listed twice. The proof above would hold of an empty list.
@@ -94,13 +154,15 @@ Finding the triangles that break, keeping the lists and the core's bits up to da
 
 | Tests | What they compare |
 |-|-|
-| tests/, core/ | The answers with a slow plain version's, on small generated networks and on every network of five nodes. They also check the rule for communities directly, and try the limits of single modules, up to a dense core's 8,192 nodes |
+| tests/, core/ | The answers with a slow plain version's, on small generated networks and on every network of five nodes. They also check the rules for communities and circles directly, and try the limits of single modules, up to a dense core's 8,192 nodes |
+| demo/ | The examples' output with what's expected |
 | src/survey/ | The survey command's output and exit status with the expected ones, with no arguments and with generated ones |
 | test/at_scale.sh | The answers with a quicker plain version's (scale/), in an optimized build, on over 100 networks of 400 to 3 million links. These lie on both sides of the sizes at which the package changes its method. A large network has only some of its levels' communities and some of its nodes' suggestions compared. It runs on one core and on four, with and without AVX-512 |
-| test/pace.sh | The time that suggestions take with hubs and without, in networks of close-knit teams (pace/) |
+| test/circles_at_scale.sh | The same for circles, starting from the package's strengths. It compares some levels of a large network, and some of its nodes and pairs. Parents are compared only in tests/ |
+| test/pace.sh | The time that suggestions take with hubs and without, in networks of close-knit teams (pace/). The time of `circles` with that of `peel`, and the answers and time for every node of a fan of 300,000 circles |
 | test/*.py | The survey command with plain Python, and with the known answers for lopsided networks of a million nodes |
 | slow/ | The same for dense cores of 8,192 and 8,193 nodes, for 3 million links of web and social, and for a clique with over 2^32 triangles. Run these by hand |
 
 No test has more than 5 million links, so what only happens near 2^31 is untried.
 
-**Checked at run time:** about 320 indexes, sums and conditions that the compiler can't prove safe. No input is known to fail one. If one failed, the call would panic. The proofs rely on these checks, and so don't show that a call never panics.
+**Checked at run time:** about 430 indexes, sums and conditions that the compiler can't prove safe. No input is known to fail one. If one failed, the call would panic. The proofs rely on these checks, and so don't show that a call never panics.
