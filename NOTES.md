@@ -1,7 +1,7 @@
 # Notes
 
 ## Open questions
-- Does "a few times as long as peeling" have to hold where peeling has almost nothing to do? Circles take 2 to 4 times as long as `peel` on the benchmark's networks, but up to 26 times if all the links have one strength (9 s against 0.3 s, in README.md). For now that's allowed, since it's no longer than `peel` takes on other networks of that size.
+- Does "a few times as long as peeling" have to hold where peeling has almost nothing to do? Circles take up to about 4 times as long as `peel` on the benchmark's networks, but up to 26 times if all the links have one strength (9 s against 0.3 s, in README.md). For now that's allowed, since it's no longer than `peel` takes on other networks of that size.
 
 ## Rules that must always hold
 1. My triangle counts equal a plain version's exactly, whatever duplicates or self-links my input has.
