@@ -165,4 +165,4 @@ Finding the triangles that break, keeping the lists and the core's bits up to da
 
 No test has more than 5 million links, so what only happens near 2^31 is untried.
 
-**Checked at run time:** about 430 indexes, sums and conditions that the compiler can't prove safe. No input is known to fail one. If one failed, the call would panic. The proofs rely on these checks, and so don't show that a call never panics.
+**Checked at run time:** about 400 indexes, sums and conditions that the compiler can't prove safe. No input is known to fail one. If one failed, the call would panic. The proofs rely on these checks, and so don't show that a call never panics.
