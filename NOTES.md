@@ -1,19 +1,21 @@
 # Notes
 
 ## Open questions
-- Does "a few times as long as peeling" have to hold where peeling has almost nothing to do? Circles take up to about 4 times as long as `peel` on the benchmark's networks, but up to 26 times if all the links have one strength (9 s against 0.3 s, in README.md). For now that's allowed, since it's no longer than `peel` takes on other networks of that size.
+- Should a circle's suggestions include two of its nodes that are already linked, by a link that isn't the circle's? The ticket's candidates are the pairs "that it has no link between", which would include them, but rule 4 and SPEC.md say that an existing link is never suggested. For now rule 4 wins: such a pair is left out, the next best takes its place, and no score changes.
 
 ## Rules that must always hold
 1. My triangle counts equal a plain version's exactly, whatever duplicates or self-links my input has.
 2. Every link in a community has the required number of triangles inside that community.
 3. Peeling never drops a link that could have stayed, and a tighter community lies wholly inside a looser one.
-4. I'm never offered a link that already exists, a link from a node to itself, or one link twice.
+4. I'm never offered a link that already exists anywhere in the network, a link from a node to itself, or one link twice.
 5. No link that's left out of my suggestions scores higher than one that's in them.
 6. The same network gives the same answers, in any order of its links and on any number of cores.
 7. The survey never prints a report after ignoring an argument that I gave it.
 8. At each level of 1 or more, every link that peeling leaves is in exactly one circle, and has at least that many triangles inside that circle.
 9. Two links share a circle just when a chain of that level's triangles joins them.
 10. What I'm told of a node, a pair or the bridges always agrees with the whole lists of circles.
+11. Both ends of each suggestion for a circle are nodes of that circle.
+12. The score of a suggestion for a circle depends only on that circle's own links.
 
 ## Other rules
 - An ID that appears only in self-links isn't a node.
@@ -27,6 +29,8 @@
 - `suggest` and `suggest_for` stay exact, however long near-ties take. They leave out no popular neighbor, and never give up. README.md has to keep its warning about the time.
 - Comparing blocks of sorted IDs stays the general method of intersecting. Hubs and dense cores may use bits.
 - `peel` isn't to be slowed by counting each answer's triangles again. The rule on communities, the scores and the ranking need tests but no proof, so long as README.md says which they have.
-- Circles have to serve networks of 16 million links. Preparing them, once for all levels, may take a few times as long as peeling, but no memory for each triangle.
+- Circles have to serve networks of 16 million links. Preparing them, once for all levels, may take a few times as long as peeling, but no memory for each triangle. Where peeling has almost nothing to do, 9 seconds is fine, so long as README.md keeps its warning.
 - A question about the circles of one node or one pair mustn't go through the whole network.
+- Suggestions for a circle are scored, and their ties are broken, as if its links were the whole network. A count of 0 gives nothing, and so does a circle with no candidates.
+- Suggestions for a circle mustn't go through the whole network, even if a hub is in every circle. Asking for those of 100,000 small circles takes a few seconds at most.
 - A caller who never asks for circles pays no time or memory for them.
