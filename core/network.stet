@@ -50,13 +50,7 @@ pub fn Network.new(links: [Link]) -> Network {
 
   claim result.given == links
 
-  var draft = Draft(links)
-  var pairs = take draft.pairs
-  Numbering { ids, degrees, by_id, .. } = renumber(take draft.ids, edit pairs)
-  spec cleaned = pairs
-  earlier = earlier_rows(ids.size, edit pairs)
-  neighbors = at_both_ends(earlier, degrees, take pairs)
-  proof rows_have_the_links(neighbors, earlier, cleaned, ids, links)
+  Adjacency { ids, by_id, neighbors, earlier } = Adjacency(links)
   triangles = counting.per_link(earlier, neighbors)
   proof shared_nodes_are_triangles(triangles, neighbors, earlier, ids, links)
   spec kept = earlier
@@ -69,6 +63,26 @@ pub fn Network.new(links: [Link]) -> Network {
     given: proof_only(links),
     earlier_rows: proof_only(kept),
   }
+}
+
+// A Network before its triangles are counted. `earlier` has the start of each row of `neighbors`.
+pub data Adjacency { ids: List<Id>, by_id: List<Node>, neighbors: Rows, earlier: Rows }
+
+pub fn Adjacency.new(links: [Link]) -> Adjacency {
+  require links.size <= max_links
+
+  claim lists_in_order(result.by_id, result.ids) and has_each_id_once(links, result.ids)
+  claim has_just_the_links(result.neighbors, result.ids, links)
+  claim are_earlier_rows(result.earlier, result.neighbors)
+
+  var draft = Draft(links)
+  var pairs = take draft.pairs
+  Numbering { ids, degrees, by_id, .. } = renumber(take draft.ids, edit pairs)
+  spec cleaned = pairs
+  earlier = earlier_rows(ids.size, edit pairs)
+  neighbors = at_both_ends(earlier, degrees, take pairs)
+  proof rows_have_the_links(neighbors, earlier, cleaned, ids, links)
+  Adjacency { ids, by_id, neighbors, earlier }
 }
 
 // Nodes can't be put in order until their duplicate links are gone, which is why they have draft
