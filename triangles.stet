@@ -9,9 +9,9 @@ import parallel
 import ./core/catalog { Catalog }
 import ./core/circling
 import ./core/nesting { Group, Nesting }
-import ./core/network { Network, max_links }
+import ./core/network { Adjacency, Network, max_links }
 import ./core/peeling
-import ./core/ranking
+import ./core/ranking { Whole }
 import ./core/rules { are_linked, has_each_id_once, triangles_at, triangles_on }
 
 // Any Int can name a node. IDs needn't be small or consecutive.
@@ -189,6 +189,17 @@ pub fn Graph.suggest(self, count: Size) -> List<Suggestion> {
   ranking.best_overall(@network.neighbors, count).map(candidate => {
     (from, to) = @network.link(candidate.node, candidate.other)
     Suggestion { from, to, score: candidate.score }
+  })
+}
+
+// Returns up to `count` links for one of this graph's circles, best first, in the form that
+// `suggest` does. They're scored and ranked as if the circle's links were the whole network. But a
+// pair that the graph links outside the circle is left out, since that link isn't missing.
+pub fn Graph.suggest_in(self, circle: Circle, count: Size) -> List<Suggestion> {
+  Adjacency { ids, neighbors, .. } = Adjacency(circle.links)
+  ranking.best_overall(neighbors, count, Whole { network: @network, ids }).map(candidate => {
+    (a, b) = (ids[candidate.node], ids[candidate.other])
+    Suggestion { from: min(a, b), to: max(a, b), score: candidate.score }
   })
 }
 

@@ -6,7 +6,9 @@
 import parallel
 import cpu/simd512
 import ./intersect { Node, each_shared, is_ascending }
+import ./network { Network }
 import ./rows { Rows }
+import ./rules { Id }
 import ./tally { Route, Tally, Window, is_by_node, start_at }
 
 pub data Candidate { score: F64, node: Node, other: Node }
@@ -17,6 +19,14 @@ pub spec fn is_missing(neighbors: Rows, node: Node, other: Node) -> Bool {
 
 pub spec fn are_missing(neighbors: Rows, candidates: [Candidate]) -> Bool {
   every it in candidates { is_missing(neighbors, it.node, it.other) }
+}
+
+// The network that the ranked one is a part of, and the ID of each of the part's nodes. It may link
+// two nodes that the part doesn't.
+pub data Whole { network: read Network, ids: [Id] }
+
+fn Whole.has_link(self, candidate: Candidate) -> Bool {
+  @network.has_link(@ids[candidate.node], @ids[candidate.other])
 }
 
 // Ties go to the smaller numbers, which are those of the better-connected nodes.
@@ -83,12 +93,12 @@ fn can_beat(routes: [Route], degree: Size, to_beat: F64) -> Bool {
 const jobs_per_wave = 16
 const least_links_per_job = 128
 
-// Returns the best links that the whole network lacks, best first. In each, `other` is below
-// `node`.
+// Returns the best links that a network lacks, best first. In each, `other` is below `node`. If the
+// network is a part of a `whole`, that has to lack them too, but adds nothing to their scores.
 //
 // The nodes are taken in waves, from the best connected down. A wave's jobs run side by side, and
 // all start from the score that the earlier waves have set.
-pub fn best_overall(neighbors: Rows, count: Size) -> List<Candidate> {
+pub fn best_overall(neighbors: Rows, count: Size, whole: Whole? = none) -> List<Candidate> {
   claim result.size <= count and are_missing(neighbors, result)
 
   var shortlist = Shortlist { capacity: count }, start: Size = 0
@@ -105,6 +115,7 @@ pub fn best_overall(neighbors: Rows, count: Size) -> List<Candidate> {
       best_among(neighbors, heaviest, from, min(from + job_size, end), Shortlist {
         capacity: count,
         floor,
+        whole,
       })
     })
 
@@ -391,8 +402,13 @@ fn routes_from(neighbors: Rows, node: Node) -> List<Route> {
 }
 
 // The best candidates so far, with the worst of them on top of the heap. Each scores more than
-// `floor`.
-type Shortlist { capacity: Size, floor: F64 = 0.0, heap: Heap<Candidate> = Heap() }
+// `floor`, and isn't a link of `whole`.
+type Shortlist {
+  capacity: Size,
+  floor: F64 = 0.0,
+  whole: Whole? = none,
+  heap: Heap<Candidate> = Heap(),
+}
   claim @heap.size <= @capacity
 
 spec fn Shortlist.gains_only_missing(self, before: Shortlist, neighbors: Rows, node: Node) -> Bool {
@@ -418,6 +434,9 @@ inline fn Shortlist.add(edit self, candidate: Candidate) {
   }
 
   if not @has_room_for(candidate) { return }
+
+  // Few candidates get this far, so a hub's links outside the part cost almost nothing.
+  if @whole is some(whole) and whole.has_link(candidate) { return }
   @heap.push(candidate, ranks_below)
   if @heap.size > @capacity { @heap.pop(ranks_below) }
 }

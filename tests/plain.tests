@@ -161,3 +161,8 @@ pub fn Model.missing(self) -> List<(Int, Int, F64)> {
       (-score, standings[1], standings[0])
     })
 }
+
+// Returns what a circle lacks as a network of its own, best first, apart from links that exist.
+pub fn Model.missing_in(self, circle_links: [Link]) -> List<(Int, Int, F64)> {
+  Model(circle_links).missing().filter(((from, to, _)) => not @has_link(from, to))
+}
