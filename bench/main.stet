@@ -121,6 +121,24 @@ fn time_circles(edit watch: Stopwatch, graph: Graph, sample: [Int]) {
     () => pairs.sum(((a, b)) => circles.tightest_shared(a, b)?.strength else 0),
     strength => "#{strength}",
   )
+
+  time_suggest_in(edit watch, graph, circles.at(2))
+}
+
+// The largest circle often has most of the network, so it's timed by itself.
+fn time_suggest_in(edit watch: Stopwatch, graph: Graph, circles: [Circle]) {
+  largest = circles.first() else return
+  _ = watch.time(
+    "suggest_in",
+    () => graph.suggest_in(largest, 10),
+    found => "{describe_suggestions(found)} for the largest circle, of {largest.links.size} links",
+  )
+
+  _ = watch.time(
+    "suggest_in",
+    () => circles[1..].flat_map(circle => graph.suggest_in(circle, 10)),
+    found => "{describe_suggestions(found)} for the other {circles.size - 1}",
+  )
 }
 
 fn main() -> u8 {

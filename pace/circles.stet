@@ -1,6 +1,6 @@
 // Checks that circles are prepared in a few times as long as peeling takes, and that a question
-// about a node or a pair doesn't go through the whole network.
-import triangles { Circle, Circles, Graph }
+// about a node, a pair or one circle doesn't go through the whole network.
+import triangles { Circle, Circles, Graph, Link }
 import unix { Process }
 import ../bench/networks { Shape }
 
@@ -10,10 +10,11 @@ const most_times = 12.0
 const most_seconds = 3.0
 
 const fan_size = 300_000
+const diamond_count = 100_000
 
 // Returns what's wrong.
 pub fn problems() -> List<Text> {
-  var found = fan_problems()
+  var found = fan_problems() + diamond_problems()
   for shape in [Shape.web, :social, :one_hub, :fan, :clique] {
     graph = Graph(networks.make(shape, 1_000_000))
 
@@ -77,4 +78,29 @@ fn has_right_answers(circles: Circles, id: Int) -> Bool {
 fn is_blade_of(circle: Circle, id: Int) -> Bool {
   last = id.round_up(2)
   circle.nodes.sorted() == [0, last - 1, last] and circle.links.size == 3
+}
+
+// The diamonds have the cliques {0, 3i - 2, 3i - 1} and {0, 3i - 1, 3i}, for each i from 1 up.
+fn diamond_problems() -> List<Text> {
+  graph = Graph(List.filled_by(diamond_count, k => 3 * (k + 1)).flat_map(diamond))
+  circles = graph.circles()
+  var found = List<Text>(), right = 0
+  seconds = seconds_of(() => {
+    for at, circle in circles.at(1) {
+      [it] = graph.suggest_in(circle, 10) else continue
+      last = 3 * (at + 1)
+      right += Int((it.from, it.to) == (last - 2, last) and it.score.to_fixed(4) == "1.8205")
+    }
+  })
+
+  if right != diamond_count { found.push("{right} diamonds have the right suggestion") }
+  if seconds > most_seconds {
+    found.push("the diamonds' suggestions take {seconds.to_fixed(1)} s")
+  }
+
+  found
+}
+
+fn diamond(last: Int) -> List<Link> {
+  [(0, last - 2), (0, last - 1), (0, last), (last - 2, last - 1), (last - 1, last)]
 }
