@@ -1,7 +1,7 @@
 // Prints a fingerprint of the package's answers for each of many large networks. With `--compare`,
 // it also compares the answers with a plain version's, and fails at the first that differs.
 // With `--largest`, it takes a few that are larger still. With `--circles`, it does the circles
-// instead of the other answers.
+// instead of the other answers, and with `--suggest-in`, the suggestions for circles.
 import cores
 import triangles { Circle, Circles, Graph, Link, Peeling, Suggestion }
 import ./cases { Case }
@@ -135,6 +135,27 @@ fn compare_suggestions(graph: Graph, plain: Reference) {
   }
 }
 
+// Returns the largest circle of level 2, and some tighter ones. Above level 1, the network may link
+// two of a circle's nodes by a link that isn't the circle's.
+fn sample_circles(circles: Circles) -> List<Circle> {
+  var sample = circles.at(2)
+  sample.truncate(1)
+  nested = circles.nested()
+  for at in reverse 0..nested.size by nested.size / 2 + 1 { sample.push(nested[at]) }
+  sample
+}
+
+fn compare_suggestions_in(graph: Graph, sample: [Circle]) {
+  existing = graph.links()
+  for circle in sample {
+    best = Reference(circle.links).missing(counts[counts.size - 1], existing)
+    for count in counts {
+      found = as_missing(graph.suggest_in(circle, count))
+      check(found == best.first_items(count), "suggest_in({outline(circle)}, {count})")
+    }
+  }
+}
+
 fn compare(links: [Link], graph: Graph, peeling: Peeling) {
   plain = Reference(links)
   compare_links(graph, plain)
@@ -158,11 +179,14 @@ fn fingerprint(graph: Graph, peeling: Peeling) -> Int {
     for (a, b) in it.links { mix(edit mixed, a *% 3 +% b) }
   }
 
-  for it in graph.suggest(300) + graph.suggest_for(graph.nodes()[0], 10) {
+  mix_suggestions(edit mixed, graph.suggest(300) + graph.suggest_for(graph.nodes()[0], 10))
+  mixed
+}
+
+fn mix_suggestions(edit mixed: Int, found: [Suggestion]) {
+  for it in found {
     for n in [it.from, it.to, Int.wrap(it.score.bits())] { mix(edit mixed, n) }
   }
-
-  mixed
 }
 
 fn fingerprint_circles(circles: Circles) -> Int {
@@ -186,6 +210,18 @@ fn try_circles(links: [Link], is_compared: Bool) -> Int {
   fingerprint_circles(circles)
 }
 
+// This takes the package's links and circles, which the other jobs check.
+fn try_suggest_in(links: [Link], is_compared: Bool) -> Int {
+  graph = Graph(links)
+  circles = graph.circles()
+  sample = sample_circles(circles)
+  if is_compared { compare_suggestions_in(graph, sample) }
+
+  var mixed = 0
+  for circle in sample { mix_suggestions(edit mixed, graph.suggest_in(circle, 300)) }
+  mixed
+}
+
 fn try_the_rest(links: [Link], is_compared: Bool) -> Int {
   graph = Graph(links)
   peeling = graph.peel()
@@ -193,11 +229,16 @@ fn try_the_rest(links: [Link], is_compared: Bool) -> Int {
   fingerprint(graph, peeling)
 }
 
-fn report(case: Case, is_for_circles: Bool, is_compared: Bool) -> Text {
+type Job = circles | suggest_in | the_rest
+
+fn report(case: Case, job: Job, is_compared: Bool) -> Text {
   links = case.links()
   {
-    if is_for_circles { return "{case}: {try_circles(links, is_compared)}" }
-    "{case}: {try_the_rest(links, is_compared)}"
+    match job {
+      :circles => "{case}: {try_circles(links, is_compared)}"
+      :suggest_in => "{case}: {try_suggest_in(links, is_compared)}"
+      :the_rest => "{case}: {try_the_rest(links, is_compared)}"
+    }
   } catch Differs(e) {
     fail Differs { answer: "{case}: {e.answer}" }
   }
@@ -205,19 +246,23 @@ fn report(case: Case, is_for_circles: Bool, is_compared: Bool) -> Text {
 
 fn main() -> u8 {
   args = Env.args().map(arg => "{arg}")
-  if args.any(arg => arg != "--compare" and arg != "--largest" and arg != "--circles") {
-    Log.line("usage: scale [--compare] [--largest] [--circles]")
-    return 2
+  job: Job = match args.filter(arg => arg != "--compare" and arg != "--largest") {
+    [] => :the_rest
+    ["--circles"] => :circles
+    ["--suggest-in"] => :suggest_in
+    else => {
+      Log.line("usage: scale [--compare] [--largest] [--circles | --suggest-in]")
+      return 2
+    }
   }
 
-  is_for_circles = args.has("--circles")
   chosen = if args.has("--largest") { cases.largest() } else { cases.usual() }
 
   // The plain version has one core for each network. By itself, the package gets them all.
   lines = if args.has("--compare") {
-    cores.map(chosen, case => report(case, is_for_circles, true))
+    cores.map(chosen, case => report(case, job, true))
   } else {
-    chosen.map(case => report(case, is_for_circles, false))
+    chosen.map(case => report(case, job, false))
   }
 
   for line in lines { Console.print(line) }

@@ -184,13 +184,18 @@ pub fn Reference.missing_from(self, node: Int) -> List<Missing> {
     .map(((other, score)) => (@ids[node], @ids[other], score))
 }
 
-// Returns the best `count` of the missing links that have a score, best first.
-pub fn Reference.missing(self, count: Int) -> List<Missing> {
+// Returns the best `count` of the missing links that have a score, best first. It leaves out
+// those in `existing`, which has to be sorted.
+pub fn Reference.missing(self, count: Int, existing: [Link] = []) -> List<Missing> {
   var scores = List.filled(@ids.size, 0.0), best = List<(Int, Int, F64)>(), least = 0.0
   for node in range_of(@ids.size).sorted_by(node => @standing(node)) {
     for (other, score) in @scores_from(node, edit scores) {
       // A tie would lose to those that are listed already, since their nodes came first.
-      if score > least and @standing(other) < @standing(node) { best.push((node, other, score)) }
+      if score <= least or @standing(other) > @standing(node) { continue }
+      link = (@ids[min(node, other)], @ids[max(node, other)])
+      if existing.get(existing.partition_point(each => each < link)) != link {
+        best.push((node, other, score))
+      }
     }
 
     if best.size > 2 * count {

@@ -22,4 +22,9 @@ test "the quick plain version agrees with the slow one" (seed: u64, spread: Spre
   missing = model.missing()
   for count in [1, 5, 1000] { expect quick.missing(count) == missing.first_items(count) }
   for node, id in quick.ids { expect quick.missing_from(node) == model.missing_from(id) }
+
+  part = model.peeled(2).links.keys()
+  for count in [1, 5, 1000] {
+    expect Reference(part).missing(count, quick.links) == model.missing_in(part).first_items(count)
+  }
 }
