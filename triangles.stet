@@ -12,7 +12,7 @@ import ./core/nesting { Group, Nesting }
 import ./core/network { Adjacency, Network, max_links }
 import ./core/peeling
 import ./core/ranking { Whole }
-import ./core/rules { are_linked, has_each_id_once, triangles_at, triangles_on }
+import ./core/rules { are_linked, has_each_id_once, is_an_end, triangles_at, triangles_on }
 
 // Any Int can name a node. IDs needn't be small or consecutive.
 pub type Id = Int
@@ -196,6 +196,11 @@ pub fn Graph.suggest(self, count: Size) -> List<Suggestion> {
 // `suggest` does. They're scored and ranked as if the circle's links were the whole network. But a
 // pair that the graph links outside the circle is left out, since that link isn't missing.
 pub fn Graph.suggest_in(self, circle: Circle, count: Size) -> List<Suggestion> {
+  claim result.size <= count and every it in result { it.from < it.to and it.is_new_to(@given()) }
+  claim every it in result {
+    is_an_end(circle.links, it.from) and is_an_end(circle.links, it.to)
+  }
+
   Adjacency { ids, neighbors, .. } = Adjacency(circle.links)
   ranking.best_overall(neighbors, count, Whole { network: @network, ids }).map(candidate => {
     (a, b) = (ids[candidate.node], ids[candidate.other])

@@ -366,6 +366,8 @@ pub fn Grouped.degrees(self, row_count: Size) -> List<u32> {
     every item in @of(row) { has_degree(result, row) and has_degree(result, item) }
   }
 
+  claim @counts_only_paired(result)
+
   // Each part needs a count for every node, so there are only a few.
   share = @buckets.size.ceil_div(4)
   bounds = List.filled_by(min(@buckets.size, 4) + 1, k => min(k * share, @buckets.size))
@@ -374,6 +376,7 @@ pub fn Grouped.degrees(self, row_count: Size) -> List<u32> {
   var degrees = parts.pop() else never
   for k, more in reverse parts {
     invariant degrees.size == row_count and @are_counted(degrees, bounds[k], @buckets.size)
+    invariant @counts_only_paired(degrees)
 
     for node, degree in more { degrees[node] += degree }
   }
@@ -381,12 +384,25 @@ pub fn Grouped.degrees(self, row_count: Size) -> List<u32> {
   degrees
 }
 
+pub spec fn Grouped.is_paired(self, node: Int) -> Bool {
+  any row: Node {
+    any item in @of(row) { row == node or item == node }
+  }
+}
+
+// Says whether each node that has a degree is in a pair.
+pub spec fn Grouped.counts_only_paired(self, degrees: [u32]) -> Bool {
+  every node in 0..degrees.size { degrees[node] == 0 or @is_paired(node) }
+}
+
 pub spec fn has_degree(degrees: [u32], node: Int) -> Bool {
   0 <= node < degrees.size and degrees[node] > 0
 }
 
 fn Grouped.degrees_in(self, first: Size, end: Size, row_count: Size) -> List<u32> {
-  claim result.size == row_count and @are_counted(result, first, end)
+  claim result.size == row_count
+    and @are_counted(result, first, end)
+    and @counts_only_paired(result)
 
   var degrees = List<u32>.filled(row_count, 0)
   for number in first..end { @add_degrees(number, edit degrees) }
@@ -395,6 +411,9 @@ fn Grouped.degrees_in(self, first: Size, end: Size, row_count: Size) -> List<u32
 }
 
 fn Grouped.add_degrees(self, number: Size, edit degrees: [u32]) {
+  proved require @counts_only_paired(degrees)
+
+  claim @counts_only_paired(degrees)
   claim @are_counted(degrees, number, number + 1)
   claim every node in 0..degrees.size { degrees[node] >= (old degrees)[node] }
 
@@ -405,8 +424,17 @@ fn Grouped.add_degrees(self, number: Size, edit degrees: [u32]) {
       bucket.starts[p] == bucket.starts[p + 1] or has_degree(degrees, row_at(number, p, @bits))
     }
 
+    invariant @counts_only_paired(degrees)
+    invariant every at in 0..bucket.starts[place] { @is_paired(@items[bucket.offset + at]) }
+
     size = bucket.starts[place + 1] - bucket.starts[place]
-    if size > 0 { degrees[row_at(number, place, @bits)] += size }
+    if size == 0 { continue }
+    row = Node(row_at(number, place, @bits))
+    proof places_are_found_again(number, place, @bits)
+    prove @of(row) == @items[bucket.offset..][bucket.starts[place]..bucket.starts[place + 1]]
+    prove @of(row).has(@of(row)[0]) and @is_paired(row)
+    prove every item in @of(row) { @is_paired(item) }
+    degrees[row] += size
   }
 
   spec before = degrees
@@ -414,6 +442,7 @@ fn Grouped.add_degrees(self, number: Size, edit degrees: [u32]) {
   for at, item in items {
     invariant every node in 0..degrees.size { degrees[node] >= before[node] }
     invariant every i in 0..at { has_degree(degrees, items[i]) }
+    invariant @counts_only_paired(degrees)
 
     if items.get(at + 32) is some(soon) { degrees.prefetch(soon) }
     degrees[item] += 1

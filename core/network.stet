@@ -6,7 +6,7 @@ import ./counting { has_both_ends, has_only_earlier }
 import ./drafting { Draft, are_distinct, joins, names }
 import ./grouping { Grouped, Pair, items_of, renumbered }
 import ./intersect { Node, each_shared, is_ascending, shared_count }
-import ./rules { Id, Link, are_linked, has_each_id_once, sum_from, triangles_on }
+import ./rules { Id, Link, are_linked, has_each_id_once, is_an_end, sum_from, triangles_on }
 import ./rows { Rows, is_row }
 
 // With this many links, the number of each node and of each link still fits in 32 bits.
@@ -74,6 +74,7 @@ pub fn Adjacency.new(links: [Link]) -> Adjacency {
   claim lists_in_order(result.by_id, result.ids) and has_each_id_once(links, result.ids)
   claim has_just_the_links(result.neighbors, result.ids, links)
   claim are_earlier_rows(result.earlier, result.neighbors)
+  claim every id in result.ids { is_an_end(links, id) }
 
   var draft = Draft(links)
   var pairs = take draft.pairs
@@ -91,6 +92,10 @@ fn renumber(take draft_ids: List<Id>, edit pairs: List<Pair>) -> Numbering {
   proved require are_distinct(draft_ids)
 
   claim lists_in_order(result.by_id, result.ids) and result.degrees.size == result.ids.size
+  claim every id in result.ids {
+    any other: Id { joins(old pairs, old draft_ids, id, other) }
+  }
+
   claim every pair in pairs { pair.item < pair.row < result.ids.size }
   claim every a: Id, b: Id {
     joins(pairs, result.ids, a, b) == (a != b and joins(old pairs, old draft_ids, a, b))
@@ -116,6 +121,19 @@ fn renumber(take draft_ids: List<Id>, edit pairs: List<Pair>) -> Numbering {
     }
   }
 
+  prove every node in 0..draft_ids.size {
+    if distinct.is_paired(node) {
+      any other: Id { joins(old pairs, draft_ids, draft_ids[node], other) }
+    }
+  } by {
+    prove every row: Node {
+      every item in distinct.of(row) {
+        joins(old pairs, draft_ids, draft_ids[row], draft_ids[item])
+          and joins(old pairs, draft_ids, draft_ids[item], draft_ids[row])
+      }
+    }
+  }
+
   distinct.renumber_into(edit pairs, numbering.final)
   numbering
 }
@@ -133,6 +151,9 @@ fn number(draft_ids: [Id], draft_degrees: [u32]) -> Numbering {
   }
 
   claim lists_in_order(result.by_id, result.ids)
+  claim every id in result.ids {
+    any draft in 0..draft_ids.size { draft_degrees[draft] > 0 and draft_ids[draft] == id }
+  }
 
   linked = linked_by_id(draft_ids, draft_degrees)
   var next = first_numbers(linked)
@@ -164,6 +185,14 @@ fn number(draft_ids: [Id], draft_degrees: [u32]) -> Numbering {
   }
 
   proof pigeonhole_in_range(numbering.by_id, node => Int(node), 0, linked.size)
+  prove every node, id in numbering.ids {
+    any draft in 0..draft_ids.size { draft_degrees[draft] > 0 and draft_ids[draft] == id }
+  } by {
+    prove numbering.by_id.has(Node(node))
+    at = numbering.by_id.find(Node(node)) else 0
+    prove linked[at].0 == id and draft_ids[linked[at].1] == id and draft_degrees[linked[at].1] > 0
+  }
+
   numbering
 }
 
@@ -175,7 +204,10 @@ fn linked_by_id(draft_ids: [Id], draft_degrees: [u32]) -> List<Linked> {
   require draft_degrees.size == draft_ids.size
   proved require are_distinct(draft_ids)
 
-  claim every (id, draft, degree) in result { degree > 0 and draft_ids.get(draft) == id }
+  claim every (id, draft, degree) in result {
+    degree > 0 and draft_ids.get(draft) == id and draft_degrees[draft] == degree
+  }
+
   claim every draft in 0..draft_ids.size {
     draft_degrees[draft] == 0 or any it in result { it.1 == draft }
   }
@@ -187,6 +219,7 @@ fn linked_by_id(draft_ids: [Id], draft_degrees: [u32]) -> List<Linked> {
   var linked = List<Linked>()
   for node, degree in draft_degrees {
     invariant every it in linked { it.2 > 0 and it.1 < node and draft_ids[it.1] == it.0 }
+    invariant every it in linked { draft_degrees[it.1] == it.2 }
     invariant every draft in 0..node {
       draft_degrees[draft] == 0 or any it in linked { it.1 == draft }
     }

@@ -8,7 +8,7 @@ import cpu/simd512
 import ./intersect { Node, each_shared, is_ascending }
 import ./network { Network }
 import ./rows { Rows }
-import ./rules { Id }
+import ./rules { Id, are_linked }
 import ./tally { Route, Tally, Window, is_by_node, start_at }
 
 pub data Candidate { score: F64, node: Node, other: Node }
@@ -24,6 +24,13 @@ pub spec fn are_missing(neighbors: Rows, candidates: [Candidate]) -> Bool {
 // The network that the ranked one is a part of, and the ID of each of the part's nodes. It may link
 // two nodes that the part doesn't.
 pub data Whole { network: read Network, ids: [Id] }
+
+pub spec fn is_missing_from(whole: Whole?, candidate: Candidate) -> Bool {
+  some(it) = whole else return true
+  candidate.node < it.ids.size
+    and candidate.other < it.ids.size
+    and not are_linked(it.network.given, it.ids[candidate.node], it.ids[candidate.other])
+}
 
 fn Whole.has_link(self, candidate: Candidate) -> Bool {
   @network.has_link(@ids[candidate.node], @ids[candidate.other])
@@ -100,11 +107,13 @@ const least_links_per_job = 128
 // all start from the score that the earlier waves have set.
 pub fn best_overall(neighbors: Rows, count: Size, whole: Whole? = none) -> List<Candidate> {
   claim result.size <= count and are_missing(neighbors, result)
+  claim every it in result { is_missing_from(whole, it) }
 
   var shortlist = Shortlist { capacity: count }, start: Size = 0
   heaviest = heaviest_weights(neighbors)
   while count > 0 and start < neighbors.count() {
     invariant shortlist.capacity == count and are_missing(neighbors, shortlist.heap.items())
+    invariant every it in shortlist.heap.items() { is_missing_from(whole, it) }
 
     job_size =
       max(start / (4 * jobs_per_wave), least_links_per_job.ceil_div(neighbors.size_of(start)))
@@ -141,6 +150,7 @@ fn best_among(
   proved require shortlist.heap.size == 0
 
   claim are_missing(neighbors, result)
+  claim every it in result { is_missing_from((old shortlist).whole, it) }
 
   var tally = Tally()
   for number in start..end {
@@ -410,6 +420,7 @@ type Shortlist {
   heap: Heap<Candidate> = Heap(),
 }
   claim @heap.size <= @capacity
+  claim every it in @heap.items() { is_missing_from(@whole, it) }
 
 spec fn Shortlist.gains_only_missing(self, before: Shortlist, neighbors: Rows, node: Node) -> Bool {
   @capacity == before.capacity and every it in @heap.items() {

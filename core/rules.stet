@@ -12,6 +12,10 @@ pub spec fn are_linked(links: [Link], a: Id, b: Id) -> Bool {
   a != b and (links.has((a, b)) or links.has((b, a)))
 }
 
+pub spec fn is_an_end(links: [Link], id: Id) -> Bool {
+  any (a, b) in links { a == id or b == id }
+}
+
 // Says whether `ids` has each ID that's linked to another, and none twice.
 pub spec fn has_each_id_once(links: [Link], ids: [Id]) -> Bool {
   ids.all_distinct(id => id) and every a: Id, b: Id { not are_linked(links, a, b) or ids.has(a) }
