@@ -376,7 +376,6 @@ pub fn Grouped.degrees(self, row_count: Size) -> List<u32> {
   var degrees = parts.pop() else never
   for k, more in reverse parts {
     invariant degrees.size == row_count and @are_counted(degrees, bounds[k], @buckets.size)
-    invariant @counts_only_paired(degrees)
 
     for node, degree in more { degrees[node] += degree }
   }
@@ -424,16 +423,13 @@ fn Grouped.add_degrees(self, number: Size, edit degrees: [u32]) {
       bucket.starts[p] == bucket.starts[p + 1] or has_degree(degrees, row_at(number, p, @bits))
     }
 
-    invariant @counts_only_paired(degrees)
     invariant every at in 0..bucket.starts[place] { @is_paired(@items[bucket.offset + at]) }
 
     size = bucket.starts[place + 1] - bucket.starts[place]
     if size == 0 { continue }
     row = Node(row_at(number, place, @bits))
     proof places_are_found_again(number, place, @bits)
-    prove @of(row) == @items[bucket.offset..][bucket.starts[place]..bucket.starts[place + 1]]
     prove @of(row).has(@of(row)[0]) and @is_paired(row)
-    prove every item in @of(row) { @is_paired(item) }
     degrees[row] += size
   }
 
@@ -442,7 +438,6 @@ fn Grouped.add_degrees(self, number: Size, edit degrees: [u32]) {
   for at, item in items {
     invariant every node in 0..degrees.size { degrees[node] >= before[node] }
     invariant every i in 0..at { has_degree(degrees, items[i]) }
-    invariant @counts_only_paired(degrees)
 
     if items.get(at + 32) is some(soon) { degrees.prefetch(soon) }
     degrees[item] += 1

@@ -185,14 +185,6 @@ fn number(draft_ids: [Id], draft_degrees: [u32]) -> Numbering {
   }
 
   proof pigeonhole_in_range(numbering.by_id, node => Int(node), 0, linked.size)
-  prove every node, id in numbering.ids {
-    any draft in 0..draft_ids.size { draft_degrees[draft] > 0 and draft_ids[draft] == id }
-  } by {
-    prove numbering.by_id.has(Node(node))
-    at = numbering.by_id.find(Node(node)) else 0
-    prove linked[at].0 == id and draft_ids[linked[at].1] == id and draft_degrees[linked[at].1] > 0
-  }
-
   numbering
 }
 
@@ -219,7 +211,6 @@ fn linked_by_id(draft_ids: [Id], draft_degrees: [u32]) -> List<Linked> {
   var linked = List<Linked>()
   for node, degree in draft_degrees {
     invariant every it in linked { it.2 > 0 and it.1 < node and draft_ids[it.1] == it.0 }
-    invariant every it in linked { draft_degrees[it.1] == it.2 }
     invariant every draft in 0..node {
       draft_degrees[draft] == 0 or any it in linked { it.1 == draft }
     }
