@@ -135,6 +135,19 @@ fn renumber(take draft_ids: List<Id>, edit pairs: List<Pair>) -> Numbering {
   }
 
   distinct.renumber_into(edit pairs, numbering.final)
+
+  // No link is lost. Without this step, that takes the prover's longer search.
+  prove every a: Id, b: Id {
+    if a != b and joins(old pairs, draft_ids, a, b) { joins(pairs, numbering.ids, a, b) }
+  } by {
+    if (old pairs).find_where(pair => names(draft_ids, pair, a, b)) is some(at) {
+      pair = (old pairs)[at]
+      prove distinct.of(pair.row).has(pair.item)
+      prove pairs.has(renumbered(pair.row, pair.item, numbering.final))
+      prove names(numbering.ids, renumbered(pair.row, pair.item, numbering.final), a, b)
+    }
+  }
+
   numbering
 }
 
