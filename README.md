@@ -44,6 +44,7 @@ demo/main.stet does the same for people with names. To try your own network, bui
 | `circles()` | A `Circles`, which has the circles of every level. Its calls are under Circles, below |
 | `suggest(count)` | The best missing links of the whole graph |
 | `suggest_for(id, count)` | The best missing links of one node |
+| `suggest_in(circle, count)` | The best missing links of one circle. See Suggestions for a circle, below |
 
 To *peel* is to remove the links that are in fewer than n triangles, again and again until there are none. The connected pieces that are left are the *communities*, which papers call k-trusses, with k = n + 2. Each lies inside one for a smaller n.
 
@@ -90,6 +91,34 @@ A `Circle` has its `nodes` and its `links`, each once and unsorted, with a link'
 
 The *usual order* is most nodes first, then most links, and then the one whose smallest link is smaller. Links are compared by their smaller ID, and then by their larger. An ID that isn't a node is in no circle, and a level above every strength has no circles and no bridges.
 
+## Suggestions for a circle
+The whole graph's suggestions tend to crowd into a few groups. `graph.suggest_in(circle, count)` takes one of the graph's circles, of any level, and returns up to `count` suggestions for it, best first and with the smaller ID as `from`.
+
+```stet
+import triangles { Graph }
+
+fn main() {
+  // One circle of four. 1 and 4 also share the neighbor 8, which is outside it.
+  graph = Graph([(1, 2), (1, 3), (2, 3), (2, 4), (3, 4), (1, 8), (4, 8)])
+  circles = graph.circles()
+  for circle in circles.at(1) {
+    for it in graph.suggest_in(circle, 10) {
+      Console.print("{it.from} and {it.to} score {it.score.to_fixed(2)}")  // 1 and 4 score 1.82
+    }
+  }
+}
+```
+`stet run demo/introductions.stet` runs this.
+
+The circle is treated as a network of its own, made of just its links:
+- The candidates are the pairs of its nodes that share a neighbor in it, and aren't linked.
+- A score adds 1 / ln d for each neighbor that they share in the circle, where d is how many of the circle's links that neighbor has.
+- Ties go as they do for `suggest`, counting only the circle's links. Nodes with more links come first, and then smaller IDs. That order is applied to each pair's less-connected end, and then to its other end.
+
+**A link that exists is never suggested, even if it isn't the circle's.** Above level 1, two of a circle's nodes may have a link that was peeled. That pair is left out and the next best moves up, but no score changes.
+
+A count of 0 gives an empty list, and so does a circle with no candidates, such as a clique.
+
 ## Speed
 These times are in seconds, for 16 million links among up to a million nodes, on four cores of a 2 GHz Xeon with AVX-512. They vary by a tenth from run to run. A run peaks at 500 to 620 MB, which includes the caller's 256 MB of links until the graph is made.
 
@@ -123,12 +152,22 @@ Its memory grows with the links, and not with the triangles. `of_node` and `tigh
 
 If all the links have one strength, `peel` has almost nothing to do, so `circles` can take many times as long. The worst that's known is 62,500 people who are each in two cliques of 250: `Graph` takes 2.2 s, `peel` 0.3 s and `circles` 9 s.
 
+`suggest_in` makes neighbor lists from the circle's links on each call, and then searches them as `suggest` does, so the warning about near-ties applies to it too. It reads the rest of the graph only to look up whether a promising pair is linked, so a hub that's in every circle doesn't slow it. With a count of 10:
+
+| Circles | Seconds |
+|-|-:|
+| 100,000 of 5 links each, which all share one hub | 0.6 in all |
+| one_hub's 24,706 at level 2, of about 40 nodes each | 2.9 in all |
+| web's one at level 2, of 10 million links | 0.5 |
+| social's largest at level 2, of 10 million links | 0.8 |
+
 ## What's proved, and what's only tested
 The package's claims are in triangles.stet. Apart from those on circles, they're about the very links that you passed to `Graph`, with any duplicates and self-links, and core/rules.stet defines the right answers in those terms.
 
 **Proved,** for every network, if the call returns:
 - **Triangle counts are exact.** `triangle_count` equals what trying every three IDs gives. `triangles_per_link` and `triangles_per_node` have each link or linked ID just once, with its exact count. The proof covers all that those rest on: numbering the IDs, dropping duplicates, sorting the lists, comparing blocks and moving between them, the hubs' bits, and every batch and wave.
-- **No existing link is suggested,** either way round, and nor is a link from an ID to itself. That's for both `suggest` and `suggest_for`, which also return no more than you ask for.
+- **No existing link is suggested,** either way round, and nor is a link from an ID to itself. That's for `suggest`, `suggest_for` and `suggest_in`, which also return no more than you ask for.
+- **Both ends of a suggestion for a circle belong to that circle:** each is an end of one of its `links`. That a circle's `nodes` lists just those ends is only tested.
 - `has_link` and `links` give just the links that were passed in, apart from self-links, and `links` has each once. `neighbors` and `mutual_neighbors` have just the right IDs, whether the lists are merged or searched.
 - **What you're told of a node, a pair or the bridges agrees with the whole lists of circles.** `of_node` has just those circles of `at` that have the ID. `bridges` has just the IDs that are in two or more of them, with their exact counts. `tightest_shared` finds a circle of `nested` that has both IDs whenever there is one, and none that has both is stronger. These say nothing of whether the lists themselves are right, which is only tested.
 - `Graph(links)` fails just when it's given 2^31 links or more.
@@ -149,7 +188,8 @@ Finding the triangles that break, keeping the lists and the core's bits up to da
 
 **Also only tested:**
 - That peeling keeps every link that could stay, and how communities nest.
-- Suggestions' scores, that the best are found, and that none is listed twice. The proof above would hold of an empty list.
+- Suggestions' scores, that the best are found, and that none is listed twice. The proofs above would hold of an empty list.
+- The same for a circle's suggestions, and that their scores and ties depend only on the circle's own links.
 - `nodes`, `degree`, `node_count` and `link_count`, that an ID with only self-links is left out, that `neighbors` and `mutual_neighbors` list no ID twice, the order of every list, and that the input's order and the number of cores change no answer.
 
 | Tests | What they compare |
@@ -159,7 +199,8 @@ Finding the triangles that break, keeping the lists and the core's bits up to da
 | src/survey/ | The survey command's output and exit status with the expected ones, with no arguments and with generated ones |
 | test/at_scale.sh | The answers with a quicker plain version's (scale/), in an optimized build, on over 100 networks of 400 to 3 million links. These lie on both sides of the sizes at which the package changes its method. A large network has only some of its levels' communities and some of its nodes' suggestions compared. It runs on one core and on four, with and without AVX-512 |
 | test/circles_at_scale.sh | The same for circles, starting from the package's strengths. It compares some levels of a large network, and some of its nodes and pairs. Parents are compared only in tests/ |
-| test/pace.sh | The time that suggestions take with hubs and without, in networks of close-knit teams (pace/). The time of `circles` with that of `peel`, and the answers and time for every node of a fan of 300,000 circles |
+| test/suggest_in_at_scale.sh | The same for `suggest_in`, on up to three of each network's circles, starting from the package's links and circles |
+| test/pace.sh | The time that suggestions take with hubs and without, in networks of close-knit teams (pace/). The time of `circles` with that of `peel`, and the answers and time for every node of a fan of 300,000 circles. The suggestions for 100,000 circles that share a hub, and their time |
 | test/*.py | The survey command with plain Python, and with the known answers for lopsided networks of a million nodes |
 | slow/ | The same for dense cores of 8,192 and 8,193 nodes, for 3 million links of web and social, and for a clique with over 2^32 triangles. Run these by hand |
 
