@@ -199,10 +199,9 @@ Finding the triangles that break, keeping the lists and the core's bits up to da
 | src/survey/ | The survey command's output and exit status with the expected ones, with no arguments and with generated ones |
 | test/at_scale.sh | The answers with a quicker plain version's (scale/), in an optimized build, on over 100 networks of 400 to 3 million links. These lie on both sides of the sizes at which the package changes its method. A large network has only some of its levels' communities and some of its nodes' suggestions compared. It runs on one core and on four, with and without AVX-512 |
 | test/circles_at_scale.sh | The same for circles, starting from the package's strengths. It compares some levels of a large network, and some of its nodes and pairs. Parents are compared only in tests/ |
-| test/suggest_in_at_scale.sh | The same for `suggest_in`, on up to three of each network's circles, starting from the package's links and circles |
 | test/pace.sh | The time that suggestions take with hubs and without, in networks of close-knit teams (pace/). The time of `circles` with that of `peel`, and the answers and time for every node of a fan of 300,000 circles. The suggestions for 100,000 circles that share a hub, and their time |
 | test/*.py | The survey command with plain Python, and with the known answers for lopsided networks of a million nodes |
-| slow/ | The same for dense cores of 8,192 and 8,193 nodes, for 3 million links of web and social, and for a clique with over 2^32 triangles. Run these by hand |
+| slow/ | The same for dense cores of 8,192 and 8,193 nodes, for 3 million links of web and social, and for a clique with over 2^32 triangles. Also `suggest_in` with the quicker plain version, on up to three circles of each network of test/at_scale.sh, starting from the package's links and circles. Run these by hand |
 
 No test has more than 5 million links, so what only happens near 2^31 is untried.
 
