@@ -95,7 +95,7 @@ The *usual order* is most nodes first, then most links, and then the one whose s
 The whole graph's suggestions tend to crowd into a few groups. `graph.suggest_in(circle, count)` takes one of the graph's circles, of any level, and returns up to `count` suggestions for it, best first and with the smaller ID as `from`.
 
 ```stet
-import triangles { Graph }
+import graphs/triangles { Graph }
 
 fn main() {
   // One circle of four. 1 and 4 also share the neighbor 8, which is outside it.
@@ -135,7 +135,9 @@ These times are in seconds, for 16 million links among up to a million nodes, on
 
 `Graph` counts the triangles on each link once, for all the calls that need them, so `triangle_count` takes a few milliseconds. A caller who never asks about triangles pays for that too: a third to two thirds of `Graph`'s time on the first two networks, and 4 bytes a link.
 
-`suggest` and `suggest_for` are exact, but skip the paths of two links that can't change their lists. So they're slower for a large count, or if a great many pairs score nearly as well as the last one that's listed. At worst, `suggest` takes time in the square of the number of nodes. With 300,000 users who each have about 10 of 40 tags, `suggest(500)` takes 0.03 s, since it lists only pairs of tags, but `suggest(1000)` has to compare the users, and takes 11 s.
+`suggest` and `suggest_for` are exact, but skip the paths of two links that can't change their lists. So they're slower for a large count, or if a great many pairs score nearly as well as the last one that's listed. Then `suggest` may compare every two nodes. With 300,000 users who each have about 10 of 40 tags, `suggest(500)` takes 0.03 s, since it lists only pairs of tags, but `suggest(1000)` has to compare the users, and takes 11 s.
+
+Cliques of thousands of nodes can take time in the cube of their size. On two separate cliques of 4,000, `suggest(10)` takes 13 s. On cliques of 3,999 and 4,000, `peel` takes about a minute, and `circles` has to do that peeling too.
 
 Circles are timed here on the same networks, in seconds, beside `peel` in the same run. `circles()` does its own peeling, and nothing is spent on circles until it's called.
 
@@ -150,7 +152,7 @@ Circles are timed here on the same networks, in seconds, beside `peel` in the sa
 
 Its memory grows with the links, and not with the triangles. `of_node` and `tightest_shared` look only at the circles of the nodes that you name, while `at`, `nested` and `bridges` go through all the circles.
 
-If all the links have one strength, `peel` has almost nothing to do, so `circles` can take many times as long. The worst that's known is 62,500 people who are each in two cliques of 250: `Graph` takes 2.2 s, `peel` 0.3 s and `circles` 9 s.
+If all the links have one strength, `peel` has almost nothing to do, so `circles` can take many times as long. With 62,500 people who are each in two cliques of 250, `Graph` takes 2.2 s, `peel` 0.3 s and `circles` 9 s. With three groups of 2,300, where each node is linked to all those of the other two groups, `circles` takes 15 to 26 s.
 
 `suggest_in` makes neighbor lists from the circle's links on each call, and then searches them as `suggest` does, so the warning about near-ties applies to it too. It reads the rest of the graph only to look up whether a promising pair is linked, so a hub that's in every circle doesn't slow it. With a count of 10:
 
@@ -165,10 +167,10 @@ If all the links have one strength, `peel` has almost nothing to do, so `circles
 The package's claims are in triangles.stet. Apart from those on circles, they're about the very links that you passed to `Graph`, with any duplicates and self-links, and core/rules.stet defines the right answers in those terms.
 
 **Proved,** for every network, if the call returns:
-- **Triangle counts are exact.** `triangle_count` equals what trying every three IDs gives. `triangles_per_link` and `triangles_per_node` have each link or linked ID just once, with its exact count. The proof covers all that those rest on: numbering the IDs, dropping duplicates, sorting the lists, comparing blocks and moving between them, the hubs' bits, and every batch and wave.
+- **Triangle counts are exact.** `triangle_count` equals what trying every three IDs gives. `triangles_per_link` and `triangles_per_node` have each link or linked ID just once, with its exact count. The proof covers every step from your links to those counts, including the cleaning and the SIMD code.
 - **No existing link is suggested,** either way round, and nor is a link from an ID to itself. That's for `suggest`, `suggest_for` and `suggest_in`, which also return no more than you ask for.
 - **Both ends of a suggestion for a circle belong to that circle:** each is an end of one of its `links`. That a circle's `nodes` lists just those ends is only tested.
-- `has_link` and `links` give just the links that were passed in, apart from self-links, and `links` has each once. `neighbors` and `mutual_neighbors` have just the right IDs, whether the lists are merged or searched.
+- **Links and neighbors are right.** `has_link` and `links` give just the links that were passed in, apart from self-links, and `links` has each once. `neighbors` and `mutual_neighbors` have just the right IDs.
 - **What you're told of a node, a pair or the bridges agrees with the whole lists of circles.** `of_node` has just those circles of `at` that have the ID. `bridges` has just the IDs that are in two or more of them, with their exact counts. `tightest_shared` finds a circle of `nested` that has both IDs whenever there is one, and none that has both is stronger. These say nothing of whether the lists themselves are right, which is only tested.
 - `Graph(links)` fails just when it's given 2^31 links or more.
 
@@ -176,21 +178,16 @@ It's also proved that no call loops forever, though for a few loops that's becau
 
 The survey command is proved to print nothing on standard output if it's given any argument (src/survey/main.stet). Its report is only tested, and so is how it refuses: at once, with one line on standard error and exit status 1.
 
-**That each link of a community has its triangles inside that community is only tested.** A few steps on the way are proved, each by itself:
-- Two blocks of IDs are compared correctly, and a hub's bits have just its neighbors, as far as they go.
-- In a dense core, a link's count is the bits that its ends' rows share, as far as the last node that's recorded as having links.
-- Of two links that leave a triangle together, just one breaks it. A waiting link's count falls by one for each loss that's listed for it, down to the level.
-- `communities(n)` lists none whose `strength` is below n.
-
-Finding the triangles that break, keeping the lists and the core's bits up to date, and joining links into communities aren't proved.
+**Peeling and finding the communities are only tested.** That covers the rules that each link of a community has its triangles inside that community, that peeling keeps every link that could stay, and that a tighter community lies inside a looser one. It also covers `link_strengths`, and a community's `strength`. It's proved that `communities(n)` lists none whose stated `strength` is below n. A few inner steps of peeling are proved too, but they don't add up to any of these rules.
 
 **Finding the circles is only tested.** That covers the rules that each link that peeling leaves is in exactly one circle and has its triangles inside it, and that two links share a circle just when a chain of triangles joins them. It also covers a circle's nodes, strength and parent, which circle wins a tie in `tightest_shared`, and that no circle or bridge is listed twice. That a circle lists no node twice is checked on every call of `circles()`.
 
 **Also only tested:**
-- That peeling keeps every link that could stay, and how communities nest.
-- Suggestions' scores, that the best are found, and that none is listed twice. The proofs above would hold of an empty list.
-- The same for a circle's suggestions, and that their scores and ties depend only on the circle's own links.
-- `nodes`, `degree`, `node_count` and `link_count`, that an ID with only self-links is left out, that `neighbors` and `mutual_neighbors` list no ID twice, the order of every list, and that the input's order and the number of cores change no answer.
+- For all three kinds of suggestion, that the scores are right, that the best are found, and that none is listed twice. The proofs above would hold even if nothing were ever suggested.
+- That the scores and ties of a circle's suggestions depend only on the circle's own links.
+- The answers of `nodes`, `degree`, `node_count` and `link_count`.
+- That an ID with only self-links is left out, and that `neighbors` and `mutual_neighbors` list no ID twice.
+- The order of every list, and that the input's order and the number of cores change no answer.
 
 | Tests | What they compare |
 |-|-|
