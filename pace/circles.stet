@@ -1,8 +1,8 @@
 // Checks that circles are prepared in a few times as long as peeling takes, and that a question
 // about a node, a pair or one circle doesn't go through the whole network.
 import triangles { Circle, Circles, Graph, Link }
-import unix { Process }
 import ../bench/networks { Shape }
+import ./timing { seconds_of }
 
 // They take up to about 3 times as long, but not if each of the clique's triangles is looked at.
 const most_times = 12.0
@@ -17,11 +17,7 @@ pub fn problems() -> List<Text> {
   var found = fan_problems() + diamond_problems()
   for shape in [Shape.web, :social, :one_hub, :fan, :clique] {
     graph = Graph(networks.make(shape, 1_000_000))
-
-    // One that seems slow is timed again.
-    if slowdown(graph) <= most_times { continue }
-    times = slowdown(graph)
-    if times > most_times {
+    if slowdown(graph, most_times) is some(times) {
       found.push("the circles of {shape.name} take {times.to_fixed(1)} times as long as peeling")
     }
   }
@@ -29,14 +25,8 @@ pub fn problems() -> List<Text> {
   found
 }
 
-fn slowdown(graph: Graph) -> F64 {
-  seconds_of(() => { _ = graph.circles() }) / seconds_of(() => { _ = graph.peel() })
-}
-
-fn seconds_of(run: fn()) -> F64 {
-  start = Process.read_clock(:thread)
-  run()
-  F64(Process.read_clock(:thread) - start) / 1e9
+fn slowdown(graph: Graph, most: F64) -> F64? {
+  timing.too_slow(most, () => { _ = graph.circles() }, () => { _ = graph.peel() })
 }
 
 // The fan has the cliques {0, 2i - 1, 2i}, for each i from 1 up.

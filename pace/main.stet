@@ -1,11 +1,12 @@
 // Checks that hubs don't make suggestions slow. A hub's neighbors all share it, so pairing them
-// with each other takes time in the square of its degree. Then checks the pace of circles.
+// with each other takes time in the square of its degree. Then runs the checks beside it.
 //
 // It reads one thread's CPU time, which a busy machine hardly changes, so set STET_CORES to 1.
 import random { Rng }
 import triangles { Graph, Link }
 import unix { Process }
 import ./circles
+import ./tags
 
 // For each link, a network with hubs may take this many times as long as the same one without.
 const most_times = 8.0
@@ -86,7 +87,7 @@ fn main() -> u8 {
     }
   }
 
-  for problem in circles.problems() {
+  for problem in tags.problems() + circles.problems() {
     Console.print(problem)
     status = 1
   }
