@@ -16,6 +16,7 @@
 10. What I'm told of a node, a pair or the bridges always agrees with the whole lists of circles.
 11. Both ends of each suggestion for a circle are nodes of that circle.
 12. The score of a suggestion for a circle depends only on that circle's own links.
+13. Users whose tags together weigh far less than the last score listed don't hold up my suggestions, which are still exactly the best.
 
 ## Other rules
 - An ID that appears only in self-links isn't a node.
@@ -27,6 +28,7 @@
 - Among a node's suggestions of equal score, the node with more links is first, and then the smaller ID.
 - Among a whole graph's suggestions of equal score, the same order is applied to each link's less-connected end, and then to its other end.
 - `suggest` and `suggest_for` stay exact, however long near-ties take. They leave out no popular neighbor, and never give up. README.md has to keep its warning about the time.
+- The best 1,000 suggestions among 1,500,000 users with 10 of 40 tags, and 1,000 teams of any size from 4 to 14, take 5 s at most on four cores.
 - Comparing blocks of sorted IDs stays the general method of intersecting. Hubs and dense cores may use bits.
 - `peel` isn't to be slowed by counting each answer's triangles again. The rule on communities, the scores and the ranking need tests but no proof, so long as README.md says which they have.
 - Circles have to serve networks of 16 million links. Preparing them, once for all levels, may take a few times as long as peeling, but no memory for each triangle. Where peeling has almost nothing to do, 9 seconds is fine, so long as README.md keeps its warning.

@@ -56,8 +56,7 @@ pub fn best_for(neighbors: Rows, node: Node, count: Size) -> List<Candidate> {
     invariant skipped <= routes.size and start_at(routes[skipped..], start)
     decreases neighbors.count() - start
 
-    // The shortlist has only smaller nodes so far, which would win a tie.
-    to_beat = shortlist.score_to_beat()
+    to_beat = shortlist.score_to_beat(node)
     if not can_beat(routes, neighbors.size_of(start), to_beat) { break }
 
     // A route that was skipped hasn't kept up with the windows, so it stays skipped.
@@ -103,79 +102,163 @@ const least_links_per_job = 128
 // Returns the best links that a network lacks, best first. In each, `other` is below `node`. If the
 // network is a part of a `whole`, that has to lack them too, but adds nothing to their scores.
 //
-// The nodes are taken in waves, from the best connected down. A wave's jobs run side by side, and
-// all start from the score that the earlier waves have set.
-pub fn best_overall(neighbors: Rows, count: Size, whole: Whole? = none) -> List<Candidate> {
+// The nodes are taken from the best connected down, which usually sets a high score to beat early
+// on. Where it doesn't, following hubs would pair all their neighbors with each other. So the
+// scores that a node could get from its hubs are put off, and then looked for from the highest
+// down. By the time that they're below the last score listed, the list is complete.
+pub fn best_overall(
+  neighbors: Rows,
+  count: Size,
+  whole: Whole? = none,
+  patience: Patience = Patience {},
+) -> List<Candidate> {
   claim result.size <= count and are_missing(neighbors, result)
   claim every it in result { is_missing_from(whole, it) }
 
-  var shortlist = Shortlist { capacity: count }, start: Size = 0
-  heaviest = heaviest_weights(neighbors)
-  while count > 0 and start < neighbors.count() {
-    invariant shortlist.capacity == count and are_missing(neighbors, shortlist.heap.items())
-    invariant every it in shortlist.heap.items() { is_missing_from(whole, it) }
+  if count == 0 { return [] }
+  var shortlist = Shortlist { capacity: count }
+  search = Search { neighbors, whole, heaviest: heaviest_weights(neighbors), patience }
+  var put_off = search.in_waves(none, edit shortlist)
+  put_off.retain(it => it.at_most > shortlist.score_to_beat(it.node))
+  put_off.sort_by(it => -it.at_most)
+  _ = search.in_waves(put_off, edit shortlist)
+  shortlist.best_first()
+}
 
-    job_size =
-      max(start / (4 * jobs_per_wave), least_links_per_job.ceil_div(neighbors.size_of(start)))
-    (first, end) = (start, min(start + jobs_per_wave * job_size, neighbors.count()))
-    floor = shortlist.score_to_beat()
+// When to put off some of a node's search. The tests lower these.
+pub data Patience {
+  many_ends: Size = 128,  // A node is costly if its routes have more ends than this, on average.
+  few_ends: Size = 8,     // It can still follow this many for each route.
+
+  // Until something is put off, each job may follow this many for its costly nodes, for each of the
+  // network's links.
+  ends_per_link: Size = 4,
+}
+
+// Returns a bound on the ends of the routes that aren't skipped, if those make their node costly.
+inline fn Patience.costly_ends(self, routes: [Route], skipped: Size, window: Window) -> Int? {
+  longest = try routes.get(skipped)
+  if longest.ends.size <= @many_ends { return none }
+  ends = routes[skipped..].sum(route => window.most_ends(route))
+  if ends > @many_ends * routes.size { ends } else { none }
+}
+
+data Search { neighbors: read Rows, whole: Whole?, heaviest: List<F64>, patience: Patience }
+
+spec fn Search.are_new(self, candidates: [Candidate]) -> Bool {
+  are_missing(@neighbors, candidates) and every it in candidates { is_missing_from(@whole, it) }
+}
+
+// A search for the links from a node to those below it that score `at_most` this.
+data Errand { node: Node, at_most: F64 = F64.infinity() }
+
+// Returns one of the errands that were put off, or else the whole errand of a node.
+inline fn errand_at(put_off: [Errand]?, at: Size) -> Errand {
+  if put_off is some(errands) { errands[at] } else { Errand { node: Node(at) } }
+}
+
+// Runs the errands that were put off, or else those of all nodes, and returns what it puts off. A
+// wave's jobs run side by side, and all start from the score that the earlier waves have set.
+fn Search.in_waves(self, put_off: [Errand]?, edit shortlist: Shortlist) -> List<Errand> {
+  proved require @are_new(shortlist.heap.items())
+
+  claim @are_new(shortlist.heap.items())
+
+  var for_later = List<Errand>(), start: Size = 0
+  total = put_off?.size else @neighbors.count()
+  while start < total {
+    invariant @are_new(shortlist.heap.items())
+
+    degree = @neighbors.size_of(errand_at(put_off, start).node)
+    job_size = max(start / (4 * jobs_per_wave), least_links_per_job.ceil_div(degree))
+    (first, end) = (start, min(start + jobs_per_wave * job_size, total))
+    allowance = if for_later.is_empty() {
+      @patience.ends_per_link * @neighbors.item_count() / 2
+    } else {
+      0
+    }
+
+    (capacity, floor) = (shortlist.capacity, shortlist.cutoff())
     found = parallel.filled_by((end - start).ceil_div(job_size), k => {
       from = first + k * job_size
-      best_among(neighbors, heaviest, from, min(from + job_size, end), Shortlist {
-        capacity: count,
+      @run_job(put_off, from, min(from + job_size, end), allowance, Shortlist {
+        capacity,
         floor,
-        whole,
+        whole: @whole,
       })
     })
 
-    for candidates in found {
-      for candidate in candidates { shortlist.add(candidate) }
+    for job in found {
+      for candidate in job.candidates { shortlist.add(candidate) }
+      for_later.extend(job.for_later)
     }
 
     start = end
   }
 
-  shortlist.best_first()
+  for_later
 }
 
-// Finds the best links from some nodes to those below them.
-fn best_among(
-  neighbors: Rows,
-  heaviest: [F64],
+data Findings { candidates: List<Candidate>, for_later: List<Errand> }
+
+// Runs the errands in start..end. None is put off twice.
+fn Search.run_job(
+  self,
+  put_off: [Errand]?,
   start: Size,
   end: Size,
+  allowance: Size,
   take shortlist: Shortlist,
-) -> List<Candidate> {
-  require end <= neighbors.count()
+) -> Findings {
   proved require shortlist.heap.size == 0
 
-  claim are_missing(neighbors, result)
-  claim every it in result { is_missing_from((old shortlist).whole, it) }
+  claim are_missing(@neighbors, result.candidates)
+  claim every it in result.candidates { is_missing_from((old shortlist).whole, it) }
 
-  var tally = Tally()
-  for number in start..end {
-    // The shortlist has only smaller nodes so far, which would win a tie.
-    (node, to_beat) = (Node(number), shortlist.score_to_beat())
-    var at_most = 0.0
-    for neighbor in neighbors.row(node) { at_most += heaviest[neighbor / nodes_per_page] }
-    if at_most <= to_beat { continue }
+  neighbors = @neighbors
+  var tally = Tally(), for_later = List<Errand>(), ends_left: Int = allowance
+  for at in start..end {
+    Errand { node, at_most } = errand_at(put_off, at)
+    shortlist.sought = Scores { at_most }
+    to_beat = shortlist.score_to_beat(node)
+    var heaviest = 0.0
+    for neighbor in neighbors.row(node) { heaviest += @heaviest[neighbor / nodes_per_page] }
+    if min(heaviest, at_most) <= to_beat { continue }
 
     // In a clique, a node is linked to all those below it, and has no missing links to find.
-    if number == 0 or neighbors.row(node).get(number - 1) == Node(number - 1) { continue }
+    if node == 0 or neighbors.row(node).get(node - 1) == node - 1 { continue }
 
     var routes = routes_from(neighbors, node)
-    window = window_of(neighbors, 0, number)
-    shortlist.search(
-      neighbors,
-      node,
-      edit routes,
-      routes_to_skip(neighbors, node, routes, window, to_beat),
-      window,
-      edit tally,
-    )
+    window = window_of(neighbors, 0, node)
+    var skipped = routes_to_skip(neighbors, node, routes, window, to_beat)
+    if put_off is none and @patience.costly_ends(routes, skipped, window) is some(ends) {
+      ends_left -= ends
+      if ends_left < 0 {
+        bar = score_beyond_hubs(routes, window, @patience.few_ends * routes.size)
+        for_later.push(Errand { node, at_most: bar })
+        shortlist.sought.above = bar
+        skipped = routes_to_skip(neighbors, node, routes, window, max(to_beat, bar))
+      }
+    }
+
+    shortlist.search(neighbors, node, edit routes, skipped, window, edit tally)
   }
 
-  shortlist.heap.into_list()
+  Findings { candidates: shortlist.heap.into_list(), for_later }
+}
+
+// Returns a score above which a node's links can be found by following no more than `ends`. It's
+// well above the weight of the routes that this leaves out, so that few nodes seem to have a
+// chance.
+fn score_beyond_hubs(routes: [Route], window: Window, ends: Size) -> F64 {
+  var hub_count = routes.size, ends_left: Int = ends
+  for route in reverse routes {
+    ends_left -= window.most_ends(route)
+    if ends_left < 0 { break }
+    hub_count -= 1
+  }
+
+  min(1.5 * total_weight(routes[..hub_count]), total_weight(routes))
 }
 
 const nodes_per_page = 256
@@ -222,7 +305,7 @@ fn Shortlist.search(
 
   // Supposing that a node is at the end of all the skipped routes gives the most that it can score.
   head_start = total_weight(routes[..skipped])
-  var hopefuls = tally.follow(edit routes[skipped..], window, head_start, @score_to_beat())
+  var hopefuls = tally.follow(edit routes[skipped..], window, head_start, @score_to_beat(node))
   drop_linked(edit hopefuls.nodes, neighbors.row(node), node)
   if hopefuls.is_exact and skipped == 0 {
     for (other, score) in hopefuls.nodes { @add(Candidate { score, node, other }) }
@@ -293,7 +376,7 @@ fn Shortlist.add_exactly(
       edit whole,
       window_of(neighbors, 0, Int(hopefuls[again - 1].0) + 1),
       0.0,
-      @score_to_beat(),
+      @score_to_beat(node),
     )
     exact.retain(((other, _)) => other >= hopefuls[0].0)
     drop_linked(edit exact, neighbors.row(node), node)
@@ -411,16 +494,19 @@ fn routes_from(neighbors: Rows, node: Node) -> List<Route> {
   routes
 }
 
-// The best candidates so far, with the worst of them on top of the heap. Each scores more than
+// The best candidates so far, with the worst of them on top of the heap. Each ranks above
 // `floor`, and isn't a link of `whole`.
 type Shortlist {
   capacity: Size,
-  floor: F64 = 0.0,
+  floor: Candidate = Candidate { score: 0.0, node: 0, other: 0 },
+  sought: Scores = Scores {},  // It takes no others, so that two errands can't find the same link.
   whole: Whole? = none,
   heap: Heap<Candidate> = Heap(),
 }
   claim @heap.size <= @capacity
   claim every it in @heap.items() { is_missing_from(@whole, it) }
+
+data Scores { above: F64 = 0.0, at_most: F64 = F64.infinity() }
 
 spec fn Shortlist.gains_only_missing(self, before: Shortlist, neighbors: Rows, node: Node) -> Bool {
   @capacity == before.capacity and every it in @heap.items() {
@@ -429,13 +515,20 @@ spec fn Shortlist.gains_only_missing(self, before: Shortlist, neighbors: Rows, n
   }
 }
 
-fn Shortlist.score_to_beat(self) -> F64 {
-  if @heap.size == @capacity and @heap.peek() is some(worst) { worst.score } else { @floor }
+// A candidate has to rank above this one to be kept.
+inline fn Shortlist.cutoff(self) -> Candidate {
+  if @heap.size == @capacity and @heap.peek() is some(worst) { worst } else { @floor }
+}
+
+// A node wins a tie with a later one. It loses one with its own links so far, since those of any
+// one score are found in order.
+inline fn Shortlist.score_to_beat(self, node: Node) -> F64 {
+  cutoff = @cutoff()
+  max(if node < cutoff.node { cutoff.score.nextafter(0.0) } else { cutoff.score }, @sought.above)
 }
 
 inline fn Shortlist.has_room_for(self, candidate: Candidate) -> Bool {
-  if @heap.size < @capacity { return candidate.score > @floor }
-  @heap.peek() is some(worst) and ranks_above(candidate, worst)
+  ranks_above(candidate, @cutoff()) and candidate.score > @sought.above
 }
 
 inline fn Shortlist.add(edit self, candidate: Candidate) {
@@ -444,7 +537,7 @@ inline fn Shortlist.add(edit self, candidate: Candidate) {
     identical(it, candidate) or any had in (old self).heap.items() { identical(had, it) }
   }
 
-  if not @has_room_for(candidate) { return }
+  if not @has_room_for(candidate) or candidate.score > @sought.at_most { return }
 
   // Few candidates get this far, so a hub's links outside the part cost almost nothing.
   if @whole is some(whole) and whole.has_link(candidate) { return }

@@ -11,6 +11,9 @@ pub data Window { start: Size, end: Size, share: F64 } where start <= end
 
 pub fn Window.size(self) -> Size { @end - @start }
 
+// Returns a bound on how many of a route's ends are in the window.
+pub inline fn Window.most_ends(self, route: Route) -> Size { min(route.ends.size, @size()) }
+
 // Guesses how many of the routes' ends are in the window.
 pub fn Window.likely_ends(self, routes: [Route]) -> F64 {
   var total = 0.0

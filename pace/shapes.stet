@@ -3,7 +3,13 @@ import random { Rng }
 import triangles { Link }
 
 // Links each of `count` users, from `first` on, to `own_count` of the tags in 0..tag_count.
-pub fn tagged(edit rng: Rng, first: Int, count: Size, own_count: Size, tag_count: Size) -> List<Link> {
+pub fn tagged(
+  edit rng: Rng,
+  first: Int,
+  count: Size,
+  own_count: Size,
+  tag_count: Size,
+) -> List<Link> {
   var links = List<Link>(), tags = List.filled_by(tag_count, tag => tag)
   for user in first..first + count {
     for at in 0..own_count {

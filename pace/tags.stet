@@ -14,13 +14,7 @@ type Belongings = nothing | dead_ends | triangle | own_clique
 // Who has the best pairs.
 type Winners = teams | tagged_teams | collectors
 
-data Crowd {
-  users: Int,
-  tags_each: Int,
-  belongings: Belongings,
-  winners: Winners,
-  team_size: Int,
-}
+data Crowd { users: Int, tags_each: Int, belongings: Belongings, winners: Winners, team_size: Int }
 
 fn Crowd.draw(edit rng: Rng, belongings: Belongings, winners: Winners) -> Crowd {
   Crowd {
@@ -70,9 +64,13 @@ fn Crowd.problem(self, edit rng: Rng) -> Text? {
     return "the tags don't weigh far less than the last score for {self}"
   }
 
-  times = timing.too_slow(most_times, () => { _ = graph.suggest(1000) }, () => {
-    _ = Graph(links) catch _ { panic("too many links") }
-  })
+  times = timing.too_slow(
+    most_times,
+    () => { _ = graph.suggest(1000) },
+    () => {
+      _ = Graph(links) catch _ { panic("too many links") }
+    },
+  )
 
   "suggest takes {(try times).to_fixed(1)} times as long as making the graph of {self}"
 }
@@ -82,7 +80,9 @@ pub fn problems() -> List<Text> {
   var rng = random.new(1), found = List<Text>()
   for belongings in Belongings.all {
     for winners in Winners.all {
-      if Crowd.draw(edit rng, belongings, winners).problem(edit rng) is some(problem) { found.push(problem) }
+      if Crowd.draw(edit rng, belongings, winners).problem(edit rng) is some(problem) {
+        found.push(problem)
+      }
     }
   }
 
