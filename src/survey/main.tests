@@ -63,3 +63,23 @@ test "any arguments are refused before input is read" (first: Text, others: List
   expect Stdout.out.is_empty() and Log.lines == [refusal.trim_end()]
   expect Stdin.input == links.bytes
 }
+
+const triangle_report =
+  "3 nodes, 3 links\n1 triangles\nstrength 1: 1 communities, 3 nodes, 3 links\n"
+
+fn bad_line(number: Int) -> CommandResult {
+  CommandResult { exit_code: 1, stderr: "error: line {number} isn't two IDs\n" }
+}
+
+test "a line may end in CR alone" with scenarios {
+  input = each("# links\r1 2\r2 3\r3 1\r", "1 2\r2 3\r3 1", "1 2\n# more\r2 3\r\n3 1\r")
+  with_survey(() => {
+    expect run_command("", input: input) == CommandResult { stdout: triangle_report }
+  })
+}
+
+test "an error counts CR as one ending, and CR LF too" with scenarios {
+  (input, line) =
+    each(("# links\r1 2\r\rx\r", 4), ("# links\r\n1 2\r\n\r\nx\r\n", 4), ("1\r2\n", 1))
+  with_survey(() => { expect run_command("", input: input) == bad_line(line) })
+}
