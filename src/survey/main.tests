@@ -83,3 +83,55 @@ test "an error counts CR as one ending, and CR LF too" with scenarios {
     each(("# links\r1 2\r\rx\r", 4), ("# links\r\n1 2\r\n\r\nx\r\n", 4), ("1\r2\n", 1))
   with_survey(() => { expect run_command("", input: input) == bad_line(line) })
 }
+
+type Id = Int where 0 <= it < 5
+type Line = link(Id, Id) | comment | blank | spaces | lone_id
+
+table Ending | text: Str {
+  lf         | "\n"
+  cr_lf      | "\r\n"
+  cr         | "\r"
+}
+
+fn written(lines: [(Line, Ending)]) -> Text {
+  var input = ""
+  for (line, ending) in lines {
+    input.add(match line {
+      :link(a, b) => "{a} {b}"
+      :comment => "# 7 8"
+      :spaces => " \t"
+      :lone_id => "9"
+
+      // An LF straight after a CR would be a part of that ending, and not a line of its own.
+      :blank => if input.ends_with("\r") and ending == :lf { " " } else { "" }
+    })
+
+    input.add(ending.text)
+  }
+
+  input
+}
+
+test "every line is read and counted, whatever its ending" (lines: List<(Line, Ending)>)
+    with scenarios {
+  good = lines.filter(it => it.0 != :lone_id)
+  graph = Graph(good.filter_map(it => if it.0 is :link(a, b) { (a, b) } else { none }))
+  with_survey(() => {
+    found = run_command("", input: written(good))
+    expect found.stdout.starts_with("{graph.node_count()} nodes, {graph.link_count()} links\n")
+    expect found == run_command("", input: written(good.map(it => (it.0, Ending.lf))))
+    if lines.find_where(it => it.0 == :lone_id) is some(at) {
+      expect run_command("", input: written(lines)) == bad_line(at + 1)
+    }
+  })
+}
+
+test "CR LF is one ending even if its two bytes arrive apart"
+    with Env = FakeEnv.new(),
+      Stdin = FakeStdin.new("1 2\r"),
+      Console, Stdout = FakeStdout.new(),
+      Log = FakeLog.new() {
+  Stdin.after(1s, "\n2 3\r")
+  Stdin.after(2s, "x")
+  expect main() == 1 and Log.lines == ["error: line 3 isn't two IDs"]
+}
