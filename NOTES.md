@@ -17,6 +17,7 @@
 11. Both ends of each suggestion for a circle are nodes of that circle.
 12. The score of a suggestion for a circle depends only on that circle's own links.
 13. Users whose tags together weigh far less than the last score listed don't hold up my suggestions, which are still exactly the best.
+14. The survey gives the same report, or the same error, whichever of the three endings my lines have.
 
 ## Other rules
 - An ID that appears only in self-links isn't a node.

@@ -22,7 +22,7 @@ fn main() {
   }
 }
 ```
-demo/main.stet does the same for people with names. To try your own network, build the survey command, and give it two IDs on each line. It reads only standard input, and refuses any argument, so give it a file with `<`:
+demo/main.stet does the same for people with names. To try your own network, build the survey command, and give it two IDs on each line. A line ends at LF, at CR LF or at CR alone, in any mix, and CR LF counts as one ending in an error's line number. The survey reads only standard input, and refuses any argument, so give it a file with `<`:
 
     stet build src/survey/main.stet -o tmp/survey
     printf '1 2\n2 3\n3 1\n3 4\n' > tmp/links.txt
@@ -193,7 +193,7 @@ The survey command is proved to print nothing on standard output if it's given a
 |-|-|
 | tests/, core/ | The answers with a slow plain version's, on small generated networks and on every network of five nodes. They also check the rules for communities and circles directly, and try the limits of single modules, up to a dense core's 8,192 nodes |
 | demo/ | The examples' output with what's expected |
-| src/survey/ | The survey command's output and exit status with the expected ones, with no arguments and with generated ones |
+| src/survey/ | The survey command's output and exit status with the expected ones, with no arguments and with generated ones, and for generated lines with any mix of endings |
 | test/at_scale.sh | The answers with a quicker plain version's (scale/), in an optimized build, on over 100 networks of 400 to 3 million links. These lie on both sides of the sizes at which the package changes its method. A large network has only some of its levels' communities and some of its nodes' suggestions compared. It runs on one core and on four, with and without AVX-512 |
 | test/circles_at_scale.sh | The same for circles, starting from the package's strengths. It compares some levels of a large network, and some of its nodes and pairs. Parents are compared only in tests/ |
 | test/pace.sh | The time that suggestions take with hubs and without, in networks of close-knit teams (pace/). The time of `circles` with that of `peel`, and the answers and time for every node of a fan of 300,000 circles. The suggestions for 100,000 circles that share a hub, and their time |

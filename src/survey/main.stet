@@ -9,9 +9,16 @@ fn parse_link(line: [u8]) -> Link? {
   (try a.to_int(), try b.to_int())
 }
 
+// Visits each line of standard input. A line ends at LF, at CR LF, or at CR alone.
+fn each_line<E>(visit: fn([u8]) fails E) {
+  io.each_stdin_line(up_to_lf => {
+    for line in up_to_lf.split('\r') { visit(line) }
+  })
+}
+
 fn read_links() -> List<Link> {
   var links = List<Link>(), line_number = 0
-  io.each_stdin_line(line => {
+  each_line(line => {
     line_number += 1
     if line.trim().is_empty() or line.starts_with("#") { return }
     links.push(parse_link(line) else fail error.other("line {line_number} isn't two IDs"))
