@@ -34,6 +34,25 @@ fn Report.try_tags(edit self, user_count: Size, team_size: Size, score: Str) {
   @check(found[780..].all(it => it.score.to_fixed(4) == score), "the teams' scores")
 }
 
+// A community's or a circle's strength, how many nodes and links it has, and its parent.
+type Outline = (Int, Int, Int, Size?)
+
+fn lone_clique(size: Int) -> Outline { (size - 2, size, size * (size - 1) / 2, none) }
+
+// Each clique is given as its first ID and its size, from the smallest up. Each is one circle.
+fn Report.try_cliques(edit self, cliques: [(Int, Int)], communities: [Outline]) {
+  graph = Graph(cliques.flat_map(((first, size)) => shapes.clique(first, size)))
+  (peeling, _) = @time("peeling the cliques {cliques}", 10s, () => graph.peel())
+  found =
+    peeling.nested().map(it => (it.strength, Int(it.nodes.size), Int(it.links.size), it.parent))
+  @check(found == communities, "the communities")
+
+  (circles, _) = @time("their circles", 10s, () => graph.circles())
+  outlines =
+    circles.nested().map(it => (it.strength, Int(it.nodes.size), Int(it.links.size), it.parent))
+  @check(outlines == cliques.map(it => lone_clique(it.1)), "the circles")
+}
+
 fn main() -> u8 {
   var report = Report {}
   report.try_tags(300_000, 4, "1.8205")
@@ -43,6 +62,20 @@ fn main() -> u8 {
       report.try_tags(1_500_000, size, (F64(size - 2) / F64(size - 1).ln()).to_fixed(4))
     }
   }
+
+  report.try_cliques(
+    [(0, 3999), (3999, 4000)],
+    [(3997, 3999, 7_994_001, none), (3998, 4000, 7_998_000, none)],
+  )
+  report.try_cliques(
+    [(9600, 3), (0, 3100), (3100, 3200), (6300, 3300)],
+    [3, 3100, 3200, 3300].map(size => lone_clique(size)),
+  )
+
+  report.try_cliques(
+    [(0, 3100), (3099, 3200), (6298, 3300)],
+    [(3098, 9598, 15_365_200, none), (3198, 6499, 10_561_750, 0), (3298, 3300, 5_443_350, 1)],
+  )
 
   u8(report.has_failed)
 }
