@@ -6,6 +6,7 @@ import random { Rng }
 import triangles { Graph, Link }
 import unix { Process }
 import ./circles
+import ./cliques
 import ./tags
 
 // For each link, a network with hubs may take this many times as long as the same one without.
@@ -87,7 +88,7 @@ fn main() -> u8 {
     }
   }
 
-  for problem in tags.problems() + circles.problems() {
+  for problem in tags.problems() + cliques.problems() + circles.problems() {
     Console.print(problem)
     status = 1
   }
