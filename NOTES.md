@@ -18,6 +18,7 @@
 12. The score of a suggestion for a circle depends only on that circle's own links.
 13. Users whose tags together weigh far less than the last score listed don't hold up my suggestions, which are still exactly the best.
 14. The survey gives the same report, or the same error, whichever of the three endings my lines have.
+15. My communities and circles are exactly what they were, however much sooner they come.
 
 ## Other rules
 - An ID that appears only in self-links isn't a node.
@@ -30,6 +31,7 @@
 - Among a whole graph's suggestions of equal score, the same order is applied to each link's less-connected end, and then to its other end.
 - `suggest` and `suggest_for` stay exact, however long near-ties take. They leave out no popular neighbor, and never give up. README.md has to keep its warning about the time.
 - The best 1,000 suggestions among 1,500,000 users with 10 of 40 tags, and 1,000 teams of any size from 4 to 14, take 5 s at most on four cores.
+- Large cliques of unequal size, such as 3,999 and 4,000 or 3,100, 3,200 and 3,300, separate or sharing a node, take 10 s at most to peel on four cores. So do their circles.
 - Comparing blocks of sorted IDs stays the general method of intersecting. Hubs and dense cores may use bits.
 - `peel` isn't to be slowed by counting each answer's triangles again. The rule on communities, the scores and the ranking need tests but no proof, so long as README.md says which they have.
 - Circles have to serve networks of 16 million links. Preparing them, once for all levels, may take a few times as long as peeling, but no memory for each triangle. Where peeling has almost nothing to do, 9 seconds is fine, so long as README.md keeps its warning.

@@ -137,7 +137,7 @@ These times are in seconds, for 16 million links among up to a million nodes, on
 
 `suggest` and `suggest_for` are exact, but skip the paths of two links that can't change their lists. So they're slower for a large count, or if a great many pairs score nearly as well as the last one that's listed. Then `suggest` may compare every two nodes. With 300,000 users who each have about 10 of 40 tags, `suggest(500)` takes 0.03 s, since it lists only pairs of tags, but `suggest(1000)` has to compare the users, and takes 11 s. Users whose tags together weigh far less than the last score listed aren't compared. With 1,500,000 of them, and enough small teams to fill the list, `suggest(1000)` takes under a second.
 
-Cliques of thousands of nodes can take time in the cube of their size. On two separate cliques of 4,000, `suggest(10)` takes 13 s. On cliques of 3,999 and 4,000, `peel` takes about a minute, and `circles` has to do that peeling too.
+On cliques of thousands of nodes, `suggest` can take time in the cube of their size. On two separate cliques of 4,000, `suggest(10)` takes 13 s.
 
 Circles are timed here on the same networks, in seconds, beside `peel` in the same run. `circles()` does its own peeling, and nothing is spent on circles until it's called.
 

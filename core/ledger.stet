@@ -98,6 +98,23 @@ inline fn push_equal(counts: [u32], level: u32, first: Label, edit queue: List<L
 // Returns the links that are leaving.
 pub fn Ledger.round(self) -> [Label] { @queue[@round_start..@round_end] }
 
+// Returns how many links are leaving, or due to.
+pub fn Ledger.queued(self) -> Size { @queue.size - @round_start }
+
+// Takes the links that have gone without a round off the queue, and returns how many there were.
+// The words are those of all ledgers.
+pub fn Ledger.drop_gone(edit self, words: [u32]) -> Size {
+  var kept = @round_end
+  for at in @round_end..@queue.size {
+    @queue[kept] = @queue[at]
+    kept += Int(not stages.is_gone(words, @queue[at]))
+  }
+
+  count = @queue.size - kept
+  @queue.truncate(kept)
+  count
+}
+
 // Marks the links that were leaving as gone, and up to `most` of those next in the queue as
 // leaving.
 pub fn Ledger.next_round(edit self, most: Size, edit words: [u32]) {

@@ -15,11 +15,15 @@ import ./stages
 
 // Returns, by link, the most triangles that can be required without removing it. `patience` is
 // what `endgame.settle` takes, or 0 to do without that.
-pub fn strengths(network: Network, patience: Size = endgame.looks_per_link) -> List<u32> {
+pub fn strengths(
+  network: Network,
+  patience: Size = endgame.looks_per_link,
+  tuning: Tuning = Tuning {},
+) -> List<u32> {
   claim result.size == network.link_count()
 
   labels = Labels(network.link_count())
-  ledgers = Peeler(network, labels, patience).run()
+  ledgers = Peeler(network, labels, patience, tuning).run()
 
   var strengths = List<u32>.filled(network.link_count(), 0)
   strengths.parallel_chunks(labels.page_size(), (link, edit page) => {
@@ -30,6 +34,19 @@ pub fn strengths(network: Network, patience: Size = endgame.looks_per_link) -> L
   strengths
 }
 
+// Work is counted in triangles. The tests lower these, so that small networks reach every method.
+pub data Tuning {
+  // A ledger's share of a round is at most this much work, which bounds the round's memory.
+  most_work: Size = 1 << 19,
+
+  // The endgame takes at least this much for each link.
+  endgame_work: Size = 32,
+
+  // A look for spent links has to be this many times quicker than the work that it may save, and
+  // than the work since its level's last look.
+  look_ratio: Size = 16,
+}
+
 type Peeler {
   ledgers: List<Ledger>,
   stages: List<u32>,
@@ -37,12 +54,13 @@ type Peeler {
   losses: List<Losses> = [],  // One for each job of a round. They're kept for their space.
   level: u32 = 0,             // Links with no more triangles than this have been queued.
 
+  tuning: Tuning,
   patience: Size,  // For the endgame, which is tried just once.
   listed: Size,    // How many links `remains` has.
   gone: Size = 0,  // How many of those are gone.
 } where gone <= listed, ledgers.size == ledger_count
 
-fn Peeler.new(network: Network, labels: Labels, patience: Size) -> Peeler {
+fn Peeler.new(network: Network, labels: Labels, patience: Size, tuning: Tuning) -> Peeler {
   share = Int(labels.ledger_size) / stages.links_per_word
   var words = List<u32>.filled(ledger_count * share, 0)
   ledgers = parallel.map_parts(
@@ -57,39 +75,84 @@ fn Peeler.new(network: Network, labels: Labels, patience: Size) -> Peeler {
     ledgers,
     stages: words,
     patience,
+    tuning,
   }
 }
 
 fn Peeler.run(take self) -> List<Ledger> {
   // Once all the links are queued, there are no counts left to lower.
-  while @is_waiting() and not @finish_if_dense() {
+  while @is_waiting() {
     decreases u32.max_value() - @level
 
+    is_first = @level == 0
     @start_next_level()
-    while @is_waiting() {
-      decreases @listed - @gone
-
-      size = @round_size()
-      if size == 0 { break }
-      @remove_round(size)
-    }
+    @remove_level(is_first)
   }
 
   take @ledgers
 }
 
+// Removes the links that are queued, and those that this makes due.
+fn Peeler.remove_level(edit self, is_first: Bool) {
+  claim @level == old @level
+
+  // The first level, or one that has spent links, is often all that a clique needs. So the endgame
+  // waits until its rounds turn out to be slow.
+  var is_promising = is_first, work: Size = 0, last_look: Size? = none
+  while @is_waiting() {
+    decreases @listed - @gone
+
+    if @is_worth_a_look(last_look.map(then => work - then)) {
+      last_look = work
+      if @drop_spent_links() > 0 { is_promising = true }
+    }
+
+    size = @round_size()
+    if size == 0 { return }
+    if (not is_promising or work > @tuning.endgame_work * @listed) and @finish_if_dense() { return }
+    @remove_round(size)
+    work += size * Int(@level)
+  }
+}
+
+// Looking for spent links takes about one triangle's work for each link that's queued or gone, and
+// this much for each node.
+const work_per_node = 4
+
+fn Peeler.is_worth_a_look(self, work_since: Int?) -> Bool {
+  queued = @ledgers.sum(ledger => ledger.queued())
+  least = @tuning.look_ratio * (queued + @gone + work_per_node * @remains.row_count())
+  queued * Int(@level) >= least and (work_since else least) >= least
+}
+
+// A link is *spent* once all the links at both its ends are queued, as happens in a clique. Its
+// triangles then have no count left to lower, so it can go without a round. Returns how many did.
+fn Peeler.drop_spent_links(edit self) -> Size {
+  claim @listed - @gone == old (@listed - @gone) - result
+
+  (ledgers, level, size) = (@ledgers[..], @level, @remains.labels.ledger_size)
+  spent = @remains.nodes_with_only(label => ledgers[label / size].counts[label % size] <= level)
+  edit words = @stages[..]
+  @remains.each_link_among(spent, label => stages.skip_to_gone(edit words, label))
+
+  var count: Size = 0
+  for edit ledger in @ledgers { count += ledger.drop_gone(words) }
+  @gone += count
+  count
+}
+
 fn Peeler.is_waiting(self) -> Bool { @ledgers.any(ledger => ledger.waiting > 0) }
 
-// Between levels, hands the rest of the links to the endgame if they suit it.
+// Hands the rest of the links to the endgame if they suit it.
 fn Peeler.finish_if_dense(edit self) -> Bool {
-  // The first level is always taken as usual, as it's all that a clique needs.
-  if @level == 0 or @patience == 0 { return false }
-  if not endgame.suits(@remains.node_count, @listed - @gone) { return false }
+  claim @listed - @gone == old (@listed - @gone)
+
+  if @patience == 0 or not endgame.suits(@remains.node_count, @listed - @gone) { return false }
 
   patience = replace(edit @patience, 0)
   @sweep()
   var links = @remains.for_endgame(@listed)
-  if not endgame.settle(@remains.node_count, edit links, @level + 1, patience) { return false }
+  if not endgame.settle(@remains.node_count, edit links, @level, patience) { return false }
   @ledgers.parallel_each((_, edit ledger) => ledger.finish(links))
   true
 }
@@ -98,9 +161,6 @@ fn Peeler.round_size(self) -> Size { @ledgers.sum(ledger => ledger.round().size)
 
 // A link takes about as long as its triangles and this many more.
 const work_per_link = 16
-
-// A ledger's share of a round is at most this much work, which bounds the round's memory.
-const most_work = 1 << 19
 
 // Less work than this isn't worth handing to another core.
 const least_work = 1 << 9
@@ -119,13 +179,13 @@ fn Peeler.start_next_level(edit self) {
 
     level = max(fewest.min() else never, @level + 1)
     @level = level
-    share = @stages.size / ledger_count
+    (share, most) = (@stages.size / ledger_count, links_for(@tuning.most_work, level))
     edit ledgers = @ledgers[..]
     edit words = @stages[..]
     parallel.each_index(ledger_count, k => {
       edit ledger = ledgers[k]
       fewest[k] = ledger.start_level(level)
-      ledger.next_round(links_for(most_work, level), edit words.chunk(k, share))
+      ledger.next_round(most, edit words.chunk(k, share))
     })
 
     if @round_size() > 0 { return }
@@ -137,6 +197,7 @@ fn Peeler.remove_round(edit self, size: Size) {
 
   @sweep_if_due()
   (level, share) = (@level, @stages.size / ledger_count)
+  most = links_for(@tuning.most_work, level)
   @gone += size
   if size <= links_for(least_work, level) {
     @losses.grow_to(1, [Pile {}; ledger_count])
@@ -148,7 +209,7 @@ fn Peeler.remove_round(edit self, size: Size) {
     )
     for k, edit ledger in @ledgers {
       ledger.record(@losses[..1], level)
-      ledger.next_round(links_for(most_work, level), edit @stages.chunk(k, share))
+      ledger.next_round(most, edit @stages.chunk(k, share))
     }
 
     return
@@ -168,7 +229,7 @@ fn Peeler.remove_round(edit self, size: Size) {
   parallel.each_index(ledger_count, k => {
     edit ledger = ledgers[k]
     ledger.record(losses, level)
-    ledger.next_round(links_for(most_work, level), edit words.chunk(k, share))
+    ledger.next_round(most, edit words.chunk(k, share))
   })
 }
 

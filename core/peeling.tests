@@ -4,10 +4,10 @@ import ../tests/samples { Spread }
 
 // Small networks tend to go straight to the endgame. With no patience it isn't tried, and with a
 // little it gives up partway.
-fn expect_plain_strengths(links: [(Int, Int)]) {
+fn expect_plain_strengths(links: [(Int, Int)], tuning: Tuning = Tuning {}) {
   (network, expected) = (Network(links), Model(links).link_strengths())
   for patience in [0, 3, endgame.looks_per_link] {
-    (ends, found) = (network.links(), strengths(network, patience))
+    (ends, found) = (network.links(), strengths(network, patience, tuning))
     expect List.filled_by(ends.size, at => (ends[at], Int(found[at]))).sorted() == expected
   }
 }
@@ -18,6 +18,20 @@ test "rounds and the endgame both give the plain strengths" (seed: u64, spread: 
 
 test "they do for overlapping groups too" (seed: u64) {
   expect_plain_strengths(samples.overlapping_groups(seed))
+}
+
+// Short rounds leave links in the queue, and those are the ones that can be spent.
+test "dropping spent links, or ending a level with the endgame, changes no strength" (seed: u64) {
+  var rng = random.new(seed)
+  links = samples.crowded_cliques(seed)
+    + samples.messy(seed, :consecutive, max_nodes: 16).map(((a, b)) => (a + 15, b + 15))
+  tuning = Tuning {
+    most_work: 1 + rng.below(60),
+    endgame_work: rng.below(3),
+    look_ratio: rng.below(2),
+  }
+
+  expect_plain_strengths(links, tuning)
 }
 
 test "they agree on a network that takes many jobs, and several blocks of bits" {

@@ -123,6 +123,29 @@ pub fn Remains.sweep(edit self, stage_words: [u32]) {
   @resize(sizes)
 }
 
+// No node from this one on has any links.
+pub fn Remains.row_count(self) -> Size { @parts[@parts.size - 1] }
+
+// Says, for each row, whether all of its links pass a test.
+pub inline fn Remains.nodes_with_only(self, passes: pure fn(Label) -> Bool) -> List<Bool> {
+  parallel.filled_by(@row_count(), node => {
+    row = @row(Node(node))
+    row.labels[..row.neighbors.size].all(label => passes(label))
+  })
+}
+
+// Visits each listed link whose ends are both chosen.
+pub inline fn Remains.each_link_among(self, chosen: [Bool], visit: fn(Label)) {
+  for node, is_chosen in chosen {
+    if not is_chosen { continue }
+    row = @row(Node(node))
+    for at, neighbor in row.neighbors.padded[..row.neighbors.size] {
+      if neighbor > node { break }
+      if chosen[neighbor] { visit(row.labels[at]) }
+    }
+  }
+}
+
 // Sets the spans, from the sizes of each part's rows.
 fn Remains.resize(edit self, sizes: [List<u32>]) {
   bounds = @bounds[..]
@@ -245,7 +268,7 @@ pub inline fn Remains.is_for_bits(self, hub: Node, node: Node) -> Bool {
 
 // Returns the links that are listed, with the nodes that have any numbered from 0.
 pub fn Remains.for_endgame(self, link_count: Size) -> List<matrix.Link> {
-  var numbers = List<u16>.filled(@parts[@parts.size - 1], 0)
+  var numbers = List<u16>.filled(@row_count(), 0)
   var count: u16 = 0
   var links = List<matrix.Link>()
   links.reserve(link_count)

@@ -34,6 +34,12 @@ pub inline fn of_block(words: [u32], links: Block) -> Block {
   stages
 }
 
+// Marks a link as gone if it's present. One that's leaving still has its round.
+pub inline fn skip_to_gone(edit words: [u32], link: u32) {
+  shift = link % 16 * 2
+  if (words[link / 16] >> shift) & 3 == present { words[link / 16] |= u32(gone) << shift }
+}
+
 // Moves each of these links on to its next stage. The words are those from link `first` on.
 pub fn advance(edit words: [u32], first: u32, links: [u32]) {
   for at, link in links {

@@ -9,6 +9,7 @@ pub type Case =
   | dense_core(Size)
   | wide_groups(Size)
   | spokes(Size)
+  | unequal_cliques(Size)
   | teams
   | far_ids
 
@@ -17,6 +18,7 @@ pub fn usual() -> List<Case> {
   // A row of bits is read in blocks of 512 nodes.
   var cases = [4097, 1025, 1024, 513, 512].map(node_count => Case.dense_core(node_count))
   cases.extend([:wide_groups(330), :far_ids, :wide_groups(150), :spokes(5), :spokes(16), :teams])
+  cases.extend([:unequal_cliques(3), :unequal_cliques(24)])
 
   // Most changes of method come at a power of two links. These sizes fall between those.
   for bits in reverse 7..=19 {
@@ -52,6 +54,7 @@ pub fn Case.links(self) -> List<Link> {
     :dense_core(node_count) => dense_core(edit rng, node_count)
     :wide_groups(size) => wide_groups(edit rng, size)
     :spokes(group_size) => spokes(edit rng, group_size)
+    :unequal_cliques(count) => unequal_cliques(edit rng, count)
     :teams => teams(edit rng)
     :far_ids => far_ids()
   }
@@ -85,6 +88,19 @@ fn wide_groups(edit rng: Rng, size: Size) -> List<Link> {
   for group in 0..8000 / size {
     density = if group % 2 == 0 { 1.0 } else { 0.95 }
     add_group(edit links, edit rng, (size - 10) * group, size, density)
+  }
+
+  links
+}
+
+// Cliques that are too large for one round, so that their spent links are dropped. Most overlap the
+// next, and some lack a few links. Only a few of them are dense enough to be peeled as bits.
+fn unequal_cliques(edit rng: Rng, count: Size) -> List<Link> {
+  var links = List<Link>(), first = 0
+  for k in 0..count {
+    size = rng.between(180, 260)
+    add_group(edit links, edit rng, first, size, if k % 3 == 2 { 0.999 } else { 1.0 })
+    first += size - [1, 60, 0, 5][k % 4]
   }
 
   links
