@@ -37,3 +37,25 @@ pub const first_team = 10_000_000
 pub fn teams(count: Size, size: Size) -> List<Link> {
   List.filled_by(count, k => clique(first_team + k * size, size).split_off(1)).flatten()
 }
+
+// Links each user to each page by chance. The pages are from 0 on, and the users come after them.
+pub fn followers(edit rng: Rng, page_count: Size, user_count: Size, share: F64) -> List<Link> {
+  var links = List<Link>()
+  for user in page_count..page_count + user_count {
+    for page in 0..page_count {
+      if rng.chance(share) { links.push((page, user)) }
+    }
+  }
+
+  links
+}
+
+// Links every other one of `size` IDs, from `first` on, to the next.
+pub fn couples(first: Int, size: Size) -> List<Link> {
+  List.filled_by(size / 2, k => (first + 2 * k, first + 2 * k + 1))
+}
+
+// Draws `count` links among `size` IDs, from `first` on.
+pub fn strays(edit rng: Rng, first: Int, size: Size, count: Size) -> List<Link> {
+  List.filled_by(count, _ => (first + rng.below(size), first + rng.below(size)))
+}

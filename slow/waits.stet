@@ -1,7 +1,7 @@
 // Checks the answers and the waits that the owner asked for, on networks of up to 16 million links.
 // The times are by the clock, so it needs four cores that have nothing else to do.
 import random
-import triangles { Graph }
+import triangles { Circles, Graph, Link }
 import ../pace/shapes { first_team }
 
 type Report { has_failed: Bool = false }
@@ -53,6 +53,27 @@ fn Report.try_cliques(edit self, cliques: [(Int, Int)], communities: [Outline]) 
   @check(outlines == cliques.map(it => lone_clique(it.1)), "the circles")
 }
 
+// Returns the circles, which may take five times as long as peeling.
+fn Report.time_circles(edit self, what: Str, links: [Link]) -> Circles {
+  graph = Graph(links)
+  (_, peeling_time) = @time("peeling {what}", 10s, () => graph.peel())
+  @time("their circles", peeling_time * 5, () => graph.circles()).0
+}
+
+fn Report.try_pages(edit self) {
+  var rng = random.new(1)
+  follows = shapes.followers(edit rng, 1000, 30_000, 0.5)
+  _ = @time_circles(
+    "1,000 pages and friends",
+    follows + shapes.strays(edit rng, 1000, 30_000, 150_000),
+  )
+
+  links = shapes.followers(edit rng, 700, 22_000, 1.0) + shapes.couples(700, 22_000)
+  circles = @time_circles("700 pages and couples", links)
+  outlines = circles.nested().map(it => (it.strength, it.nodes.size, it.links.size))
+  @check(outlines.size == 11_000 and outlines.all(it => it == (1, 702, 1401)), "the circles")
+}
+
 fn main() -> u8 {
   var report = Report {}
   report.try_tags(300_000, 4, "1.8205")
@@ -77,5 +98,6 @@ fn main() -> u8 {
     [(3098, 9598, 15_365_200, none), (3198, 6499, 10_561_750, 0), (3298, 3300, 5_443_350, 1)],
   )
 
+  report.try_pages()
   u8(report.has_failed)
 }
