@@ -35,6 +35,7 @@
 - Comparing blocks of sorted IDs stays the general method of intersecting. Hubs and dense cores may use bits.
 - `peel` isn't to be slowed by counting each answer's triangles again. The rule on communities, the scores and the ranking need tests but no proof, so long as README.md says which they have.
 - Circles have to serve networks of 16 million links. Preparing them, once for all levels, may take a few times as long as peeling, but no memory for each triangle. Where peeling has almost nothing to do, 9 seconds is fine, so long as README.md keeps its warning.
+- Where users follow many of the same pages, circles take at most five times as long as peeling.
 - A question about the circles of one node or one pair mustn't go through the whole network.
 - Suggestions for a circle are scored, and their ties are broken, as if its links were the whole network. A count of 0 gives nothing, and so does a circle with no candidates.
 - Suggestions for a circle mustn't go through the whole network, even if a hub is in every circle. Asking for those of 100,000 small circles takes a few seconds at most.

@@ -165,11 +165,8 @@ simd fn AtHubs.add(edit self, leaver: Label, ours: Row, hub: Node, all: HubLinks
   simd.enable_gathers()
   simd512.enable()
   words = all.bits.words_of(hub)
-  var size = @found.size, count = ours.neighbors.size
-  if ours.neighbors.padded[count - 1] / 32 >= words.size {
-    count = ours.neighbors.padded[..count].partition_point(node => node / 32 < words.size)
-  }
-
+  count = hubs.count_covered(words, ours.neighbors)
+  var size = @found.size
   @found.make_room(count)
   edit our_links = @found.ours[..]
   edit thirds = @found.theirs[..our_links.size]

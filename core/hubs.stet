@@ -2,7 +2,7 @@
 // by looking each item up here, which takes no time in the hub's degree.
 import parallel
 import ./blocks { Block, Lanes, block_size, has_lane }
-import ./intersect { Node, is_ascending }
+import ./intersect { Node, Run, is_ascending }
 import ./labels { Labels }
 import ./rows { Rows }
 
@@ -110,6 +110,32 @@ pub inline fn look_up(words: [Word], nodes: Block) -> Lanes {
   blocks.lanes_where(k => (found[k] >> (nodes[k] & 31)) & 1 != 0)
 }
 
+// Returns how many of a row's first nodes a hub's words cover.
+pub inline fn count_covered(words: [Word], row: Run) -> Size {
+  claim result <= row.size
+
+  nodes = row.padded[..row.size]
+  if nodes.last() is some(last) and last / 32 < words.size { return nodes.size }
+  nodes.partition_point(node => node / 32 < words.size)
+}
+
+// Returns where a hub's row has a node, given how many bits are before each word.
+pub inline fn place_in_row(words: [Word], before: [u32], node: Node) -> u32? {
+  (word, bit) = (words[node / 32], Word(1) << (node % 32))
+  if word & bit == 0 { none } else { before[node / 32] + u32((word & (bit - 1)).count_ones()) }
+}
+
+// Does the same for a block of nodes. One that the hub doesn't have gets junk.
+pub inline fn places_in_row(words: [Word], before: [u32], nodes: Block) -> Block {
+  (found, skipped) = (gather(words, nodes), gather(before, nodes))
+  var places = [u32(0); block_size]
+  for k in 0..block_size {
+    places[k] = skipped[k] + u32((found[k] & ((Word(1) << (nodes[k] & 31)) - 1)).count_ones())
+  }
+
+  places
+}
+
 // Returns the word for each node. A list's padding may be out of range, and gets the last word.
 inline fn gather(words: [u32], nodes: Block) -> Block {
   require 0 < words.size <= 1 << 27
@@ -166,7 +192,8 @@ pub fn HubLinks.new(neighbors: Rows, first_links: [u32], take later_labels: List
   HubLinks { bits, before, first_links: copy first_links[..count + 1], later_starts, later_labels }
 }
 
-simd fn count_before(words: [Word], edit before: [u32]) {
+// Sets how many bits there are before each word but the first.
+pub simd fn count_before(words: [Word], edit before: [u32]) {
   for at in 1..words.size {
     before[at] = before[at - 1] + u32(words[at - 1].count_ones())
   }
@@ -217,12 +244,8 @@ const cached_hubs = 512
 // Finds the links to some of the hub's neighbors. For an earlier neighbor it returns the label and
 // a slot of 0, and for a later one, a slot to pass to `labels_at`. Junk in a lane gives junk.
 pub inline fn Hub.links_to(self, nodes: Block, labels: Labels) -> (Block, Block) {
-  (words, before) = (gather(@words, nodes), gather(@before, nodes))
-  var places = [u32(0); block_size], slots = [u32(0); block_size], links = [u32(0); block_size]
-  for k in 0..block_size {
-    places[k] = before[k] + u32((words[k] & ((Word(1) << (nodes[k] & 31)) - 1)).count_ones())
-  }
-
+  places = places_in_row(@words, @before, nodes)
+  var slots = [u32(0); block_size], links = [u32(0); block_size]
   for k in 0..block_size {
     links[k] = labels.of_link(@first_link + min(places[k], @earlier_count))
   }

@@ -23,6 +23,10 @@ pub spec fn is_ascending(items: [Node]) -> Bool {
 
 pub spec fn shared_count(a: [Node], b: [Node]) -> Int { a.count(node => b.has(node)) }
 
+pub inline fn Run.after(self, count: Size) -> Run {
+  Run { padded: @padded[count..], size: @size - count }
+}
+
 // Once a list is this many times as long as the other, it's quicker to search it than to read it.
 const search_ratio = 32
 

@@ -6,10 +6,12 @@
 // with. A node thus has fewer joins than links, however many triangles it's in.
 import masks
 import parallel
+import cpu/simd
 import cpu/simd512
-import ./blocks { block_size }
+import ./blocks { Block, Lanes, block_size }
 import ./grouping { Pair }
-import ./intersect { Node, absent, each_block_pair, each_shared, is_lopsided }
+import ./hubs { Hubs, Word }
+import ./intersect { Node, Run, each_block_pair, each_shared, is_lopsided }
 import ./network { Network }
 import ./rows
 
@@ -20,7 +22,8 @@ pub type Joins = List<List<Pair>>
 // A chain of these joins leads from one link to another at a level just when a chain of that
 // level's triangles does.
 //
-// A node that's linked to one in `hub_ratio` of all nodes gets a table of its neighbors.
+// A hub that's linked to one in `hub_ratio` of all nodes gets bits for them all. Its links are all
+// put back on one core, so that mustn't take a search of its row for each.
 pub fn find_joins(
   network: Network,
   strengths: [u32],
@@ -28,13 +31,17 @@ pub fn find_joins(
   hub_ratio: Size = 64,
 ) -> List<Joins> {
   later_links = network.later_links()
+  bits = Hubs(network.neighbors, hubs.hub_count(network.neighbors), hub => {
+    (degree, all) = (network.neighbors.size_of(hub), network.ids.size)
+    if hub_ratio * degree >= all { all } else { min(hubs.nodes_per_link * degree, all) }
+  })
+
   batches = rows.batches(network.neighbors.starts, batch_size)
   parallel.filled_by(batches.size - 1, k => {
     var star = Star {}
     for node in batches[k]..batches[k + 1] {
       star.start(network, strengths, later_links, Node(node))
-      if hub_ratio * star.spokes.size >= network.ids.size { star.make_table(network) }
-      star.put_back_all(network, strengths)
+      star.put_back_all(network, strengths, bits)
     }
 
     for edit level in star.joins { level.shrink_to_fit() }
@@ -63,7 +70,7 @@ type Star {
   node: Node = 0,
   spokes: List<Spoke> = [],
   firsts: List<Place> = [],   // The first spoke of each one's bundle, once it's back. Then padding.
-  places: List<Place> = [],   // Where a hub's row has each node. Other nodes leave this empty.
+  before: List<u32> = [],     // For each word of a hub's bits, how many spokes are before it.
   bundles: List<Place> = [],  // Each one's first spoke, and some spokes that are no longer first.
   bundle_count: Size = 0,
   joins: Joins = [],
@@ -72,7 +79,6 @@ type Star {
 fn Star.start(edit self, network: Network, strengths: [u32], later_links: [u32], node: Node) {
   @node = node
   @spokes.clear()
-  @places.clear()
   @bundles.clear()
   @bundle_count = 0
   for link in network.first_links[node]..network.first_links[node + 1] {
@@ -87,14 +93,14 @@ fn Star.start(edit self, network: Network, strengths: [u32], later_links: [u32],
   @firsts.grow_to(@spokes.size + block_size, nowhere)
 }
 
-// A hub's links are all put back on one core, so that mustn't take a search of its row for each.
-fn Star.make_table(edit self, network: Network) {
-  @places.grow_to(network.ids.size, nowhere)
-  for place, neighbor in network.neighbors.row(@node) { @places[neighbor] = Place(place) }
-}
-
-simd fn Star.put_back_all(edit self, network: Network, strengths: [u32]) {
+simd fn Star.put_back_all(edit self, network: Network, strengths: [u32], bits: Hubs) {
+  simd.enable_gathers()
   simd512.enable()
+  if @node < bits.count() {
+    @before = List.filled(bits.words_of(@node).size, 0)
+    hubs.count_before(bits.words_of(@node), edit @before)
+  }
+
   var order = List<Place>()
   for place, spoke in @spokes {
     if spoke.strength > 0 { order.push(Place(place)) }
@@ -109,7 +115,7 @@ simd fn Star.put_back_all(edit self, network: Network, strengths: [u32]) {
     @firsts[place] = place
     @bundle_count += 1
     if not @try_each_bundle(network, strengths, place) {
-      @try_each_triangle(network, strengths, place)
+      @try_each_triangle(network, strengths, bits, place)
     }
 
     if @firsts[place] == place { @bundles.push(place) }
@@ -131,7 +137,8 @@ inline fn prefetch_row(network: Network, strengths: [u32], node: Node) {
 // few bundles, so this passes over nearly all of their triangles. Gives up and returns false once
 // that has taken about as long as `try_each_triangle` would.
 fn Star.try_each_bundle(edit self, network: Network, strengths: [u32], place: Place) -> Bool {
-  var tries_left = 2 + network.neighbors.size_of(network.neighbors.row(@node)[place]) / 32
+  far_end = network.neighbors.row(@node)[place]
+  var tries_left = 2 + min(@spokes.size, network.neighbors.size_of(far_end)) / 32
   if @bundle_count - 1 > tries_left { return false }
   if @bundles.size >= @bundle_count { @bundles.retain(first => @spokes[first].size > 0) }
 
@@ -154,28 +161,112 @@ fn Star.try_each_bundle(edit self, network: Network, strengths: [u32], place: Pl
 }
 
 // Joins a spoke to bundles through each neighbor that its ends share.
-inline fn Star.try_each_triangle(edit self, network: Network, strengths: [u32], place: Place) {
-  ours = network.neighbors.run(@node)
-  theirs = network.neighbors.run(ours.padded[place])
-  if not is_lopsided(ours, theirs) {
-    each_block_pair(ours, theirs, (at, _, found) => {
-      // Most triangles are with the spoke's own bundle, so those are dropped a block at a time.
-      (firsts, own) = (blocks.load(@firsts, at), @firsts[place])
-      var lanes = u64(
-        blocks.lanes_where(k => (found[k] != absent) & (firsts[k] != nowhere) & (firsts[k] != own))
-      )
-      while lanes != 0 {
-        @join_through(network, strengths, place, Place(at + masks.first_set_bit(lanes)))
-        lanes = masks.clear_first_set_bit(lanes)
-      }
-    })
-  } else if @places.is_empty() {
-    each_shared(ours, theirs, (_, other) => @join_through(network, strengths, place, Place(other)))
+inline fn Star.try_each_triangle(
+  edit self,
+  network: Network,
+  strengths: [u32],
+  bits: Hubs,
+  place: Place,
+) {
+  far_end = network.neighbors.row(@node)[place]
+  var ours = network.neighbors.run(@node), theirs = network.neighbors.run(far_end)
+  if min(@node, far_end) < bits.count() {
+    words = bits.words_of(min(@node, far_end))
+    short = if far_end < @node { ours } else { theirs }
+    covered = hubs.count_covered(words, short)
+    @try_in_bits(network, strengths, place, words, Run { padded: short.padded, size: covered })
+    if covered == short.size { return }
+    (ours, theirs) =
+      (ours.after(hubs.count_covered(words, ours)), theirs.after(hubs.count_covered(words, theirs)))
+  }
+
+  start = @spokes.size - ours.size
+  if is_lopsided(ours, theirs) {
+    each_shared(
+      ours,
+      theirs,
+      (_, at) => @join_through(network, strengths, place, Place(start + at)),
+    )
   } else {
-    for neighbor in theirs.padded[..theirs.size] {
-      other = @places[neighbor]
-      if other != nowhere { @join_through(network, strengths, place, other) }
+    each_block_pair(ours, theirs, (at, _, found) => {
+      @join_in_block(network, strengths, place, start + at, intersect.lanes_in_first(found))
+    })
+  }
+}
+
+// Looks up the row of a spoke's less-connected end in the other end's bits. Merging would take time
+// in the longer row, for each of a hub's links.
+inline fn Star.try_in_bits(
+  edit self,
+  network: Network,
+  strengths: [u32],
+  place: Place,
+  words: [Word],
+  short: Run,
+) {
+  is_ours = network.neighbors.row(@node)[place] < @node
+  if not is_ours and short.size < block_size / 2 {
+    for node in short.padded[..short.size] {
+      if hubs.place_in_row(words, @before, node) is some(other) {
+        @join_through(network, strengths, place, other)
+      }
     }
+
+    return
+  }
+
+  // A long row often begins with other hubs, and has its few triangles after them.
+  var unfound = if short.size > 4 * block_size {
+    Int(network.triangles[@spokes[place].link])
+  } else {
+    short.size
+  }
+
+  for at in reverse 0..short.size by block_size {
+    if unfound == 0 { return }
+    nodes = blocks.load(short.padded, at)
+    shared = hubs.look_up(words, nodes) & blocks.first_lanes(short.size - at)
+    if shared == 0 { continue }
+    unfound -= shared.count_ones()
+    if is_ours {
+      @join_in_block(network, strengths, place, at, shared)
+    } else {
+      others = hubs.places_in_row(words, @before, nodes)
+      var firsts = [nowhere; block_size]
+      last = u32(@spokes.size)
+      for k in 0..block_size { firsts[k] = @firsts[Int(min(others[k], last))] }
+      each_lane(
+        shared & @other_bundles(place, firsts),
+        k => @join_through(network, strengths, place, others[k]),
+      )
+    }
+  }
+}
+
+// Joins a spoke through some lanes of the block of spokes from `start` on.
+inline fn Star.join_in_block(
+  edit self,
+  network: Network,
+  strengths: [u32],
+  place: Place,
+  start: Size,
+  shared: Lanes,
+) {
+  lanes = shared & @other_bundles(place, blocks.load(@firsts, start))
+  each_lane(lanes, k => @join_through(network, strengths, place, Place(start + k)))
+}
+
+// Most triangles are with the spoke's own bundle, so those are dropped a block at a time.
+inline fn Star.other_bundles(self, place: Place, firsts: Block) -> Lanes {
+  own = @firsts[place]
+  blocks.lanes_where(k => (firsts[k] != nowhere) & (firsts[k] != own))
+}
+
+inline fn each_lane(lanes: Lanes, visit: fn(Int)) {
+  var left = u64(lanes)
+  while left != 0 {
+    visit(masks.first_set_bit(left))
+    left = masks.clear_first_set_bit(left)
   }
 }
 

@@ -30,12 +30,27 @@ test "the joins do what the triangles do, whatever the strengths are" (seed: u64
   expect_plain_joins(samples.messy(seed, :consecutive, max_nodes: 16), edit rng, 64)
 }
 
-test "so do those of a hub with far more links than its neighbors, with a table or not" (
+test "so do those of a hub with far more links than its neighbors, whether its bits cover them all or not" (
   seed: u64,
 ) {
   var rng = random.new(seed)
   links =
     List.filled_by(100, id => (-1, id)) + List.filled_by(50, _ => (rng.below(100), rng.below(100)))
+  for hub_ratio in [0, 64] { expect_plain_joins(links, edit rng, hub_ratio) }
+}
+
+// The long rows take several blocks, and the short ones' bits cover only some of the nodes.
+test "so do those of a few nodes that share most of their neighbors" (seed: u64) {
+  var rng = random.new(seed)
+  var links = List.filled_by(150, _ => (rng.below(80), rng.below(400)))
+  for hub in 100..100 + rng.between(2, 5) {
+    share = 0.7 + rng.float() / 3.0
+    for other in 0..90 {
+      if rng.chance(share) { links.push((other, hub)) }
+    }
+  }
+
+  links.append(List.filled_by(20, _ => (rng.between(100, 106), rng.between(90, 400))))
   for hub_ratio in [0, 64] { expect_plain_joins(links, edit rng, hub_ratio) }
 }
 

@@ -40,10 +40,7 @@ const least_part_size = 1 << 12
 pub data Row { neighbors: Run, labels: [Label] } where neighbors.size + block_size <= labels.size
 
 pub inline fn Row.after(self, count: Size) -> Row {
-  Row {
-    neighbors: Run { padded: @neighbors.padded[count..], size: @neighbors.size - count },
-    labels: @labels[count..],
-  }
+  Row { neighbors: @neighbors.after(count), labels: @labels[count..] }
 }
 
 // Lists the links whose stages aren't gone.

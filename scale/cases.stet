@@ -3,6 +3,7 @@ import random { Rng }
 import triangles { Link }
 import ../bench/networks { Shape }
 import ../core/matrix { max_nodes }
+import ../pace/shapes
 
 pub type Case =
   | shaped(Shape, Size)
@@ -10,6 +11,7 @@ pub type Case =
   | wide_groups(Size)
   | spokes(Size)
   | unequal_cliques(Size)
+  | pages(Size)
   | teams
   | far_ids
 
@@ -18,7 +20,7 @@ pub fn usual() -> List<Case> {
   // A row of bits is read in blocks of 512 nodes.
   var cases = [4097, 1025, 1024, 513, 512].map(node_count => Case.dense_core(node_count))
   cases.extend([:wide_groups(330), :far_ids, :wide_groups(150), :spokes(5), :spokes(16), :teams])
-  cases.extend([:unequal_cliques(3), :unequal_cliques(24)])
+  cases.extend([:unequal_cliques(3), :unequal_cliques(24), :pages(0), :pages(60_000)])
 
   // Most changes of method come at a power of two links. These sizes fall between those.
   for bits in reverse 7..=19 {
@@ -55,6 +57,7 @@ pub fn Case.links(self) -> List<Link> {
     :wide_groups(size) => wide_groups(edit rng, size)
     :spokes(group_size) => spokes(edit rng, group_size)
     :unequal_cliques(count) => unequal_cliques(edit rng, count)
+    :pages(other_count) => pages(edit rng, other_count)
     :teams => teams(edit rng)
     :far_ids => far_ids()
   }
@@ -124,6 +127,18 @@ fn spokes(edit rng: Rng, group_size: Size) -> List<Link> {
       for id in first..first + group_size { links.push((-hub, id)) }
       links.push((-1 - rng.below(120), first))
     }
+  }
+
+  links
+}
+
+// Users who follow half of the pages, and have a few friends. Some pages are linked too. With
+// enough other nodes, the pages' bits don't cover them all.
+fn pages(edit rng: Rng, other_count: Size) -> List<Link> {
+  var links = shapes.followers(edit rng, 200, 1200, 0.5)
+  links.append(shapes.strays(edit rng, 200, 1200, 2000) + shapes.strays(edit rng, 0, 200, 40))
+  for other in 1400..1400 + other_count {
+    links.extend([(rng.below(1400), other), (200 + rng.below(1200), other)])
   }
 
   links
