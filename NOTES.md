@@ -1,7 +1,7 @@
 # Notes
 
 ## Open questions
-- Should a circle's suggestions include two of its nodes that are already linked, by a link that isn't the circle's? The ticket's candidates are the pairs "that it has no link between", which would include them, but rule 4 and SPEC.md say that an existing link is never suggested. For now rule 4 wins: such a pair is left out, the next best takes its place, and no score changes.
+None.
 
 ## Rules that must always hold
 1. My triangle counts equal a plain version's exactly, whatever duplicates or self-links my input has.
@@ -34,8 +34,10 @@
 - Large cliques of unequal size, such as 3,999 and 4,000 or 3,100, 3,200 and 3,300, separate or sharing a node, take 10 s at most to peel on four cores. So do their circles.
 - Comparing blocks of sorted IDs stays the general method of intersecting. Hubs and dense cores may use bits.
 - `peel` isn't to be slowed by counting each answer's triangles again. The rule on communities, the scores and the ranking need tests but no proof, so long as README.md says which they have.
-- Circles have to serve networks of 16 million links. Preparing them, once for all levels, may take a few times as long as peeling, but no memory for each triangle. Where peeling has almost nothing to do, 9 seconds is fine, so long as README.md keeps its warning.
+- Circles have to serve networks of 16 million links. Preparing them, once for all levels, may take a few times as long as peeling, but no memory for each triangle.
 - Where users follow many of the same pages, circles take at most five times as long as peeling.
+- Other networks with billions of triangles may take about half a minute to peel, or for their circles, so long as README.md warns of it.
+- `suggest` may stay slow on two cliques of 4,000, so long as README.md warns of it.
 - A question about the circles of one node or one pair mustn't go through the whole network.
 - Suggestions for a circle are scored, and their ties are broken, as if its links were the whole network. A count of 0 gives nothing, and so does a circle with no candidates.
 - Suggestions for a circle mustn't go through the whole network, even if a hub is in every circle. Asking for those of 100,000 small circles takes a few seconds at most.

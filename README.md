@@ -135,9 +135,11 @@ These times are in seconds, for 16 million links among up to a million nodes, on
 
 `Graph` counts the triangles on each link once, for all the calls that need them, so `triangle_count` takes a few milliseconds. A caller who never asks about triangles pays for that too: a third to two thirds of `Graph`'s time on the first two networks, and 4 bytes a link.
 
-`suggest` and `suggest_for` are exact, but skip the paths of two links that can't change their lists. So they're slower for a large count, or if a great many pairs score nearly as well as the last one that's listed. Then `suggest` may compare every two nodes. With 300,000 users who each have about 10 of 40 tags, `suggest(500)` takes 0.03 s, since it lists only pairs of tags, but `suggest(1000)` has to compare the users, and takes 11 s. Users whose tags together weigh far less than the last score listed aren't compared. With 1,500,000 of them, and enough small teams to fill the list, `suggest(1000)` takes under a second.
+`suggest` and `suggest_for` are exact, but skip the paths of two links that can't change their lists. So they're slower for a large count, or if a great many pairs score nearly as well as the last one that's listed. Then `suggest` may compare every two nodes. With 300,000 users who each have about 10 of 40 tags, `suggest(500)` takes 0.03 s, since it lists only pairs of tags, but `suggest(1000)` has to compare the users, and takes 11 to 25 s. That grows as the square of their number. Users whose tags together weigh far less than the last score listed aren't compared. With 1,500,000 of them, and enough small teams to fill the list, `suggest(1000)` takes under a second.
 
-On cliques of thousands of nodes, `suggest` can take time in the cube of their size. On two separate cliques of 4,000, `suggest(10)` takes 13 s.
+On cliques of thousands of nodes, `suggest` can take time in the cube of their size. On two separate cliques of 4,000, `suggest(10)` takes 6 to 13 s.
+
+**A network with billions of triangles can take about half a minute to peel,** and `circles` has to do that peeling too. `peel` takes 11 to 20 s on 8,400 nodes with 45% of their pairs linked at random, and 22 s on 20,000 points that are each linked to about 1,300 nearby. Cliques are quick, whatever their sizes, if they're separate or share only a few nodes: those of 3,999 and 4,000 take half a second to peel, and 4 s for their circles. Cliques of thousands that share hundreds of nodes, or lack some links, take 3 to 5 s to peel and up to 10 s for their circles.
 
 Circles are timed here on the same networks, in seconds, beside `peel` in the same run. `circles()` does its own peeling, and nothing is spent on circles until it's called.
 
@@ -152,7 +154,7 @@ Circles are timed here on the same networks, in seconds, beside `peel` in the sa
 
 Its memory grows with the links, and not with the triangles. `of_node` and `tightest_shared` look only at the circles of the nodes that you name, while `at`, `nested` and `bridges` go through all the circles.
 
-If all the links have one strength, `peel` has almost nothing to do, so `circles` can take many times as long. With 62,500 people who are each in two cliques of 250, `Graph` takes 2.2 s, `peel` 0.3 s and `circles` 9 s. With three groups of 2,300, where each node is linked to all those of the other two groups, `circles` takes 15 to 26 s.
+If all the links have one strength, `peel` has almost nothing to do, so `circles` can take many times as long. With 62,500 people who are each in two cliques of 250, `Graph` takes 2.2 s, `peel` 0.3 s and `circles` 6 to 9 s. With three groups of 2,300, where each node is linked to all those of the other two groups, `circles` takes about 7 s. Where users follow many of the same pages, it takes about three times as long as `peel`.
 
 `suggest_in` makes neighbor lists from the circle's links on each call, and then searches them as `suggest` does, so the warning about near-ties applies to it too. It reads the rest of the graph only to look up whether a promising pair is linked, so a hub that's in every circle doesn't slow it. With a count of 10:
 
@@ -196,10 +198,11 @@ The survey command is proved to print nothing on standard output if it's given a
 | src/survey/ | The survey command's output and exit status with the expected ones, with no arguments and with generated ones, and for generated lines with any mix of endings |
 | test/at_scale.sh | The answers with a quicker plain version's (scale/), in an optimized build, on over 100 networks of 400 to 3 million links. These lie on both sides of the sizes at which the package changes its method. A large network has only some of its levels' communities and some of its nodes' suggestions compared. It runs on one core and on four, with and without AVX-512 |
 | test/circles_at_scale.sh | The same for circles, starting from the package's strengths. It compares some levels of a large network, and some of its nodes and pairs. Parents are compared only in tests/ |
-| test/pace.sh | The time that suggestions take with hubs and without, in networks of close-knit teams (pace/). The time of `circles` with that of `peel`, and the answers and time for every node of a fan of 300,000 circles. The suggestions for 100,000 circles that share a hub, and their time |
+| test/pace.sh | The time that suggestions take with hubs and without, in networks of close-knit teams (pace/), and beside crowds of users with tags. The time to peel unequal cliques with that for equal ones. The time of `circles` with that of `peel`, and the answers and time for every node of a fan of 300,000 circles. The suggestions for 100,000 circles that share a hub, and their time |
+| test/pace_of_pages.sh | The time of `circles` with that of `peel`, where users follow many of the same pages |
 | test/*.py | The survey command with plain Python, and with the known answers for lopsided networks of a million nodes |
-| slow/ | The same for dense cores of 8,192 and 8,193 nodes, for 3 million links of web and social, and for a clique with over 2^32 triangles. Also `suggest_in` with the quicker plain version, on up to three circles of each network of test/at_scale.sh, starting from the package's links and circles. Run these by hand |
+| slow/ | The same for dense cores of 8,192 and 8,193 nodes, for 3 million links of web and social, and for a clique with over 2^32 triangles. Also `suggest_in` with the quicker plain version, on up to three circles of each network of test/at_scale.sh, starting from the package's links and circles. slow/waits.sh times tagged users, unequal cliques and followed pages at up to 16 million links, and checks the answers that are known. Run these by hand |
 
-No test has more than 5 million links, so what only happens near 2^31 is untried.
+No test has more than 16 million links, so what only happens near 2^31 is untried.
 
 **Checked at run time:** about 400 indexes, sums and conditions that the compiler can't prove safe. No input is known to fail one. If one failed, the call would panic. The proofs rely on these checks, and so don't show that a call never panics.
