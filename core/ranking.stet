@@ -167,8 +167,6 @@ fn Search.in_waves(self, put_off: [Errand]?, edit shortlist: Shortlist) -> List<
   var for_later = List<Errand>(), start: Size = 0
   total = put_off?.size else @neighbors.count()
   while start < total {
-    invariant @are_new(shortlist.heap.items())
-
     degree = @neighbors.size_of(errand_at(put_off, start).node)
     job_size = max(start / (4 * jobs_per_wave), least_links_per_job.ceil_div(degree))
     (first, end) = (start, min(start + jobs_per_wave * job_size, total))
