@@ -32,7 +32,7 @@ demo/main.stet does the same for people with names. To try your own network, bui
 | Call | What it returns |
 |-|-|
 | `Graph(links)` | The cleaned graph, with its triangles counted. It never changes |
-| `nodes()`, `links()`, `node_count()`, `link_count()` | What's left after cleaning |
+| `nodes()`, `links()`, `node_count()`, `link_count()` | What's left after cleaning. An ID that has only self-links isn't a node |
 | `has_link(a, b)`, `degree(id)`, `neighbors(id)` | What one node is linked to |
 | `mutual_neighbors(a, b)` | The nodes that are linked to both |
 | `triangle_count()` | How many triangles there are |
@@ -48,7 +48,9 @@ demo/main.stet does the same for people with names. To try your own network, bui
 
 To *peel* is to remove the links that are in fewer than n triangles, again and again until there are none. The connected pieces that are left are the *communities*, which papers call k-trusses, with k = n + 2. Each lies inside one for a smaller n.
 
-A missing link's *score* adds 1 / ln d for each shared neighbor that has d links, so a neighbor with few links counts for more. This is the Adamic-Adar index.
+A missing link's *score* adds 1 / ln d for each shared neighbor that has d links, so a neighbor with few links counts for more. This is the Adamic-Adar index. Two nodes that share no neighbor are never suggested, so you may get fewer suggestions than you asked for.
+
+Among one node's suggestions of equal score, the node with more links comes first, and then the smaller ID. `suggest` applies that order to each link's less-connected end, and then to its other end.
 
 ## Circles
 One shared node fuses two communities, so if people belong to several groups, a single community can swallow most of the network. **Choose circles if your groups overlap,** or to ask which groups a node is in, and which nodes bridge them. Choose communities if you want each node in at most one group of a level, or the connected pieces. They're also quicker.
@@ -113,7 +115,7 @@ fn main() {
 The circle is treated as a network of its own, made of just its links:
 - The candidates are the pairs of its nodes that share a neighbor in it, and aren't linked.
 - A score adds 1 / ln d for each neighbor that they share in the circle, where d is how many of the circle's links that neighbor has.
-- Ties go as they do for `suggest`, counting only the circle's links. Nodes with more links come first, and then smaller IDs. That order is applied to each pair's less-connected end, and then to its other end.
+- Ties go as they do for `suggest`, counting only the circle's links.
 
 **A link that exists is never suggested, even if it isn't the circle's.** Above level 1, two of a circle's nodes may have a link that was peeled. That pair is left out and the next best moves up, but no score changes.
 
