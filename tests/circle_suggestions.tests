@@ -44,6 +44,25 @@ test "each level's circle has its own scores" (seed: u64) {
   expect for_circle(graph, [1, 2, 3, 4, 5]) == ["1-5 2.1640"]
 }
 
+test "another graph's circle is scored by its own links, less the pairs that this graph links" {
+  circles = Graph([(1, 2), (1, 3), (2, 3), (2, 4), (3, 4)]).circles()
+  [circle] = circles.nested() else panic("there's just one circle")
+  expect written(Graph([]).suggest_in(circle, 10)) == ["1-4 1.8205"]
+  expect written(Graph([(8, 9)]).suggest_in(circle, 10)) == ["1-4 1.8205"]
+  expect Graph([(1, 4)]).suggest_in(circle, 10).is_empty()
+}
+
+test "a circle and its suggestion may have the least and the greatest Int" (seed: u64) {
+  (least, most) = (Int.min_value(), Int.max_value())
+  graph = Graph(disguised(cliques([[least, -1, 0], [-1, 0, most], [1, 2, most]]), seed))
+  circles = graph.circles()
+  found = circles.at(1)
+  expect found.map(it => it.nodes.sorted()) == [[least, -1, 0, most], [1, 2, most]]
+  expect found[0].links.size == 5 and circles.bridges(1) == [(most, 2)]
+  expect circles.tightest_shared(least, most) == found[0]
+  expect written(graph.suggest_in(found[0], 10)) == ["{least}-{most} 1.8205"]
+}
+
 test "two circles may each suggest the same pair" (seed: u64) {
   graph = Graph(disguised(cliques([[1, 3, 4], [2, 3, 4], [1, 5, 6], [2, 5, 6]]), seed))
   expect for_circle(graph, [1, 2, 3, 4]) == ["1-2 1.8205"]

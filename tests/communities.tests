@@ -1,6 +1,6 @@
 import triangles { Community, Graph, Link }
 import ./plain { Model }
-import ./samples { Spread, archipelago, clique, messy }
+import ./samples { Spread, archipelago, clique, cliques, disguised, messy }
 
 fn members(communities: [Community]) -> List<List<Int>> {
   communities.map(community => community.nodes.sorted())
@@ -30,6 +30,18 @@ test "a weak link between two of a community's nodes isn't one of its links" {
   peeling = Graph(clique(1, 4) + clique(4, 7) + [(1, 7)]).peel()
   expect peeling.communities(1)[0].links.has((1, 7))
   expect not peeling.communities(2)[0].links.has((1, 7))
+}
+
+test "communities of one size have an order of their own, in any order of links" (seed: u64) {
+  graph = Graph(disguised(cliques([[1, 2, 3], [4, 5, 6], [7, 8, 9]]), seed))
+  expect members(graph.peel().communities(1)) == [[7, 8, 9], [4, 5, 6], [1, 2, 3]]
+  expect graph.circles().at(1).map(it => it.nodes.sorted()) == [[1, 2, 3], [4, 5, 6], [7, 8, 9]]
+}
+
+test "a level that doesn't fit in 32 bits has no communities" {
+  peeling = Graph([(1, 2), (1, 3), (2, 3), (2, 4), (3, 4), (4, 5)]).peel()
+  expect members(peeling.communities(1)) == [[1, 2, 3, 4]]
+  expect peeling.communities(each(1 << 32, (1 << 32) + 1)).is_empty()
 }
 
 test "an empty graph has no communities" {

@@ -71,6 +71,19 @@ fn bad_line(number: Int) -> CommandResult {
   CommandResult { exit_code: 1, stderr: "error: line {number} isn't two IDs\n" }
 }
 
+test "comments and blank lines are skipped, and IDs may have signs and spaces" with scenarios {
+  report = "4 nodes, 2 links\n0 triangles\nstrength 0: 2 communities, 4 nodes, 2 links\n"
+  with_survey(() => {
+    expect run_command("", input: "# links\n\n1\t2\n -3   +004 \n")
+      == CommandResult { stdout: report }
+  })
+}
+
+test "any other line has to be just two IDs" with scenarios {
+  input = each("1 2 3\n", "1,2\n", "1 2 # c\n", "9223372036854775808 1\n", " # c\n")
+  with_survey(() => { expect run_command("", input: input) == bad_line(1) })
+}
+
 test "a line may end in CR alone" with scenarios {
   input = each("# links\r1 2\r2 3\r3 1\r", "1 2\r2 3\r3 1", "1 2\n# more\r2 3\r\n3 1\r")
   with_survey(() => {
