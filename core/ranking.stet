@@ -62,7 +62,7 @@ pub fn best_for(neighbors: Rows, node: Node, count: Size) -> List<Candidate> {
     // A route that was skipped hasn't kept up with the windows, so it stays skipped.
     window = next_window(neighbors, start, routes[skipped..])
     skipped = max(skipped, routes_to_skip(neighbors, node, routes, window, to_beat))
-    shortlist.search(neighbors, node, edit routes, skipped, window, edit tally)
+    Errand { node }.run(neighbors, edit routes, skipped, window, edit tally, edit shortlist)
     start = window.end
   }
 
@@ -149,9 +149,6 @@ spec fn Search.are_new(self, candidates: [Candidate]) -> Bool {
   are_missing(@neighbors, candidates) and every it in candidates { is_missing_from(@whole, it) }
 }
 
-// A search for the links from a node to those below it that score `at_most` this.
-data Errand { node: Node, at_most: F64 = F64.infinity() }
-
 // Returns one of the errands that were put off, or else the whole errand of a node.
 inline fn errand_at(put_off: [Errand]?, at: Size) -> Errand {
   if put_off is some(errands) { errands[at] } else { Errand { node: Node(at) } }
@@ -216,8 +213,8 @@ fn Search.run_job(
   neighbors = @neighbors
   var tally = Tally(), for_later = List<Errand>(), ends_left: Int = allowance
   for at in start..end {
-    Errand { node, at_most } = errand_at(put_off, at)
-    shortlist.sought = Scores { at_most }
+    var errand = errand_at(put_off, at)
+    Errand { node, at_most, .. } = errand
     to_beat = shortlist.score_to_beat(node)
     var heaviest = 0.0
     for neighbor in neighbors.row(node) { heaviest += @heaviest[neighbor / nodes_per_page] }
@@ -234,12 +231,12 @@ fn Search.run_job(
       if ends_left < 0 {
         bar = score_beyond_hubs(routes, window, @patience.few_ends * routes.size)
         for_later.push(Errand { node, at_most: bar })
-        shortlist.sought.above = bar
+        errand.above = bar
         skipped = routes_to_skip(neighbors, node, routes, window, max(to_beat, bar))
       }
     }
 
-    shortlist.search(neighbors, node, edit routes, skipped, window, edit tally)
+    errand.run(neighbors, edit routes, skipped, window, edit tally, edit shortlist)
   }
 
   Findings { candidates: shortlist.heap.into_list(), for_later }
@@ -283,32 +280,44 @@ fn window_of(neighbors: Rows, start: Size, end: Size) -> Window {
   Window { start, end, share }
 }
 
-// Offers a node's links to the nodes of a window, without following the first `skipped` routes.
-fn Shortlist.search(
-  edit self,
+// A search for those of a node's missing links whose scores are in a range. A node may have two
+// errands, whose ranges don't overlap, so that they can't find the same link.
+data Errand { node: Node, above: F64 = 0.0, at_most: F64 = F64.infinity() }
+
+inline fn Errand.score_to_beat(self, shortlist: Shortlist) -> F64 {
+  max(shortlist.score_to_beat(@node), @above)
+}
+
+inline fn Errand.offer(self, other: Node, score: F64, edit shortlist: Shortlist) {
+  if @above < score <= @at_most { shortlist.add(Candidate { score, node: @node, other }) }
+}
+
+// Offers the node's links to the nodes of a window, without following the first `skipped` routes.
+fn Errand.run(
+  self,
   neighbors: Rows,
-  node: Node,
   edit routes: [Route],
   skipped: Size,
   window: Window,
   edit tally: Tally,
+  edit shortlist: Shortlist,
 ) {
   require skipped <= routes.size
   proved require start_at(routes[skipped..], window.start)
 
-  claim @gains_only_missing(old self, neighbors, node)
+  claim shortlist.gains_only_missing(old shortlist, neighbors, @node)
   claim start_at(routes[skipped..], window.end)
 
   if skipped == routes.size { return }
 
   // Supposing that a node is at the end of all the skipped routes gives the most that it can score.
   head_start = total_weight(routes[..skipped])
-  var hopefuls = tally.follow(edit routes[skipped..], window, head_start, @score_to_beat(node))
-  drop_linked(edit hopefuls.nodes, neighbors.row(node), node)
+  var hopefuls = tally.follow(edit routes[skipped..], window, head_start, @score_to_beat(shortlist))
+  drop_linked(edit hopefuls.nodes, neighbors.row(@node), @node)
   if hopefuls.is_exact and skipped == 0 {
-    for (other, score) in hopefuls.nodes { @add(Candidate { score, node, other }) }
+    for (other, score) in hopefuls.nodes { @offer(other, score, edit shortlist) }
   } else if not hopefuls.nodes.is_empty() {
-    @add_exactly(neighbors, node, routes, hopefuls.nodes, edit tally)
+    @offer_exactly(neighbors, routes, hopefuls.nodes, edit tally, edit shortlist)
   }
 }
 
@@ -342,43 +351,56 @@ const route_cost = 24.0
 const merge_cost = 0.75  // For each item of two rows.
 const hopeful_cost = 100.0
 
-// Works out the scores of some nodes that have only bounds. Each takes a merge of two rows, unless
-// it's quicker to follow all the routes again as far as that node, as it is for the best connected.
-fn Shortlist.add_exactly(
-  edit self,
+// Returns how many of the first hopefuls to score by following all of a node's routes again, as far
+// as those. For the best connected, that's quicker than a merge of two rows for each.
+fn count_to_follow_again(
   neighbors: Rows,
   node: Node,
   routes: [Route],
   hopefuls: [(Node, F64)],
-  edit tally: Tally,
-) {
-  proved require every it in hopefuls { is_missing(neighbors, node, it.0) }
-
-  claim @gains_only_missing(old self, neighbors, node)
+) -> Size {
+  claim result <= hopefuls.size
 
   for (other, _) in hopefuls { neighbors.starts.prefetch(other) }
 
-  var merging = 0.0, best_saving = 0.0, again: Size = 0
+  var merging = 0.0, best_saving = 0.0, count: Size = 0
   all_ends = F64(neighbors.row(node).sum(neighbor => neighbors.size_of(neighbor)))
   for at, (other, _) in hopefuls {
     merging += hopeful_cost + merge_cost * F64(routes.size + neighbors.size_of(other))
     window = window_of(neighbors, 0, Int(other) + 1)
     following = route_cost * F64(routes.size)
       + min(all_ends * window.share, F64(routes.size) * F64(window.size()))
-    if merging - following > best_saving { (best_saving, again) = (merging - following, at + 1) }
+    if merging - following > best_saving { (best_saving, count) = (merging - following, at + 1) }
   }
 
+  count
+}
+
+// Works out the scores of some nodes that have only bounds, and offers them.
+fn Errand.offer_exactly(
+  self,
+  neighbors: Rows,
+  routes: [Route],
+  hopefuls: [(Node, F64)],
+  edit tally: Tally,
+  edit shortlist: Shortlist,
+) {
+  proved require every it in hopefuls { is_missing(neighbors, @node, it.0) }
+
+  claim shortlist.gains_only_missing(old shortlist, neighbors, @node)
+
+  again = count_to_follow_again(neighbors, @node, routes, hopefuls)
   if again > 0 {
-    var whole = routes_from(neighbors, node)
+    var fresh_routes = routes_from(neighbors, @node)
     var exact = tally.follow_exactly(
-      edit whole,
+      edit fresh_routes,
       window_of(neighbors, 0, Int(hopefuls[again - 1].0) + 1),
       0.0,
-      @score_to_beat(node),
+      @score_to_beat(shortlist),
     )
     exact.retain(((other, _)) => other >= hopefuls[0].0)
-    drop_linked(edit exact, neighbors.row(node), node)
-    for (other, score) in exact { @add(Candidate { score, node, other }) }
+    drop_linked(edit exact, neighbors.row(@node), @node)
+    for (other, score) in exact { @offer(other, score, edit shortlist) }
   }
 
   for at in again..hopefuls.size {
@@ -386,9 +408,9 @@ fn Shortlist.add_exactly(
       rows.prefetch_span(neighbors.items, neighbors.starts[soon], min(neighbors.size_of(soon), 128))
     }
 
-    (other, at_most) = hopefuls[at]
-    if @has_room_for(Candidate { score: at_most, node, other }) {
-      @add(Candidate { score: exact_score(neighbors, routes, node, other), node, other })
+    (other, bound) = hopefuls[at]
+    if bound > @score_to_beat(shortlist) {
+      @offer(other, exact_score(neighbors, routes, @node, other), edit shortlist)
     }
   }
 }
@@ -497,14 +519,11 @@ fn routes_from(neighbors: Rows, node: Node) -> List<Route> {
 type Shortlist {
   capacity: Size,
   floor: Candidate = Candidate { score: 0.0, node: 0, other: 0 },
-  sought: Scores = Scores {},  // It takes no others, so that two errands can't find the same link.
   whole: Whole? = none,
   heap: Heap<Candidate> = Heap(),
 }
   claim @heap.size <= @capacity
   claim every it in @heap.items() { is_missing_from(@whole, it) }
-
-data Scores { above: F64 = 0.0, at_most: F64 = F64.infinity() }
 
 spec fn Shortlist.gains_only_missing(self, before: Shortlist, neighbors: Rows, node: Node) -> Bool {
   @capacity == before.capacity and every it in @heap.items() {
@@ -522,11 +541,7 @@ inline fn Shortlist.cutoff(self) -> Candidate {
 // one score are found in order.
 inline fn Shortlist.score_to_beat(self, node: Node) -> F64 {
   cutoff = @cutoff()
-  max(if node < cutoff.node { cutoff.score.nextafter(0.0) } else { cutoff.score }, @sought.above)
-}
-
-inline fn Shortlist.has_room_for(self, candidate: Candidate) -> Bool {
-  ranks_above(candidate, @cutoff()) and candidate.score > @sought.above
+  if node < cutoff.node { cutoff.score.nextafter(0.0) } else { cutoff.score }
 }
 
 inline fn Shortlist.add(edit self, candidate: Candidate) {
@@ -535,7 +550,7 @@ inline fn Shortlist.add(edit self, candidate: Candidate) {
     identical(it, candidate) or any had in (old self).heap.items() { identical(had, it) }
   }
 
-  if not @has_room_for(candidate) or candidate.score > @sought.at_most { return }
+  if not ranks_above(candidate, @cutoff()) { return }
 
   // Few candidates get this far, so a hub's links outside the part cost almost nothing.
   if @whole is some(whole) and whole.has_link(candidate) { return }
