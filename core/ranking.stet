@@ -70,7 +70,7 @@ pub fn best_for(neighbors: Rows, node: Node, count: Size) -> List<Candidate> {
 }
 
 // A tally of this many ends stays in the cache.
-const few_ends = 4096
+const cached_ends = 4096
 const first_window_size = 256
 
 // Returns a window four times as far out as the last, or less if its tally would be large.
@@ -82,8 +82,8 @@ fn next_window(neighbors: Rows, start: Size, routes: [Route]) -> Window {
   ends = routes.sum(route => route.ends.size)
 
   // Each window has a cost for each route, so many routes need large ones.
-  ends_per_window = max(few_ends, 32 * routes.size)
-  most = max(4 * few_ends, (neighbors.count() - start) / (ends / ends_per_window + 1))
+  ends_per_window = max(cached_ends, 32 * routes.size)
+  most = max(4 * cached_ends, (neighbors.count() - start) / (ends / ends_per_window + 1))
   window_of(
     neighbors,
     start,
@@ -95,9 +95,6 @@ fn next_window(neighbors: Rows, start: Size, routes: [Route]) -> Window {
 fn can_beat(routes: [Route], degree: Size, to_beat: F64) -> Bool {
   total_weight(routes.last_items(degree)) > to_beat
 }
-
-const jobs_per_wave = 16
-const least_links_per_job = 128
 
 // Returns the best links that a network lacks, best first. In each, `other` is below `node`. If the
 // network is a part of a `whole`, that has to lack them too, but adds nothing to their scores.
@@ -118,10 +115,10 @@ pub fn best_overall(
   if count == 0 { return [] }
   var shortlist = Shortlist { capacity: count }
   search = Search { neighbors, whole, heaviest: heaviest_weights(neighbors), patience }
-  var put_off = search.in_waves(none, edit shortlist)
+  var put_off = search.first_pass(edit shortlist)
   put_off.retain(it => it.at_most > shortlist.score_to_beat(it.node))
   put_off.sort_by(it => -it.at_most)
-  _ = search.in_waves(put_off, edit shortlist)
+  search.second_pass(put_off, edit shortlist)
   shortlist.best_first()
 }
 
@@ -149,57 +146,92 @@ spec fn Search.are_new(self, candidates: [Candidate]) -> Bool {
   are_missing(@neighbors, candidates) and every it in candidates { is_missing_from(@whole, it) }
 }
 
-// Returns one of the errands that were put off, or else the whole errand of a node.
-inline fn errand_at(put_off: [Errand]?, at: Size) -> Errand {
-  if put_off is some(errands) { errands[at] } else { Errand { node: Node(at) } }
-}
-
-// Runs the errands that were put off, or else those of all nodes, and returns what it puts off. A
-// wave's jobs run side by side, and all start from the score that the earlier waves have set.
-fn Search.in_waves(self, put_off: [Errand]?, edit shortlist: Shortlist) -> List<Errand> {
+// Searches from every node, and returns the errands that it has put off.
+fn Search.first_pass(self, edit shortlist: Shortlist) -> List<Errand> {
   proved require @are_new(shortlist.heap.items())
 
   claim @are_new(shortlist.heap.items())
 
-  var for_later = List<Errand>(), start: Size = 0
-  total = put_off?.size else @neighbors.count()
-  while start < total {
-    degree = @neighbors.size_of(errand_at(put_off, start).node)
-    job_size = max(start / (4 * jobs_per_wave), least_links_per_job.ceil_div(degree))
-    (first, end) = (start, min(start + jobs_per_wave * job_size, total))
-    allowance = if for_later.is_empty() {
+  var put_off = List<Errand>(), start: Size = 0
+  while start < @neighbors.count() {
+    wave = Wave(start, @neighbors.count(), @neighbors.size_of(start))
+    allowance = if put_off.is_empty() {
       @patience.ends_per_link * @neighbors.item_count() / 2
     } else {
       0
     }
 
-    (capacity, floor) = (shortlist.capacity, shortlist.cutoff())
-    found = parallel.filled_by((end - start).ceil_div(job_size), k => {
-      from = first + k * job_size
-      @run_job(put_off, from, min(from + job_size, end), allowance, Shortlist {
-        capacity,
-        floor,
-        whole: @whole,
-      })
+    found = parallel.filled_by(wave.job_count(), k => {
+      (first, end) = wave.job(k)
+      @search_nodes(first, end, allowance, @shortlist_for_job(shortlist))
     })
 
     for job in found {
       for candidate in job.candidates { shortlist.add(candidate) }
-      for_later.extend(job.for_later)
+      put_off.extend(job.put_off)
     }
 
-    start = end
+    start = wave.end
   }
 
-  for_later
+  put_off
 }
 
-data Findings { candidates: List<Candidate>, for_later: List<Errand> }
+// Runs the errands that were put off, whatever they cost.
+fn Search.second_pass(self, errands: [Errand], edit shortlist: Shortlist) {
+  proved require @are_new(shortlist.heap.items())
 
-// Runs the errands in start..end. None is put off twice.
-fn Search.run_job(
+  claim @are_new(shortlist.heap.items())
+
+  var start: Size = 0
+  while start < errands.size {
+    wave = Wave(start, errands.size, @neighbors.size_of(errands[start].node))
+    found = parallel.filled_by(wave.job_count(), k => {
+      (first, end) = wave.job(k)
+      @run_errands(errands[first..end], @shortlist_for_job(shortlist))
+    })
+
+    for candidates in found {
+      for candidate in candidates { shortlist.add(candidate) }
+    }
+
+    start = wave.end
+  }
+}
+
+const jobs_per_wave = 16
+const least_links_per_job = 128
+
+// A stretch of a pass's nodes or errands, whose jobs run side by side.
+type Wave { start: Size, end: Size, job_size: Size } where start < end, job_size > 0
+
+// Returns the wave from `start` on, where the node has `degree` links. Later waves are larger.
+inline fn Wave.new(start: Size, total: Size, degree: Size) -> Wave {
+  job_size = max(start / (4 * jobs_per_wave), least_links_per_job.ceil_div(degree))
+  Wave { start, end: min(start + jobs_per_wave * job_size, total), job_size }
+}
+
+inline fn Wave.job_count(self) -> Size { (@end - @start).ceil_div(@job_size) }
+
+// Returns where a job starts and ends.
+inline fn Wave.job(self, number: Size) -> (Size, Size) {
+  first = @start + number * @job_size
+  (first, min(first + @job_size, @end))
+}
+
+// Each job has a shortlist of its own, which starts from the score that the earlier waves have set.
+inline fn Search.shortlist_for_job(self, so_far: Shortlist) -> Shortlist {
+  from self
+
+  Shortlist { capacity: so_far.capacity, floor: so_far.cutoff(), whole: @whole }
+}
+
+data Findings { candidates: List<Candidate>, put_off: List<Errand> }
+
+// Does a job of the first pass. Once its costly nodes have more ends than the `allowance`, each
+// looks only for the scores beyond its hubs, and puts off the rest.
+fn Search.search_nodes(
   self,
-  put_off: [Errand]?,
   start: Size,
   end: Size,
   allowance: Size,
@@ -210,36 +242,63 @@ fn Search.run_job(
   claim are_missing(@neighbors, result.candidates)
   claim every it in result.candidates { is_missing_from((old shortlist).whole, it) }
 
-  neighbors = @neighbors
-  var tally = Tally(), for_later = List<Errand>(), ends_left: Int = allowance
+  var tally = Tally(), put_off = List<Errand>(), ends_left: Int = allowance
   for at in start..end {
-    var errand = errand_at(put_off, at)
-    Errand { node, at_most, .. } = errand
-    to_beat = shortlist.score_to_beat(node)
-    var heaviest = 0.0
-    for neighbor in neighbors.row(node) { heaviest += @heaviest[neighbor / nodes_per_page] }
-    if min(heaviest, at_most) <= to_beat { continue }
+    node = Node(at)
+    var errand = Errand { node }
+    to_beat = errand.score_to_beat(shortlist)
+    if not @may_beat(errand, to_beat) { continue }
 
-    // In a clique, a node is linked to all those below it, and has no missing links to find.
-    if node == 0 or neighbors.row(node).get(node - 1) == node - 1 { continue }
-
-    var routes = routes_from(neighbors, node)
-    window = window_of(neighbors, 0, node)
-    var skipped = routes_to_skip(neighbors, node, routes, window, to_beat)
-    if put_off is none and @patience.costly_ends(routes, skipped, window) is some(ends) {
+    var routes = routes_from(@neighbors, node)
+    window = window_of(@neighbors, 0, node)
+    var skipped = routes_to_skip(@neighbors, node, routes, window, to_beat)
+    if @patience.costly_ends(routes, skipped, window) is some(ends) {
       ends_left -= ends
       if ends_left < 0 {
         bar = score_beyond_hubs(routes, window, @patience.few_ends * routes.size)
-        for_later.push(Errand { node, at_most: bar })
-        errand.above = bar
-        skipped = routes_to_skip(neighbors, node, routes, window, max(to_beat, bar))
+        put_off.push(Errand { node, at_most: bar })
+        errand = Errand { node, above: bar }
+        skipped = routes_to_skip(@neighbors, node, routes, window, errand.score_to_beat(shortlist))
       }
     }
 
-    errand.run(neighbors, edit routes, skipped, window, edit tally, edit shortlist)
+    errand.run(@neighbors, edit routes, skipped, window, edit tally, edit shortlist)
   }
 
-  Findings { candidates: shortlist.heap.into_list(), for_later }
+  Findings { candidates: shortlist.heap.into_list(), put_off }
+}
+
+// Does a job of the second pass.
+fn Search.run_errands(self, errands: [Errand], take shortlist: Shortlist) -> List<Candidate> {
+  proved require shortlist.heap.size == 0
+
+  claim are_missing(@neighbors, result)
+  claim every it in result { is_missing_from((old shortlist).whole, it) }
+
+  var tally = Tally()
+  for errand in errands {
+    to_beat = errand.score_to_beat(shortlist)
+    if not @may_beat(errand, to_beat) { continue }
+
+    var routes = routes_from(@neighbors, errand.node)
+    window = window_of(@neighbors, 0, errand.node)
+    skipped = routes_to_skip(@neighbors, errand.node, routes, window, to_beat)
+    errand.run(@neighbors, edit routes, skipped, window, edit tally, edit shortlist)
+  }
+
+  shortlist.heap.into_list()
+}
+
+// Says, without following a route, whether an errand might find a link to an earlier node that
+// scores more than `to_beat`.
+inline fn Search.may_beat(self, errand: Errand, to_beat: F64) -> Bool {
+  (node, row) = (errand.node, @neighbors.row(errand.node))
+  var heaviest = 0.0
+  for neighbor in row { heaviest += @heaviest[neighbor / nodes_per_page] }
+  if min(heaviest, errand.at_most) <= to_beat { return false }
+
+  // In a clique, a node is linked to all those below it, and has no missing links to find.
+  node > 0 and row.get(node - 1) != node - 1
 }
 
 // Returns a score above which a node's links can be found by following no more than `ends`. It's
