@@ -11,7 +11,8 @@ import ./core/circling
 import ./core/nesting { Group, Nesting }
 import ./core/network { Adjacency, Network, max_links }
 import ./core/peeling
-import ./core/ranking { Whole }
+import ./core/ranking
+import ./core/ranking/shortlist { Whole }
 import ./core/rules { are_linked, has_each_id_once, is_an_end, triangles_at, triangles_on }
 
 // Any Int can name a node. IDs needn't be small or consecutive.
