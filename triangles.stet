@@ -11,7 +11,8 @@ import ./core/circling
 import ./core/nesting { Group, Nesting }
 import ./core/network { Adjacency, Network, max_links }
 import ./core/peeling
-import ./core/ranking
+import ./core/ranking/one_node { best_for }
+import ./core/ranking/overall { best_overall }
 import ./core/ranking/shortlist { Whole }
 import ./core/rules { are_linked, has_each_id_once, is_an_end, triangles_at, triangles_on }
 
@@ -177,7 +178,7 @@ pub fn Graph.suggest_for(self, id: Id, count: Size) -> List<Suggestion> {
   claim result.size <= count and every it in result { it.from == id and it.is_new_to(@given()) }
 
   node = @network.node(id) else return []
-  ranking.best_for(@network.neighbors, node, count).map(candidate => {
+  best_for(@network.neighbors, node, count).map(candidate => {
     Suggestion { from: id, to: @network.ids[candidate.other], score: candidate.score }
   })
 }
@@ -187,7 +188,7 @@ pub fn Graph.suggest_for(self, id: Id, count: Size) -> List<Suggestion> {
 pub fn Graph.suggest(self, count: Size) -> List<Suggestion> {
   claim result.size <= count and every it in result { it.from < it.to and it.is_new_to(@given()) }
 
-  ranking.best_overall(@network.neighbors, count).map(candidate => {
+  best_overall(@network.neighbors, count).map(candidate => {
     (from, to) = @network.link(candidate.node, candidate.other)
     Suggestion { from, to, score: candidate.score }
   })
@@ -203,7 +204,7 @@ pub fn Graph.suggest_in(self, circle: Circle, count: Size) -> List<Suggestion> {
   }
 
   Adjacency { ids, neighbors, .. } = Adjacency(circle.links)
-  ranking.best_overall(neighbors, count, Whole { network: @network, ids }).map(candidate => {
+  best_overall(neighbors, count, Whole { network: @network, ids }).map(candidate => {
     (a, b) = (ids[candidate.node], ids[candidate.other])
     Suggestion { from: min(a, b), to: max(a, b), score: candidate.score }
   })

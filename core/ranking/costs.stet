@@ -3,8 +3,8 @@
 import cpu/simd512
 import ../intersect { Node, each_shared }
 import ../rows { Rows }
-import ../tally { Route, Window }
 import ./routing { count_within, total_weight, window_of }
+import ./tally { Route, Window }
 
 // A tally of this many ends stays in the cache.
 const cached_ends = 4096

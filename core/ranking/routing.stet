@@ -5,7 +5,7 @@
 // since rounding keeps order, a sum of some of the weights is never above a sum of more of them.
 import ../intersect { Node }
 import ../rows { Rows }
-import ../tally { Route, Window, start_at }
+import ./tally { Route, Window, start_at }
 
 // Most nodes have few links, and a logarithm takes longer than following their routes.
 const small_weights: List<F64> = List.filled_by(256, degree => 1.0 / F64(degree).ln())

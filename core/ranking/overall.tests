@@ -1,7 +1,7 @@
 import random
-import ../tests/plain { Model }
-import ../tests/samples { Spread }
-import ./network { Network }
+import ../../tests/plain { Model }
+import ../../tests/samples { Spread }
+import ../network { Network }
 
 // With little patience, even a small network has most of its search put off.
 fn hasty(seed: u64) -> Patience {

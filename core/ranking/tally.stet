@@ -1,7 +1,7 @@
 // A score for each of some nodes. Its cost depends on how many are scored, and not on the size of
 // the network, so that a question about one node of a large network stays quick.
 import sorted/numbers
-import ./intersect { Node, is_ascending }
+import ../intersect { Node, is_ascending }
 
 // One of a node's neighbors, and the nodes that it leads on to.
 pub data Route { weight: F64, ends: [Node] }
