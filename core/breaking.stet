@@ -164,7 +164,7 @@ type AtHubs {
 simd fn AtHubs.add(edit self, leaver: Label, ours: Row, hub: Node, all: HubLinks) -> Row {
   simd.enable_gathers()
   simd512.enable()
-  words = all.bits.words_of(hub)
+  words = all.words_of(hub)
   count = hubs.count_covered(words, ours.neighbors)
   var size = @found.size
   @found.make_room(count)

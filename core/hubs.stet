@@ -119,23 +119,6 @@ pub inline fn count_covered(words: [Word], row: Run) -> Size {
   nodes.partition_point(node => node / 32 < words.size)
 }
 
-// Returns where a hub's row has a node, given how many bits are before each word.
-pub inline fn place_in_row(words: [Word], before: [u32], node: Node) -> u32? {
-  (word, bit) = (words[node / 32], Word(1) << (node % 32))
-  if word & bit == 0 { none } else { before[node / 32] + u32((word & (bit - 1)).count_ones()) }
-}
-
-// Does the same for a block of nodes. One that the hub doesn't have gets junk.
-pub inline fn places_in_row(words: [Word], before: [u32], nodes: Block) -> Block {
-  (found, skipped) = (gather(words, nodes), gather(before, nodes))
-  var places = [u32(0); block_size]
-  for k in 0..block_size {
-    places[k] = skipped[k] + u32((found[k] & ((Word(1) << (nodes[k] & 31)) - 1)).count_ones())
-  }
-
-  places
-}
-
 // Returns the word for each node. A list's padding may be out of range, and gets the last word.
 inline fn gather(words: [u32], nodes: Block) -> Block {
   require 0 < words.size <= 1 << 27
@@ -150,19 +133,66 @@ inline fn gather(words: [u32], nodes: Block) -> Block {
   found
 }
 
+// Hubs whose bits also say where in their rows each neighbor is.
+pub type HubRows {
+  bits: Hubs,
+  before: List<u32>,  // For each word, how many bits the hub has before it.
+} where before.size == bits.words.size
+
+pub fn HubRows.new(take bits: Hubs) -> HubRows {
+  var before = List<u32>.filled(bits.words.size, 0)
+  parallel.parts(
+    edit before,
+    bits.starts,
+    (hub, edit own) => count_before(bits.words_of(Node(hub)), edit own),
+  )
+  HubRows { bits, before }
+}
+
+// Sets how many bits there are before each word but the first.
+simd fn count_before(words: [Word], edit before: [u32]) {
+  for at in 1..words.size {
+    before[at] = before[at - 1] + u32(words[at - 1].count_ones())
+  }
+}
+
+pub inline fn HubRows.count(self) -> Size { @bits.count() }
+
+pub inline fn HubRows.row(self, hub: Node) -> HubRow {
+  words = @bits.words_of(hub)
+  HubRow { words, before: @before[@bits.starts[hub]..][..words.size] }
+}
+
+pub type HubRow { pub readonly words: [Word], before: [u32] } where before.size == words.size
+
+// Returns where the row has a node, which its words have to cover.
+pub inline fn HubRow.place_of(self, node: Node) -> u32? {
+  (word, bit) = (@words[node / 32], Word(1) << (node % 32))
+  if word & bit == 0 { none } else { @before[node / 32] + u32((word & (bit - 1)).count_ones()) }
+}
+
+// Does the same for a block of nodes. One that the hub doesn't have gets junk.
+pub inline fn HubRow.places_of(self, nodes: Block) -> Block {
+  (found, skipped) = (gather(@words, nodes), gather(@before, nodes))
+  var places = [u32(0); block_size]
+  for k in 0..block_size {
+    places[k] = skipped[k] + u32((found[k] & ((Word(1) << (nodes[k] & 31)) - 1)).count_ones())
+  }
+
+  places
+}
+
 // Hubs whose links' labels can be looked up too.
 pub type HubLinks {
-  pub readonly bits: Hubs,
-  before: List<u32>,  // For each word, how many bits the hub has before it.
+  rows: HubRows,
   first_links: List<u32>,
 
   // The labels of each hub's links to later nodes. They start at slot 1, so that 0 can mean none.
   later_starts: List<u32>,
   later_labels: List<u32>,
 }
-  where before.size == bits.words.size,
-    first_links.size == bits.starts.size,
-    later_starts.size == bits.starts.size,
+  where first_links.size == rows.bits.starts.size,
+    later_starts.size == rows.bits.starts.size,
     0 < later_labels.size <= 1 << 31
 
 // The lists are those of a Network, with a label in place of each of its `later_links`.
@@ -179,43 +209,34 @@ pub fn HubLinks.new(neighbors: Rows, first_links: [u32], take later_labels: List
     }
   })
 
-  var before = List<u32>.filled(bits.words.size, 0)
-  parallel.parts(
-    edit before,
-    bits.starts,
-    (hub, edit own) => count_before(bits.words_of(Node(hub)), edit own),
-  )
   later_starts = List.filled_by(count + 1, hub => neighbors.starts[hub] - first_links[hub] + 1)
   later_labels.truncate(later_starts[count] - 1)
   later_labels.insert(0, 0)
   later_labels.shrink_to_fit()
-  HubLinks { bits, before, first_links: copy first_links[..count + 1], later_starts, later_labels }
-}
-
-// Sets how many bits there are before each word but the first.
-pub simd fn count_before(words: [Word], edit before: [u32]) {
-  for at in 1..words.size {
-    before[at] = before[at - 1] + u32(words[at - 1].count_ones())
+  HubLinks {
+    rows: HubRows(bits),
+    first_links: copy first_links[..count + 1],
+    later_starts,
+    later_labels,
   }
 }
 
-pub inline fn HubLinks.count(self) -> Size { @bits.count() }
+pub inline fn HubLinks.count(self) -> Size { @rows.count() }
+
+pub inline fn HubLinks.words_of(self, hub: Node) -> [Word] { @rows.bits.words_of(hub) }
 
 // Says whether a hub's bits cover a node.
 pub inline fn HubLinks.covers(self, hub: Node, node: Node) -> Bool {
-  node / 32 < @bits.starts[hub + 1] - @bits.starts[hub]
+  node / 32 < @rows.bits.starts[hub + 1] - @rows.bits.starts[hub]
 }
 
-pub data Hub { words: [Word], before: [u32], first_link: u32, earlier_count: u32, later_start: u32 }
-  where before.size == words.size
+pub data Hub { row: HubRow, first_link: u32, earlier_count: u32, later_start: u32 }
 
 pub inline fn HubLinks.hub(self, hub: Node) -> Hub {
   require hub < @count()
 
-  words = @bits.words_of(hub)
   Hub {
-    words,
-    before: @before[@bits.starts[hub]..][..words.size],
+    row: @rows.row(hub),
     first_link: @first_links[hub],
     earlier_count: @first_links[hub + 1] - @first_links[hub],
     later_start: @later_starts[hub],
@@ -224,7 +245,7 @@ pub inline fn HubLinks.hub(self, hub: Node) -> Hub {
 
 // Starts to load the words that a row will be looked up in.
 pub inline fn HubLinks.prefetch(self, hub: Node, row: [Node]) {
-  (start, words) = (@bits.starts[hub], @bits.words_of(hub))
+  (start, words) = (@rows.bits.starts[hub], @words_of(hub))
 
   // The start of a row is dense enough to need every line, and then it thins out.
   var near = min(64 * row.size, 8192), count = row.size
@@ -235,7 +256,7 @@ pub inline fn HubLinks.prefetch(self, hub: Node, row: [Node]) {
 
   if count == 0 or hub < cached_hubs { return }
   for at in 0..row[count - 1] / 32 + 16 by 16 { words.prefetch(at) }
-  for at in 0..48 by 16 { @before.prefetch(start + at) }
+  for at in 0..48 by 16 { @rows.before.prefetch(start + at) }
 }
 
 // The first words of this many hubs are read often enough to stay in the cache.
@@ -244,7 +265,7 @@ const cached_hubs = 512
 // Finds the links to some of the hub's neighbors. For an earlier neighbor it returns the label and
 // a slot of 0, and for a later one, a slot to pass to `labels_at`. Junk in a lane gives junk.
 pub inline fn Hub.links_to(self, nodes: Block, labels: Labels) -> (Block, Block) {
-  places = places_in_row(@words, @before, nodes)
+  places = @row.places_of(nodes)
   var slots = [u32(0); block_size], links = [u32(0); block_size]
   for k in 0..block_size {
     links[k] = labels.of_link(@first_link + min(places[k], @earlier_count))

@@ -10,7 +10,7 @@ import cpu/simd
 import cpu/simd512
 import ./blocks { Block, Lanes, block_size }
 import ./grouping { Pair }
-import ./hubs { Hubs, Word }
+import ./hubs { HubRow, HubRows, Hubs }
 import ./intersect { Node, Run, each_block_pair, each_shared, is_lopsided }
 import ./network { Network }
 import ./rows
@@ -36,12 +36,13 @@ pub fn find_joins(
     if hub_ratio * degree >= all { all } else { min(hubs.nodes_per_link * degree, all) }
   })
 
+  hub_rows = HubRows(bits)
   batches = rows.batches(network.neighbors.starts, batch_size)
   parallel.filled_by(batches.size - 1, k => {
     var star = Star {}
     for node in batches[k]..batches[k + 1] {
       star.start(network, strengths, later_links, Node(node))
-      star.put_back_all(network, strengths, bits)
+      star.put_back_all(network, strengths, hub_rows)
     }
 
     for edit level in star.joins { level.shrink_to_fit() }
@@ -70,7 +71,6 @@ type Star {
   node: Node = 0,
   spokes: List<Spoke> = [],
   firsts: List<Place> = [],   // The first spoke of each one's bundle, once it's back. Then padding.
-  before: List<u32> = [],     // For each word of a hub's bits, how many spokes are before it.
   bundles: List<Place> = [],  // Each one's first spoke, and some spokes that are no longer first.
   bundle_count: Size = 0,
   joins: Joins = [],
@@ -93,14 +93,9 @@ fn Star.start(edit self, network: Network, strengths: [u32], later_links: [u32],
   @firsts.grow_to(@spokes.size + block_size, nowhere)
 }
 
-simd fn Star.put_back_all(edit self, network: Network, strengths: [u32], bits: Hubs) {
+simd fn Star.put_back_all(edit self, network: Network, strengths: [u32], hub_rows: HubRows) {
   simd.enable_gathers()
   simd512.enable()
-  if @node < bits.count() {
-    @before = List.filled(bits.words_of(@node).size, 0)
-    hubs.count_before(bits.words_of(@node), edit @before)
-  }
-
   var order = List<Place>()
   for place, spoke in @spokes {
     if spoke.strength > 0 { order.push(Place(place)) }
@@ -115,7 +110,7 @@ simd fn Star.put_back_all(edit self, network: Network, strengths: [u32], bits: H
     @firsts[place] = place
     @bundle_count += 1
     if not @try_each_bundle(network, strengths, place) {
-      @try_each_triangle(network, strengths, bits, place)
+      @try_each_triangle(network, strengths, hub_rows, place)
     }
 
     if @firsts[place] == place { @bundles.push(place) }
@@ -165,16 +160,17 @@ inline fn Star.try_each_triangle(
   edit self,
   network: Network,
   strengths: [u32],
-  bits: Hubs,
+  hub_rows: HubRows,
   place: Place,
 ) {
   far_end = network.neighbors.row(@node)[place]
   var ours = network.neighbors.run(@node), theirs = network.neighbors.run(far_end)
-  if min(@node, far_end) < bits.count() {
-    words = bits.words_of(min(@node, far_end))
+  if min(@node, far_end) < hub_rows.count() {
+    hub = hub_rows.row(min(@node, far_end))
+    words = hub.words
     short = if far_end < @node { ours } else { theirs }
     covered = hubs.count_covered(words, short)
-    @try_in_bits(network, strengths, place, words, Run { padded: short.padded, size: covered })
+    @try_in_bits(network, strengths, place, hub, Run { padded: short.padded, size: covered })
     if covered == short.size { return }
     (ours, theirs) =
       (ours.after(hubs.count_covered(words, ours)), theirs.after(hubs.count_covered(words, theirs)))
@@ -201,15 +197,13 @@ inline fn Star.try_in_bits(
   network: Network,
   strengths: [u32],
   place: Place,
-  words: [Word],
+  hub: HubRow,
   short: Run,
 ) {
   is_ours = network.neighbors.row(@node)[place] < @node
   if not is_ours and short.size < block_size / 2 {
     for node in short.padded[..short.size] {
-      if hubs.place_in_row(words, @before, node) is some(other) {
-        @join_through(network, strengths, place, other)
-      }
+      if hub.place_of(node) is some(other) { @join_through(network, strengths, place, other) }
     }
 
     return
@@ -225,13 +219,13 @@ inline fn Star.try_in_bits(
   for at in reverse 0..short.size by block_size {
     if unfound == 0 { return }
     nodes = blocks.load(short.padded, at)
-    shared = hubs.look_up(words, nodes) & blocks.first_lanes(short.size - at)
+    shared = hubs.look_up(hub.words, nodes) & blocks.first_lanes(short.size - at)
     if shared == 0 { continue }
     unfound -= shared.count_ones()
     if is_ours {
       @join_in_block(network, strengths, place, at, shared)
     } else {
-      others = hubs.places_in_row(words, @before, nodes)
+      others = hub.places_of(nodes)
       var firsts = [nowhere; block_size]
       last = u32(@spokes.size)
       for k in 0..block_size { firsts[k] = @firsts[Int(min(others[k], last))] }
