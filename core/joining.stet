@@ -39,10 +39,10 @@ pub fn find_joins(
   hub_rows = HubRows(bits)
   batches = rows.batches(network.neighbors.starts, batch_size)
   parallel.filled_by(batches.size - 1, k => {
-    var star = Star {}
+    var star = Star { network, strengths, later_links, hub_rows }
     for node in batches[k]..batches[k + 1] {
-      star.start(network, strengths, later_links, Node(node))
-      star.put_back_all(network, strengths, hub_rows)
+      star.start(Node(node))
+      star.put_back_all()
     }
 
     for edit level in star.joins { level.shrink_to_fit() }
@@ -68,6 +68,11 @@ type Spoke {
 
 // A node's links, and the joins of its batch so far.
 type Star {
+  network: read Network,
+  strengths: [u32],
+  later_links: [u32],
+  hub_rows: read HubRows,
+
   node: Node = 0,
   spokes: List<Spoke> = [],
   firsts: List<Place> = [],   // The first spoke of each one's bundle, once it's back. Then padding.
@@ -76,24 +81,24 @@ type Star {
   joins: Joins = [],
 }
 
-fn Star.start(edit self, network: Network, strengths: [u32], later_links: [u32], node: Node) {
+fn Star.start(edit self, node: Node) {
   @node = node
   @spokes.clear()
   @bundles.clear()
   @bundle_count = 0
-  for link in network.first_links[node]..network.first_links[node + 1] {
-    @spokes.push(Spoke { link: u32(link), strength: strengths[link] })
+  for link in @network.first_links[node]..@network.first_links[node + 1] {
+    @spokes.push(Spoke { link: u32(link), strength: @strengths[link] })
   }
 
-  for link in later_links[network.later_start(node)..network.later_start(node + 1)] {
-    @spokes.push(Spoke { link, strength: strengths[link] })
+  for link in @later_links[@network.later_start(node)..@network.later_start(node + 1)] {
+    @spokes.push(Spoke { link, strength: @strengths[link] })
   }
 
   @firsts.clear()
   @firsts.grow_to(@spokes.size + block_size, nowhere)
 }
 
-simd fn Star.put_back_all(edit self, network: Network, strengths: [u32], hub_rows: HubRows) {
+simd fn Star.put_back_all(edit self) {
   simd.enable_gathers()
   simd512.enable()
   var order = List<Place>()
@@ -102,38 +107,36 @@ simd fn Star.put_back_all(edit self, network: Network, strengths: [u32], hub_row
   }
 
   order.sort_by_int(place => -Int(@spokes[place].strength))
-  row = network.neighbors.row(@node)
+  row = @network.neighbors.row(@node)
   for at, place in order {
-    if order.get(at + 6) is some(soon) { prefetch_starts(network, row[soon]) }
-    if order.get(at + 3) is some(soon) { prefetch_row(network, strengths, row[soon]) }
+    if order.get(at + 6) is some(soon) { @prefetch_starts(row[soon]) }
+    if order.get(at + 3) is some(soon) { @prefetch_row(row[soon]) }
     @spokes[place] = Spoke { ..@spokes[place], last: place, size: 1 }
     @firsts[place] = place
     @bundle_count += 1
-    if not @try_each_bundle(network, strengths, place) {
-      @try_each_triangle(network, strengths, hub_rows, place)
-    }
+    if not @try_each_bundle(place) { @try_each_triangle(place) }
 
     if @firsts[place] == place { @bundles.push(place) }
   }
 }
 
-inline fn prefetch_starts(network: Network, node: Node) {
-  network.neighbors.starts.prefetch(node)
-  network.first_links.prefetch(node)
+inline fn Star.prefetch_starts(self, node: Node) {
+  @network.neighbors.starts.prefetch(node)
+  @network.first_links.prefetch(node)
 }
 
-inline fn prefetch_row(network: Network, strengths: [u32], node: Node) {
-  size = min(network.neighbors.size_of(node), 64)
-  rows.prefetch_span(network.neighbors.items, network.neighbors.starts[node], size)
-  rows.prefetch_span(strengths, network.first_links[node], min(network.earlier(node).size, 64))
+inline fn Star.prefetch_row(self, node: Node) {
+  size = min(@network.neighbors.size_of(node), 64)
+  rows.prefetch_span(@network.neighbors.items, @network.neighbors.starts[node], size)
+  rows.prefetch_span(@strengths, @network.first_links[node], min(@network.earlier(node).size, 64))
 }
 
 // Joins a spoke to each bundle by the first triangle that it finds there. Most nodes have only a
 // few bundles, so this passes over nearly all of their triangles. Gives up and returns false once
 // that has taken about as long as `try_each_triangle` would.
-fn Star.try_each_bundle(edit self, network: Network, strengths: [u32], place: Place) -> Bool {
-  far_end = network.neighbors.row(@node)[place]
-  var tries_left = 2 + min(@spokes.size, network.neighbors.size_of(far_end)) / 32
+fn Star.try_each_bundle(edit self, place: Place) -> Bool {
+  far_end = @network.neighbors.row(@node)[place]
+  var tries_left = 2 + min(@spokes.size, @network.neighbors.size_of(far_end)) / 32
   if @bundle_count - 1 > tries_left { return false }
   if @bundles.size >= @bundle_count { @bundles.retain(first => @spokes[first].size > 0) }
 
@@ -143,7 +146,7 @@ fn Star.try_each_bundle(edit self, network: Network, strengths: [u32], place: Pl
     for _ in 0..@spokes[bundle].size {
       if tries_left == 0 { return false }
       tries_left -= 1
-      if @makes_triangle(network, strengths, place, other) {
+      if @makes_triangle(place, other) {
         @join(place, bundle)
         break
       }
@@ -156,21 +159,15 @@ fn Star.try_each_bundle(edit self, network: Network, strengths: [u32], place: Pl
 }
 
 // Joins a spoke to bundles through each neighbor that its ends share.
-inline fn Star.try_each_triangle(
-  edit self,
-  network: Network,
-  strengths: [u32],
-  hub_rows: HubRows,
-  place: Place,
-) {
-  far_end = network.neighbors.row(@node)[place]
-  var ours = network.neighbors.run(@node), theirs = network.neighbors.run(far_end)
-  if min(@node, far_end) < hub_rows.count() {
-    hub = hub_rows.row(min(@node, far_end))
+inline fn Star.try_each_triangle(edit self, place: Place) {
+  far_end = @network.neighbors.row(@node)[place]
+  var ours = @network.neighbors.run(@node), theirs = @network.neighbors.run(far_end)
+  if min(@node, far_end) < @hub_rows.count() {
+    hub = @hub_rows.row(min(@node, far_end))
     words = hub.words
     short = if far_end < @node { ours } else { theirs }
     covered = hubs.count_covered(words, short)
-    @try_in_bits(network, strengths, place, hub, Run { padded: short.padded, size: covered })
+    @try_in_bits(place, hub, Run { padded: short.padded, size: covered })
     if covered == short.size { return }
     (ours, theirs) =
       (ours.after(hubs.count_covered(words, ours)), theirs.after(hubs.count_covered(words, theirs)))
@@ -178,32 +175,21 @@ inline fn Star.try_each_triangle(
 
   start = @spokes.size - ours.size
   if is_lopsided(ours, theirs) {
-    each_shared(
-      ours,
-      theirs,
-      (_, at) => @join_through(network, strengths, place, Place(start + at)),
-    )
+    each_shared(ours, theirs, (_, at) => @join_through(place, Place(start + at)))
   } else {
     each_block_pair(ours, theirs, (at, _, found) => {
-      @join_in_block(network, strengths, place, start + at, intersect.lanes_in_first(found))
+      @join_in_block(place, start + at, intersect.lanes_in_first(found))
     })
   }
 }
 
 // Looks up the row of a spoke's less-connected end in the other end's bits. Merging would take time
 // in the longer row, for each of a hub's links.
-inline fn Star.try_in_bits(
-  edit self,
-  network: Network,
-  strengths: [u32],
-  place: Place,
-  hub: HubRow,
-  short: Run,
-) {
-  is_ours = network.neighbors.row(@node)[place] < @node
+inline fn Star.try_in_bits(edit self, place: Place, hub: HubRow, short: Run) {
+  is_ours = @network.neighbors.row(@node)[place] < @node
   if not is_ours and short.size < block_size / 2 {
     for node in short.padded[..short.size] {
-      if hub.place_of(node) is some(other) { @join_through(network, strengths, place, other) }
+      if hub.place_of(node) is some(other) { @join_through(place, other) }
     }
 
     return
@@ -211,7 +197,7 @@ inline fn Star.try_in_bits(
 
   // A long row often begins with other hubs, and has its few triangles after them.
   var unfound = if short.size > 4 * block_size {
-    Int(network.triangles[@spokes[place].link])
+    Int(@network.triangles[@spokes[place].link])
   } else {
     short.size
   }
@@ -223,31 +209,21 @@ inline fn Star.try_in_bits(
     if shared == 0 { continue }
     unfound -= shared.count_ones()
     if is_ours {
-      @join_in_block(network, strengths, place, at, shared)
+      @join_in_block(place, at, shared)
     } else {
       others = hub.places_of(nodes)
       var firsts = [nowhere; block_size]
       last = u32(@spokes.size)
       for k in 0..block_size { firsts[k] = @firsts[Int(min(others[k], last))] }
-      each_lane(
-        shared & @other_bundles(place, firsts),
-        k => @join_through(network, strengths, place, others[k]),
-      )
+      each_lane(shared & @other_bundles(place, firsts), k => @join_through(place, others[k]))
     }
   }
 }
 
 // Joins a spoke through some lanes of the block of spokes from `start` on.
-inline fn Star.join_in_block(
-  edit self,
-  network: Network,
-  strengths: [u32],
-  place: Place,
-  start: Size,
-  shared: Lanes,
-) {
+inline fn Star.join_in_block(edit self, place: Place, start: Size, shared: Lanes) {
   lanes = shared & @other_bundles(place, blocks.load(@firsts, start))
-  each_lane(lanes, k => @join_through(network, strengths, place, Place(start + k)))
+  each_lane(lanes, k => @join_through(place, Place(start + k)))
 }
 
 // Most triangles are with the spoke's own bundle, so those are dropped a block at a time.
@@ -264,29 +240,17 @@ inline fn each_lane(lanes: Lanes, visit: fn(Int)) {
   }
 }
 
-inline fn Star.join_through(
-  edit self,
-  network: Network,
-  strengths: [u32],
-  place: Place,
-  other: Place,
-) {
+inline fn Star.join_through(edit self, place: Place, other: Place) {
   bundle = @firsts[other]
   if bundle == nowhere or bundle == @firsts[place] { return }
-  if @makes_triangle(network, strengths, place, other) { @join(place, bundle) }
+  if @makes_triangle(place, other) { @join(place, bundle) }
 }
 
 // Says whether the far ends of two spokes have a link that's as strong as the first of them.
-inline fn Star.makes_triangle(
-  self,
-  network: Network,
-  strengths: [u32],
-  place: Place,
-  other: Place,
-) -> Bool {
-  row = network.neighbors.row(@node)
-  network.link_number(row[place], row[other]) is some(link)
-    and strengths[link] >= @spokes[place].strength
+inline fn Star.makes_triangle(self, place: Place, other: Place) -> Bool {
+  row = @network.neighbors.row(@node)
+  @network.link_number(row[place], row[other]) is some(link)
+    and @strengths[link] >= @spokes[place].strength
 }
 
 // Joins the spoke that's being put back to another bundle. The larger bundle keeps its first spoke.
