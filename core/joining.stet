@@ -10,7 +10,7 @@ import cpu/simd
 import cpu/simd512
 import ./blocks { Block, Lanes, block_size }
 import ./grouping { Pair }
-import ./hubs { HubRow, HubRows, Hubs }
+import ./hubs { HubRow, HubRows, Hubs, count_covered }
 import ./intersect { Node, Run, each_block_pair, each_shared, is_lopsided }
 import ./network { Network }
 import ./rows
@@ -131,12 +131,20 @@ inline fn Star.prefetch_row(self, node: Node) {
   rows.prefetch_span(@strengths, @network.first_links[node], min(@network.earlier(node).size, 64))
 }
 
+// A try at a bundle searches another node's row, which is seldom in the cache. That's reckoned to
+// cost as much as going through two blocks of the spoke's shorter row.
+const nodes_per_try = 2 * block_size
+
+// Even the shortest rows take some time to load.
+const least_tries = 2
+
 // Joins a spoke to each bundle by the first triangle that it finds there. Most nodes have only a
 // few bundles, so this passes over nearly all of their triangles. Gives up and returns false once
 // that has taken about as long as `try_each_triangle` would.
 fn Star.try_each_bundle(edit self, place: Place) -> Bool {
   far_end = @network.neighbors.row(@node)[place]
-  var tries_left = 2 + min(@spokes.size, @network.neighbors.size_of(far_end)) / 32
+  var tries_left =
+    least_tries + min(@spokes.size, @network.neighbors.size_of(far_end)) / nodes_per_try
   if @bundle_count - 1 > tries_left { return false }
   if @bundles.size >= @bundle_count { @bundles.retain(first => @spokes[first].size > 0) }
 
@@ -158,65 +166,98 @@ fn Star.try_each_bundle(edit self, place: Place) -> Bool {
   true
 }
 
-// Joins a spoke to bundles through each neighbor that its ends share.
+// Finding a block's places takes several gathers, however few of its lanes are in use. So a row
+// that would leave most of them empty is looked up a node at a time.
+const least_for_blocks = block_size / 2
+
+// Joins a spoke to bundles through each neighbor that its ends share, and chooses how to find
+// those.
+//
+// If the better-connected end is a hub, the other's row is looked up in its bits, as far as they
+// go. Merging would take time in the longer row, for each of the hub's links.
 inline fn Star.try_each_triangle(edit self, place: Place) {
   far_end = @network.neighbors.row(@node)[place]
   var ours = @network.neighbors.run(@node), theirs = @network.neighbors.run(far_end)
   if min(@node, far_end) < @hub_rows.count() {
-    hub = @hub_rows.row(min(@node, far_end))
-    words = hub.words
-    short = if far_end < @node { ours } else { theirs }
-    covered = hubs.count_covered(words, short)
-    @try_in_bits(place, hub, Run { padded: short.padded, size: covered })
-    if covered == short.size { return }
-    (ours, theirs) =
-      (ours.after(hubs.count_covered(words, ours)), theirs.after(hubs.count_covered(words, theirs)))
+    (hub, is_hub_far) = (@hub_rows.row(min(@node, far_end)), far_end < @node)
+    short = if is_hub_far { ours } else { theirs }
+    covered = Run { padded: short.padded, size: count_covered(hub.words, short) }
+    if is_hub_far {
+      @try_in_far_bits(place, hub, covered)
+    } else if covered.size < least_for_blocks {
+      @try_singly_in_own_bits(place, hub, covered)
+    } else {
+      @try_in_own_bits(place, hub, covered)
+    }
+
+    if covered.size == short.size { return }
+    ours = ours.after(count_covered(hub.words, ours))
+    theirs = theirs.after(count_covered(hub.words, theirs))
   }
 
-  start = @spokes.size - ours.size
   if is_lopsided(ours, theirs) {
-    each_shared(ours, theirs, (_, at) => @join_through(place, Place(start + at)))
+    @try_by_searching(place, ours, theirs)
   } else {
-    each_block_pair(ours, theirs, (at, _, found) => {
-      @join_in_block(place, start + at, intersect.lanes_in_first(found))
-    })
+    @try_by_merging(place, ours, theirs)
   }
 }
 
-// Looks up the row of a spoke's less-connected end in the other end's bits. Merging would take time
-// in the longer row, for each of a hub's links.
-inline fn Star.try_in_bits(edit self, place: Place, hub: HubRow, short: Run) {
-  is_ours = @network.neighbors.row(@node)[place] < @node
-  if not is_ours and short.size < block_size / 2 {
-    for node in short.padded[..short.size] {
-      if hub.place_of(node) is some(other) { @join_through(place, other) }
-    }
+// Looks up the start of the node's own row in the far end's bits. Each lane is then a spoke.
+inline fn Star.try_in_far_bits(edit self, place: Place, hub: HubRow, ours: Run) {
+  each_shared_block(hub, ours, @most_triangles(place, ours), (at, _, shared) => {
+    @join_in_block(place, at, shared)
+  })
+}
 
-    return
+// Looks up the far end's row in the node's own bits, which also say which spoke leads to each.
+inline fn Star.try_in_own_bits(edit self, place: Place, hub: HubRow, theirs: Run) {
+  each_shared_block(hub, theirs, @most_triangles(place, theirs), (_, nodes, shared) => {
+    others = hub.places_of(nodes)
+    var firsts = [nowhere; block_size]
+    last = u32(@spokes.size)
+    for k in 0..block_size { firsts[k] = @firsts[Int(min(others[k], last))] }
+    each_lane(shared & @other_bundles(place, firsts), k => @join_through(place, others[k]))
+  })
+}
+
+inline fn Star.try_singly_in_own_bits(edit self, place: Place, hub: HubRow, theirs: Run) {
+  for node in theirs.padded[..theirs.size] {
+    if hub.place_of(node) is some(other) { @join_through(place, other) }
   }
+}
 
-  // A long row often begins with other hubs, and has its few triangles after them.
-  var unfound = if short.size > 4 * block_size {
-    Int(@network.triangles[@spokes[place].link])
-  } else {
-    short.size
-  }
+// Searches the longer row for each node of the shorter. `ours` is the end of the node's row.
+inline fn Star.try_by_searching(edit self, place: Place, ours: Run, theirs: Run) {
+  start = @spokes.size - ours.size
+  each_shared(ours, theirs, (_, at) => @join_through(place, Place(start + at)))
+}
 
-  for at in reverse 0..short.size by block_size {
+// Compares the rows block by block. `ours` is the end of the node's row.
+inline fn Star.try_by_merging(edit self, place: Place, ours: Run, theirs: Run) {
+  start = @spokes.size - ours.size
+  each_block_pair(ours, theirs, (at, _, found) => {
+    @join_in_block(place, start + at, intersect.lanes_in_first(found))
+  })
+}
+
+// Returns a bound on the triangles that a spoke has in a row. Its own count may miss the cache, so
+// that's only read where it could save several blocks.
+inline fn Star.most_triangles(self, place: Place, row: Run) -> Size {
+  if row.size > 4 * block_size { Int(@network.triangles[@spokes[place].link]) } else { row.size }
+}
+
+// Visits each block of a row that has some of a hub's neighbors, with its position and their lanes,
+// until it has found `most`. It starts from the end, since a long row often begins with other hubs,
+// and has its few triangles after them.
+inline fn each_shared_block(hub: HubRow, row: Run, most: Size, visit: fn(Size, Block, Lanes)) {
+  var unfound: Int = most
+  for at in reverse 0..row.size by block_size {
     if unfound == 0 { return }
-    nodes = blocks.load(short.padded, at)
-    shared = hubs.look_up(hub.words, nodes) & blocks.first_lanes(short.size - at)
+    nodes = blocks.load(row.padded, at)
+    shared = hubs.look_up(hub.words, nodes) & blocks.first_lanes(row.size - at)
     if shared == 0 { continue }
     unfound -= shared.count_ones()
-    if is_ours {
-      @join_in_block(place, at, shared)
-    } else {
-      others = hub.places_of(nodes)
-      var firsts = [nowhere; block_size]
-      last = u32(@spokes.size)
-      for k in 0..block_size { firsts[k] = @firsts[Int(min(others[k], last))] }
-      each_lane(shared & @other_bundles(place, firsts), k => @join_through(place, others[k]))
-    }
+    visit(at, nodes, shared)
   }
 }
 
