@@ -16,11 +16,11 @@ pub fn suits(node_count: Size, link_count: Size) -> Bool {
 pub const looks_per_link = 1000
 
 // Sets each link's `at_least` to its strength, given that none is weaker than `least`, and leaves
-// them in another order. Returns false if that would take too long.
-pub fn settle(node_count: Size, edit links: [Link], least: u32, patience: Size) -> Bool {
+// them in another order. Returns false if that would take over `most_looks` looks for each link.
+pub fn settle(node_count: Size, edit links: [Link], least: u32, most_looks: Size) -> Bool {
   require least < node_count <= matrix.max_nodes
 
-  var game = Game { matrix: Matrix(node_count), looks_left: patience * links.size }
+  var game = Game { matrix: Matrix(node_count), looks_left: most_looks * links.size }
   game.matrix.add(links)
   game.divide(edit links, least, node_count)
   game.looks_left >= 0

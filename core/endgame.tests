@@ -10,7 +10,7 @@ test "strengths are the plain version's wherever in the rows the nodes are" (see
   model = Model(samples.messy(seed, :consecutive, 20).map(((a, b)) => (places[a], places[b])))
 
   var links = model.links.map(((a, b)) => Link { later: u16(b), earlier: u16(a), label: 0 })
-  expect settle(node_count, edit links, 0, patience: 1 << 20)
+  expect settle(node_count, edit links, 0, most_looks: 1 << 20)
   found = links.map(link => ((Int(link.earlier), Int(link.later)), Int(link.at_least)))
   expect found.sorted() == model.link_strengths()
 }

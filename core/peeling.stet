@@ -12,18 +12,14 @@ import ./ledger { Ledger, Losses }
 import ./network { Network }
 import ./remains { Remains }
 import ./stages
+import ./tactics { Tactics, Tuning }
 
-// Returns, by link, the most triangles that can be required without removing it. `patience` is
-// what `endgame.settle` takes, or 0 to do without that.
-pub fn strengths(
-  network: Network,
-  patience: Size = endgame.looks_per_link,
-  tuning: Tuning = Tuning {},
-) -> List<u32> {
+// Returns, by link, the most triangles that can be required without removing it.
+pub fn strengths(network: Network, tuning: Tuning = Tuning {}) -> List<u32> {
   claim result.size == network.link_count()
 
   labels = Labels(network.link_count())
-  ledgers = Peeler(network, labels, patience, tuning).run()
+  ledgers = Peeler(network, labels, tuning).run()
 
   var strengths = List<u32>.filled(network.link_count(), 0)
   strengths.parallel_chunks(labels.page_size(), (link, edit page) => {
@@ -34,19 +30,6 @@ pub fn strengths(
   strengths
 }
 
-// Work is counted in triangles. The tests lower these, so that small networks reach every method.
-pub data Tuning {
-  // A ledger's share of a round is at most this much work, which bounds the round's memory.
-  most_work: Size = 1 << 19,
-
-  // The endgame takes at least this much for each link.
-  endgame_work: Size = 32,
-
-  // A look for spent links has to be this many times quicker than the work that it may save, and
-  // than the work since its level's last look.
-  look_ratio: Size = 16,
-}
-
 type Peeler {
   ledgers: List<Ledger>,
   stages: List<u32>,
@@ -55,12 +38,13 @@ type Peeler {
   level: u32 = 0,             // Links with no more triangles than this have been queued.
 
   tuning: Tuning,
-  patience: Size,  // For the endgame, which is tried just once.
+  has_tried_endgame: Bool = false,
+
   listed: Size,    // How many links `remains` has.
   gone: Size = 0,  // How many of those are gone.
 } where gone <= listed, ledgers.size == ledger_count
 
-fn Peeler.new(network: Network, labels: Labels, patience: Size, tuning: Tuning) -> Peeler {
+fn Peeler.new(network: Network, labels: Labels, tuning: Tuning) -> Peeler {
   share = Int(labels.ledger_size) / stages.links_per_word
   var words = List<u32>.filled(ledger_count * share, 0)
   ledgers = parallel.map_parts(
@@ -74,7 +58,6 @@ fn Peeler.new(network: Network, labels: Labels, patience: Size, tuning: Tuning) 
     listed: ledgers.sum(it => it.waiting),
     ledgers,
     stages: words,
-    patience,
     tuning,
   }
 }
@@ -84,45 +67,40 @@ fn Peeler.run(take self) -> List<Ledger> {
   while @is_waiting() {
     decreases u32.max_value() - @level
 
-    is_first = @level == 0
+    tactics = Tactics.for_level_after(@level, @tuning)
     @start_next_level()
-    @remove_level(is_first)
+    @remove_level(tactics)
   }
 
   take @ledgers
 }
 
 // Removes the links that are queued, and those that this makes due.
-fn Peeler.remove_level(edit self, is_first: Bool) {
+fn Peeler.remove_level(edit self, take tactics: Tactics) {
   claim @level == old @level
 
-  // The first level, or one that has spent links, is often all that a clique needs. So the endgame
-  // waits until its rounds turn out to be slow.
-  var is_promising = is_first, work: Size = 0, last_look: Size? = none
   while @is_waiting() {
     decreases @listed - @gone
 
-    if @is_worth_a_look(last_look.map(then => work - then)) {
-      last_look = work
-      if @drop_spent_links() > 0 { is_promising = true }
+    queued = @ledgers.sum(ledger => ledger.queued())
+    if tactics.is_scan_due(@scan_work(queued), queued * Int(@level)) {
+      tactics.note_scan(@drop_spent_links())
     }
 
     size = @round_size()
     if size == 0 { return }
-    if (not is_promising or work > @tuning.endgame_work * @listed) and @finish_if_dense() { return }
+    if tactics.is_endgame_due(@listed) and @finish_if_dense() { return }
     @remove_round(size)
-    work += size * Int(@level)
+    tactics.note_round(size * Int(@level))
   }
 }
 
-// Looking for spent links takes about one triangle's work for each link that's queued or gone, and
+// A scan for spent links takes about one triangle's work for each link that's queued or gone, and
 // this much for each node.
 const work_per_node = 4
 
-fn Peeler.is_worth_a_look(self, work_since: Int?) -> Bool {
-  queued = @ledgers.sum(ledger => ledger.queued())
-  least = @tuning.look_ratio * (queued + @gone + work_per_node * @remains.row_count())
-  queued * Int(@level) >= least and (work_since else least) >= least
+fn Peeler.scan_work(self, queued: Size) -> Size {
+  queued + @gone + work_per_node * @remains.row_count()
 }
 
 // A link is *spent* once all the links at both its ends are queued, as happens in a clique. Its
@@ -143,16 +121,18 @@ fn Peeler.drop_spent_links(edit self) -> Size {
 
 fn Peeler.is_waiting(self) -> Bool { @ledgers.any(ledger => ledger.waiting > 0) }
 
-// Hands the rest of the links to the endgame if they suit it.
+// Hands the rest of the links to the endgame if they suit it, and says whether it finished them.
+// It's tried just once.
 fn Peeler.finish_if_dense(edit self) -> Bool {
   claim @listed - @gone == old (@listed - @gone)
 
-  if @patience == 0 or not endgame.suits(@remains.node_count, @listed - @gone) { return false }
+  most_looks = @tuning.endgame_looks else return false
+  if @has_tried_endgame or not endgame.suits(@remains.node_count, @listed - @gone) { return false }
 
-  patience = replace(edit @patience, 0)
+  @has_tried_endgame = true
   @sweep()
   var links = @remains.for_endgame(@listed)
-  if not endgame.settle(@remains.node_count, edit links, @level, patience) { return false }
+  if not endgame.settle(@remains.node_count, edit links, @level, most_looks) { return false }
   @ledgers.parallel_each((_, edit ledger) => ledger.finish(links))
   true
 }

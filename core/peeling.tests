@@ -2,12 +2,13 @@ import random
 import ../tests/plain { Model }
 import ../tests/samples { Spread }
 
-// Small networks tend to go straight to the endgame. With no patience it isn't tried, and with a
-// little it gives up partway.
+// Small networks tend to go straight to the endgame. So they're also peeled without it, and
+// with so few looks that it gives up partway.
 fn expect_plain_strengths(links: [(Int, Int)], tuning: Tuning = Tuning {}) {
   (network, expected) = (Network(links), Model(links).link_strengths())
-  for patience in [0, 3, endgame.looks_per_link] {
-    (ends, found) = (network.links(), strengths(network, patience, tuning))
+  choices: List<Size?> = [none, 3, endgame.looks_per_link]
+  for endgame_looks in choices {
+    (ends, found) = (network.links(), strengths(network, Tuning { ..tuning, endgame_looks }))
     expect List.filled_by(ends.size, at => (ends[at], Int(found[at]))).sorted() == expected
   }
 }
@@ -28,7 +29,7 @@ test "dropping spent links, or ending a level with the endgame, changes no stren
   tuning = Tuning {
     most_work: 1 + rng.below(60),
     endgame_work: rng.below(3),
-    look_ratio: rng.below(2),
+    scan_ratio: rng.below(2),
   }
 
   expect_plain_strengths(links, tuning)
@@ -39,13 +40,13 @@ test "they agree on a network that takes many jobs, and several blocks of bits" 
   skewed = List.filled_by(2 * 14_000, _ => (600.0 * rng.float().powi(2)).to_int_clamped(0, 600))
   network = Network(skewed.chunks(2).map(ends => (ends[0], ends[1])))
   expect endgame.suits(network.ids.size, network.link_count())
-  expect strengths(network) == strengths(network, patience: 0)
+  expect strengths(network) == strengths(network, Tuning { endgame_looks: none })
 }
 
 test "a level that takes several rounds leaves the stronger clique that it overlaps" {
   network = Network(samples.clique(1, 110) + samples.clique(91, 202))
   links = network.links()
-  for at, strength in strengths(network, patience: 0) {
+  for at, strength in strengths(network, Tuning { endgame_looks: none }) {
     expect strength == if links[at].0 >= 91 { 110 } else { 108 }
   }
 }
