@@ -2,9 +2,9 @@
 part proofs/catalog
 
 import parallel
+import ./forests { Span }
 import ./grouping { Grouped, Pair, items_of }
 import ./intersect { first_shared, is_ascending }
-import ./nesting { Span }
 import ./rules { Id, Link }
 
 // A circle's position in a catalog.

@@ -1,13 +1,12 @@
 // Finds the circles of every level, with their links and their nodes.
 //
-// Circles are the communities of another network, which has a node for each of this one's links,
-// and a link for each join. So they're nested in the same way.
+// Circles are nested as communities are, but their members are links, which joins hold together.
 import parallel
 import ./catalog { Catalog, Entry }
+import ./forests { Forest, GroupNumber, Span, lay_out, no_group }
 import ./grouping { Grouped, Pair }
 import ./intersect { Node }
 import ./joining { Joins }
-import ./nesting { Forest, GroupNumber, Span, no_group }
 import ./network { Network }
 import ./rules { Link }
 
@@ -18,24 +17,27 @@ pub fn find_circles(network: Network, take strengths: List<u32>) -> Catalog {
   strengths = []
 
   forest = nest_links(network.link_count(), take joins)
-  homed = homed_links(network, forest.node_homes)
-  (spans, arranged) = nesting.lay_out(forest.parents, homed.map(link => link.home), homed)
-  tree = Tree { strengths: forest.strengths, parents: forest.parents, spans }
+  homed = homed_links(network, forest.homes)
+  (spans, arranged) = lay_out(forest.parents, homed.map(link => link.home), homed)
 
   links = parallel.map(arranged, link => network.link(link.ends.row, link.ends.item))
-  smallest_links = tree.smallest_links(arranged, links)
-  var pairs = tree.memberships(arranged, network.ids.size)
+  smallest_links = smallest_of_each(forest, spans, arranged, links)
+  var pairs = memberships(forest, spans, arranged, network.ids.size)
   members = Grouped(spans.size, edit pairs, :as_given)
   var entries = parallel.filled_by(spans.size, group => Entry {
-    strength: tree.strengths[group],
-    lowest_level: if tree.parents[group] is some(parent) { tree.strengths[parent] + 1 } else { 0 },
+    strength: forest.strengths[group],
+    lowest_level: if forest.parents[group] is some(parent) {
+      forest.strengths[parent] + 1
+    } else {
+      0
+    },
     parent: none,
     nodes: Span { size: members.row(GroupNumber(group)).size },
     links: spans[group],
     smallest_link: smallest_links[group],
   })
 
-  groups = put_in_order(edit entries, tree.parents)
+  groups = put_in_order(edit entries, forest.parents)
   var id_positions = List<u32>.filled(network.ids.size, 0), nodes = List<u32>()
   for position, node in network.by_id { id_positions[node] = u32(position) }
   nodes.reserve(pairs.size)
@@ -47,7 +49,7 @@ pub fn find_circles(network: Network, take strengths: List<u32>) -> Catalog {
   Catalog(entries, nodes, links, network.by_id.map(node => network.ids[node]))
 }
 
-// Each of the result's groups is a circle, and each of its nodes is a link.
+// Each of the result's groups is a circle, and each of its members is a link.
 fn nest_links(link_count: Size, take batches: List<Joins>) -> Forest {
   var forest = Forest(link_count)
   for strength in reverse 1..(batches.map(joins => joins.size).max() else 0) {
@@ -81,16 +83,13 @@ fn homed_links(network: Network, homes: [GroupNumber]) -> List<Homed> {
   links
 }
 
-// The circles as they were found, each with its span of the arranged links.
-type Tree { strengths: List<u32>, parents: List<GroupNumber?>, spans: List<Span> }
-
-fn Tree.smallest_links(self, arranged: [Homed], links: [Link]) -> List<Link> {
-  var smallest = @spans.map(span => links[span.start])
+fn smallest_of_each(forest: Forest, spans: [Span], arranged: [Homed], links: [Link]) -> List<Link> {
+  var smallest = spans.map(span => links[span.start])
   for at, link in arranged {
     if links[at] < smallest[link.home] { smallest[link.home] = links[at] }
   }
 
-  for group, parent in @parents {
+  for group, parent in forest.parents {
     if parent is some(outer) and smallest[group] < smallest[outer] {
       smallest[outer] = smallest[group]
     }
@@ -101,30 +100,24 @@ fn Tree.smallest_links(self, arranged: [Homed], links: [Link]) -> List<Link> {
 
 // Pairs each circle, as the row, with each of its nodes once. A circle's links are together, so a
 // node is new to those circles that start after its previous link.
-fn Tree.memberships(self, arranged: [Homed], node_count: Size) -> List<Pair> {
+fn memberships(forest: Forest, spans: [Span], arranged: [Homed], node_count: Size) -> List<Pair> {
   var pairs = List<Pair>(), after_previous = List<u32>.filled(node_count, 0)
   for at, link in arranged {
     if arranged.get(at + 16) is some(soon) { after_previous.prefetch(soon.ends.item) }
     for node in [link.ends.row, link.ends.item] {
       var group = link.home
       since = replace(edit after_previous[node], u32(at + 1))
-      while @spans[group].start >= since {
+      while spans[group].start >= since {
         decreases no_group - group
 
         pairs.push(Pair { row: group, item: node })
-        if @parents[group] is none { break }
-        group = @parent_of(group)
+        if forest.parents[group] is none { break }
+        group = forest.parent_of(group)
       }
     }
   }
 
   pairs
-}
-
-inline fn Tree.parent_of(self, group: GroupNumber) -> GroupNumber {
-  require @parents.get(group) is some(some(parent)) and parent > group
-
-  @parents[group] else never
 }
 
 // Sorts the groups' entries as a Catalog has them, and sets their parents. Returns the group that
