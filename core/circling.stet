@@ -6,7 +6,8 @@ import ./catalog { Catalog, Entry }
 import ./forests { Forest, GroupNumber, Span, lay_out, no_group }
 import ./grouping { Grouped, Pair }
 import ./intersect { Node }
-import ./joining { Joins }
+import ./joining { Join, Joins }
+import ./levels { Ends }
 import ./network { Network }
 import ./rules { Link }
 
@@ -20,10 +21,9 @@ pub fn find_circles(network: Network, take strengths: List<u32>) -> Catalog {
   homed = homed_links(network, forest.homes)
   (spans, arranged) = lay_out(forest.parents, homed.map(link => link.home), homed)
 
-  links = parallel.map(arranged, link => network.link(link.ends.row, link.ends.item))
+  links = parallel.map(arranged, link => network.link(link.ends.later, link.ends.earlier))
   smallest_links = smallest_of_each(forest, spans, arranged, links)
-  var pairs = memberships(forest, spans, arranged, network.ids.size)
-  members = Grouped(spans.size, edit pairs, :as_given)
+  circle_nodes = nodes_of_each(forest, spans, arranged, network.ids.size)
   var entries = parallel.filled_by(spans.size, group => Entry {
     strength: forest.strengths[group],
     lowest_level: if forest.parents[group] is some(parent) {
@@ -32,7 +32,7 @@ pub fn find_circles(network: Network, take strengths: List<u32>) -> Catalog {
       0
     },
     parent: none,
-    nodes: Span { size: members.row(GroupNumber(group)).size },
+    nodes: Span { size: circle_nodes.row(GroupNumber(group)).size },
     links: spans[group],
     smallest_link: smallest_links[group],
   })
@@ -40,10 +40,10 @@ pub fn find_circles(network: Network, take strengths: List<u32>) -> Catalog {
   groups = put_in_order(edit entries, forest.parents)
   var id_positions = List<u32>.filled(network.ids.size, 0), nodes = List<u32>()
   for position, node in network.by_id { id_positions[node] = u32(position) }
-  nodes.reserve(pairs.size)
+  nodes.reserve(entries.sum(entry => entry.nodes.size))
   for number, group in groups {
     entries[number].nodes.start = nodes.size
-    for node in members.row(group) { nodes.push(id_positions[node]) }
+    for node in circle_nodes.row(group) { nodes.push(id_positions[node]) }
   }
 
   Catalog(entries, nodes, links, network.by_id.map(node => network.ids[node]))
@@ -53,7 +53,7 @@ pub fn find_circles(network: Network, take strengths: List<u32>) -> Catalog {
 fn nest_links(link_count: Size, take batches: List<Joins>) -> Forest {
   var forest = Forest(link_count)
   for strength in reverse 1..(batches.map(joins => joins.size).max() else 0) {
-    var pieces = List<List<Pair>>()
+    var pieces = List<List<Join>>()
     for edit joins in batches {
       if joins.size > strength { pieces.push(joins.pop() else never) }
     }
@@ -65,7 +65,7 @@ fn nest_links(link_count: Size, take batches: List<Joins>) -> Forest {
 }
 
 // A link, and the tightest circle that it's in.
-type Homed { ends: Pair, home: GroupNumber }
+type Homed { ends: Ends, home: GroupNumber }
 
 // Leaves out the links that are in no circle.
 fn homed_links(network: Network, homes: [GroupNumber]) -> List<Homed> {
@@ -75,7 +75,7 @@ fn homed_links(network: Network, homes: [GroupNumber]) -> List<Homed> {
     for at, neighbor in network.earlier(node) {
       home = homes[network.first_links[node] + at]
       if home != no_group {
-        links.push(Homed { ends: Pair { row: Node(node), item: neighbor }, home })
+        links.push(Homed { ends: Ends { later: Node(node), earlier: neighbor }, home })
       }
     }
   }
@@ -98,13 +98,13 @@ fn smallest_of_each(forest: Forest, spans: [Span], arranged: [Homed], links: [Li
   smallest
 }
 
-// Pairs each circle, as the row, with each of its nodes once. A circle's links are together, so a
-// node is new to those circles that start after its previous link.
-fn memberships(forest: Forest, spans: [Span], arranged: [Homed], node_count: Size) -> List<Pair> {
+// Returns a row for each circle, which has each of its nodes once. A circle's links are together,
+// so a node is new to those circles that start after its previous link.
+fn nodes_of_each(forest: Forest, spans: [Span], arranged: [Homed], node_count: Size) -> Grouped {
   var pairs = List<Pair>(), after_previous = List<u32>.filled(node_count, 0)
   for at, link in arranged {
-    if arranged.get(at + 16) is some(soon) { after_previous.prefetch(soon.ends.item) }
-    for node in [link.ends.row, link.ends.item] {
+    if arranged.get(at + 16) is some(soon) { after_previous.prefetch(soon.ends.earlier) }
+    for node in [link.ends.later, link.ends.earlier] {
       var group = link.home
       since = replace(edit after_previous[node], u32(at + 1))
       while spans[group].start >= since {
@@ -117,7 +117,7 @@ fn memberships(forest: Forest, spans: [Span], arranged: [Homed], node_count: Siz
     }
   }
 
-  pairs
+  Grouped(spans.size, edit pairs, :as_given)
 }
 
 // Sorts the groups' entries as a Catalog has them, and sets their parents. Returns the group that

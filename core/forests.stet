@@ -1,9 +1,15 @@
 // Nests the connected pieces of some members, as the bonds between them are added from the
 // strongest down. A community's members are nodes, and a circle's are links.
 import parallel
-import ./grouping { Pair }
 
 pub type Member = u32
+
+// What holds two members together. In a list of these, the near members are close to each other, so
+// only the far ones are prefetched.
+pub trait Bond {
+  near(self) -> Member
+  far(self) -> Member
+}
 
 // Groups are numbered as they're found, so a parent's number is larger than its children's.
 pub type GroupNumber = u32
@@ -45,13 +51,18 @@ pub inline fn Forest.parent_of(self, group: GroupNumber) -> GroupNumber {
 // Adds all the bonds of one strength. Each piece that gains a bond becomes a new group.
 //
 // Most bonds change nothing. So they're taken in waves, and all cores pick out the few that may.
-pub fn Forest.add_level(edit self, strength: u32, pieces: [[Pair]], batch_size: Size) {
-  var absorbed = List<(GroupNumber, Member)>(), added = List<Pair>(), done: Size = 0
+pub fn Forest.add_level<B: Bond + Plain>(
+  edit self,
+  strength: u32,
+  pieces: [[B]],
+  batch_size: Size,
+) {
+  var absorbed = List<(GroupNumber, Member)>(), added = List<B>(), done: Size = 0
   while done < pieces.size {
     wave = first_wave(pieces[done..], batch_size * min(1 + done / 4, 8))
     for bonds in parallel.map(wave, piece => @bonds_that_matter(piece)) {
       for at, bond in bonds {
-        if bonds.get(at + 16) is some(soon) { @leaders.prefetch(soon.item) }
+        if bonds.get(at + 16) is some(soon) { @leaders.prefetch(soon.far()) }
         @join(bond, edit absorbed)
       }
 
@@ -62,15 +73,17 @@ pub fn Forest.add_level(edit self, strength: u32, pieces: [[Pair]], batch_size: 
   }
 
   for at, bond in added {
-    if added.get(at + 16) is some(soon) { @homes.prefetch(soon.item) }
-    leader = @leader(bond.row)
+    if added.get(at + 16) is some(soon) { @homes.prefetch(soon.far()) }
+    leader = @leader(bond.near())
     if @outermost[leader] == no_group {
       @outermost[leader] = GroupNumber(@parents.size)
       @strengths.push(strength)
       @parents.push(none)
     }
 
-    for member in [bond.row, bond.item] { @homes[member] = min(@homes[member], @outermost[leader]) }
+    for member in [bond.near(), bond.far()] {
+      @homes[member] = min(@homes[member], @outermost[leader])
+    }
   }
 
   for (group, member) in absorbed {
@@ -80,7 +93,7 @@ pub fn Forest.add_level(edit self, strength: u32, pieces: [[Pair]], batch_size: 
 }
 
 // Returns as many of the first pieces as it takes to have `size` bonds.
-fn first_wave(pieces: [[Pair]], size: Size) -> [[Pair]] {
+fn first_wave<B: Bond + Plain>(pieces: [[B]], size: Size) -> [[B]] {
   claim pieces.is_empty() or 0 < result.size <= pieces.size
 
   var total = 0
@@ -94,13 +107,13 @@ fn first_wave(pieces: [[Pair]], size: Size) -> [[Pair]] {
 
 // Leaves out bonds inside a piece that has already gained one at this level, and bonds that join
 // the same two pieces as the one before.
-fn Forest.bonds_that_matter(self, bonds: [Pair]) -> List<Pair> {
-  var kept = List<Pair>(), previous: (Member, Member)? = none
+fn Forest.bonds_that_matter<B: Bond + Plain>(self, bonds: [B]) -> List<B> {
+  var kept = List<B>(), previous: (Member, Member)? = none
   for at, bond in bonds {
-    if bonds.get(at + 24) is some(soon) { @leaders.prefetch(soon.item) }
+    if bonds.get(at + 24) is some(soon) { @leaders.prefetch(soon.far()) }
 
     // Two steps nearly always reach the leader, and the bond is kept if they don't.
-    (a, b) = (@leaders[@leaders[bond.row]], @leaders[@leaders[bond.item]])
+    (a, b) = (@leaders[@leaders[bond.near()]], @leaders[@leaders[bond.far()]])
     if a == b and @leaders[a] == a and @outermost[a] == no_group { continue }
     if previous == (a, b) { continue }
     previous = (a, b)
@@ -111,8 +124,12 @@ fn Forest.bonds_that_matter(self, bonds: [Pair]) -> List<Pair> {
 }
 
 // Joins the pieces at a bond's ends, and notes the groups that they were.
-inline fn Forest.join(edit self, bond: Pair, edit absorbed: List<(GroupNumber, Member)>) {
-  (a, b) = (@leader(bond.row), @leader(bond.item))
+inline fn Forest.join<B: Bond + Plain>(
+  edit self,
+  bond: B,
+  edit absorbed: List<(GroupNumber, Member)>,
+) {
+  (a, b) = (@leader(bond.near()), @leader(bond.far()))
   for leader in [a, b] {
     group = replace(edit @outermost[leader], no_group)
     if group != no_group { absorbed.push((group, leader)) }

@@ -9,15 +9,23 @@ import parallel
 import cpu/simd
 import cpu/simd512
 import ./blocks { Block, Lanes, block_size }
-import ./grouping { Pair }
+import ./forests { Bond, Member }
 import ./hubs { HubRow, HubRows, Hubs, count_covered }
 import ./intersect { Node, Run, each_block_pair, each_shared, is_lopsided }
 import ./network { Network }
 import ./rows
 
-// The joins that a batch of nodes has, by the highest level at which they hold. Each is the numbers
-// of two links.
-pub type Joins = List<List<Pair>>
+// The numbers of two links that a chain of triangles joins: one that was put back, and the first of
+// the bundle that it met.
+pub data Join { new_link: u32, bundle_link: u32 }
+
+pub Join is Bond {
+  fn near(self) -> Member { @bundle_link }
+  fn far(self) -> Member { @new_link }
+}
+
+// The joins that a batch of nodes has, by the highest level at which they hold.
+pub type Joins = List<List<Join>>
 
 // A chain of these joins leads from one link to another at a level just when a chain of that
 // level's triangles does.
@@ -298,7 +306,7 @@ inline fn Star.makes_triangle(self, place: Place, other: Place) -> Bool {
 fn Star.join(edit self, place: Place, bundle: Place) {
   (Spoke { link, strength, .. }, own) = (@spokes[place], @firsts[place])
   @joins.grow_to(Int(strength) + 1, [])
-  @joins[strength].push(Pair { row: @spokes[bundle].link, item: link })
+  @joins[strength].push(Join { new_link: link, bundle_link: @spokes[bundle].link })
 
   (kept, added) = if @spokes[own].size > @spokes[bundle].size {
     (own, bundle)

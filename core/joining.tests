@@ -7,7 +7,7 @@ import ./peeling
 fn joined_links(links: [Link], batches: [Joins], level: Size) -> List<List<Link>> {
   // Each link's number stands in as a node, and each join as a link.
   joins = batches.flat_map(joins => joins[min(level, joins.size)..].flatten())
-  Model(joins.map(join => (Int(join.row), Int(join.item))))
+  Model(joins.map(join => (Int(join.bundle_link), Int(join.new_link))))
     .pieces()
     .map(piece => Model(piece).nodes.map(number => links[number]).sorted())
     .sorted()

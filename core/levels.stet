@@ -1,13 +1,21 @@
 // A network's links, arranged so that those of each strength can be read together.
 import parallel
-import ./grouping { Pair }
+import ./forests { Bond, Member }
 import ./intersect { Node }
 import ./network { Network }
 import ./rows
 
+// A link's two nodes, of which `later` has the greater number.
+pub data Ends { later: Node, earlier: Node }
+
+pub Ends is Bond {
+  fn near(self) -> Member { @later }
+  fn far(self) -> Member { @earlier }
+}
+
 // Each batch of rows has a stretch of `ends`. In that, its links are in ascending order of
 // strength, and then in the order of their numbers.
-pub data Levels { ends: List<Pair>, batches: List<Batch> }
+pub data Levels { ends: List<Ends>, batches: List<Batch> }
 
 // The batch's links of strength s are ends[starts[s]..starts[s + 1]].
 pub data Batch { first_node: Size, end_node: Size, starts: List<u32> }
@@ -16,7 +24,7 @@ pub data Batch { first_node: Size, end_node: Size, starts: List<u32> }
 pub fn Levels.new(network: Network, strengths: [u32], batch_size: Size) -> Levels {
   nodes = rows.batches(network.first_links, batch_size)
   bounds = nodes.map(node => Int(network.first_links[node]))
-  var ends = List.filled(strengths.size, Pair { row: 0, item: 0 })
+  var ends = List.filled(strengths.size, Ends { later: 0, earlier: 0 })
   batches = parallel.map_parts(edit ends, bounds, (k, edit own) => {
     given = strengths[bounds[k]..bounds[k + 1]]
     var next = List<u32>.filled(Int(given.max() else 0) + 3, 0), at: Size = 0
@@ -25,7 +33,7 @@ pub fn Levels.new(network: Network, strengths: [u32], batch_size: Size) -> Level
     for node in nodes[k]..nodes[k + 1] {
       for neighbor in network.earlier(node) {
         edit place = next[Int(given[at]) + 1]
-        own[place] = Pair { row: Node(node), item: neighbor }
+        own[place] = Ends { later: Node(node), earlier: neighbor }
         place += 1
         at += 1
       }
@@ -44,8 +52,8 @@ pub fn Batch.strength_limit(self) -> Size { @starts.size - 1 }
 pub fn Levels.strength_limit(self) -> Size { @batches.map(it => it.strength_limit()).max() else 0 }
 
 // Returns the links of one strength in the order of their numbers, in pieces.
-pub fn Levels.pieces(self, strength: Size) -> List<[Pair]> {
-  var pieces = List<[Pair]>()
+pub fn Levels.pieces(self, strength: Size) -> List<[Ends]> {
+  var pieces = List<[Ends]>()
   for batch in @batches {
     if strength >= batch.strength_limit() { continue }
     piece = @ends[batch.starts[strength]..batch.starts[strength + 1]]

@@ -1,8 +1,7 @@
 // Finds the nested communities, by putting the peeled links back from the strongest down.
 import parallel
 import ./forests { Forest, GroupNumber, Span, lay_out, no_group }
-import ./grouping { Pair }
-import ./levels { Batch, Levels }
+import ./levels { Batch, Ends, Levels }
 import ./network { Network }
 import ./rules { Id, Link }
 import ./rows
@@ -60,8 +59,8 @@ fn lay_out_links(network: Network, levels: Levels, forest: Forest) -> (List<Span
     if stretches.get(number + 8) is some(soon) { levels.ends.prefetch(soon.start) }
     ends = levels.ends[stretches[number].start..]
     for at, edit link in own {
-      if ends.get(at + 24) is some(soon) { network.ids.prefetch(soon.item) }
-      link = network.link(ends[at].row, ends[at].item)
+      if ends.get(at + 24) is some(soon) { network.ids.prefetch(soon.earlier) }
+      link = network.link(ends[at].later, ends[at].earlier)
     }
   })
 
@@ -74,12 +73,12 @@ fn lay_out_links(network: Network, levels: Levels, forest: Forest) -> (List<Span
 }
 
 // A link's tightest group is the one of its strength that either of its ends is in.
-fn stretches_of(forest: Forest, ends: [Pair], batch: Batch) -> List<Stretch> {
+fn stretches_of(forest: Forest, ends: [Ends], batch: Batch) -> List<Stretch> {
   var stretches = List<Stretch>(), groups = copy forest.homes[batch.first_node..batch.end_node]
   for strength in reverse 0..batch.strength_limit() {
     var home = no_group, start = batch.starts[strength]
     for at in start..batch.starts[strength + 1] {
-      edit group = groups[ends[at].row - batch.first_node]
+      edit group = groups[ends[at].later - batch.first_node]
       while forest.strengths[group] > strength {
         decreases no_group - group
 
