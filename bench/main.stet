@@ -3,7 +3,7 @@
 // builds can be compared.
 import random
 import triangles { Circle, Community, Graph, Link, Suggestion }
-import ./networks { Shape }
+import ../support/networks { Shape }
 
 type Stopwatch { total: Duration = 0s }
 

@@ -1,4 +1,5 @@
 import random { Rng }
+import ../support/shapes
 import ../tests/plain { Link, Model }
 import ../tests/samples { Spread }
 import ./peeling
@@ -55,7 +56,7 @@ test "so do those of a few nodes that share most of their neighbors" (seed: u64)
 }
 
 test "there are fewer than two joins for each link" (seed: u64, spread: Spread) {
-  network = Network(samples.clique(1, 30) + samples.messy(seed, spread))
+  network = Network(shapes.clique(1, 30) + samples.messy(seed, spread))
   joins = find_joins(network, peeling.strengths(network))
   expect joins.flatten().flatten().size < 2 * network.link_count()
 }

@@ -1,4 +1,5 @@
 import random
+import ../support/shapes
 import ../tests/plain { Model }
 import ../tests/samples { Spread }
 
@@ -44,7 +45,7 @@ test "they agree on a network that takes many jobs, and several blocks of bits" 
 }
 
 test "a level that takes several rounds leaves the stronger clique that it overlaps" {
-  network = Network(samples.clique(1, 110) + samples.clique(91, 202))
+  network = Network(shapes.clique(1, 110) + shapes.clique(91, 112))
   links = network.links()
   for at, strength in strengths(network, Tuning { endgame_looks: none }) {
     expect strength == if links[at].0 >= 91 { 110 } else { 108 }

@@ -1,7 +1,8 @@
 // Checks that circles are prepared in a few times as long as peeling takes, and that a question
 // about a node, a pair or one circle doesn't go through the whole network.
 import triangles { Circle, Circles, Graph, Link }
-import ../bench/networks { Shape }
+import ../support/networks { Shape }
+import ../support/shapes
 import ./timing { seconds_of }
 
 // They take up to about 3 times as long, but not if each of the clique's triangles is looked at.
@@ -29,11 +30,8 @@ fn slowdown(graph: Graph, most: F64) -> F64? {
   timing.too_slow(most, () => { _ = graph.circles() }, () => { _ = graph.peel() })
 }
 
-// The fan has the cliques {0, 2i - 1, 2i}, for each i from 1 up.
 fn fan_problems() -> List<Text> {
-  links =
-    List.filled_by(fan_size, k => 2 * k + 1).flat_map(id => [(0, id), (0, id + 1), (id, id + 1)])
-  circles = Graph(links).circles()
+  circles = Graph(List.filled_by(3 * fan_size, n => shapes.fan_link(n))).circles()
   var found = List<Text>(), wrong = 0
   all = circles.at(1)
   if all.size != fan_size or circles.bridges(1) != [(0, fan_size)] or circles.of_node(0, 1) != all {

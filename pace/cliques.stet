@@ -2,7 +2,7 @@
 // however many there are and however they touch.
 import random { Rng }
 import triangles { Graph, Link }
-import ./shapes
+import ../support/shapes
 import ./timing
 
 // The baseline is cliques of equal size, whose links all go at once.

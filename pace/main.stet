@@ -8,6 +8,7 @@ import unix { Process }
 import ./circles
 import ./cliques
 import ./tags
+import ../support/shapes
 
 // For each link, a network with hubs may take this many times as long as the same one without.
 const most_times = 8.0
@@ -27,14 +28,11 @@ fn Company.draw(edit rng: Rng) -> Company {
 }
 
 fn Company.own_links(self, edit rng: Rng) -> List<Link> {
-  var links = List.filled_by(@strays, _ => (rng.below(@people), rng.below(@people)))
-  var first = 0, end = 0
-  for a in 0..@people {
-    if a == end {
-      (first, end) = (a, a + rng.between(@least_team, @largest_team))
-    }
-
-    for b in first..a { links.push((a, b)) }
+  var links = shapes.strays(edit rng, 0, @people, @strays), first = 0
+  while first < @people {
+    size = min(rng.between(@least_team, @largest_team), @people - first)
+    links.append(shapes.clique(first, size))
+    first += size
   }
 
   links
@@ -42,14 +40,7 @@ fn Company.own_links(self, edit rng: Rng) -> List<Link> {
 
 // The hubs are linked to each other too. Otherwise they'd be the best suggestions by far, and no
 // other pair would need a look.
-fn Company.hub_links(self) -> List<Link> {
-  var links = List<Link>()
-  for hub in -@hubs..0 {
-    for other in hub + 1..@people { links.push((hub, other)) }
-  }
-
-  links
-}
+fn Company.hub_links(self) -> List<Link> { shapes.hubs(@hubs, @people) }
 
 type Call = suggest | suggest_for
 

@@ -2,7 +2,7 @@
 // pages, however many times longer a page's row is than a user's.
 import random { Rng }
 import triangles { Graph, Link }
-import ./shapes
+import ../support/shapes
 import ./timing
 
 const most_times = 5.0

@@ -2,7 +2,7 @@
 // suggestions, whatever other links they have, and whoever has the best pairs.
 import random { Rng }
 import triangles { Graph, Link }
-import ./shapes { first_team }
+import ../support/shapes { first_team }
 import ./timing
 
 // Making the graph takes time in proportion to the links. Comparing the users takes far longer.

@@ -1,9 +1,9 @@
 // Networks on both sides of each size at which the package changes its method.
 import random { Rng }
 import triangles { Link }
-import ../bench/networks { Shape }
+import ../support/networks { Shape }
 import ../core/matrix { max_nodes }
-import ../pace/shapes
+import ../support/shapes
 
 pub type Case =
   | shaped(Shape, Size)
@@ -64,11 +64,9 @@ pub fn Case.links(self) -> List<Link> {
 }
 
 fn add_group(edit links: List<Link>, edit rng: Rng, first: Int, size: Int, density: F64) {
-  for a in first..first + size {
-    for b in first..a {
-      if rng.chance(density) { links.push((a, b)) }
-    }
-  }
+  shapes.each_pair(first, size, (smaller, larger) => {
+    if rng.chance(density) { links.push((larger, smaller)) }
+  })
 }
 
 // Just dense enough to be peeled as bits, with tighter groups inside it. It has exactly this many
@@ -147,13 +145,9 @@ fn pages(edit rng: Rng, other_count: Size) -> List<Link> {
 // Teams under hubs that are linked to all. The hubs are most of each score, and most of a node's
 // other routes end at its own neighbors.
 fn teams(edit rng: Rng) -> List<Link> {
-  var links = List.filled_by(200, _ => (rng.below(10_000), rng.below(10_000)))
+  var links = shapes.strays(edit rng, 0, 10_000, 200)
   for first in 0..10_000 by 25 { add_group(edit links, edit rng, first, 25, 1.0) }
-  for hub in -4..0 {
-    for other in hub + 1..10_000 { links.push((hub, other)) }
-  }
-
-  links
+  links + shapes.hubs(4, 10_000)
 }
 
 // A strip of triangles whose IDs only turn out to be scattered after the first few links. New ones

@@ -2,7 +2,7 @@
 // The times are by the clock, so it needs four cores that have nothing else to do.
 import random
 import triangles { Circles, Graph, Link }
-import ../pace/shapes { first_team }
+import ../support/shapes { first_team }
 
 type Report { has_failed: Bool = false }
 

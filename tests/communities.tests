@@ -1,13 +1,14 @@
 import triangles { Community, Graph, Link }
+import ../support/shapes { clique }
 import ./plain { Model }
-import ./samples { Spread, archipelago, clique, cliques, disguised, messy }
+import ./samples { Spread, archipelago, cliques, disguised, messy }
 
 fn members(communities: [Community]) -> List<List<Int>> {
   communities.map(community => community.nodes.sorted())
 }
 
 test "two cliques come apart when the link between them is peeled" {
-  peeling = Graph(clique(1, 4) + clique(5, 9) + [(4, 5)]).peel()
+  peeling = Graph(clique(1, 4) + clique(5, 5) + [(4, 5)]).peel()
   expect members(peeling.communities(0)) == [[1, 2, 3, 4, 5, 6, 7, 8, 9]]
   expect members(peeling.communities(each(1, 2))) == [[5, 6, 7, 8, 9], [1, 2, 3, 4]]
   expect members(peeling.communities(3)) == [[5, 6, 7, 8, 9]]
@@ -16,7 +17,7 @@ test "two cliques come apart when the link between them is peeled" {
 }
 
 test "cliques that share a node are one community" {
-  peeling = Graph(clique(1, 4) + clique(4, 7)).peel()
+  peeling = Graph(clique(1, 4) + clique(4, 4)).peel()
   expect members(peeling.nested()) == [[1, 2, 3, 4, 5, 6, 7]]
 }
 
@@ -27,7 +28,7 @@ test "so are two triangles that share a node, with all of their links" {
 }
 
 test "a weak link between two of a community's nodes isn't one of its links" {
-  peeling = Graph(clique(1, 4) + clique(4, 7) + [(1, 7)]).peel()
+  peeling = Graph(clique(1, 4) + clique(4, 4) + [(1, 7)]).peel()
   expect peeling.communities(1)[0].links.has((1, 7))
   expect not peeling.communities(2)[0].links.has((1, 7))
 }

@@ -1,6 +1,7 @@
 import triangles { Graph, Link }
+import ../support/shapes { clique }
 import ./plain { Model }
-import ./samples { Spread, clique, messy }
+import ./samples { Spread, messy }
 
 test "two nodes can have mutual neighbors whether or not they're linked" {
   graph = Graph([(1, 2), (1, 3), (2, 3), (2, 4), (3, 4), (1, 1)])

@@ -1,6 +1,7 @@
 import triangles { Graph }
+import ../support/shapes { clique }
 import ./plain { Model }
-import ./samples { Spread, clique, messy }
+import ./samples { Spread, messy }
 
 test "a link's strength counts only triangles whose other links are as strong" {
   // The link from 1 to 2 is in three triangles, but each of the others is in just one.
@@ -15,7 +16,7 @@ test "a link in no triangle has no strength" {
 }
 
 test "removals spread along a strip of triangles, and stop at a clique" {
-  var links = clique(-4, 1)
+  var links = clique(-4, 6)
   for n in 2..200 { links.extend([(n, n - 1), (n, n - 2)]) }
   for ((_, b), strength) in Graph(links).link_strengths() {
     expect strength == if b <= 1 { 4 } else { 1 }
@@ -23,7 +24,7 @@ test "removals spread along a strip of triangles, and stop at a clique" {
 }
 
 test "a level that takes several rounds leaves the stronger clique that it overlaps" {
-  for ((a, _), strength) in Graph(clique(1, 110) + clique(91, 202)).link_strengths() {
+  for ((a, _), strength) in Graph(clique(1, 110) + clique(91, 112)).link_strengths() {
     expect strength == if a >= 91 { 110 } else { 108 }
   }
 }

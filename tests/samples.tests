@@ -1,21 +1,12 @@
 // Networks for the tests.
 import random
+import ../support/shapes { clique }
 
 pub type Link = (Int, Int)
 
-// Links every two of the IDs from `first` to `last`.
-pub fn clique(first: Int, last: Int) -> List<Link> {
-  var links = List<Link>()
-  for a in first..=last {
-    for b in first..a { links.push((b, a)) }
-  }
-
-  links
-}
-
 // Links every two IDs of each group.
 pub fn cliques(groups: [List<Int>]) -> List<Link> {
-  groups.flat_map(ids => clique(0, ids.size - 1).map(((a, b)) => (ids[a], ids[b])))
+  groups.flat_map(ids => clique(0, ids.size).map(((a, b)) => (ids[a], ids[b])))
 }
 
 // Returns the same network with its links shuffled, some reversed or repeated, and some self-links.
@@ -112,7 +103,7 @@ pub fn overlapping_groups(seed: u64) -> List<Link> {
   var rng = random.new(seed), links = List<Link>()
   for _ in 0..rng.below(50) {
     members = List.filled_by(3 + rng.below(6), _ => rng.below(200))
-    for (a, b) in clique(0, members.size - 1) {
+    for (a, b) in clique(0, members.size) {
       if rng.chance(0.8) { links.push((members[a], members[b])) }
     }
   }

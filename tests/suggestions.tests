@@ -1,7 +1,8 @@
 import random
 import triangles { Graph, Suggestion }
+import ../support/shapes { clique }
 import ./plain { Model }
-import ./samples { Spread, clique, messy }
+import ./samples { Spread, messy }
 
 fn rows(suggestions: [Suggestion]) -> List<(Int, Int, F64)> {
   suggestions.map(it => (it.from, it.to, it.score))

@@ -1,4 +1,4 @@
-// The parts of the networks that are timed here and in slow/waits.stet.
+// The parts of made-up networks, for the tests and for bench/, pace/, scale/ and slow/.
 import random { Rng }
 import triangles { Link }
 
@@ -21,14 +21,34 @@ pub fn tagged(
   links
 }
 
+// Visits every two of `size` IDs, from `first` on. It takes each ID in turn as the larger.
+pub fn each_pair(first: Int, size: Size, visit: fn(Int, Int)) {
+  for larger in first..first + size {
+    for smaller in first..larger { visit(smaller, larger) }
+  }
+}
+
 // Links every two of `size` IDs, from `first` on. The link between the two smallest is first.
 pub fn clique(first: Int, size: Size) -> List<Link> {
   var links = List<Link>()
-  for a in first..first + size {
-    for b in first..a { links.push((b, a)) }
+  each_pair(first, size, (smaller, larger) => links.push((smaller, larger)))
+  links
+}
+
+// Links each of the hubs in -count..0 to the others, and to each ID in 0..node_count.
+pub fn hubs(count: Size, node_count: Size) -> List<Link> {
+  var links = List<Link>()
+  for hub in -count..0 {
+    for other in hub + 1..node_count { links.push((hub, other)) }
   }
 
   links
+}
+
+// Returns link `n` of the fan, which has the triangles {0, 2i - 1, 2i} for each i from 1 up.
+pub fn fan_link(n: Size) -> Link {
+  id = 2 * (n / 3) + 1
+  [(0, id), (0, id + 1), (id, id + 1)][n % 3]
 }
 
 pub const first_team = 10_000_000

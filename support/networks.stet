@@ -1,6 +1,7 @@
-// Made-up networks to time the package on.
+// Made-up networks of any size. bench/ and pace/ time the package on them, and scale/ checks it.
 import random { Rng }
 import triangles { Link }
+import ./shapes
 
 // The first two are the ones that the package is tuned for. The rest show what that costs others.
 pub type Shape =
@@ -24,6 +25,7 @@ pub fn make(shape: Shape, link_count: Size) -> List<Link> {
   match shape {
     :web => add_web(edit links, edit rng, count, nodes)
     :social => add_social(edit links, edit rng, count, nodes)
+    :clique => add_clique(edit links, count)
     else => {
       for n in 0..count { links.push(simple_link(shape, edit rng, n, count, nodes)) }
     }
@@ -78,6 +80,13 @@ fn add_social(edit links: List<Link>, edit rng: Rng, count: Size, nodes: Size) {
   }
 }
 
+// The first `count` links of a clique that has at least that many.
+fn add_clique(edit links: List<Link>, count: Size) {
+  shapes.each_pair(0, (2 * count).isqrt() + 2, (smaller, larger) => {
+    if links.size < count { links.push((larger, smaller)) }
+  })
+}
+
 // Returns link `n` of a shape whose links don't depend on each other.
 fn simple_link(shape: Shape, edit rng: Rng, n: Size, count: Size, nodes: Size) -> Link {
   match shape {
@@ -87,16 +96,9 @@ fn simple_link(shape: Shape, edit rng: Rng, n: Size, count: Size, nodes: Size) -
     :dense => (rng.below(4 * count.isqrt()), rng.below(4 * count.isqrt()))
     :strip => (n / 2, n / 2 + 1 + n % 2)
     :pairs => (2 * n, 2 * n + 1)
-    :fan => [(0, 2 * (n / 3) + 1), (0, 2 * (n / 3) + 2), (2 * (n / 3) + 1, 2 * (n / 3) + 2)][n % 3]
-    :clique => clique_link(n)
+    :fan => shapes.fan_link(n)
     else => (rng.below(nodes), rng.below(nodes))
   }
-}
-
-// Each node in turn is linked to all those before it.
-fn clique_link(n: Size) -> Link {
-  node = (1 + (1 + 8 * n).isqrt()) / 2
-  (node, n - node * (node - 1) / 2)
 }
 
 fn skewed_id(edit rng: Rng, nodes: Size) -> Int {
