@@ -3,6 +3,7 @@
 // builds can be compared.
 import random
 import triangles { Circle, Community, Graph, Link, Suggestion }
+import ../support/fingerprints { fingerprint }
 import ../support/networks { Shape }
 
 type Stopwatch { total: Duration = 0s }
@@ -24,16 +25,6 @@ fn Stopwatch.time<T: Owned, E>(
 fn report(step: Str, taken: Duration, answer: Str) {
   ms = (taken.float_seconds() * 1000.0).to_fixed(2)
   Console.print("  {step.pad_end(16)}{ms.pad_start(9)} ms   {answer}")
-}
-
-// Depends on every item, and on their order.
-fn fingerprint<T: Any>(items: [T], number: fn(T) -> Int) -> Int {
-  var mixed = 0
-  for item in items {
-    mixed = (mixed.rotate_left(5) ^ number(item)) *% 0x2545_f491_4f6c_dd1d
-  }
-
-  mixed
 }
 
 fn describe_suggestions(found: [Suggestion]) -> Text {

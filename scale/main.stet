@@ -4,6 +4,7 @@
 // instead of the other answers, and with `--suggest-in`, the suggestions for circles.
 import cores
 import triangles { Circle, Circles, Graph, Link, Peeling, Suggestion }
+import ../support/fingerprints { mix }
 import ./cases { Case }
 import ./plain { Missing, Reference }
 
@@ -200,8 +201,6 @@ fn fingerprint_circles(circles: Circles) -> Int {
 
   mixed
 }
-
-fn mix(edit mixed: Int, n: Int) { mixed = (mixed.rotate_left(5) ^ n) *% 0x2545_f491_4f6c_dd1d }
 
 fn try_circles(links: [Link], is_compared: Bool) -> Int {
   graph = Graph(links)
