@@ -3,7 +3,7 @@
 // Circles are nested as communities are, but their members are links, which joins hold together.
 import parallel
 import ./catalog { Catalog, Entry }
-import ./forests { Forest, GroupNumber, Span, lay_out, no_group }
+import ./forests { Forest, GroupNumber, Lineage, Span, lay_out, no_group }
 import ./grouping { Grouped, Pair }
 import ./intersect { Node }
 import ./joining { Join, Joins }
@@ -19,15 +19,16 @@ pub fn find_circles(network: Network, take strengths: List<u32>) -> Catalog {
 
   forest = nest_links(network.link_count(), take joins)
   homed = homed_links(network, forest.homes)
-  (spans, arranged) = lay_out(forest.parents, homed.map(link => link.home), homed)
+  lineage = forest.into_lineage()
+  (spans, arranged) = lay_out(lineage.parents, homed.map(link => link.home), homed)
 
   links = parallel.map(arranged, link => network.link(link.ends.later, link.ends.earlier))
-  smallest_links = smallest_of_each(forest, spans, arranged, links)
-  circle_nodes = nodes_of_each(forest, spans, arranged, network.ids.size)
+  smallest_links = smallest_of_each(lineage, spans, arranged, links)
+  circle_nodes = nodes_of_each(lineage, spans, arranged, network.ids.size)
   var entries = parallel.filled_by(spans.size, group => Entry {
-    strength: forest.strengths[group],
-    lowest_level: if forest.parents[group] is some(parent) {
-      forest.strengths[parent] + 1
+    strength: lineage.strengths[group],
+    lowest_level: if lineage.parents[group] is some(parent) {
+      lineage.strengths[parent] + 1
     } else {
       0
     },
@@ -37,7 +38,7 @@ pub fn find_circles(network: Network, take strengths: List<u32>) -> Catalog {
     smallest_link: smallest_links[group],
   })
 
-  groups = put_in_order(edit entries, forest.parents)
+  groups = put_in_order(edit entries, lineage.parents)
   var id_positions = List<u32>.filled(network.ids.size, 0), nodes = List<u32>()
   for position, node in network.by_id { id_positions[node] = u32(position) }
   nodes.reserve(entries.sum(entry => entry.nodes.size))
@@ -83,13 +84,18 @@ fn homed_links(network: Network, homes: [GroupNumber]) -> List<Homed> {
   links
 }
 
-fn smallest_of_each(forest: Forest, spans: [Span], arranged: [Homed], links: [Link]) -> List<Link> {
+fn smallest_of_each(
+  lineage: Lineage,
+  spans: [Span],
+  arranged: [Homed],
+  links: [Link],
+) -> List<Link> {
   var smallest = spans.map(span => links[span.start])
   for at, link in arranged {
     if links[at] < smallest[link.home] { smallest[link.home] = links[at] }
   }
 
-  for group, parent in forest.parents {
+  for group, parent in lineage.parents {
     if parent is some(outer) and smallest[group] < smallest[outer] {
       smallest[outer] = smallest[group]
     }
@@ -100,7 +106,7 @@ fn smallest_of_each(forest: Forest, spans: [Span], arranged: [Homed], links: [Li
 
 // Returns a row for each circle, which has each of its nodes once. A circle's links are together,
 // so a node is new to those circles that start after its previous link.
-fn nodes_of_each(forest: Forest, spans: [Span], arranged: [Homed], node_count: Size) -> Grouped {
+fn nodes_of_each(lineage: Lineage, spans: [Span], arranged: [Homed], node_count: Size) -> Grouped {
   var pairs = List<Pair>(), after_previous = List<u32>.filled(node_count, 0)
   for at, link in arranged {
     if arranged.get(at + 16) is some(soon) { after_previous.prefetch(soon.ends.earlier) }
@@ -111,8 +117,8 @@ fn nodes_of_each(forest: Forest, spans: [Span], arranged: [Homed], node_count: S
         decreases no_group - group
 
         pairs.push(Pair { row: group, item: node })
-        if forest.parents[group] is none { break }
-        group = forest.parent_of(group)
+        if lineage.parents[group] is none { break }
+        group = lineage.parent_of(group)
       }
     }
   }

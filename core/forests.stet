@@ -16,18 +16,34 @@ pub type GroupNumber = u32
 
 pub const no_group: GroupNumber = 0xffff_ffff
 
-pub type Forest {
+// Each group's strength, and the next group out.
+pub type Lineage {
   pub readonly strengths: List<u32> = [],
   pub readonly parents: List<GroupNumber?> = [],
+} where strengths.size == parents.size
 
+// Returns the next group out, which the caller knows there is.
+pub inline fn Lineage.parent_of(self, group: GroupNumber) -> GroupNumber {
+  require @parents.get(group) is some(some(parent)) and parent > group
+
+  @parents[group] else never
+}
+
+inline fn Lineage.add_group(edit self, strength: u32) -> GroupNumber {
+  @strengths.push(strength)
+  @parents.push(none)
+  GroupNumber(@parents.size - 1)
+}
+
+pub type Forest {
+  pub readonly lineage: Lineage = Lineage {},
   pub readonly homes: List<GroupNumber>,  // The tightest group that each member is in.
 
   // The connected pieces so far, as a union-find, and the loosest group of each piece's leader.
   leaders: List<Member>,
   outermost: List<GroupNumber>,
 }
-  where strengths.size == parents.size,
-    homes.size == leaders.size,
+  where homes.size == leaders.size,
     outermost.size == leaders.size,
     every member in 0..leaders.size { leaders[member] <= member }
 
@@ -41,12 +57,8 @@ pub fn Forest.new(member_count: Size) -> Forest {
   }
 }
 
-// Returns the next group out, which the caller knows there is.
-pub inline fn Forest.parent_of(self, group: GroupNumber) -> GroupNumber {
-  require @parents.get(group) is some(some(parent)) and parent > group
-
-  @parents[group] else never
-}
+// Frees all that's kept for each member.
+pub fn Forest.into_lineage(take self) -> Lineage { take @lineage }
 
 // Adds all the bonds of one strength. Each piece that gains a bond becomes a new group.
 //
@@ -75,11 +87,7 @@ pub fn Forest.add_level<B: Bond + Plain>(
   for at, bond in added {
     if added.get(at + 16) is some(soon) { @homes.prefetch(soon.far()) }
     leader = @leader(bond.near())
-    if @outermost[leader] == no_group {
-      @outermost[leader] = GroupNumber(@parents.size)
-      @strengths.push(strength)
-      @parents.push(none)
-    }
+    if @outermost[leader] == no_group { @outermost[leader] = @lineage.add_group(strength) }
 
     for member in [bond.near(), bond.far()] {
       @homes[member] = min(@homes[member], @outermost[leader])
@@ -88,7 +96,7 @@ pub fn Forest.add_level<B: Bond + Plain>(
 
   for (group, member) in absorbed {
     leader = @leader(member)
-    @parents[group] = @outermost[leader]
+    @lineage.parents[group] = @outermost[leader]
   }
 }
 

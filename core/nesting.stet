@@ -28,12 +28,12 @@ pub fn nest(network: Network, take strengths: List<u32>, batch_size: Size = 1 <<
     forest.add_level(u32(strength), levels.pieces(strength), batch_size)
   }
 
-  (node_spans, nodes) = lay_out(forest.parents, forest.homes, network.ids)
+  (node_spans, nodes) = lay_out(forest.lineage.parents, forest.homes, network.ids)
   (link_spans, links) = lay_out_links(network, levels, forest)
-  last = forest.parents.size - 1
+  last = forest.lineage.parents.size - 1
   groups = parallel.filled_by(last + 1, at => Group {
-    strength: forest.strengths[last - at],
-    parent: forest.parents[last - at].map(parent => Size(last - parent)),
+    strength: forest.lineage.strengths[last - at],
+    parent: forest.lineage.parents[last - at].map(parent => Size(last - parent)),
     nodes: node_spans[last - at],
     links: link_spans[last - at],
   })
@@ -46,10 +46,10 @@ type Stretch { home: GroupNumber, start: u32, size: u32 }
 
 // Arranges the links as `lay_out` would, but a stretch at a time.
 fn lay_out_links(network: Network, levels: Levels, forest: Forest) -> (List<Span>, List<Link>) {
-  claim result.0.size == forest.parents.size
+  claim result.0.size == forest.lineage.parents.size
 
   found = parallel.map(levels.batches, batch => stretches_of(forest, levels.ends, batch)).flatten()
-  (spans, stretches) = lay_out(forest.parents, found.map(stretch => stretch.home), found)
+  (spans, stretches) = lay_out(forest.lineage.parents, found.map(stretch => stretch.home), found)
 
   var starts = List<u32>.filled(stretches.size + 1, 0)
   for at, stretch in stretches { starts[at + 1] = starts[at] + stretch.size }
@@ -79,10 +79,10 @@ fn stretches_of(forest: Forest, ends: [Ends], batch: Batch) -> List<Stretch> {
     var home = no_group, start = batch.starts[strength]
     for at in start..batch.starts[strength + 1] {
       edit group = groups[ends[at].later - batch.first_node]
-      while forest.strengths[group] > strength {
+      while forest.lineage.strengths[group] > strength {
         decreases no_group - group
 
-        group = forest.parent_of(group)
+        group = forest.lineage.parent_of(group)
       }
 
       if group == home { continue }
