@@ -82,6 +82,7 @@ type Star {
   hub_rows: read HubRows,
 
   node: Node = 0,
+  far_ends: [Node] = [],  // The node's row, which has the other end of each spoke.
   spokes: List<Spoke> = [],
   firsts: List<Place> = [],   // The first spoke of each one's bundle, once it's back. Then padding.
   bundles: List<Place> = [],  // Each one's first spoke, and some spokes that are no longer first.
@@ -91,6 +92,7 @@ type Star {
 
 fn Star.start(edit self, node: Node) {
   @node = node
+  @far_ends = @network.neighbors.row(node)
   @spokes.clear()
   @bundles.clear()
   @bundle_count = 0
@@ -115,10 +117,9 @@ simd fn Star.put_back_all(edit self) {
   }
 
   order.sort_by_int(place => -Int(@spokes[place].strength))
-  row = @network.neighbors.row(@node)
   for at, place in order {
-    if order.get(at + 6) is some(soon) { @prefetch_starts(row[soon]) }
-    if order.get(at + 3) is some(soon) { @prefetch_row(row[soon]) }
+    if order.get(at + 6) is some(soon) { @prefetch_starts(@far_ends[soon]) }
+    if order.get(at + 3) is some(soon) { @prefetch_row(@far_ends[soon]) }
     @spokes[place] = Spoke { ..@spokes[place], last: place, size: 1 }
     @firsts[place] = place
     @bundle_count += 1
@@ -150,7 +151,7 @@ const least_tries = 2
 // few bundles, so this passes over nearly all of their triangles. Gives up and returns false once
 // that has taken about as long as `try_each_triangle` would.
 fn Star.try_each_bundle(edit self, place: Place) -> Bool {
-  far_end = @network.neighbors.row(@node)[place]
+  far_end = @far_ends[place]
   var tries_left =
     least_tries + min(@spokes.size, @network.neighbors.size_of(far_end)) / nodes_per_try
   if @bundle_count - 1 > tries_left { return false }
@@ -184,7 +185,7 @@ const least_for_blocks = block_size / 2
 // If the better-connected end is a hub, the other's row is looked up in its bits, as far as they
 // go. Merging would take time in the longer row, for each of the hub's links.
 inline fn Star.try_each_triangle(edit self, place: Place) {
-  far_end = @network.neighbors.row(@node)[place]
+  far_end = @far_ends[place]
   var ours = @network.neighbors.run(@node), theirs = @network.neighbors.run(far_end)
   if min(@node, far_end) < @hub_rows.count() {
     (hub, is_hub_far) = (@hub_rows.row(min(@node, far_end)), far_end < @node)
@@ -297,8 +298,7 @@ inline fn Star.join_through(edit self, place: Place, other: Place) {
 
 // Says whether the far ends of two spokes have a link that's as strong as the first of them.
 inline fn Star.makes_triangle(self, place: Place, other: Place) -> Bool {
-  row = @network.neighbors.row(@node)
-  @network.link_number(row[place], row[other]) is some(link)
+  @network.link_number(@far_ends[place], @far_ends[other]) is some(link)
     and @strengths[link] >= @spokes[place].strength
 }
 
