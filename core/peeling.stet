@@ -67,16 +67,16 @@ fn Peeler.run(take self) -> List<Ledger> {
   while @is_waiting() {
     decreases u32.max_value() - @level
 
-    tactics = Tactics.for_level_after(@level, @tuning)
+    var tactics = Tactics.for_level_after(@level, @tuning)
     @start_next_level()
-    @remove_level(tactics)
+    @remove_level(edit tactics)
   }
 
   take @ledgers
 }
 
 // Removes the links that are queued, and those that this makes due.
-fn Peeler.remove_level(edit self, take tactics: Tactics) {
+fn Peeler.remove_level(edit self, edit tactics: Tactics) {
   claim @level == old @level
 
   while @is_waiting() {
